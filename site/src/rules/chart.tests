@@ -1,0 +1,43 @@
+pub fn cell(column: Int, row: Int) -> Cell { Cell { column, row } }
+
+// A square hull from 10 to 30 each way, with a wall down column 20. `lid` is what the deck is made
+// of in column 15.
+pub fn box_chart(lid: Material) -> Chart {
+  cells = List.filled_by(columns * rows, k => {
+    (column, row) = (k % columns, k / columns)
+    ring = max((column - 20).abs(), (row - 20).abs())
+    if ring > 10 {
+      Material.outside
+    } else if column == 15 and row == 30 {
+      lid
+    } else if ring == 10 or column == 20 {
+      Material.steel
+    } else {
+      Material.hold
+    }
+  })
+
+  Chart { cells }
+}
+
+test "water stops at the shell, even if it's fast enough to jump the whole ship" {
+  expect box_chart(:steel).walk(cell(-40, 15), cell(400, 15)) == cell(9, 15)
+}
+
+test "water falls through an opening, but not through the deck beside it" {
+  chart = box_chart(:opening)
+  expect chart.walk(cell(15, 35), cell(15, 20)) == cell(15, 20)
+  expect chart.walk(cell(16, 35), cell(16, 20)) == cell(16, 31)
+}
+
+test "water can leave the way it came" {
+  expect box_chart(:opening).walk(cell(15, 20), cell(15, 35)) == cell(15, 35)
+}
+
+test "an inner wall holds water back" {
+  expect box_chart(:opening).walk(cell(12, 15), cell(28, 15)) == cell(19, 15)
+}
+
+test "a flaw in the charted shell isn't an opening" {
+  expect box_chart(:hold).walk(cell(15, 35), cell(15, 20)) == cell(15, 31)
+}
