@@ -1,24 +1,4 @@
-pub fn cell(column: Int, row: Int) -> Cell { Cell { column, row } }
-
-// A square hull from 10 to 30 each way, with a wall down column 20. `lid` is what the deck is made
-// of in column 15.
-pub fn box_chart(lid: Material) -> Chart {
-  cells = List.filled_by(columns * rows, k => {
-    (column, row) = (k % columns, k / columns)
-    ring = max((column - 20).abs(), (row - 20).abs())
-    if ring > 10 {
-      Material.outside
-    } else if column == 15 and row == 30 {
-      lid
-    } else if ring == 10 or column == 20 {
-      Material.steel
-    } else {
-      Material.hold
-    }
-  })
-
-  Chart { cells }
-}
+import ./sample_charts { box_chart, cell }
 
 test "water stops at the shell, even if it's fast enough to jump the whole ship" {
   expect box_chart(:steel).walk(cell(-40, 15), cell(400, 15)) == cell(9, 15)
