@@ -1,0 +1,90 @@
+// The judging of a launch, from the moment that the blocks are knocked away.
+
+pub const readings_a_second = 60
+pub const shortest = 18 * readings_a_second
+pub const longest = 45 * readings_a_second
+
+// She has to have been floating clear for this long when the trial ends.
+pub const steady_spell = 3 * readings_a_second
+
+// A few specks may drip in during that spell without counting as a leak.
+const drips = 3
+
+// She's `aground` if she touches the bed or either bank, and `sunk` if none of her hull shows.
+pub type Berth = on_slip | aground | sunk | clear
+
+// `roll` is in tenths of a degree toward the river, `aboard` is in specks, and `run_up` is how many
+// centimeters above its usual level the river reaches on the far bank.
+pub data Reading { roll: i16, berth: Berth, aboard: Size = 0, run_up: Size = 0 }
+
+pub type Verdict = success | rolled_too_far | stuck | aground | sunk | leaking
+
+pub fn Reading.tilt(self) -> Int { Int(@roll).abs() }
+
+// `marked_tilt` and `worst_tilt` are in tenths of a degree, and `wet_mark` is in centimeters.
+pub type Trial {
+  pub readonly marked_tilt: Size,
+  pub readonly readings: List<Reading> = [],
+  pub readonly worst_tilt: Size = 0,
+  pub readonly wet_mark: Size = 0,
+  pub readonly verdict: Verdict? = none,
+}
+  claim every seen in @readings { seen.tilt() <= @worst_tilt and seen.run_up <= @wet_mark }
+  claim @worst_tilt == 0 or @readings.any(seen => seen.tilt() == @worst_tilt)
+  claim @wet_mark == 0 or @readings.any(seen => seen.run_up == @wet_mark)
+  claim if @verdict is none { @readings.size < longest } else { @readings.size >= shortest }
+  claim if @verdict == :success {
+    every seen in @readings { -@marked_tilt <= seen.roll <= @marked_tilt }
+  }
+  claim if @verdict == :success {
+    every k in @readings.size - steady_spell..@readings.size { @readings[k].berth == :clear }
+  }
+
+pub fn Trial.new(marked_tilt: Size) -> Trial { Trial { marked_tilt } }
+
+pub fn Trial.record(edit self, reading: Reading) {
+  // A verdict is final, and until then no reading is left out.
+  claim if old @verdict is none {
+    @readings == old @readings + [reading]
+  } else {
+    identical(self, old self)
+  }
+
+  claim @marked_tilt == old @marked_tilt
+
+  if @verdict is not none { return }
+  @readings.push(reading)
+  @worst_tilt = max(@worst_tilt, reading.tilt())
+  @wet_mark = max(@wet_mark, reading.run_up)
+  @verdict = judge(@readings, @worst_tilt <= @marked_tilt)
+}
+
+// This is none while it's too soon to say.
+fn judge(readings: [Reading], is_within_tilt: Bool) -> Verdict? {
+  // A ship that has done all that's asked of her isn't failed or kept waiting.
+  claim if readings.size >= shortest
+      and is_within_tilt
+      and readings[readings.size - steady_spell..].all(
+        seen => seen.berth == :clear and seen.aboard == 0
+      ) {
+    result == :success
+  }
+
+  if readings.size < shortest { return none }
+  if not is_within_tilt { return :rolled_too_far }
+
+  spell = readings[readings.size - steady_spell..]
+  (first, last) = (spell[0], spell[steady_spell - 1])
+  is_steady = spell.all(seen => seen.berth == last.berth)
+  is_filling = last.aboard > first.aboard + drips
+  if (is_filling or not is_steady) and readings.size < longest { return none }
+  verdict_for(last.berth, is_steady, is_filling)
+}
+
+table verdict_for(berth: Berth, is_steady: Bool, is_filling: Bool) -> Verdict {
+  :on_slip | _    | _     => :stuck
+  :sunk    | _    | _     => :sunk
+  :clear   | _    | true  => :leaking
+  :clear   | true | false => :success
+  _        | _    | _     => :aground
+}

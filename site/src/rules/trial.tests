@@ -1,0 +1,45 @@
+const upright = Reading { roll: 0, berth: :clear }
+
+// Runs a trial, with the tilt marked at 40 degrees, until it has a verdict.
+fn trial_of(reading_at: fn(Int) -> Reading) -> Trial {
+  var trial = Trial(400)
+  while trial.verdict is none { trial.record(reading_at(trial.readings.size)) }
+  trial
+}
+
+fn with_one(odd: Reading) -> Trial {
+  trial_of(k => if k == 300 { odd } else { upright })
+}
+
+test "she may roll right up to the mark on either side, but not past it for an instant" {
+  expect with_one(Reading { ..upright, roll: 400 }).verdict == :success
+  expect with_one(Reading { ..upright, roll: -400 }).verdict == :success
+  expect with_one(Reading { ..upright, roll: 401 }).verdict == :rolled_too_far
+  expect with_one(Reading { ..upright, roll: -401 }).verdict == :rolled_too_far
+}
+
+test "a ship that doesn't float clear fails, however upright she is" {
+  expect trial_of(_ => Reading { roll: 0, berth: :on_slip }).verdict == :stuck
+  expect trial_of(_ => Reading { roll: 0, berth: :aground }).verdict == :aground
+  expect trial_of(_ => Reading { roll: 0, berth: :sunk }).verdict == :sunk
+}
+
+test "a late bump puts the verdict off until she has been clear for a while" {
+  trial =
+    trial_of(k => if k == shortest - 1 { Reading { roll: 0, berth: :aground } } else { upright })
+  expect (trial.verdict, trial.readings.size) == (some(:success), shortest + steady_spell)
+}
+
+test "a ship that never stops bumping is aground" {
+  trial = trial_of(k => if k % 100 == 0 { Reading { roll: 0, berth: :aground } } else { upright })
+  expect (trial.verdict, trial.readings.size) == (some(:aground), longest)
+}
+
+test "water aboard is allowed once it has stopped coming in" {
+  expect trial_of(k => Reading { ..upright, aboard: min(k, 200) }).verdict == :success
+  expect trial_of(k => Reading { ..upright, aboard: k / 10 }).verdict == :leaking
+}
+
+test "the wet mark stays where the wave reached" {
+  expect with_one(Reading { ..upright, run_up: 170 }).wet_mark == 170
+}
