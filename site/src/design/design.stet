@@ -1,0 +1,104 @@
+// A ship's cross section, as the player has drawn it on a board of pegs. The origin is at the foot
+// of the board's center line.
+import shading { Vec2, vec2 }
+import ../geometry { Polygon, Segment }
+
+pub const peg_gap: F32 = 0.5
+pub const last_column = 12
+pub const last_row = 14
+pub const opening_radius: F32 = 0.65
+
+// A hull with fewer square meters than this is taken for a slip of the hand.
+const least_area: F32 = 4
+
+pub type Column = Int where -last_column <= it <= last_column
+pub type Row = Int where 0 <= it <= last_row
+pub data Peg { column: Column, row: Row }
+
+pub fn peg(column: Column, row: Row) -> Peg { Peg { column, row } }
+
+pub fn Peg.near(point: Vec2) -> Peg {
+  Peg {
+    column: (point.x / peg_gap).round().to_int_clamped(-last_column, last_column),
+    row: (point.y / peg_gap).round().to_int_clamped(0, last_row),
+  }
+}
+
+pub fn Peg.at(self) -> Vec2 { vec2(F32(@column), F32(@row)) * peg_gap }
+pub fn Peg.mirrored(self) -> Peg { peg(-@column, @row) }
+
+pub data Wall { from: Peg, to: Peg }
+
+pub fn Wall.line(self) -> Segment { Segment { from: @from.at(), to: @to.at() } }
+
+// An opening is cut at the point of the shell that's nearest to its peg, so it follows the shell
+// when that's reshaped.
+pub data Design {
+  outline: List<Peg>,
+  walls: List<Wall> = [],
+  openings: List<Peg> = [],
+  weights: List<Peg> = [],
+}
+
+pub fn is_hull(outline: [Peg]) -> Bool {
+  shape = Polygon.through(outline.map(corner => corner.at()))
+  shape.area() >= least_area and shape.is_simple()
+}
+
+pub fn Design.hull(self) -> Polygon { Polygon.through(@outline.map(corner => corner.at())) }
+
+pub fn Design.opening_centers(self) -> List<Vec2> {
+  hull = @hull()
+  @openings.map(opening => hull.nearest(opening.at()))
+}
+
+// The hull's plates, with the openings cut out of them.
+pub fn Design.shell(self) -> List<Segment> {
+  var plates = @hull().edges
+  for center in @opening_centers() {
+    plates = plates.flat_map(plate => plate.without_circle(center, opening_radius))
+  }
+
+  plates
+}
+
+// Walls are trimmed to the hull, so one that's drawn right across it fits tightly.
+pub fn Design.inner_plates(self) -> List<Segment> {
+  hull = @hull()
+  @walls.flat_map(wall => hull.clip(wall.line()))
+}
+
+fn has_room(hull: Polygon, weight: Peg) -> Bool {
+  hull.contains(weight.at()) and hull.distance(weight.at()) > 0.3
+}
+
+// ## Changes
+// One that makes no sense, such as a weight outside the hull, leaves the design as it was.
+
+// Whatever is left outside the new hull is taken off the ship.
+pub fn Design.set_outline(edit self, take outline: List<Peg>) {
+  if not is_hull(outline) { return }
+  @outline = outline
+  hull = @hull()
+  @walls.retain(wall => not hull.clip(wall.line()).is_empty())
+  @weights.retain(weight => has_room(hull, weight))
+  for opening in replace(edit @openings, []) { @add_opening(opening.at()) }
+}
+
+pub fn Design.add_wall(edit self, wall: Wall) {
+  is_new = not @walls.has(wall) and not @walls.has(Wall { from: wall.to, to: wall.from })
+  if is_new and wall.from != wall.to and not @hull().clip(wall.line()).is_empty() {
+    @walls.push(wall)
+  }
+}
+
+pub fn Design.add_opening(edit self, near: Vec2) {
+  center = @hull().nearest(near)
+  if @opening_centers().all(other => (other - center).length() > 0.9) {
+    @openings.push(Peg.near(center))
+  }
+}
+
+pub fn Design.add_weight(edit self, weight: Peg) {
+  if has_room(@hull(), weight) and not @weights.has(weight) { @weights.push(weight) }
+}

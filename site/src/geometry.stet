@@ -1,0 +1,102 @@
+// Lines and polygons. Throughout the program, lengths are in meters and y runs upward.
+import shading { Vec2, saturate }
+
+pub data Segment { from: Vec2, to: Vec2 }
+
+pub fn Segment.length(self) -> F32 { (@to - @from).length() }
+
+// `share` runs from 0 at one end to 1 at the other.
+pub fn Segment.at(self, share: F32) -> Vec2 { @from.mix(@to, share) }
+
+pub fn Segment.part(self, start: F32, end: F32) -> Segment {
+  Segment { from: @at(start), to: @at(end) }
+}
+
+pub fn Segment.nearest(self, point: Vec2) -> Vec2 {
+  along = @to - @from
+  @at(saturate((point - @from).dot(along) / max(along.length_squared(), 1e-9)))
+}
+
+pub fn Segment.distance(self, point: Vec2) -> F32 { (point - @nearest(point)).length() }
+
+// The share of the way along this segment at which the other crosses or touches it. Parallel
+// segments never cross.
+pub fn Segment.crossing(self, other: Segment) -> F32? {
+  (mine, theirs, gap) = (@to - @from, other.to - other.from, other.from - @from)
+  turn = mine.cross(theirs)
+  if turn == 0 { return none }
+  (share, their_share) = (gap.cross(theirs) / turn, gap.cross(mine) / turn)
+  if 0 <= share <= 1 and 0 <= their_share <= 1 { share } else { none }
+}
+
+// What's left of the segment after a round hole is punched through it.
+pub fn Segment.without_circle(self, center: Vec2, radius: F32) -> List<Segment> {
+  if @distance(center) >= radius { return [self] }
+  middle = (center - @from).dot(@to - @from) / (@length() * @length())
+  half = max(radius * radius - (center - @at(middle)).length_squared(), 0).sqrt() / @length()
+  var left = List<Segment>()
+  if middle - half > 0.001 { left.push(@part(0, middle - half)) }
+  if middle + half < 0.999 { left.push(@part(middle + half, 1)) }
+  left
+}
+
+// Evenly spaced points, no more than `gap` apart, which leave out the far end.
+pub fn Segment.points(self, gap: F32) -> List<Vec2> {
+  count = (@length() / gap).ceil().to_int_clamped(1, 1000)
+  List.filled_by(count, k => @at(F32(k) / F32(count)))
+}
+
+pub data Polygon { edges: List<Segment> }
+
+pub fn Polygon.through(corners: [Vec2]) -> Polygon {
+  edges = List.filled_by(corners.size, k => Segment {
+    from: corners[k],
+    to: corners[(k + 1) % corners.size],
+  })
+
+  Polygon { edges }
+}
+
+// A point is inside if a ray to its right crosses an odd number of edges.
+pub fn Polygon.contains(self, point: Vec2) -> Bool {
+  crossed = @edges.count(edge => {
+    is_rising = edge.to.y > edge.from.y
+    is_on_left = (edge.to - edge.from).cross(point - edge.from) > 0
+    (edge.from.y > point.y) != (edge.to.y > point.y) and is_rising == is_on_left
+  })
+
+  crossed % 2 == 1
+}
+
+// The nearest point on any edge.
+pub fn Polygon.nearest(self, point: Vec2) -> Vec2 {
+  edge = @edges.min_by(edge => edge.distance(point)) else return point
+  edge.nearest(point)
+}
+
+pub fn Polygon.distance(self, point: Vec2) -> F32 { (point - @nearest(point)).length() }
+
+pub fn Polygon.area(self) -> F32 { @edges.sum(edge => edge.from.cross(edge.to)).abs() / 2 }
+
+// Whether edges meet only where one ends and the next begins.
+pub fn Polygon.is_simple(self) -> Bool {
+  for k, edge in @edges {
+    next = @edges[(k + 1) % @edges.size]
+    doubles_back = edge.distance(next.to) < 0.001 or next.distance(edge.from) < 0.001
+    if doubles_back { return false }
+    for ahead in 2..@edges.size - 1 {
+      if edge.crossing(@edges[(k + ahead) % @edges.size]) is not none { return false }
+    }
+  }
+
+  true
+}
+
+// The parts of a line that are inside the polygon, in order.
+pub fn Polygon.clip(self, line: Segment) -> List<Segment> {
+  var cuts = @edges.filter_map(edge => line.crossing(edge))
+  cuts.extend([0, 1])
+  cuts.sort()
+  pieces = List.filled_by(cuts.size - 1, k => line.part(cuts[k], cuts[k + 1]))
+  pieces.filter(piece => @contains(piece.at(0.5)) and @distance(piece.at(0.5)) > 0.01)
+}
