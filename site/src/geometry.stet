@@ -1,5 +1,5 @@
 // Lines and polygons. Throughout the program, lengths are in meters and y runs upward.
-import shading { Vec2, saturate }
+import shading { Vec2, saturate, vec2 }
 
 pub data Segment { from: Vec2, to: Vec2 }
 
@@ -99,4 +99,18 @@ pub fn Polygon.clip(self, line: Segment) -> List<Segment> {
   cuts.sort()
   pieces = List.filled_by(cuts.size - 1, k => line.part(cuts[k], cuts[k + 1]))
   pieces.filter(piece => @contains(piece.at(0.5)) and @distance(piece.at(0.5)) > 0.01)
+}
+
+// The bottom left and top right corners of the box around it.
+pub fn Polygon.bounds(self) -> (Vec2, Vec2) {
+  var low = @edges[0].from, high = low
+  for edge in @edges { (low, high) = (low.min(edge.to), high.max(edge.to)) }
+  (low, high)
+}
+
+// The lowest and highest points at which a vertical line meets it.
+pub fn Polygon.span_at(self, x: F32) -> (Vec2, Vec2)? {
+  plumb = Segment { from: vec2(x, -16), to: vec2(x, 16) }
+  cuts = @edges.filter_map(edge => plumb.crossing(edge))
+  (plumb.at(try cuts.min()), plumb.at(try cuts.max()))
 }

@@ -1,5 +1,3 @@
-import shading { vec2 }
-
 fn line(x0: F32, y0: F32, x1: F32, y1: F32) -> Segment {
   Segment { from: vec2(x0, y0), to: vec2(x1, y1) }
 }

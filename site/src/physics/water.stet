@@ -3,7 +3,7 @@
 // both come of that pushing.
 import math { pi }
 import shading { Vec2, saturate, smoothstep, vec2 }
-import ../rules/ledger { speck_count }
+import ../rules/ledger { SpeckId, speck_count }
 import ./field { Clearance }
 import ./land
 import ./neighbors { Neighbors }
@@ -92,6 +92,10 @@ pub fn Water.flow(edit self, edit touches: [Touch], seconds: F32) {
   }
 
   for edit speck in @specks { drift(edit speck, seconds) }
+}
+
+pub fn Water.put_back(edit self, id: SpeckId, at: Vec2, velocity: Vec2) {
+  @specks[id] = Speck { ..@specks[id], at, velocity }
 }
 
 fn measure_pairs(specks: [Speck], nearby: Neighbors, edit slopes: [Vec2], edit crowding: [F32]) {

@@ -1,0 +1,98 @@
+// One ship and one river, moved on together.
+import math { pi }
+import ../design/design { Design }
+import ../rules/ledger { Ledger, Spot, speck_count }
+import ../rules/trial { Berth, Reading }
+import ./body { Body, Mass }
+import ./gauges
+import ./land
+import ./plating
+import ./ship { Ship }
+import ./speck { Speck }
+import ./surface { Surface }
+import ./water { Touch, Water }
+
+pub const step_seconds = 1 / F32(trial.readings_a_second)
+const flows_a_step = 4
+
+pub type Launch {
+  water: Water,
+  ledger: Ledger,
+  ship: Ship,
+  ground: Surface,
+  plates: Surface,
+  is_on_blocks: Bool = true,
+}
+
+fn spot_of(speck: Speck, ship: Ship) -> Spot {
+  Spot {
+    cell: plating.cell_at(ship.body.pose.to_local(speck.at)),
+    is_over_land: land.is_over_land(speck.at),
+  }
+}
+
+pub fn Launch.new(design: Design, mass: Mass) -> Launch {
+  (water, ship) = (Water(), Ship(design, mass))
+  spots = water.specks.map(speck => spot_of(speck, ship))
+  ledger = Ledger.open(plating.chart_of(design), spots) else panic("she's built on dry land")
+  Launch {
+    water,
+    ledger,
+    ship,
+    ground: surface.ground(),
+    plates: Surface { field: plating.field_of(design) },
+  }
+}
+
+pub fn Launch.knock_away_blocks(edit self) { @is_on_blocks = false }
+
+pub fn Launch.step(edit self) -> Reading {
+  @water.find_neighbors()
+  @ground.find_close(Body {}, @water.specks)
+  @plates.find_close(@ship.body, @water.specks)
+  var has_touched = false
+  for _ in 0..flows_a_step {
+    @flow(step_seconds / flows_a_step)
+    has_touched = has_touched or @ship.is_touching
+  }
+
+  @post_to_ledger()
+  Reading {
+    roll: i16((@ship.body.angle * -1800 / F32(pi)).round().to_int_clamped(-30_000, 30_000)),
+    berth: @berth(has_touched),
+    aboard: @ledger.tally().aboard,
+    run_up: (gauges.run_up(@water.specks) * 100).round().to_int_clamped(0, 10_000),
+  }
+}
+
+// The ship gets back every push that she gives the water, and that's all that holds her up.
+fn Launch.flow(edit self, seconds: F32) {
+  var touches = List<Touch>()
+  @plates.add_touches(@ship.body, @water.specks, edit touches)
+  on_ship = touches.size
+  @ground.add_touches(Body {}, @water.specks, edit touches)
+  @water.flow(edit touches, seconds)
+  if @is_on_blocks { return }
+
+  for touch in touches[..on_ship] {
+    @ship.body.push(@water.specks[touch.speck].at, touch.force * seconds)
+  }
+
+  @ship.advance(@ground.field, seconds)
+}
+
+// The plates' push keeps out nearly every speck. One that was fast enough to get through is refused
+// by the ledger, and put back where the ledger has it.
+fn Launch.post_to_ledger(edit self) {
+  for id in 0..speck_count {
+    if @ledger.move(id, spot_of(@water.specks[id], @ship)) { continue }
+    at = @ship.body.pose.to_world(plating.center_of(@ledger.spots[id].cell))
+    @water.put_back(id, at, @ship.body.velocity_at(at))
+  }
+}
+
+fn Launch.berth(self, has_touched: Bool) -> Berth {
+  if @ship.is_on_cradle { return :on_slip }
+  if @ship.highest_point() < gauges.river_level(@water.specks) { return :sunk }
+  if has_touched { :aground } else { :clear }
+}
