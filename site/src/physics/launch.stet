@@ -1,10 +1,10 @@
 // One ship and one river, moved on together.
 import math { pi }
 import ../design/design { Design }
-import ../rules/ledger { Ledger, Spot, speck_count }
+import ../rules/ledger { Ledger, Spot, Tally, speck_count }
 import ../rules/trial { Berth, Reading }
 import ./body { Body, Mass }
-import ./gauges
+import ./gauges { Swell }
 import ./land
 import ./plating
 import ./ship { Ship }
@@ -15,13 +15,23 @@ import ./water { Touch, Water }
 pub const step_seconds = 1 / F32(trial.readings_a_second)
 const flows_a_step = 4
 
-pub type Launch {
+// It runs as Wasm, and being unique lets it stay there from one call to the next.
+pub unique type Launch {
   water: Water,
   ledger: Ledger,
   ship: Ship,
   ground: Surface,
   plates: Surface,
   is_on_blocks: Bool = true,
+}
+
+// All that's needed to draw a launch.
+pub data Snapshot {
+  specks: List<Speck>,
+  swells: List<Swell>,
+  ship: Body,
+  is_on_cradle: Bool,
+  tally: Tally,
 }
 
 fn spot_of(speck: Speck, ship: Ship) -> Spot {
@@ -31,7 +41,7 @@ fn spot_of(speck: Speck, ship: Ship) -> Spot {
   }
 }
 
-pub fn Launch.new(design: Design, mass: Mass) -> Launch {
+export fn Launch.new(design: Design, mass: Mass) -> Launch {
   (water, ship) = (Water(), Ship(design, mass))
   spots = water.specks.map(speck => spot_of(speck, ship))
   ledger = Ledger.open(plating.chart_of(design), spots) else panic("she's built on dry land")
@@ -44,9 +54,19 @@ pub fn Launch.new(design: Design, mass: Mass) -> Launch {
   }
 }
 
-pub fn Launch.knock_away_blocks(edit self) { @is_on_blocks = false }
+export fn Launch.snapshot(self) -> Snapshot {
+  Snapshot {
+    specks: @water.specks,
+    swells: gauges.swells(@water.specks),
+    ship: @ship.body,
+    is_on_cradle: @ship.is_on_cradle,
+    tally: @ledger.tally(),
+  }
+}
 
-pub fn Launch.step(edit self) -> Reading {
+export fn Launch.knock_away_blocks(edit self) { @is_on_blocks = false }
+
+export fn Launch.step(edit self) -> Reading {
   @water.find_neighbors()
   @ground.find_close(Body {}, @water.specks)
   @plates.find_close(@ship.body, @water.specks)
@@ -57,6 +77,7 @@ pub fn Launch.step(edit self) -> Reading {
   }
 
   @post_to_ledger()
+  @water.froth(step_seconds)
   Reading {
     roll: i16((@ship.body.angle * -1800 / F32(pi)).round().to_int_clamped(-30_000, 30_000)),
     berth: @berth(has_touched),

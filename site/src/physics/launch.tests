@@ -1,7 +1,6 @@
 import shading { vec2 }
 import ../design/design { Wall, peg }
 import ../design/samples { box }
-import ../rules/trial { Trial }
 import ./trials { run_trial }
 import ./weighing { Load }
 

@@ -2,7 +2,7 @@
 // particle hydrodynamics, with Wendland's kernel. Nothing here knows of waves or of buoyancy, which
 // both come of that pushing.
 import math { pi }
-import shading { Vec2, saturate, smoothstep, vec2 }
+import shading { Vec2, saturate, smoothstep, saturate, smoothstep, vec2 }
 import ../rules/ledger { SpeckId, speck_count }
 import ./field { Clearance }
 import ./land
@@ -92,6 +92,14 @@ pub fn Water.flow(edit self, edit touches: [Touch], seconds: F32) {
   }
 
   for edit speck in @specks { drift(edit speck, seconds) }
+}
+
+// Water turns white where it's both fast and broken, and clears again in a second or two.
+pub fn Water.froth(edit self, seconds: F32) {
+  for edit speck in @specks {
+    churn = smoothstep(0.97, 0.75, speck.density) * smoothstep(1.8, 5, speck.velocity.length())
+    speck.foam = saturate(speck.foam + (churn * 7 - 0.55) * seconds)
+  }
 }
 
 pub fn Water.put_back(edit self, id: SpeckId, at: Vec2, velocity: Vec2) {

@@ -1,0 +1,39 @@
+// Helpers for the tests that look at the page.
+import shading { Vec2 }
+import test_tabs { BrowserTab, css, open_blank_tab, wait }
+import ./scene/camera { Camera }
+
+const width = 960
+const height = 540
+pub const aspect = F32(width) / F32(height)
+pub const wide = Camera.wide(aspect, 0)
+
+pub data Color { r: Int, g: Int, b: Int }
+
+pub fn Color.is_water(self) -> Bool { @r < 110 and @b > @r + 50 }
+pub fn Color.is_earth(self) -> Bool { @b < @g < @r < 180 }
+
+// A test's GPU is slow, so nothing is drawn until `look` asks for it.
+pub fn open_yard() -> BrowserTab {
+  tab = open_blank_tab()
+  tab.add_gpu()
+  tab.resize(width, height)
+  tab.set_gpu_drawing(false)
+  tab.visit("/")
+  wait(100ms)
+  tab
+}
+
+// Draws a frame, and returns its colors at these points of the world.
+pub fn look(tab: BrowserTab, camera: Camera, points: [Vec2]) -> List<Color> {
+  tab.set_gpu_drawing(true)
+  wait(34ms)
+  colors = points.map(point => {
+    place = camera.to_window(point)
+    seen = tab.color_at(css("canvas"), F64(place.x) * width, F64(place.y) * height)
+    Color { r: seen.r, g: seen.g, b: seen.b }
+  })
+
+  tab.set_gpu_drawing(false)
+  colors
+}

@@ -1,0 +1,93 @@
+// Draws the specks as one body of water. Each is spread into a soft blob, and the water is wherever
+// the blobs add up to enough.
+import gpu
+import graphics { Extent, Fragment, Frame, RenderPass, Texture }
+import shading { Quad, Rgba, Vec2, rgba, saturate, sin, smoothstep, srgb, transparent, vec2 }
+import ../physics/speck { Speck }
+import ./camera { Camera }
+
+const shallows = srgb(0x3fd0cf)
+const midwater = srgb(0x0f8aa8)
+const depths = srgb(0x0a3868)
+const foam = srgb(0xf4ffff)
+
+// In both, red is the amount of water and green is the foam. The `broad` blobs are wide enough to
+// tell a thin crest, which the light shines through, from the body of the river.
+pub data Blobs { fine: Texture, broad: Texture }
+
+pub fn spread(edit frame: Frame, camera: Camera, specks: gpu.Buffer<Speck>) -> Blobs {
+  (width, height) = (frame.width, frame.height)
+  Blobs {
+    fine: add_up(edit frame, camera, specks, 0.3, width, height),
+    broad: add_up(edit frame, camera, specks, 1.5, width / 8 + 1, height / 8 + 1),
+  }
+}
+
+fn add_up(
+  edit frame: Frame,
+  camera: Camera,
+  specks: gpu.Buffer<Speck>,
+  radius: F32,
+  width: Extent,
+  height: Extent,
+) -> Texture {
+  frame.render_to_texture(width, height, transparent, (edit pass) => {
+    pass.camera = camera.for_pass()
+    pass.draw_quads(
+      specks,
+      :sum,
+      speck => streak(speck, radius),
+      (pixel, speck) => {
+        amount = saturate(1 - (pixel.uv * 2 - 1).length_squared()).powi(2)
+        rgba(amount, amount * speck.foam, 0, 0)
+      },
+    )
+  })
+}
+
+// A drop in flight is drawn out along its path.
+fn streak(speck: Speck, radius: F32) -> Quad {
+  stretch =
+    1 + smoothstep(0.7, 0.45, speck.density) * smoothstep(3, 10, speck.velocity.length()) * 0.5
+  along = (speck.velocity + vec2(0.001, 0)).normalize_or_zero() * radius
+  Quad { center: speck.at, across: along * stretch, down: along.perpendicular() / stretch }
+}
+
+pub fn draw(edit pass: RenderPass, blobs: Blobs, specks: gpu.Buffer<Speck>, time: F32) {
+  (fine, broad) = (blobs.fine, blobs.broad)
+  pass.fill_with_alpha(
+    :alpha,
+    pixel => body(fine.sample(pixel.uv), broad.sample(pixel.uv), pixel.position_2d(), time),
+  )
+  pass.draw_quads(
+    specks,
+    :alpha,
+    speck => streak(speck, 0.06 + speck.foam * 0.05),
+    (pixel, speck) => glint(pixel, speck),
+  )
+}
+
+fn body(fine: Rgba, broad: Rgba, point: Vec2, time: F32) -> Rgba {
+  cover = smoothstep(0.5, 0.75, fine.r)
+  if cover <= 0 { return foam.with_alpha(smoothstep(0, 22, broad.g) * 0.3) }
+
+  slant = point.x - point.y * 0.45
+  sunbeams = saturate(sin(slant * 0.9 + time * 0.4) * sin(slant * 0.37 - time * 0.23))
+  daylight = smoothstep(-6.5, 0.5, point.y)
+  thinness = smoothstep(78, 30, broad.r) * smoothstep(-4, -0.5, point.y)
+  water = depths
+    .mix(midwater, daylight)
+    .mix(shallows, saturate(thinness * 0.8 + sunbeams * daylight * 0.14))
+
+  rim = smoothstep(1.7, 1.0, fine.r) * smoothstep(-3, -1.5, point.y)
+  whiteness = max(smoothstep(0.2, 0.95, fine.g / fine.r) * 0.9, rim * 0.6)
+  water.mix(foam, whiteness).with_alpha(cover * 0.94)
+}
+
+// Each speck shows faintly within the water, and more brightly as it moves, so currents can be
+// seen.
+fn glint(pixel: Fragment, speck: Speck) -> Rgba {
+  strength = 0.1 + smoothstep(0.2, 4, speck.velocity.length()) * 0.45 + speck.foam * 0.45
+  shallows.mix(foam, speck.foam)
+    .with_alpha(strength * smoothstep(1, 0.4, (pixel.uv * 2 - 1).length()))
+}
