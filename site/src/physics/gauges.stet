@@ -31,14 +31,17 @@ pub fn river_level(specks: [Speck]) -> F32 {
   swells(specks).map(swell => swell.height).sorted()[swell_count * 6 / 10]
 }
 
-// How far above its usual level the river lies on the far bank.
+// How far above its usual level the river lies on the far bank. A splash that lands higher up is
+// parted from it by a gap, and doesn't count.
 pub fn run_up(specks: [Speck]) -> F32 {
+  on_bank = specks.filter(speck => {
+    is_over_bank = land.bank_foot.x < speck.at.x <= land.crest.x
+    is_over_bank and speck.density >= solid_water and land.distance(speck.at) < spacing
+  })
+
   var highest: F32 = 0
-  for speck in specks {
-    is_candidate = speck.at.y > highest and land.bank_knee.x < speck.at.x <= land.crest.x
-    if is_candidate and speck.density >= solid_water and land.distance(speck.at) < spacing {
-      highest = speck.at.y
-    }
+  for height in on_bank.map(speck => speck.at.y).sorted() {
+    if highest < height < highest + 3 * spacing { highest = height }
   }
 
   min(highest, land.crest.y)

@@ -8,10 +8,10 @@ pub const slip_head = vec2(-18, 3.6)
 pub const slip_end = vec2(0, 1.4)
 pub const bed_level: F32 = -6
 pub const bank_foot = vec2(24, bed_level)
-pub const bank_knee = vec2(26.5, -1.5)
-pub const crest = vec2(33, 4)
-pub const crest_back = vec2(37, 4)
-pub const meadow = vec2(40.5, 2.2)
+pub const bank_knee = vec2(26.6, -1.5)
+pub const crest = vec2(33, 5.2)
+pub const crest_back = vec2(37, 5.2)
+pub const meadow = vec2(41, 2.6)
 
 // Water stops at these, which are out of sight on most screens.
 pub const west_end: F32 = -30

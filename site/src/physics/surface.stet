@@ -14,7 +14,7 @@ pub data Surface { field: Field, close: List<Size> = [] }
 
 pub fn ground() -> Surface {
   corner = vec2(land.west_end - 1, land.bed_level - 1)
-  Surface { field: Field(corner, 0.125, 626, 100, point => land.distance(point)) }
+  Surface { field: Field(corner, 0.125, 626, 110, point => land.distance(point)) }
 }
 
 pub fn Surface.find_close(edit self, body: Body, specks: [Speck]) {

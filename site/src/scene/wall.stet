@@ -3,7 +3,7 @@ import shading { Rgb, Vec2, abs, modulo, noise, smoothstep, srgb, vec2 }
 import ../physics/land
 import ./ground { masonry }
 
-pub const top = land.crest.y
+pub const top: F32 = 4
 const bay: F32 = 5
 
 const sandstone = srgb(0xd3a988)
