@@ -1,0 +1,77 @@
+// The ships that the yard has been asked for. Each comes with a first draft, which may well not
+// survive its launch.
+import shading { vec2 }
+import ../physics/body { Mass }
+import ../physics/weighing { Load }
+import ./design { Design, Peg, Wall, peg }
+
+// `marked_tilt` is in degrees, and `widest` is in meters.
+pub table Order | title: Str   | marked_tilt: Size | widest: Size | least_openings: Size {
+  tug           | "Tug"        | 45                | 10           | 2
+  ferry         | "Ferry"      | 40                | 10           | 0
+  coaler        | "Coal barge" | 35                | 10           | 6
+  crane         | "Crane ship" | 35                | 11           | 0
+  lightship     | "Lightship"  | 32                | 8            | 1
+  yacht         | "Yacht"      | 60                | 12           | 0
+}
+
+pub table brief(order: Order) -> Str {
+  :tug       => "She's ready to go as she is. Can you keep her dry inside?"
+  :ferry     => "Two decks of saloons make her top-heavy."
+  :coaler    => "She goes in with her hatches open, and her sides are low."
+  :crane     => "Her jib hangs out over the river, and drags her after it."
+  :lightship => "A narrow hull has to carry a heavy lantern."
+  :yacht     => "Her owner will take any shape that floats. Draw what you like."
+}
+
+table upper_works(order: Order) -> Load {
+  :tug       => Load { at: vec2(0, 2), mass: 4, spread: 2 }
+  :ferry     => Load { at: vec2(0, 2.2), mass: 6.5, spread: 5 }
+  :coaler    => Load { at: vec2(0, 1.1), mass: 10, spread: 4 }
+  :crane     => Load { at: vec2(2.4, 2.4), mass: 6, spread: 6 }
+  :lightship => Load { at: vec2(0, 3.5), mass: 2.5, spread: 4 }
+  :yacht     => Load { at: vec2(0, 2), mass: 1, spread: 4 }
+}
+
+pub fn Order.mass_of(self, design: Design) -> Mass { weighing.mass_of(design, upper_works(self)) }
+
+// Why the owner won't have this design launched, if there's a reason.
+pub fn Order.complaint(self, design: Design) -> Text? {
+  (low, high) = design.hull().bounds()
+  missing = @least_openings - design.openings.size
+  if high.x - low.x > F32(@widest) { return "She may be no wider than {@widest} m." }
+  if missing > 0 {
+    return "She needs {missing.with_noun("more opening", "more openings")}."
+  }
+
+  none
+}
+
+// `side` runs from the keel up to the deck.
+fn symmetric(side: [Peg]) -> List<Peg> {
+  side + side.reversed().filter(corner => corner.column != 0).map(corner => corner.mirrored())
+}
+
+pub fn Order.first_draft(self) -> Design {
+  match self {
+    :tug => Design {
+      outline: symmetric([peg(5, 0), peg(8, 2), peg(9, 5), peg(9, 9)]),
+      openings: [peg(-7, 9), peg(7, 9)],
+      weights: [peg(-1, 1), peg(0, 1), peg(1, 1)],
+    }
+    :ferry => Design { outline: symmetric([peg(5, 0), peg(8, 2), peg(9, 8)]) }
+    :coaler => Design {
+      outline: symmetric([peg(7, 0), peg(9, 2), peg(9, 5)]),
+      openings: symmetric([peg(3, 5), peg(5, 5), peg(7, 5)]),
+    }
+    :crane => Design { outline: symmetric([peg(8, 0), peg(10, 2), peg(10, 7)]) }
+    :lightship => Design {
+      outline: symmetric([peg(0, 0), peg(4, 1), peg(6, 4), peg(6, 10)]),
+      openings: [peg(4, 10)],
+    }
+    :yacht => Design {
+      outline: symmetric([peg(4, 4), peg(5, 1), peg(7, 0), peg(9, 1), peg(11, 6), peg(5, 7)]),
+      walls: [Wall { from: peg(-4, 4), to: peg(-4, 7) }, Wall { from: peg(4, 4), to: peg(4, 7) }],
+    }
+  }
+}
