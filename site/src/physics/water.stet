@@ -20,14 +20,19 @@ const viscosity: F32 = 0.4
 const cushion = spacing * 0.4
 const cushion_stiffness: F32 = 20_000
 const cushion_damping: F32 = 120
-const surface_drag: F32 = 1.5
 
 const top_speed: F32 = 22
 const kernel_scale = 7 * area / (F32(pi) * reach * reach)
 
 // A speck near a solid whose surface moves at `velocity`. Water.flow fills in `force`, which is how
 // hard the speck pushes back.
-pub data Touch { speck: Size, clearance: Clearance, velocity: Vec2, force: Vec2 = Vec2.zero() }
+pub data Touch {
+  speck: Size,
+  clearance: Clearance,
+  velocity: Vec2,
+  roughness: F32,
+  force: Vec2 = Vec2.zero(),
+}
 
 // `slopes` has, for each pair of neighbors, how fast their crowding falls as they move apart.
 pub type Water {
@@ -151,7 +156,7 @@ fn push_from_solid(speck: Speck, touch: Touch) -> Vec2 {
   if depth <= 0 { return push }
   slip = speck.velocity - touch.velocity
   bounce = max(depth * cushion_stiffness - slip.dot(normal) * cushion_damping, 0)
-  push + normal * bounce - slip * surface_drag
+  push + normal * bounce - slip * touch.roughness
 }
 
 fn drift(edit speck: Speck, seconds: F32) {
