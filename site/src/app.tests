@@ -1,6 +1,8 @@
 import shading { vec2 }
-import test_tabs
+import test_tabs { css, wait }
 import ./looking { look, open_yard, wide }
+import ./physics/ship { berth }
+import ./scene/slipway
 
 with test_tabs
 
@@ -12,4 +14,34 @@ test "the river lies in its bed, under the sky" {
   expect seen[0].is_water() and seen[1].is_water() and seen[0].g > seen[1].g
   expect seen[2].is_earth() and seen[3].is_earth()
   expect seen[4].r > 240 and seen[4].g > 220
+}
+
+test "the ship stands on the slip until the blocks are knocked away, and can be brought back" {
+  set_time_limit(3m)
+  tab = open_yard()
+  on_ship = [
+    vec2(0, 2.5), vec2(4.5, 3.5), vec2(0, 0.45), vec2(2.85, 4.5), vec2(3.5, 4.6), vec2(0, -0.85),
+  ]
+  points = on_ship.map(point => berth.to_world(point)) + [slipway.blocks_at + vec2(0, 0.2)]
+  [hold, side, weight, lip, gap, cradle, block] = look(tab, wide, points) else panic("seven")
+  expect hold.is_lining() and side.is_near(0x17263c) and weight.is_near(0x454b59)
+  expect lip.is_near(0xffd23f) and not gap.is_near(0x17263c)
+  expect cradle.is_near(0x7a4726) and block.is_near(0xe8483a)
+
+  tab.click("Knock away the blocks")
+  wait(2s)
+  sliding = look(tab, wide, points)
+  expect sliding[1].is_lining() and not sliding[6].is_near(0xe8483a)
+
+  tab.click("Back to the slip")
+  wait(1s)
+  expect look(tab, wide, points)[1].is_near(0x17263c)
+}
+
+test "choosing another order shows its terms and puts its ship on the slip" {
+  set_time_limit(3m)
+  tab = open_yard()
+  tab.click("Lightship")
+  expect tab.texts(css(".terms li")) == ["Tilt within 32°", "Up to 8 m wide", "At least 1 opening"]
+  expect look(tab, wide, [berth.to_world(vec2(3, 3.5))])[0].is_near(0xb01e1e)
 }

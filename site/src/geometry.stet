@@ -29,6 +29,12 @@ pub fn Segment.crossing(self, other: Segment) -> F32? {
   if 0 <= share <= 1 and 0 <= their_share <= 1 { share } else { none }
 }
 
+// Whether a ray that goes right from the point would cross it.
+pub fn Segment.passes_right_of(self, point: Vec2) -> Bool {
+  is_on_left = (@to - @from).cross(point - @from) > 0
+  (@from.y > point.y) != (@to.y > point.y) and (@to.y > @from.y) == is_on_left
+}
+
 // What's left of the segment after a round hole is punched through it.
 pub fn Segment.without_circle(self, center: Vec2, radius: F32) -> List<Segment> {
   if @distance(center) >= radius { return [self] }
@@ -57,15 +63,8 @@ pub fn Polygon.through(corners: [Vec2]) -> Polygon {
   Polygon { edges }
 }
 
-// A point is inside if a ray to its right crosses an odd number of edges.
 pub fn Polygon.contains(self, point: Vec2) -> Bool {
-  crossed = @edges.count(edge => {
-    is_rising = edge.to.y > edge.from.y
-    is_on_left = (edge.to - edge.from).cross(point - edge.from) > 0
-    (edge.from.y > point.y) != (edge.to.y > point.y) and is_rising == is_on_left
-  })
-
-  crossed % 2 == 1
+  @edges.count(edge => edge.passes_right_of(point)) % 2 == 1
 }
 
 // The nearest point on any edge.

@@ -6,12 +6,19 @@ import ./scene/camera { Camera }
 const width = 960
 const height = 540
 pub const aspect = F32(width) / F32(height)
-pub const wide = Camera.wide(aspect, 0)
+pub const wide = Camera.wide(aspect, -9)
+pub const on_river = Camera.wide(aspect, 12)
 
 pub data Color { r: Int, g: Int, b: Int }
 
 pub fn Color.is_water(self) -> Bool { @r < 110 and @b > @r + 50 }
+pub fn Color.is_lining(self) -> Bool { @r > 225 and @g > 205 and 160 < @b < 215 }
 pub fn Color.is_earth(self) -> Bool { @b < @g < @r < 180 }
+
+// `hex` is as in CSS.
+pub fn Color.is_near(self, hex: Int) -> Bool {
+  (@r - (hex >> 16)).abs() + (@g - ((hex >> 8) & 255)).abs() + (@b - (hex & 255)).abs() < 30
+}
 
 // A test's GPU is slow, so nothing is drawn until `look` asks for it.
 pub fn open_yard() -> BrowserTab {
@@ -20,14 +27,15 @@ pub fn open_yard() -> BrowserTab {
   tab.resize(width, height)
   tab.set_gpu_drawing(false)
   tab.visit("/")
-  wait(100ms)
+  tab.set_frame_rate(20)
+  wait(200ms)
   tab
 }
 
 // Draws a frame, and returns its colors at these points of the world.
 pub fn look(tab: BrowserTab, camera: Camera, points: [Vec2]) -> List<Color> {
   tab.set_gpu_drawing(true)
-  wait(34ms)
+  wait(50ms)
   colors = points.map(point => {
     place = camera.to_window(point)
     seen = tab.color_at(css("canvas"), F64(place.x) * width, F64(place.y) * height)

@@ -1,41 +1,40 @@
-// The yard and all that's in it. The page steps it sixty times a second, and has it drawn.
-import browser
-import gpu
-import graphics { Frame }
-import shading { black }
+// The yard and all that's in it. The page steps it sixty times a second.
 import ./design/design { Design }
-import ./physics/body { Mass }
+import ./design/orders { Order }
+import ./physics/body { Body }
 import ./physics/launch { Launch, Snapshot, step_seconds }
-import ./scene/camera { Camera }
-import ./scene/ground
-import ./scene/river
-import ./scene/sky
-import ./scene/wall
+import ./rules/trial { Reading }
+import ./scene/slipway
 
-pub type World { launch: Launch, time: F32 = 0 }
-
-pub fn World.new(design: Design, mass: Mass) -> World { World { launch: Launch(design, mass) } }
-
-pub fn World.step(edit self) {
-  @time += step_seconds
-  _ = @launch.step()
+// `since_launch` is none while she's on the blocks.
+pub type World {
+  launch: Launch,
+  pub readonly order: Order,
+  pub readonly design: Design,
+  pub readonly seen: Snapshot,
+  pub readonly cradle: Body,
+  pub readonly since_launch: F32? = none,
+  pub readonly time: F32,
 }
 
-pub fn World.draw(self, canvas: HTMLCanvasElement) {
-  var frame = Frame.new(canvas)
-  (seen, time) = (@launch.snapshot(), @time)
-  camera = Camera.wide(F32(frame.width) / F32(frame.height), seen.ship.pose.origin.x)
-  blur = camera.size.y / F32(frame.height)
-  specks = gpu.Buffer.of(seen.specks)
-  blobs = river.spread(edit frame, camera, specks)
-  frame.render_to_screen(black, (edit pass) => {
-    pass.camera = camera.for_pass()
-    pass.fill(pixel => {
-      point = pixel.position_2d()
-      if point.y > wall.top { sky.color_at(point, time) } else { wall.color_at(point) }
-    })
+// A ship on the blocks, by a calm river.
+pub fn World.new(order: Order, design: Design, time: F32 = 0) -> World {
+  launch = Launch(design, order.mass_of(design))
+  seen = launch.snapshot()
+  World { launch, order, design, cradle: seen.ship, seen, time }
+}
 
-    river.draw(edit pass, blobs, specks, time)
-    pass.fill_with_alpha(:alpha, pixel => ground.color_at(pixel.position_2d(), blur))
-  })
+pub fn World.knock_away_blocks(edit self) {
+  @launch.knock_away_blocks()
+  @since_launch = 0
+}
+
+pub fn World.step(edit self) -> Reading { @launch.step() }
+
+// Brings all that's only for show up to date, once for each frame.
+pub fn World.animate(edit self, seconds: F32) {
+  @seen = @launch.snapshot()
+  @time += seconds
+  @since_launch = @since_launch.map(since => since + seconds)
+  if @seen.is_on_cradle { @cradle = @seen.ship } else { slipway.sink_cradle(edit @cradle, seconds) }
 }

@@ -81,7 +81,7 @@ fn body(fine: Rgba, broad: Rgba, point: Vec2, time: F32) -> Rgba {
 
   rim = smoothstep(1.7, 1.0, fine.r) * smoothstep(-3, -1.5, point.y)
   whiteness = max(smoothstep(0.2, 0.95, fine.g / fine.r) * 0.9, rim * 0.6)
-  water.mix(foam, whiteness).with_alpha(cover * 0.94)
+  water.mix(foam, whiteness).with_alpha(cover * (0.84 + 0.14 * smoothstep(-1.5, 0, point.y)))
 }
 
 // Each speck shows faintly within the water, and more brightly as it moves, so currents can be

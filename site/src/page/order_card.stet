@@ -1,0 +1,35 @@
+// The title, the choice of ships, and what's asked of the chosen one.
+import widgets/tabs
+import ../design/orders { Order }
+import ./board
+import ./yard
+
+fn choose(order: Order) {
+  yard.return_to_slip()
+  board.take_order(order)
+}
+
+pub view OrderCard() {
+  <header class="panel order">
+    <h1>"Sideways Down the Slip"</h1>
+    <tabs.Tabs
+      id="orders"
+      aria-label="Ships"
+      items={Order.all}
+      selected={board.order}
+      on.select={choose(value)}
+    >
+      view label(order) { {order.title} }
+    </tabs.Tabs>
+    <tabs.Panel id="orders">
+      <p>{orders.brief(board.order)}</p>
+      <ul class="terms">
+        <li>"Tilt within {board.order.marked_tilt}°"</li>
+        <li>"Up to {board.order.widest} m wide"</li>
+        if board.order.least_openings > 0 {
+          <li>"At least {board.order.least_openings.with_noun("opening", "openings")}"</li>
+        }
+      </ul>
+    </tabs.Panel>
+  </header>
+}

@@ -1,0 +1,75 @@
+// The launch that's under way, and the loop that moves and draws the world.
+import browser
+import graphics
+import ../physics/launch { step_seconds }
+import ../physics/ship { berth }
+import ../rules/ledger { Tally, speck_count }
+import ../rules/trial { Trial }
+import ../scene/camera { Camera }
+import ../scene/picture
+import ../world { World }
+import ./board
+
+// This is none while she's on the blocks.
+pub var trial: Trial? = none
+pub var tally = Tally { basin: speck_count }
+pub var camera = Camera.wide(1, 0)
+
+pub live is_launched = @trial is not none
+pub live complaint = board.order.complaint(board.design)
+
+pub fn knock_away_blocks() {
+  if @complaint is none { @trial = Trial(board.order.marked_tilt * 10) }
+}
+
+pub fn return_to_slip() { @trial = none }
+
+pub fn run(canvas: HTMLCanvasElement) {
+  var world = World(board.order, board.design)
+  var last_frame = await Window.next_frame(), unspent = step_seconds / 4
+  @camera = Camera.wide(fit(canvas), berth.origin.x)
+  return_to_slip()
+  loop {
+    now = await Window.next_frame()
+
+    // A hidden tab gets no frames and a slow machine gets few, so the gap is limited.
+    seconds = min(F32((now - last_frame) / 1000), 3.1 * step_seconds)
+    last_frame = now
+    follow_player(edit world)
+    unspent += seconds
+    while unspent >= step_seconds {
+      step(edit world)
+      unspent -= step_seconds
+    }
+
+    world.animate(seconds)
+    @tally = world.seen.tally
+    @camera = @camera.toward(Camera.wide(fit(canvas), world.seen.ship.center().x), seconds)
+    picture.draw(canvas, world, @camera)
+  }
+}
+
+// Sizes the canvas, and returns its width over its height.
+fn fit(canvas: HTMLCanvasElement) -> F32 {
+  graphics.resize_to_display(canvas)
+  F32(max(canvas.width, 1)) / F32(max(canvas.height, 1))
+}
+
+// Each trial starts from a calm river, so the same design always gets the same verdict.
+fn follow_player(edit world: World) {
+  is_starting = @trial is some(trial) and trial.readings.is_empty()
+  is_recalled = @trial is none and world.since_launch is not none
+  if is_starting or is_recalled or world.order != board.order or world.design != board.design {
+    world = World(board.order, board.design, time: world.time)
+  }
+
+  if is_starting {
+    world.knock_away_blocks()
+    step(edit world)
+  }
+}
+
+fn step(edit world: World) {
+  reading = world.step()
+  if edit @trial is some(trial) { trial.record(reading) }
+}

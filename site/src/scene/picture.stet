@@ -1,0 +1,50 @@
+// Draws the world, from back to front.
+import browser
+import gpu
+import graphics { Frame }
+import shading { black }
+import ../physics/weighing
+import ../world { World }
+import ./camera { Camera }
+import ./ground
+import ./hull
+import ./painter { Painter }
+import ./river
+import ./sky
+import ./slipway
+import ./wall
+
+pub fn draw(canvas: HTMLCanvasElement, world: World, camera: Camera) {
+  var frame = Frame.new(canvas)
+  (time, blur) = (world.time, camera.size.y / F32(frame.height))
+  specks = gpu.Buffer.of(world.seen.specks)
+  blobs = river.spread(edit frame, camera, specks)
+  frame.render_to_screen(black, (edit pass) => {
+    pass.camera = camera.for_pass()
+    pass.fill(pixel => {
+      point = pixel.position_2d()
+      if point.y > wall.top { sky.color_at(point, time) } else { wall.color_at(point) }
+    })
+
+    painter.draw(edit pass, behind_hull(world), blur)
+    hull.draw_lining(edit pass, world.design, world.seen.ship.pose)
+    river.draw(edit pass, blobs, specks, time)
+    pass.fill_with_alpha(:alpha, pixel => ground.color_at(pixel.position_2d(), blur))
+    painter.draw(edit pass, in_front(world), blur)
+  })
+}
+
+fn behind_hull(world: World) -> gpu.Buffer<painter.Shape> {
+  var brush = Painter {}
+  slipway.paint_warps(edit brush, world.seen.ship.pose.to_world(weighing.deck_of(world.design)))
+  slipway.paint_cradle(edit brush, world.design, world.cradle.pose)
+  slipway.paint_blocks(edit brush, world.since_launch else 0)
+  gpu.Buffer.of(brush.shapes)
+}
+
+fn in_front(world: World) -> gpu.Buffer<painter.Shape> {
+  var brush = Painter { pose: world.seen.ship.pose }
+  hull.paint_weights(edit brush, world.design)
+  hull.paint_plates(edit brush, world.order, world.design)
+  gpu.Buffer.of(brush.shapes)
+}
