@@ -32,3 +32,26 @@ canvas { position: absolute; z-index: -1; inset: 0; width: 100%; height: 100%; t
 .dock { grid-area: dock; display: grid; justify-items: center; gap: 8px; pointer-events: none; }
 .controls { display: flex; flex-wrap: wrap; justify-content: center; align-items: center; gap: 8px; pointer-events: auto; }
 .controls .primary { min-height: 2.6rem; font-size: 15px; font-weight: 600; }
+
+.tick { color: #6fe3a5; }
+
+.trace { grid-area: trace; justify-self: center; width: 100%; max-width: 44rem; font-variant-numeric: tabular-nums; }
+.trace p { display: flex; justify-content: space-between; gap: 1em; }
+.trace b { color: #ffd23f; }
+.trace .mark, .trace.over b { color: #ff9484; }
+.trace svg { display: block; width: 100%; height: 80px; margin-top: 4px; border-radius: 4px; }
+.trace svg * { vector-effect: non-scaling-stroke; }
+.trace rect { fill: rgb(232 72 58 / 0.5); }
+.trace line { stroke: rgb(255 255 255 / 0.25); stroke-dasharray: 3 4; }
+.trace polyline { fill: none; stroke: #ffd23f; stroke-width: 2; stroke-linejoin: round; }
+.trace .earlier { stroke: rgb(255 255 255 / 0.3); stroke-width: 1.5; }
+
+.tally { grid-area: tally; display: grid; grid-template-columns: 1fr; gap: 4px; margin: 0; font-variant-numeric: tabular-nums; }
+.tally div { display: flex; justify-content: space-between; gap: 0 1.5em; }
+.tally div:last-child { padding-top: 4px; border-top: 1px solid rgb(255 255 255 / 0.3); }
+.tally dt { color: inherit; }
+.tally dd { margin: 0; font-weight: 600; color: #7fe3e0; }
+
+.report { font-size: 15px; text-align: center; }
+.report.good { background: #17694a; }
+.report.bad { background: #93291f; }

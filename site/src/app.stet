@@ -4,6 +4,8 @@ import gpu
 import site
 import ./page/dock { Dock }
 import ./page/order_card { OrderCard }
+import ./page/roll_trace { RollTrace }
+import ./page/water_tally { WaterTally }
 import ./page/yard
 
 const config = site.Config { wasm: ["site/src/physics/launch"] }
@@ -41,6 +43,8 @@ view Page() {
       <p class="panel">"This page needs WebGPU."</p>
     } else {
       <OrderCard/>
+      if yard.trial is some(trial) { <RollTrace trial={trial} earlier={yard.earlier}/> }
+      <WaterTally tally={yard.tally}/>
       <Dock/>
     }
   </main>

@@ -1,7 +1,10 @@
 import shading { vec2 }
 import test_tabs { css, wait }
+import ./design/orders { Order }
 import ./looking { look, open_yard, wide }
+import ./physics/launch { Launch }
 import ./physics/ship { berth }
+import ./physics/trials { run_trial }
 import ./scene/slipway
 
 with test_tabs
@@ -44,4 +47,40 @@ test "choosing another order shows its terms and puts its ship on the slip" {
   tab.click("Lightship")
   expect tab.texts(css(".terms li")) == ["Tilt within 32°", "Up to 8 m wide", "At least 1 opening"]
   expect look(tab, wide, [berth.to_world(vec2(3, 3.5))])[0].is_near(0xb01e1e)
+}
+
+fn number_in(text: Str) -> F64 {
+  text.replace(",", "").replace("°", "").to_float() else panic("{text} isn't a number")
+}
+
+test "the tug's launch is traced, tallied and judged" {
+  set_time_limit(10m)
+  tab = open_yard()
+  expect tab.texts(css(".tally dt")) == ["In the basin", "Aboard", "Ashore", "All specks"]
+  expect tab.texts(css(".tally dd")) == ["5,000", "0", "0", "5,000"]
+  tab.click("Knock away the blocks")
+  expect tab.is_visible("There she goes…")
+
+  wait(18.1s)
+  expect tab.texts(css(".report.good"))
+    == ["A good launch! She floats clear, and stayed within the marked tilt."]
+  expect tab.count(css(".tick")) == 1
+
+  // The page has to show just what the same launch gives without it.
+  design = Order.tug.first_draft()
+  var launch = Launch(design, Order.tug.mass_of(design))
+  trial = run_trial(edit launch, 450)
+  expect number_in(tab.texts(css(".trace b"))[0]) == F64(trial.worst_tilt) / 10.0
+  expect tab.is_visible("Marked tilt 45°")
+  expect tab.attribute(css(".trace .roll"), "points")?.bytes.count(byte => byte == ',') == 180
+  [basin, aboard, ashore, all] =
+    tab.texts(css(".tally dd")).map(text => number_in(text)) else panic("four")
+  expect aboard == F64(launch.snapshot().tally.aboard) and aboard > 20.0
+  expect basin + aboard + ashore == 5000.0 and all == 5000.0
+
+  tab.click("Back to the slip")
+  wait(100ms)
+  expect tab.texts(css(".tally dd")) == ["5,000", "0", "0", "5,000"]
+  tab.click("Knock away the blocks")
+  expect tab.attribute(css(".trace .earlier"), "points")?.bytes.count(byte => byte == ',') == 180
 }

@@ -1,9 +1,11 @@
 // The controls along the foot of the window.
 import icons { Icon }
+import ./report { Report }
 import ./yard
 
 pub view Dock() {
   <footer class="dock">
+    if yard.trial is some(trial) { <Report trial={trial}/> }
     <div class="controls">
       if yard.is_launched {
         <button class="primary" on.click={yard.return_to_slip()}>

@@ -4,10 +4,7 @@ import ../design/orders { Order }
 import ./board
 import ./yard
 
-fn choose(order: Order) {
-  yard.return_to_slip()
-  board.take_order(order)
-}
+
 
 pub view OrderCard() {
   <header class="panel order">
@@ -17,9 +14,12 @@ pub view OrderCard() {
       aria-label="Ships"
       items={Order.all}
       selected={board.order}
-      on.select={choose(value)}
+      on.select={yard.take_order(value)}
     >
-      view label(order) { {order.title} }
+      view label(order) {
+        {order.title}
+        if yard.filled.has(order) { <span class="tick">"✓"</span> }
+      }
     </tabs.Tabs>
     <tabs.Panel id="orders">
       <p>{orders.brief(board.order)}</p>

@@ -1,10 +1,11 @@
 // The launch that's under way, and the loop that moves and draws the world.
 import browser
 import graphics
+import ../design/orders { Order }
 import ../physics/launch { step_seconds }
 import ../physics/ship { berth }
 import ../rules/ledger { Tally, speck_count }
-import ../rules/trial { Trial }
+import ../rules/trial { Reading, Trial }
 import ../scene/camera { Camera }
 import ../scene/picture
 import ../world { World }
@@ -15,14 +16,28 @@ pub var trial: Trial? = none
 pub var tally = Tally { basin: speck_count }
 pub var camera = Camera.wide(1, 0)
 
+// The last launch of this order, and the orders that have had a good one.
+pub var earlier: List<Reading> = []
+pub var filled = Set<Order>()
+
 pub live is_launched = @trial is not none
+pub live is_judging = @trial is some(trial) and trial.verdict is none
 pub live complaint = board.order.complaint(board.design)
 
 pub fn knock_away_blocks() {
   if @complaint is none { @trial = Trial(board.order.marked_tilt * 10) }
 }
 
-pub fn return_to_slip() { @trial = none }
+pub fn return_to_slip() {
+  if @trial is some(trial) { @earlier = trial.readings }
+  @trial = none
+}
+
+pub fn take_order(order: Order) {
+  if order == board.order { return }
+  (@trial, @earlier) = (none, [])
+  board.take_order(order)
+}
 
 pub fn run(canvas: HTMLCanvasElement) {
   var world = World(board.order, board.design)
@@ -71,5 +86,7 @@ fn follow_player(edit world: World) {
 
 fn step(edit world: World) {
   reading = world.step()
+  if not @is_judging { return }
   if edit @trial is some(trial) { trial.record(reading) }
+  if @trial?.verdict == :success { @filled.add(board.order) }
 }
