@@ -55,3 +55,19 @@ canvas { position: absolute; z-index: -1; inset: 0; width: 100%; height: 100%; t
 .report { font-size: 15px; text-align: center; }
 .report.good { background: #17694a; }
 .report.bad { background: #93291f; }
+
+.wet {
+  position: absolute;
+  translate: 0 -50%;
+  margin: 0;
+  padding: 3px 8px;
+  border-radius: 6px;
+  font-size: 12px;
+  line-height: 1.2;
+  white-space: nowrap;
+  color: #0a2a40;
+  background: #7ff5f0;
+  pointer-events: none;
+}
+
+.wet b { display: block; font-size: 16px; font-variant-numeric: tabular-nums; }

@@ -6,6 +6,7 @@ import ./page/dock { Dock }
 import ./page/order_card { OrderCard }
 import ./page/roll_trace { RollTrace }
 import ./page/water_tally { WaterTally }
+import ./page/wet_label { WetLabel }
 import ./page/yard
 
 const config = site.Config { wasm: ["site/src/physics/launch"] }
@@ -45,6 +46,7 @@ view Page() {
       <OrderCard/>
       if yard.trial is some(trial) { <RollTrace trial={trial} earlier={yard.earlier}/> }
       <WaterTally tally={yard.tally}/>
+      if yard.wet_mark > 0 { <WetLabel height={yard.wet_mark} camera={yard.camera}/> }
       <Dock/>
     }
   </main>

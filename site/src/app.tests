@@ -1,7 +1,9 @@
 import shading { vec2 }
-import test_tabs { css, wait }
+import test_tabs { BrowserTab, css, wait }
 import ./design/orders { Order }
-import ./looking { look, open_yard, wide }
+import ./looking { look, on_river, open_yard, wide }
+import ./physics/body { Pose }
+import ./physics/land
 import ./physics/launch { Launch }
 import ./physics/ship { berth }
 import ./physics/trials { run_trial }
@@ -53,7 +55,26 @@ fn number_in(text: Str) -> F64 {
   text.replace(",", "").replace("°", "").to_float() else panic("{text} isn't a number")
 }
 
-test "the tug's launch is traced, tallied and judged" {
+fn expect_marks(tab: BrowserTab, wet_mark: F32, ship: Pose) {
+  pivot = ship.to_world(vec2(0, 3))
+  points = [
+    land.bank_at(wet_mark) + vec2(0.7, 0),
+    land.bank_at(wet_mark + 0.4) + vec2(0.4, 0),
+    land.bank_at(wet_mark - 0.4) + vec2(0.4, 0),
+    pivot,
+    pivot + vec2(6.01, 6.01),
+    pivot + vec2(-6.01, 6.01),
+    ship.to_world(vec2(0, 11)),
+  ]
+
+  [line, dry, wet, hold, river_mark, yard_mark, pointer] =
+    look(tab, on_river, points) else panic("seven")
+  expect line.is_near(0x7ff5f0) and dry.r > 185 and wet.r < 150
+  expect hold.is_lining() and pointer.is_near(0xffd23f)
+  expect river_mark.is_near(0xe8302a) and yard_mark.is_near(0xe8302a)
+}
+
+test "the tug's launch is traced, tallied, marked and judged" {
   set_time_limit(10m)
   tab = open_yard()
   expect tab.texts(css(".tally dt")) == ["In the basin", "Aboard", "Ashore", "All specks"]
@@ -77,6 +98,10 @@ test "the tug's launch is traced, tallied and judged" {
     tab.texts(css(".tally dd")).map(text => number_in(text)) else panic("four")
   expect aboard == F64(launch.snapshot().tally.aboard) and aboard > 20.0
   expect basin + aboard + ashore == 5000.0 and all == 5000.0
+
+  wet_mark = F32(trial.wet_mark) / 100
+  expect tab.texts(css(".wet b")) == ["{wet_mark.to_fixed(2)} m"]
+  expect_marks(tab, wet_mark, launch.snapshot().ship.pose)
 
   tab.click("Back to the slip")
   wait(100ms)

@@ -6,13 +6,14 @@ import ./physics/launch { Launch, Snapshot, step_seconds }
 import ./rules/trial { Reading }
 import ./scene/slipway
 
-// `since_launch` is none while she's on the blocks.
+// `since_launch` is none while she's on the blocks. `high_water` is the highest that each swell has been.
 pub type World {
   launch: Launch,
   pub readonly order: Order,
   pub readonly design: Design,
   pub readonly seen: Snapshot,
   pub readonly cradle: Body,
+  pub readonly high_water: List<F32>,
   pub readonly since_launch: F32? = none,
   pub readonly time: F32,
 }
@@ -21,7 +22,8 @@ pub type World {
 pub fn World.new(order: Order, design: Design, time: F32 = 0) -> World {
   launch = Launch(design, order.mass_of(design))
   seen = launch.snapshot()
-  World { launch, order, design, cradle: seen.ship, seen, time }
+  high_water = List.filled(seen.swells.size, F32(0))
+  World { launch, order, design, cradle: seen.ship, seen, high_water, time }
 }
 
 pub fn World.knock_away_blocks(edit self) {
@@ -36,5 +38,6 @@ pub fn World.animate(edit self, seconds: F32) {
   @seen = @launch.snapshot()
   @time += seconds
   @since_launch = @since_launch.map(since => since + seconds)
+  for k, swell in @seen.swells { @high_water[k] = max(@high_water[k], swell.height) }
   if @seen.is_on_cradle { @cradle = @seen.ship } else { slipway.sink_cradle(edit @cradle, seconds) }
 }

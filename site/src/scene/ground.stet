@@ -10,7 +10,8 @@ const bedrock = srgb(0x2e2029)
 const sand = srgb(0xcfa968)
 const concrete = srgb(0xcfc4b2)
 const brick = srgb(0xa8503a)
-const paving = srgb(0xeadcc0)
+pub const paving = srgb(0xeadcc0)
+const wet_tint = srgb(0x97a3b5)
 const grass = srgb(0x74a83c)
 
 // A random number for each square of a grid.
@@ -23,6 +24,9 @@ pub fn masonry(point: Vec2, size: Vec2) -> F32 {
   (0.86 + pick(at) * 0.2) * (0.68 + 0.32 * smoothstep(0, 0.05, min(inset.x, inset.y)))
 }
 
+// `depth` is how far below the highest water the stone has been.
+pub fn wetted(stone: Rgb, depth: F32) -> Rgb { stone.mix(stone * wet_tint, smoothstep(-0.03, 0.03, depth)) }
+
 fn earth(point: Vec2) -> Rgb {
   layer = point.y * 0.6 + noise(vec2(point.x * 0.11 + 50, point.y * 0.2 + 50)) * 1.5
   soil = clay.mix(loam, pick(vec2(3, layer))) * (0.94 + noise(point * 5 + 900) * 0.12)
@@ -34,12 +38,12 @@ fn earth(point: Vec2) -> Rgb {
 }
 
 // What the ground is faced with here, and how thickly.
-fn facing(point: Vec2) -> (Rgb, F32) {
+fn facing(point: Vec2, wet_mark: F32) -> (Rgb, F32) {
   if point.x > land.crest.x { return (grass, 0.35 + noise(vec2(point.x * 3, 0)) * 0.2) }
-  if point.x > land.bank_foot.x {
+  if point.x > land.bank_foot.x and point.y > land.bed_level {
     up_bank = (land.crest - land.bank_knee).normalize_or_zero()
     along = (point - land.crest).rotate(vec2(up_bank.x, -up_bank.y))
-    return (paving * masonry(along, vec2(0.8, 0.5)), 1)
+    return (wetted(paving * masonry(along, vec2(0.8, 0.5)), wet_mark - point.y), 1)
   }
 
   if point.x > 0 or point.y < land.bed_level {
@@ -54,11 +58,11 @@ fn facing(point: Vec2) -> (Rgb, F32) {
 }
 
 // `blur` is the size of a pixel.
-pub fn color_at(point: Vec2, blur: F32) -> Rgba {
+pub fn color_at(point: Vec2, wet_mark: F32, blur: F32) -> Rgba {
   if point.y > land.crest.y + blur { return transparent }
   depth = -land.distance(point)
   if depth < -blur { return transparent }
-  (face, thickness) = facing(point)
+  (face, thickness) = facing(point, wet_mark)
   shadow = 1 - 0.35 * smoothstep(0.5, 0, abs(depth - thickness))
   color = face.mix(earth(point) * shadow, smoothstep(-blur, blur, depth - thickness))
   color.with_alpha(smoothstep(-blur, blur * 0.5, depth))

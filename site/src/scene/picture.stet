@@ -8,29 +8,32 @@ import ../world { World }
 import ./camera { Camera }
 import ./ground
 import ./hull
+import ./marks
 import ./painter { Painter }
 import ./river
 import ./sky
 import ./slipway
 import ./wall
 
-pub fn draw(canvas: HTMLCanvasElement, world: World, camera: Camera) {
+pub fn draw(canvas: HTMLCanvasElement, world: World, camera: Camera, wet_mark: F32) {
   var frame = Frame.new(canvas)
   (time, blur) = (world.time, camera.size.y / F32(frame.height))
   specks = gpu.Buffer.of(world.seen.specks)
+  high_water = gpu.Buffer.of(world.high_water)
   blobs = river.spread(edit frame, camera, specks)
   frame.render_to_screen(black, (edit pass) => {
     pass.camera = camera.for_pass()
     pass.fill(pixel => {
       point = pixel.position_2d()
-      if point.y > wall.top { sky.color_at(point, time) } else { wall.color_at(point) }
+      tide_line = wall.tide_line_at(high_water.items(), point.x)
+      wall.color_at(point, tide_line, wet_mark) else sky.color_at(point, time)
     })
 
     painter.draw(edit pass, behind_hull(world), blur)
     hull.draw_lining(edit pass, world.design, world.seen.ship.pose)
     river.draw(edit pass, blobs, specks, time)
-    pass.fill_with_alpha(:alpha, pixel => ground.color_at(pixel.position_2d(), blur))
-    painter.draw(edit pass, in_front(world), blur)
+    pass.fill_with_alpha(:alpha, pixel => ground.color_at(pixel.position_2d(), wet_mark, blur))
+    painter.draw(edit pass, in_front(world, wet_mark), blur)
   })
 }
 
@@ -42,9 +45,14 @@ fn behind_hull(world: World) -> gpu.Buffer<painter.Shape> {
   gpu.Buffer.of(brush.shapes)
 }
 
-fn in_front(world: World) -> gpu.Buffer<painter.Shape> {
+fn in_front(world: World, wet_mark: F32) -> gpu.Buffer<painter.Shape> {
   var brush = Painter { pose: world.seen.ship.pose }
   hull.paint_weights(edit brush, world.design)
   hull.paint_plates(edit brush, world.order, world.design)
+  if world.since_launch is some(since) {
+    marks.paint_tilt_dial(edit brush, world.seen.ship, world.order.marked_tilt, since)
+  }
+
+  if wet_mark > 0 { marks.paint_wet_mark(edit brush, wet_mark) }
   gpu.Buffer.of(brush.shapes)
 }

@@ -1,14 +1,14 @@
 // The arcaded wall at the far end of the basin, against which the wave is seen.
 import shading { Rgb, Vec2, abs, modulo, noise, smoothstep, srgb, vec2 }
 import ../physics/land
-import ./ground { masonry }
+import ./ground { masonry, wetted }
 
 pub const top: F32 = 4
 const bay: F32 = 5
 
 const sandstone = srgb(0xd3a988)
 const shade = srgb(0x96777f)
-const weed = srgb(0x2f5550)
+const weed = srgb(0x3a7080)
 const near_field = srgb(0x9cb457)
 const far_field = srgb(0xe0cd82)
 
@@ -21,14 +21,35 @@ fn arcade(point: Vec2) -> Rgb {
   if is_trim { stone * 1.25 } else { stone }
 }
 
-// Beyond the far bank, fields take the wall's place.
-pub fn color_at(point: Vec2) -> Rgb {
+// The far bank curves away behind the cut, and shows its paved face, with a line for each meter.
+fn bank_face(point: Vec2) -> Rgb {
+  line = smoothstep(0.44, 0.47, abs(modulo(point.y, 1) - 0.5))
+  (ground.paving * (0.35 + 0.45 * masonry(point, vec2(0.7, 0.25)))).mix(shading.white, line)
+}
+
+// `tide_line` is the highest that the water has stood against the wall here.
+pub fn color_at(point: Vec2, tide_line: F32, wet_mark: F32) -> Rgb? {
+  is_bank = land.bank_at(point.y).x - 2.5 < point.x < land.crest_back.x
+  if point.y > (if is_bank { land.crest.y } else { top }) { return none }
+
+  // Beyond the far bank, fields take the wall's place.
   if point.x > land.crest_back.x {
-    return near_field.mix(
-      far_field,
-      smoothstep(2, 4.6, point.y + noise(point * vec2(0.1, 5)) * 0.8),
-    )
+    return near_field.mix(far_field, smoothstep(2, 4.6, point.y + noise(point * vec2(0.1, 5)) * 0.8))
   }
 
-  arcade(point).mix(weed, smoothstep(0.3, -0.3, point.y + noise(point * vec2(4, 1) + 90) * 0.3))
+  ragged = noise(point * vec2(4, 1) + 90) * 0.3
+  stone = if is_bank {
+    wetted(bank_face(point), wet_mark - point.y)
+  } else {
+    wetted(arcade(point), tide_line - point.y + ragged - 0.15)
+  }
+
+  stone.mix(stone * weed, smoothstep(0.3, -0.3, point.y + ragged))
+}
+
+// `heights` has one for the middle of each meter of the basin. This blends them for any place.
+pub fn tide_line_at(heights: [F32], x: F32) -> F32 {
+  left = (x - 0.5).to_int_clamped(0, 100)
+  here = heights.get(left) else 0
+  shading.mix(here, heights.get(left + 1) else here, shading.saturate(x - 0.5 - F32(left))) + min(x, 0) * 0.3
 }
