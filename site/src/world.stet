@@ -6,7 +6,8 @@ import ./physics/launch { Launch, Snapshot, step_seconds }
 import ./rules/trial { Reading }
 import ./scene/slipway
 
-// `since_launch` is none while she's on the blocks. `high_water` is the highest that each swell has been.
+// `since_launch` is none while she's on the blocks. `high_water` is the highest that each swell has
+// been.
 pub type World {
   launch: Launch,
   pub readonly order: Order,

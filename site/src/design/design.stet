@@ -45,6 +45,20 @@ pub fn is_hull(outline: [Peg]) -> Bool {
   shape.area() >= least_area and shape.is_simple()
 }
 
+// A whole outline, from the corners of one side.
+pub fn symmetric(side: [Peg]) -> List<Peg> {
+  without_repeats(side + side.reversed().map(corner => corner.mirrored()))
+}
+
+pub fn without_repeats(outline: [Peg]) -> List<Peg> {
+  var kept = List<Peg>()
+  for k, corner in outline {
+    if corner != outline[(k + 1) % outline.size] { kept.push(corner) }
+  }
+
+  kept
+}
+
 pub fn Design.hull(self) -> Polygon { Polygon.through(@outline.map(corner => corner.at())) }
 
 pub fn Design.opening_centers(self) -> List<Vec2> {

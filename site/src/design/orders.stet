@@ -3,7 +3,7 @@
 import shading { vec2 }
 import ../physics/body { Mass }
 import ../physics/weighing { Load }
-import ./design { Design, Peg, Wall, peg }
+import ./design { Design, Wall, peg, symmetric }
 
 // `marked_tilt` is in degrees, and `widest` is in meters.
 pub table Order | title: Str   | marked_tilt: Size | widest: Size | least_openings: Size {
@@ -45,11 +45,6 @@ pub fn Order.complaint(self, design: Design) -> Text? {
   }
 
   none
-}
-
-// `side` runs from the keel up to the deck.
-fn symmetric(side: [Peg]) -> List<Peg> {
-  side + side.reversed().filter(corner => corner.column != 0).map(corner => corner.mirrored())
 }
 
 pub fn Order.first_draft(self) -> Design {

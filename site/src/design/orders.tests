@@ -1,6 +1,7 @@
 import ../physics/launch { Launch }
 import ../physics/trials { run_trial }
 import ../rules/trial { Verdict }
+import ./design { Peg }
 import ./samples { box }
 
 fn verdict_on(order: Order, design: Design) -> Verdict? {

@@ -4,8 +4,6 @@ import ../design/orders { Order }
 import ./board
 import ./yard
 
-
-
 pub view OrderCard() {
   <header class="panel order">
     <h1>"Sideways Down the Slip"</h1>

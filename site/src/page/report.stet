@@ -19,8 +19,12 @@ table finding(verdict: Verdict) -> Str {
 }
 
 pub view Report(trial: Trial) {
-  <p class="panel report" role="status" class.good={trial.verdict == :success}
-    class.bad={trial.verdict is some(verdict) and verdict != :success}>
+  <p
+    class="panel report"
+    role="status"
+    class.good={trial.verdict == :success}
+    class.bad={trial.verdict is some(verdict) and verdict != :success}
+  >
     if trial.verdict is some(verdict) {
       {finding(verdict)}
     } else {

@@ -30,7 +30,12 @@ pub view RollTrace(trial: Trial, earlier: [Reading]) {
       <span>"Worst roll " <b>{degrees(trial.worst_tilt)}</b></span>
       <span class="mark">"Marked tilt {trial.marked_tilt / 10}°"</span>
     </p>
-    <svg viewBox="0 0 {width} 100" preserveAspectRatio="none" role="img" aria-label="Her roll over time">
+    <svg
+      viewBox="0 0 {width} 100"
+      preserveAspectRatio="none"
+      role="img"
+      aria-label="Her roll over time"
+    >
       <rect x="0" y="0" width={width} height={@margin}/>
       <rect x="0" y={100.0 - @margin} width={width} height={@margin}/>
       <line x1="0" y1="50" x2={width} y2="50"/>

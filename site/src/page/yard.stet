@@ -25,7 +25,11 @@ pub live is_judging = @trial is some(trial) and trial.verdict is none
 pub live complaint = board.order.complaint(board.design)
 
 // This is in meters. The ripples of the resting river don't count as a wave.
-pub live wet_mark: F32 = if @trial is some(trial) and trial.wet_mark > 20 { F32(trial.wet_mark) / 100 } else { 0 }
+pub live wet_mark: F32 = if @trial is some(trial) and trial.wet_mark > 20 {
+  F32(trial.wet_mark) / 100
+} else {
+  0
+}
 
 pub fn knock_away_blocks() {
   if @complaint is none { @trial = Trial(board.order.marked_tilt * 10) }

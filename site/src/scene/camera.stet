@@ -3,8 +3,6 @@ import shading { Camera2d, Vec2, clamp, mix, smoothstep, vec2 }
 
 pub data Camera { center: Vec2, size: Vec2 }
 
-
-
 // The whole yard, closing in on the river as the ship slides down to it. A narrow window shows just
 // the part around the ship. `aspect` is the window's width over its height.
 pub fn Camera.wide(aspect: F32, ship_x: F32) -> Camera {

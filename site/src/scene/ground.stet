@@ -25,7 +25,9 @@ pub fn masonry(point: Vec2, size: Vec2) -> F32 {
 }
 
 // `depth` is how far below the highest water the stone has been.
-pub fn wetted(stone: Rgb, depth: F32) -> Rgb { stone.mix(stone * wet_tint, smoothstep(-0.03, 0.03, depth)) }
+pub fn wetted(stone: Rgb, depth: F32) -> Rgb {
+  stone.mix(stone * wet_tint, smoothstep(-0.03, 0.03, depth))
+}
 
 fn earth(point: Vec2) -> Rgb {
   layer = point.y * 0.6 + noise(vec2(point.x * 0.11 + 50, point.y * 0.2 + 50)) * 1.5

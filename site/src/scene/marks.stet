@@ -19,13 +19,24 @@ pub fn paint_tilt_dial(edit painter: Painter, ship: Body, marked: Int, since_lau
   painter.opacity = saturate(since_launch - 2)
   for degrees in -marked..marked {
     painter.line(on_dial(degrees), on_dial(degrees + 1), 0.07, 0xffffff)
-    if degrees % 10 == 0 { painter.line(on_dial(degrees), on_dial(degrees, 0.3), 0.07, 0xffffff) }
+    if degrees % 10 == 0 {
+      painter.line(on_dial(degrees), on_dial(degrees, 0.3), 0.07, 0xffffff)
+    }
   }
 
-  for end in [-marked, marked] { painter.line(on_dial(end, -0.5), on_dial(end, 0.5), 0.26, 0xe8302a) }
+  for end in [-marked, marked] {
+    painter.line(on_dial(end, -0.5), on_dial(end, 0.5), 0.26, 0xe8302a)
+  }
 
   painter.pose = Pose { origin: pivot, turn: ship.pose.turn }
-  painter.quad(on_dial(0, -0.1), on_dial(-2, -0.7), on_dial(2, -0.7), on_dial(0, -0.1), 0x17263c, radius: 0.06)
+  painter.quad(
+    on_dial(0, -0.1),
+    on_dial(-2, -0.7),
+    on_dial(2, -0.7),
+    on_dial(0, -0.1),
+    0x17263c,
+    radius: 0.06,
+  )
   painter.triangle(on_dial(0, -0.1), on_dial(-2, -0.7), on_dial(2, -0.7), 0xffd23f)
   painter.opacity = 1
 }

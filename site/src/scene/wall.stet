@@ -34,7 +34,10 @@ pub fn color_at(point: Vec2, tide_line: F32, wet_mark: F32) -> Rgb? {
 
   // Beyond the far bank, fields take the wall's place.
   if point.x > land.crest_back.x {
-    return near_field.mix(far_field, smoothstep(2, 4.6, point.y + noise(point * vec2(0.1, 5)) * 0.8))
+    return near_field.mix(
+      far_field,
+      smoothstep(2, 4.6, point.y + noise(point * vec2(0.1, 5)) * 0.8),
+    )
   }
 
   ragged = noise(point * vec2(4, 1) + 90) * 0.3
@@ -51,5 +54,6 @@ pub fn color_at(point: Vec2, tide_line: F32, wet_mark: F32) -> Rgb? {
 pub fn tide_line_at(heights: [F32], x: F32) -> F32 {
   left = (x - 0.5).to_int_clamped(0, 100)
   here = heights.get(left) else 0
-  shading.mix(here, heights.get(left + 1) else here, shading.saturate(x - 0.5 - F32(left))) + min(x, 0) * 0.3
+  shading.mix(here, heights.get(left + 1) else here, shading.saturate(x - 0.5 - F32(left)))
+    + min(x, 0) * 0.3
 }
