@@ -1,0 +1,48 @@
+import ./design { peg }
+import ./orders { Order }
+import ./samples { box, stroke }
+
+test "dragging a corner moves its twin only with the mirror" {
+  drag = stroke([(4.1, 0.1), (2, 0)])
+  expect Tool.reshape.applied(box(), drag, true).outline[..2] == [peg(-4, 0), peg(4, 0)]
+  expect Tool.reshape.applied(box(), drag, false).outline[..2] == [peg(-8, 0), peg(4, 0)]
+}
+
+test "a corner can be pulled out of a plate, and goes if it's dropped on its neighbor" {
+  bulged = Tool.reshape.applied(box(), stroke([(4, 2), (5, 2)]), false)
+  expect bulged.outline == [peg(-8, 0), peg(8, 0), peg(10, 4), peg(8, 8), peg(-8, 8)]
+  expect Tool.reshape.applied(bulged, stroke([(5, 2), (4, 4)]), false) == box()
+}
+
+test "a corner stops short of tangling the hull" {
+  dented = Tool.reshape.applied(box(), stroke([(4, 2), (-6, 2)]), false)
+  expect dented.outline[2] == peg(-7, 4)
+}
+
+test "walls, openings and weights are added in pairs, and rubbed out again" {
+  (tool, drag) = each(
+    (Tool.wall, stroke([(2, 0), (2, 5)])),
+    (Tool.opening, stroke([(2, 4.2)])),
+    (Tool.weight, stroke([(2, 1)])),
+  )
+
+  added = tool.applied(box(), drag, true)
+  placed = added.walls.map(wall => wall.from) + added.openings + added.weights
+  expect placed.map(at => at.column) == [4, -4]
+  expect Tool.erase.applied(added, drag, true) == box()
+  expect Tool.erase.applied(added, stroke([(0, 2)]), true) == added
+}
+
+data Scribble { tool: Tool, is_mirrored: Bool, points: [(i8, i8); 4] }
+
+test "no scribbling, on the board or off it, spoils the design" (scribbles: [Scribble; 5]) {
+  var drawn = box()
+  for scribble in scribbles {
+    path = stroke(scribble.points.map(((x, y)) => (F32(x) / 16, F32(y) / 24 + 3)))
+    drawn = scribble.tool.applied(drawn, path, scribble.is_mirrored)
+    expect is_hull(drawn.outline)
+    expect drawn.weights.all(weight => drawn.hull().contains(weight.at()))
+    expect Order.yacht.mass_of(drawn).inertia > 0
+    expect Set.of(drawn.openings).size == drawn.openings.size
+  }
+}
