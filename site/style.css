@@ -71,3 +71,11 @@ canvas { position: absolute; z-index: -1; inset: 0; width: 100%; height: 100%; t
 }
 
 .wet b { display: block; font-size: 16px; font-variant-numeric: tabular-nums; }
+
+canvas.drawing { cursor: crosshair; }
+.hint { margin: 0; padding: 3px 12px; border-radius: 1em; text-align: center; color: #fdf4e0; background: rgb(46 32 41 / 0.8); }
+.hint b { color: #ff9484; }
+.tools { display: flex; gap: 2px; padding: 4px; }
+.tools button { flex-direction: column; gap: 3px; height: auto; padding: 6px 9px; font-size: 12px; color: inherit; }
+.tools button[aria-pressed=true] { color: #0a2a40; background: #7fe3e0; }
+.toasts { --toasts-inset: auto 1rem 9rem auto; }

@@ -2,8 +2,11 @@
 import browser
 import gpu
 import site
+import widgets/toasts
+import ./page/board
 import ./page/dock { Dock }
 import ./page/order_card { OrderCard }
+import ./page/pointer
 import ./page/roll_trace { RollTrace }
 import ./page/water_tally { WaterTally }
 import ./page/wet_label { WetLabel }
@@ -38,7 +41,12 @@ view Page() {
     <canvas
       role="img"
       aria-label="A ship in cross section, at a slipway on a narrow river"
+      class.drawing={board.tool is not none}
       on.mount={@screen = element}
+      on.pointerdown={pointer.press(event)}
+      on.pointermove={pointer.move(event)}
+      on.pointerup={pointer.release(event)}
+      on.pointercancel={pointer.cancel(event)}
     ></canvas>
     if @has_gpu == false {
       <p class="panel">"This page needs WebGPU."</p>
@@ -49,5 +57,6 @@ view Page() {
       if yard.wet_mark > 0 { <WetLabel height={yard.wet_mark} camera={yard.camera}/> }
       <Dock/>
     }
+    <toasts.ToastList/>
   </main>
 }

@@ -1,7 +1,7 @@
-import shading { vec2 }
+import shading { Vec2, vec2 }
 import test_tabs { BrowserTab, css, wait }
 import ./design/orders { Order }
-import ./looking { look, on_river, open_yard, wide }
+import ./looking { Color, close_up, drag, look, on_river, open_yard, wide }
 import ./physics/body { Pose }
 import ./physics/land
 import ./physics/launch { Launch }
@@ -108,4 +108,57 @@ test "the tug's launch is traced, tallied, marked and judged" {
   expect tab.texts(css(".tally dd")) == ["5,000", "0", "0", "5,000"]
   tab.click("Knock away the blocks")
   expect tab.attribute(css(".trace .earlier"), "points")?.bytes.count(byte => byte == ',') == 180
+}
+
+fn look_at_board(tab: BrowserTab, points: [Vec2]) -> List<Color> {
+  look(tab, close_up, points.map(point => berth.to_world(point)))
+}
+
+fn use_tool(tab: BrowserTab, title: Str, points: [Vec2]) {
+  tab.click(title)
+  wait(1.2s)
+  drag(tab, close_up, points.map(point => berth.to_world(point)))
+}
+
+test "a hull is drawn, fitted out and reshaped on the board" {
+  set_time_limit(5m)
+  tab = open_yard()
+  use_tool(tab, "Draw hull", [vec2(0, 0), vec2(3, 0), vec2(3, 6)])
+  [chalk, sheet] = look_at_board(tab, [vec2(3, 5.5), vec2(4.75, 6.25)]) else panic("two")
+  expect chalk.is_near(0xff7a2e) and sheet.b > sheet.r + 80
+  tab.pointer_up()
+
+  use_tool(tab, "Wall", [vec2(1.5, 0), vec2(1.5, 7)])
+  tab.pointer_up()
+  use_tool(tab, "Weight", [vec2(2.5, 1), vec2(2.5, 3)])
+  tab.pointer_up()
+  tab.click("Mirror")
+  use_tool(tab, "Reshape", [vec2(3, 0), vec2(4.5, 0)])
+  tab.pointer_up()
+
+  points = [vec2(-3, 2), vec2(-1.5, 3), vec2(-2.5, 1.95), vec2(4.5, 0), vec2(-4.25, 0.25)]
+  [side, wall, weight, handle, beside] = look_at_board(tab, points) else panic("five")
+  expect side.is_near(0x17263c) and wall.is_near(0xd2552e) and weight.is_near(0x454b59)
+  expect handle.is_near(0x2f7fd0) and beside.b > beside.r + 80
+
+  for _ in 0..3 { tab.click("Undo") }
+  expect look_at_board(tab, points)[1].is_lining()
+}
+
+test "she can't be launched until the owner's terms are met" {
+  set_time_limit(5m)
+  tab = open_yard()
+  use_tool(tab, "Erase", [vec2(3.5, 4.5)])
+  tab.pointer_up()
+  expect tab.texts(css(".hint b")) == ["She needs 2 more openings."]
+  tab.click("Ferry")
+  expect not tab.is_disabled("Knock away the blocks")
+  tab.click("Tug")
+  expect tab.is_disabled("Knock away the blocks")
+  tab.click("Reset")
+  expect not tab.is_disabled("Knock away the blocks")
+
+  use_tool(tab, "Draw hull", [vec2(1, 1)])
+  tab.pointer_up()
+  expect tab.is_visible("That's too small or too tangled for a hull. Try a big U.")
 }

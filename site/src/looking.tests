@@ -1,6 +1,7 @@
 // Helpers for the tests that look at the page.
 import shading { Vec2 }
 import test_tabs { BrowserTab, css, open_blank_tab, wait }
+import ./physics/ship { berth }
 import ./scene/camera { Camera }
 
 const width = 960
@@ -8,6 +9,8 @@ const height = 540
 pub const aspect = F32(width) / F32(height)
 pub const wide = Camera.wide(aspect, -9)
 pub const on_river = Camera.wide(aspect, 12)
+
+pub const close_up = Camera.close(aspect, berth.origin)
 
 pub data Color { r: Int, g: Int, b: Int }
 
@@ -30,6 +33,15 @@ pub fn open_yard() -> BrowserTab {
   tab.set_frame_rate(20)
   wait(200ms)
   tab
+}
+
+// Presses at the first of these points of the world, and moves through the rest without letting go.
+pub fn drag(tab: BrowserTab, camera: Camera, points: [Vec2]) {
+  for k, point in points {
+    place = camera.to_window(point)
+    tab.point_at(css("canvas"), F64(place.x) * width, F64(place.y) * height)
+    if k == 0 { tab.pointer_down() }
+  }
 }
 
 // Draws a frame, and returns its colors at these points of the world.

@@ -37,7 +37,7 @@ fn fuller_side(stroke: [Vec2]) -> List<Vec2> {
 
   crosses_over = stroke.any(point => point.x < -1) and stroke.any(point => point.x > 1)
   if crosses_over and stretches.size % 2 == 1 {
-    stretches[0] = stretches[stretches.size - 1] + stretches[0]
+    stretches.push(stretches[stretches.size - 1] + stretches[0])
   }
 
   stretches.max_by(stretch => stretch.size) else []

@@ -1,25 +1,70 @@
 // The controls along the foot of the window.
 import icons { Icon }
+import ../design/tools { Tool }
+import ./board
 import ./report { Report }
 import ./yard
 
 pub view Dock() {
   <footer class="dock">
-    if yard.trial is some(trial) { <Report trial={trial}/> }
+    if yard.trial is some(trial) { <Report trial={trial}/> } else { <Hint/> }
     <div class="controls">
-      if yard.is_launched {
-        <button class="primary" on.click={yard.return_to_slip()}>
+      if not yard.is_launched { <Tools/> }
+      <button
+        class="primary"
+        disabled={yard.complaint is not none}
+        on.click={yard.launch_or_return()}
+      >
+        if yard.is_launched {
           <Icon name={icons.rotate_ccw}/>"Back to the slip"
-        </button>
-      } else {
-        <button
-          class="primary"
-          disabled={yard.complaint is not none}
-          on.click={yard.knock_away_blocks()}
-        >
+        } else {
           <Icon name={icons.hammer}/>"Knock away the blocks"
-        </button>
-      }
+        }
+      </button>
     </div>
   </footer>
+}
+
+view Hint() {
+  <p class="hint" role="status">
+    if yard.complaint is some(complaint) { <b>"{complaint} "</b> }
+    {board.tool?.hint else "Pick up a tool to work on her, or send her down as she is."}
+  </p>
+}
+
+view Tools() {
+  <div class="panel tools" role="group" aria-label="Tools">
+    for tool in Tool.all {
+      <button
+        class="ghost"
+        aria-pressed={board.tool == tool}
+        on.click={board.pick_up(if board.tool == tool { none } else { tool })}
+      >
+        <ToolIcon tool={tool}/>{tool.title}
+      </button>
+    }
+  </div>
+  <div class="panel tools">
+    <button class="ghost" aria-pressed={board.is_mirrored} on.click={board.toggle_mirror()}>
+      <Icon name={icons.flip_horizontal_2}/>"Mirror"
+    </button>
+    <button class="ghost" disabled={not board.history.can_undo()} on.click={board.step_back()}>
+      <Icon name={icons.undo_2}/>"Undo"
+    </button>
+    <button class="ghost" disabled={not board.history.can_redo()} on.click={board.step_forward()}>
+      <Icon name={icons.redo_2}/>"Redo"
+    </button>
+    <button class="ghost" on.click={board.start_over()}><Icon name={icons.file}/>"Reset"</button>
+  </div>
+}
+
+view ToolIcon(tool: Tool) {
+  match tool {
+    :outline => <Icon name={icons.pencil}/>
+    :reshape => <Icon name={icons.move}/>
+    :wall => <Icon name={icons.columns_2}/>
+    :opening => <Icon name={icons.scissors}/>
+    :weight => <Icon name={icons.weight}/>
+    :erase => <Icon name={icons.eraser}/>
+  }
 }

@@ -32,10 +32,16 @@ pub live wet_mark: F32 = if @trial is some(trial) and trial.wet_mark > 20 {
 }
 
 pub fn knock_away_blocks() {
-  if @complaint is none { @trial = Trial(board.order.marked_tilt * 10) }
+  if @complaint is not none { return }
+  board.pick_up(none)
+  @trial = Trial(board.order.marked_tilt * 10)
 }
 
-pub fn return_to_slip() {
+pub fn launch_or_return() {
+  if @is_launched { return_to_slip() } else { knock_away_blocks() }
+}
+
+fn return_to_slip() {
   if @trial is some(trial) { @earlier = trial.readings }
   @trial = none
 }
@@ -66,8 +72,16 @@ pub fn run(canvas: HTMLCanvasElement) {
 
     world.animate(seconds)
     @tally = world.seen.tally
-    @camera = @camera.toward(Camera.wide(fit(canvas), world.seen.ship.center().x), seconds)
-    picture.draw(canvas, world, @camera, @wet_mark)
+    @camera = @camera.toward(framing(world, fit(canvas)), seconds)
+    picture.draw(canvas, world, board.draft, @camera, @wet_mark)
+  }
+}
+
+fn framing(world: World, aspect: F32) -> Camera {
+  if board.tool is none {
+    Camera.wide(aspect, world.seen.ship.pose.origin.x)
+  } else {
+    Camera.close(aspect, berth.origin)
   }
 }
 

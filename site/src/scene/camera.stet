@@ -14,6 +14,12 @@ pub fn Camera.wide(aspect: F32, ship_x: F32) -> Camera {
   Camera { center: vec2(x, mix(5.5, 3.5, afloat)), size: vec2(height * aspect, height) }
 }
 
+// The drawing board, whose foot is at `keel`.
+pub fn Camera.close(aspect: F32, keel: Vec2) -> Camera {
+  height = max(13.5 / aspect, 17)
+  Camera { center: keel + vec2(0, 3.8), size: vec2(height * aspect, height) }
+}
+
 // A place in the window runs from (0, 0) at its top left to (1, 1).
 pub fn Camera.to_world(self, place: Vec2) -> Vec2 {
   @center + (place - 0.5) * vec2(@size.x, -@size.y)

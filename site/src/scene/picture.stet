@@ -5,6 +5,7 @@ import graphics { Frame }
 import shading { black }
 import ../physics/weighing
 import ../world { World }
+import ./blueprint { Draft }
 import ./camera { Camera }
 import ./ground
 import ./hull
@@ -15,7 +16,7 @@ import ./sky
 import ./slipway
 import ./wall
 
-pub fn draw(canvas: HTMLCanvasElement, world: World, camera: Camera, wet_mark: F32) {
+pub fn draw(canvas: HTMLCanvasElement, world: World, draft: Draft, camera: Camera, wet_mark: F32) {
   var frame = Frame.new(canvas)
   (time, blur) = (world.time, camera.size.y / F32(frame.height))
   specks = gpu.Buffer.of(world.seen.specks)
@@ -29,26 +30,28 @@ pub fn draw(canvas: HTMLCanvasElement, world: World, camera: Camera, wet_mark: F
       wall.color_at(point, tide_line, wet_mark) else sky.color_at(point, time)
     })
 
-    painter.draw(edit pass, behind_hull(world), blur)
-    hull.draw_lining(edit pass, world.design, world.seen.ship.pose)
+    if draft.tool is not none { blueprint.draw_sheet(edit pass, world.order, blur) }
+    painter.draw(edit pass, behind_hull(world, draft), blur)
+    hull.draw_lining(edit pass, draft.design, world.seen.ship.pose)
     river.draw(edit pass, blobs, specks, time)
     pass.fill_with_alpha(:alpha, pixel => ground.color_at(pixel.position_2d(), wet_mark, blur))
-    painter.draw(edit pass, in_front(world, wet_mark), blur)
+    painter.draw(edit pass, in_front(world, draft, wet_mark), blur)
   })
 }
 
-fn behind_hull(world: World) -> gpu.Buffer<painter.Shape> {
+fn behind_hull(world: World, draft: Draft) -> gpu.Buffer<painter.Shape> {
   var brush = Painter {}
-  slipway.paint_warps(edit brush, world.seen.ship.pose.to_world(weighing.deck_of(world.design)))
-  slipway.paint_cradle(edit brush, world.design, world.cradle.pose)
+  slipway.paint_warps(edit brush, world.seen.ship.pose.to_world(weighing.deck_of(draft.design)))
+  slipway.paint_cradle(edit brush, draft.design, world.cradle.pose)
   slipway.paint_blocks(edit brush, world.since_launch else 0)
   gpu.Buffer.of(brush.shapes)
 }
 
-fn in_front(world: World, wet_mark: F32) -> gpu.Buffer<painter.Shape> {
+fn in_front(world: World, draft: Draft, wet_mark: F32) -> gpu.Buffer<painter.Shape> {
   var brush = Painter { pose: world.seen.ship.pose }
-  hull.paint_weights(edit brush, world.design)
-  hull.paint_plates(edit brush, world.order, world.design)
+  hull.paint_weights(edit brush, draft.design)
+  hull.paint_plates(edit brush, world.order, draft.design)
+  if draft.tool is not none { blueprint.paint_marks(edit brush, draft) }
   if world.since_launch is some(since) {
     marks.paint_tilt_dial(edit brush, world.seen.ship, world.order.marked_tilt, since)
   }

@@ -1,0 +1,45 @@
+// What the mouse or a finger does on the canvas.
+import shading { Vec2, vec2 }
+import ../physics/ship { berth }
+import ../scene/slipway
+import ./board
+import ./yard
+
+// This is the pointer that's held down. A second finger is ignored.
+var held: Int? = none
+
+fn point_of(event: PointerEvent) -> Vec2 {
+  yard.camera.to_world(
+    vec2(F32(event.x / max(event.width, 1.0)), F32(event.y / max(event.height, 1.0)))
+  )
+}
+
+pub fn press(event: PointerEvent) {
+  if event.button != 0 or (@held is some(id) and id != event.id) { return }
+  @held = event.id
+  point = point_of(event)
+  if yard.is_launched { return }
+  if board.tool is not none {
+    board.extend_stroke(berth.to_local(point))
+  } else if board.design.hull().contains(berth.to_local(point)) {
+    board.pick_up(:reshape)
+  } else if (point - slipway.blocks_at).length() < 1.2 {
+    yard.knock_away_blocks()
+  }
+}
+
+pub fn move(event: PointerEvent) {
+  if @held != event.id { return }
+  if not board.stroke.is_empty() { board.extend_stroke(berth.to_local(point_of(event))) }
+}
+
+pub fn release(event: PointerEvent) {
+  if @held == event.id and not board.stroke.is_empty() { board.finish_stroke() }
+  cancel(event)
+}
+
+pub fn cancel(event: PointerEvent) {
+  if @held != event.id { return }
+  @held = none
+  board.drop_stroke()
+}
