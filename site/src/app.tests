@@ -48,7 +48,9 @@ test "choosing another order shows its terms and puts its ship on the slip" {
   tab = open_yard()
   tab.click("Lightship")
   expect tab.texts(css(".terms li")) == ["Tilt within 32°", "Up to 8 m wide", "At least 1 opening"]
-  expect look(tab, wide, [berth.to_world(vec2(3, 3.5))])[0].is_near(0xb01e1e)
+  [side, lantern] =
+    look(tab, wide, [vec2(3, 3.5), vec2(0, 8.85)].map(at => berth.to_world(at))) else panic("two")
+  expect side.is_near(0xb01e1e) and lantern.is_near(0xffe76a)
 }
 
 fn number_in(text: Str) -> F64 {

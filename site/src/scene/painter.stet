@@ -55,6 +55,18 @@ pub fn Painter.box(edit self, foot: Vec2, width: F32, height: F32, color: u32) {
   @quad(foot - side, foot + side, foot + side + up, foot - side + up, color)
 }
 
+// Two rails with a zigzag between them.
+pub fn Painter.girder(edit self, from: Vec2, to: Vec2, width: F32, color: u32) {
+  side = (to - from).normalize_or_zero().perpendicular() * (width / 2)
+  for rail in [side, side * -1] { @line(from + rail, to + rail, width * 0.2, color) }
+  count = ((to - from).length() / width).to_int_clamped(1, 100)
+  for k in 0..count {
+    zig = if k % 2 == 0 { side } else { side * -1 }
+    (start, end) = (from.mix(to, F32(k) / F32(count)), from.mix(to, F32(k + 1) / F32(count)))
+    @line(start + zig, end - zig, width * 0.12, color)
+  }
+}
+
 // A point on a rope that hangs `sag` below the straight line at its middle.
 fn on_rope(from: Vec2, to: Vec2, sag: F32, share: F32) -> Vec2 {
   from.mix(to, share) - vec2(0, sag * 4 * share * (1 - share))

@@ -14,6 +14,7 @@ import ./painter { Painter }
 import ./river
 import ./sky
 import ./slipway
+import ./upper_works
 import ./wall
 
 pub fn draw(canvas: HTMLCanvasElement, world: World, draft: Draft, camera: Camera, wet_mark: F32) {
@@ -44,6 +45,7 @@ fn behind_hull(world: World, draft: Draft) -> gpu.Buffer<painter.Shape> {
   slipway.paint_warps(edit brush, world.seen.ship.pose.to_world(weighing.deck_of(draft.design)))
   slipway.paint_cradle(edit brush, draft.design, world.cradle.pose)
   slipway.paint_blocks(edit brush, world.since_launch else 0)
+  upper_works.paint(edit brush, world.order, draft.design, world.seen.ship.pose, world.time)
   gpu.Buffer.of(brush.shapes)
 }
 
