@@ -11,7 +11,7 @@ import ./scene/slipway
 
 with test_tabs
 
-test "the river lies in its bed, under the sky" {
+test "the river lies in its bed, under the town and the sky" {
   set_time_limit(3m)
   tab = open_yard()
   seen =
@@ -19,6 +19,10 @@ test "the river lies in its bed, under the sky" {
   expect seen[0].is_water() and seen[1].is_water() and seen[0].g > seen[1].g
   expect seen[2].is_earth() and seen[3].is_earth()
   expect seen[4].r > 240 and seen[4].g > 220
+
+  [spire, hub, wall] =
+    look(tab, wide, [vec2(8.5, 11), vec2(35.5, 10.4), vec2(10, 3.2)]) else panic("three")
+  expect spire.g > spire.r + 15 and hub.r < 170 and wall.r > wall.b + 40
 }
 
 test "the ship stands on the slip until the blocks are knocked away, and can be brought back" {

@@ -1,5 +1,6 @@
 // The launch that's under way, and the loop that moves and draws the world.
 import browser
+import gpu
 import graphics
 import ../design/orders { Order }
 import ../physics/launch { step_seconds }
@@ -8,6 +9,7 @@ import ../rules/ledger { Tally, speck_count }
 import ../rules/trial { Reading, Trial }
 import ../scene/camera { Camera }
 import ../scene/picture
+import ../scene/town
 import ../world { World }
 import ./board
 
@@ -53,6 +55,7 @@ pub fn take_order(order: Order) {
 }
 
 pub fn run(canvas: HTMLCanvasElement) {
+  scenery = gpu.Buffer.of(town.scenery())
   var world = World(board.order, board.design)
   var last_frame = await Window.next_frame(), unspent = step_seconds / 4
   @camera = Camera.wide(fit(canvas), berth.origin.x)
@@ -73,7 +76,7 @@ pub fn run(canvas: HTMLCanvasElement) {
     world.animate(seconds)
     @tally = world.seen.tally
     @camera = @camera.toward(framing(world, fit(canvas)), seconds)
-    picture.draw(canvas, world, board.draft, @camera, @wet_mark)
+    picture.draw(canvas, scenery, world, board.draft, @camera, @wet_mark)
   }
 }
 

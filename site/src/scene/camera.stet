@@ -16,8 +16,8 @@ pub fn Camera.wide(aspect: F32, ship_x: F32) -> Camera {
 
 // The drawing board, whose foot is at `keel`.
 pub fn Camera.close(aspect: F32, keel: Vec2) -> Camera {
-  height = max(13.5 / aspect, 17)
-  Camera { center: keel + vec2(0, 3.8), size: vec2(height * aspect, height) }
+  height = max(13.5 / aspect, 15)
+  Camera { center: keel + vec2(0, 3.6), size: vec2(height * aspect, height) }
 }
 
 // A place in the window runs from (0, 0) at its top left to (1, 1).

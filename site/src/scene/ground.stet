@@ -11,7 +11,7 @@ const sand = srgb(0xcfa968)
 const concrete = srgb(0xcfc4b2)
 const brick = srgb(0xa8503a)
 pub const paving = srgb(0xeadcc0)
-const wet_tint = srgb(0x97a3b5)
+const wet_tint = srgb(0x86a0bd)
 const grass = srgb(0x74a83c)
 
 // A random number for each square of a grid.

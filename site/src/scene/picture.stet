@@ -10,27 +10,31 @@ import ./camera { Camera }
 import ./ground
 import ./hull
 import ./marks
-import ./painter { Painter }
+import ./painter { Painter, Shape }
 import ./river
 import ./sky
 import ./slipway
+import ./town
 import ./upper_works
 import ./wall
 
-pub fn draw(canvas: HTMLCanvasElement, world: World, draft: Draft, camera: Camera, wet_mark: F32) {
+pub fn draw(
+  canvas: HTMLCanvasElement,
+  scenery: gpu.Buffer<Shape>,
+  world: World,
+  draft: Draft,
+  camera: Camera,
+  wet_mark: F32,
+) {
   var frame = Frame.new(canvas)
   (time, blur) = (world.time, camera.size.y / F32(frame.height))
   specks = gpu.Buffer.of(world.seen.specks)
-  high_water = gpu.Buffer.of(world.high_water)
   blobs = river.spread(edit frame, camera, specks)
   frame.render_to_screen(black, (edit pass) => {
     pass.camera = camera.for_pass()
-    pass.fill(pixel => {
-      point = pixel.position_2d()
-      tide_line = wall.tide_line_at(high_water.items(), point.x)
-      wall.color_at(point, tide_line, wet_mark) else sky.color_at(point, time)
-    })
-
+    pass.fill(pixel => sky.color_at(pixel.position_2d(), time))
+    painter.draw(edit pass, scenery, blur)
+    wall.draw(edit pass, gpu.Buffer.of(world.high_water), wet_mark)
     if draft.tool is not none { blueprint.draw_sheet(edit pass, world.order, blur) }
     painter.draw(edit pass, behind_hull(world, draft), blur)
     hull.draw_lining(edit pass, draft.design, world.seen.ship.pose)
@@ -40,8 +44,9 @@ pub fn draw(canvas: HTMLCanvasElement, world: World, draft: Draft, camera: Camer
   })
 }
 
-fn behind_hull(world: World, draft: Draft) -> gpu.Buffer<painter.Shape> {
+fn behind_hull(world: World, draft: Draft) -> gpu.Buffer<Shape> {
   var brush = Painter {}
+  town.paint_sails(edit brush, world.time)
   slipway.paint_warps(edit brush, world.seen.ship.pose.to_world(weighing.deck_of(draft.design)))
   slipway.paint_cradle(edit brush, draft.design, world.cradle.pose)
   slipway.paint_blocks(edit brush, world.since_launch else 0)
@@ -49,7 +54,7 @@ fn behind_hull(world: World, draft: Draft) -> gpu.Buffer<painter.Shape> {
   gpu.Buffer.of(brush.shapes)
 }
 
-fn in_front(world: World, draft: Draft, wet_mark: F32) -> gpu.Buffer<painter.Shape> {
+fn in_front(world: World, draft: Draft, wet_mark: F32) -> gpu.Buffer<Shape> {
   var brush = Painter { pose: world.seen.ship.pose }
   hull.paint_weights(edit brush, draft.design)
   hull.paint_plates(edit brush, world.order, draft.design)

@@ -13,6 +13,7 @@ fn cloud_at(at: Vec2) -> F32 {
 }
 
 pub fn color_at(point: Vec2, time: F32) -> Rgb {
+  if point.y < 3 { return horizon }
   from_sun = (point - sun).length()
   air = horizon.mix(low_sky, smoothstep(3, 16, point.y)).mix(high_sky, smoothstep(9, 30, point.y))
   clear =

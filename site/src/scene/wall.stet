@@ -1,4 +1,6 @@
 // The arcaded wall at the far end of the basin, against which the wave is seen.
+import gpu
+import graphics { RenderPass }
 import shading { Rgb, Vec2, abs, modulo, noise, smoothstep, srgb, vec2 }
 import ../physics/land
 import ./ground { masonry, wetted }
@@ -27,8 +29,16 @@ fn bank_face(point: Vec2) -> Rgb {
   (ground.paving * (0.35 + 0.45 * masonry(point, vec2(0.7, 0.25)))).mix(shading.white, line)
 }
 
+pub fn draw(edit pass: RenderPass, high_water: gpu.Buffer<F32>, wet_mark: F32) {
+  pass.fill_with_alpha(:alpha, pixel => {
+    point = pixel.position_2d()
+    color_at(point, tide_line_at(high_water.items(), point.x), wet_mark)?.opaque()
+      else shading.transparent
+  })
+}
+
 // `tide_line` is the highest that the water has stood against the wall here.
-pub fn color_at(point: Vec2, tide_line: F32, wet_mark: F32) -> Rgb? {
+fn color_at(point: Vec2, tide_line: F32, wet_mark: F32) -> Rgb? {
   is_bank = land.bank_at(point.y).x - 2.5 < point.x < land.crest_back.x
   if point.y > (if is_bank { land.crest.y } else { top }) { return none }
 
@@ -44,14 +54,15 @@ pub fn color_at(point: Vec2, tide_line: F32, wet_mark: F32) -> Rgb? {
   stone = if is_bank {
     wetted(bank_face(point), wet_mark - point.y)
   } else {
-    wetted(arcade(point), tide_line - point.y + ragged - 0.15)
+    dry = arcade(point)
+    dry.mix(wetted(dry, tide_line - point.y + ragged - 0.15), 0.6)
   }
 
   stone.mix(stone * weed, smoothstep(0.3, -0.3, point.y + ragged))
 }
 
 // `heights` has one for the middle of each meter of the basin. This blends them for any place.
-pub fn tide_line_at(heights: [F32], x: F32) -> F32 {
+fn tide_line_at(heights: [F32], x: F32) -> F32 {
   left = (x - 0.5).to_int_clamped(0, 100)
   here = heights.get(left) else 0
   shading.mix(here, heights.get(left + 1) else here, shading.saturate(x - 0.5 - F32(left)))
