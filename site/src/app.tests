@@ -78,6 +78,9 @@ fn expect_marks(tab: BrowserTab, wet_mark: F32, ship: Pose) {
   expect line.is_near(0x7ff5f0) and dry.r > 185 and wet.r < 150
   expect hold.is_lining() and pointer.is_near(0xffd23f)
   expect river_mark.is_near(0xe8302a) and yard_mark.is_near(0xe8302a)
+
+  bilge = List.filled_by(9, k => ship.to_world(vec2(F32(k) / 2 - 2, 0.25)))
+  expect look(tab, on_river, bilge).any(color => color.is_water())
 }
 
 test "the tug's launch is traced, tallied, marked and judged" {

@@ -58,6 +58,7 @@ pub fn Water.new() -> Water {
     row += 1
   }
 
+  for id, edit speck in specks { speck.grain = shading.random(id) }
   Water { specks }
 }
 
