@@ -91,7 +91,11 @@ test "the tug's launch is traced, tallied, marked and judged" {
   tab.click("Knock away the blocks")
   expect tab.is_visible("There she goes…")
 
-  wait(18.1s)
+  // A hand in the river makes no difference while she's being judged.
+  drag(tab, wide, [vec2(10, -1)])
+  wait(10s)
+  tab.pointer_up()
+  wait(8.1s)
   expect tab.texts(css(".report.good"))
     == ["A good launch! She floats clear, and stayed within the marked tilt."]
   expect tab.count(css(".tick")) == 1
@@ -170,4 +174,14 @@ test "she can't be launched until the owner's terms are met" {
   use_tool(tab, "Draw hull", [vec2(1, 1)])
   tab.pointer_up()
   expect tab.is_visible("That's too small or too tangled for a hull. Try a big U.")
+}
+
+test "a touch raises a fountain in the river" {
+  set_time_limit(3m)
+  tab = open_yard()
+  expect not look(tab, wide, [vec2(15, 1)])[0].is_water()
+  drag(tab, wide, [vec2(15, -1)])
+  wait(600ms)
+  [above, aside] = look(tab, wide, [vec2(15, 1), vec2(5, 1)]) else panic("two")
+  expect (above.is_water() or above.is_near(0xf4ffff)) and not aside.is_water()
 }

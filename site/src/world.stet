@@ -1,4 +1,5 @@
 // The yard and all that's in it. The page steps it sixty times a second.
+import shading { Vec2, vec2 }
 import ./design/design { Design }
 import ./design/orders { Order }
 import ./physics/body { Body }
@@ -10,6 +11,7 @@ import ./scene/slipway
 // been.
 pub type World {
   launch: Launch,
+  paddle: Vec2? = none,
   pub readonly order: Order,
   pub readonly design: Design,
   pub readonly seen: Snapshot,
@@ -30,6 +32,19 @@ pub fn World.new(order: Order, design: Design, time: F32 = 0) -> World {
 pub fn World.knock_away_blocks(edit self) {
   @launch.knock_away_blocks()
   @since_launch = 0
+}
+
+// The paddle chases the player's hand, and also lifts the water, so holding still makes a fountain.
+pub fn World.stir(edit self, hand: Vec2?) {
+  goal = hand else {
+    @paddle = none
+    return
+  }
+
+  at = @paddle else goal
+  sweep = (goal - at).normalize_or_zero() * min((goal - at).length() * 10, 12)
+  @launch.stir(at, sweep + vec2(0, 8))
+  @paddle = at.mix(goal, 0.2)
 }
 
 pub fn World.step(edit self) -> Reading { @launch.step() }

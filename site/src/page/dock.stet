@@ -7,9 +7,9 @@ import ./yard
 
 pub view Dock() {
   <footer class="dock">
-    if yard.trial is some(trial) { <Report trial={trial}/> } else { <Hint/> }
+    if not yard.is_launched { <Hint/> }
     <div class="controls">
-      if not yard.is_launched { <Tools/> }
+      if yard.trial is some(trial) { <Report trial={trial}/> } else { <Tools/> }
       <button
         class="primary"
         disabled={yard.complaint is not none}
@@ -28,7 +28,7 @@ pub view Dock() {
 view Hint() {
   <p class="hint" role="status">
     if yard.complaint is some(complaint) { <b>"{complaint} "</b> }
-    {board.tool?.hint else "Pick up a tool to work on her, or send her down as she is."}
+    {board.tool?.hint else "Pick up a tool, splash in the river, or send her down as she is."}
   </p>
 }
 

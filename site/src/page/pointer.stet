@@ -18,6 +18,7 @@ pub fn press(event: PointerEvent) {
   if event.button != 0 or (@held is some(id) and id != event.id) { return }
   @held = event.id
   point = point_of(event)
+  if board.tool is none { yard.put_hand(point) }
   if yard.is_launched { return }
   if board.tool is not none {
     board.extend_stroke(berth.to_local(point))
@@ -30,6 +31,7 @@ pub fn press(event: PointerEvent) {
 
 pub fn move(event: PointerEvent) {
   if @held != event.id { return }
+  if board.tool is none { yard.put_hand(point_of(event)) }
   if not board.stroke.is_empty() { board.extend_stroke(berth.to_local(point_of(event))) }
 }
 
@@ -42,4 +44,5 @@ pub fn cancel(event: PointerEvent) {
   if @held != event.id { return }
   @held = none
   board.drop_stroke()
+  yard.put_hand(none)
 }

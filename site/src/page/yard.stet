@@ -2,6 +2,7 @@
 import browser
 import gpu
 import graphics
+import shading { Vec2 }
 import ../design/orders { Order }
 import ../physics/launch { step_seconds }
 import ../physics/ship { berth }
@@ -21,6 +22,9 @@ pub var camera = Camera.wide(1, 0)
 // The last launch of this order, and the orders that have had a good one.
 pub var earlier: List<Reading> = []
 pub var filled = Set<Order>()
+
+// Where the player is touching the river, if anywhere.
+var hand: Vec2? = none
 
 pub live is_launched = @trial is not none
 pub live is_judging = @trial is some(trial) and trial.verdict is none
@@ -47,6 +51,8 @@ fn return_to_slip() {
   if @trial is some(trial) { @earlier = trial.readings }
   @trial = none
 }
+
+pub fn put_hand(at: Vec2?) { @hand = at }
 
 pub fn take_order(order: Order) {
   if order == board.order { return }
@@ -109,6 +115,8 @@ fn follow_player(edit world: World) {
 }
 
 fn step(edit world: World) {
+  // Nobody may meddle with a launch that's being judged.
+  world.stir(if @is_judging { none } else { @hand })
   reading = world.step()
   if not @is_judging { return }
   if edit @trial is some(trial) { trial.record(reading) }

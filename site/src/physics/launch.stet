@@ -1,5 +1,6 @@
 // One ship and one river, moved on together.
 import math { pi }
+import shading { Vec2 }
 import ../design/design { Design }
 import ../rules/ledger { Ledger, Spot, Tally, speck_count }
 import ../rules/trial { Berth, Reading }
@@ -65,6 +66,8 @@ export fn Launch.snapshot(self) -> Snapshot {
 }
 
 export fn Launch.knock_away_blocks(edit self) { @is_on_blocks = false }
+
+export fn Launch.stir(edit self, at: Vec2, velocity: Vec2) { @water.stir(at, velocity) }
 
 export fn Launch.step(edit self) -> Reading {
   @water.find_neighbors()

@@ -108,6 +108,14 @@ pub fn Water.froth(edit self, seconds: F32) {
   }
 }
 
+// Drags the water around `at` toward this velocity.
+pub fn Water.stir(edit self, at: Vec2, velocity: Vec2) {
+  for edit speck in @specks {
+    speck.velocity =
+      speck.velocity.mix(velocity, smoothstep(1.7, 0.3, (speck.at - at).length()) * 0.3)
+  }
+}
+
 pub fn Water.put_back(edit self, id: SpeckId, at: Vec2, velocity: Vec2) {
   @specks[id] = Speck { ..@specks[id], at, velocity }
 }

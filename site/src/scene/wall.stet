@@ -10,7 +10,7 @@ const bay: F32 = 5
 
 const sandstone = srgb(0xd3a988)
 const shade = srgb(0x96777f)
-const weed = srgb(0x3a7080)
+const weed = srgb(0x62b0b0)
 const near_field = srgb(0x9cb457)
 const far_field = srgb(0xe0cd82)
 
