@@ -109,12 +109,12 @@ test "the tug's launch is traced, tallied, marked and judged" {
   expect tab.attribute(css(".trace .roll"), "points")?.bytes.count(byte => byte == ',') == 180
   [basin, aboard, ashore, all] =
     tab.texts(css(".tally dd")).map(text => number_in(text)) else panic("four")
-  expect aboard == F64(launch.snapshot().tally.aboard) and aboard > 20.0
+  expect aboard == F64(launch.snapshot(0).tally.aboard) and aboard > 20.0
   expect basin + aboard + ashore == 5000.0 and all == 5000.0
 
   wet_mark = F32(trial.wet_mark) / 100
   expect tab.texts(css(".wet b")) == ["{wet_mark.to_fixed(2)} m"]
-  expect_marks(tab, wet_mark, launch.snapshot().ship.pose)
+  expect_marks(tab, wet_mark, launch.snapshot(0).ship.pose)
 
   tab.click("Back to the slip")
   wait(100ms)
@@ -184,4 +184,14 @@ test "a touch raises a fountain in the river" {
   wait(600ms)
   [above, aside] = look(tab, wide, [vec2(15, 1), vec2(5, 1)]) else panic("two")
   expect (above.is_water() or above.is_near(0xf4ffff)) and not aside.is_water()
+}
+
+test "a touch on the blocks launches her, and slow motion runs at a quarter of the speed" {
+  set_time_limit(3m)
+  tab = open_yard()
+  drag(tab, wide, [slipway.blocks_at])
+  tab.pointer_up()
+  tab.click("Slow motion")
+  wait(3.8s)
+  expect tab.attribute(css(".trace .roll"), "points")?.bytes.count(byte => byte == ',') == 10
 }

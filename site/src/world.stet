@@ -24,7 +24,7 @@ pub type World {
 // A ship on the blocks, by a calm river.
 pub fn World.new(order: Order, design: Design, time: F32 = 0) -> World {
   launch = Launch(design, order.mass_of(design))
-  seen = launch.snapshot()
+  seen = launch.snapshot(0)
   high_water = List.filled(seen.swells.size, F32(0))
   World { launch, order, design, cradle: seen.ship, seen, high_water, time }
 }
@@ -49,9 +49,10 @@ pub fn World.stir(edit self, hand: Vec2?) {
 
 pub fn World.step(edit self) -> Reading { @launch.step() }
 
-// Brings all that's only for show up to date, once for each frame.
-pub fn World.animate(edit self, seconds: F32) {
-  @seen = @launch.snapshot()
+// Brings all that's only for show up to date, once for each frame. `unspent` is the time since the
+// last step.
+pub fn World.animate(edit self, seconds: F32, unspent: F32) {
+  @seen = @launch.snapshot(step_seconds - unspent)
   @time += seconds
   @since_launch = @since_launch.map(since => since + seconds)
   for k, swell in @seen.swells { @high_water[k] = max(@high_water[k], swell.height) }

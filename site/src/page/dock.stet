@@ -9,7 +9,16 @@ pub view Dock() {
   <footer class="dock">
     if not yard.is_launched { <Hint/> }
     <div class="controls">
-      if yard.trial is some(trial) { <Report trial={trial}/> } else { <Tools/> }
+      if yard.trial is some(trial) {
+        <Report trial={trial}/>
+        <div class="panel tools">
+          <button class="ghost" aria-pressed={yard.is_slow} on.click={yard.toggle_slow_motion()}>
+            <Icon name={icons.snail}/>"Slow motion"
+          </button>
+        </div>
+      } else {
+        <Tools/>
+      }
       <button
         class="primary"
         disabled={yard.complaint is not none}

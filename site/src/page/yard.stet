@@ -17,6 +17,7 @@ import ./board
 // This is none while she's on the blocks.
 pub var trial: Trial? = none
 pub var tally = Tally { basin: speck_count }
+pub var is_slow = false
 pub var camera = Camera.wide(1, 0)
 
 // The last launch of this order, and the orders that have had a good one.
@@ -52,6 +53,7 @@ fn return_to_slip() {
   @trial = none
 }
 
+pub fn toggle_slow_motion() { @is_slow = not @is_slow }
 pub fn put_hand(at: Vec2?) { @hand = at }
 
 pub fn take_order(order: Order) {
@@ -73,13 +75,14 @@ pub fn run(canvas: HTMLCanvasElement) {
     seconds = min(F32((now - last_frame) / 1000), 3.1 * step_seconds)
     last_frame = now
     follow_player(edit world)
-    unspent += seconds
+    passed = if @is_slow and @is_launched { seconds / 4 } else { seconds }
+    unspent += passed
     while unspent >= step_seconds {
       step(edit world)
       unspent -= step_seconds
     }
 
-    world.animate(seconds)
+    world.animate(passed, unspent)
     @tally = world.seen.tally
     @camera = @camera.toward(framing(world, fit(canvas)), seconds)
     picture.draw(canvas, scenery, world, board.draft, @camera, @wet_mark)

@@ -55,11 +55,14 @@ export fn Launch.new(design: Design, mass: Mass) -> Launch {
   }
 }
 
-export fn Launch.snapshot(self) -> Snapshot {
+// Things are shown as they were `rewind` seconds ago, so that frames between steps move smoothly.
+export fn Launch.snapshot(self, rewind: F32) -> Snapshot {
+  var body = @ship.body
+  body.advance(-rewind)
   Snapshot {
-    specks: @water.specks,
+    specks: @water.specks.map(speck => Speck { ..speck, at: speck.at - speck.velocity * rewind }),
     swells: gauges.swells(@water.specks),
-    ship: @ship.body,
+    ship: body,
     is_on_cradle: @ship.is_on_cradle,
     tally: @ledger.tally(),
   }
