@@ -5,6 +5,7 @@ import ./design/orders { Order }
 import ./physics/body { Body }
 import ./physics/launch { Launch, Snapshot, step_seconds }
 import ./rules/trial { Reading }
+import ./scene/crowd { Crowd }
 import ./scene/slipway
 
 // `since_launch` is none while she's on the blocks. `high_water` is the highest that each swell has
@@ -16,6 +17,7 @@ pub type World {
   pub readonly design: Design,
   pub readonly seen: Snapshot,
   pub readonly cradle: Body,
+  pub readonly crowd: Crowd = Crowd {},
   pub readonly high_water: List<F32>,
   pub readonly since_launch: F32? = none,
   pub readonly time: F32,
@@ -33,6 +35,8 @@ pub fn World.knock_away_blocks(edit self) {
   @launch.knock_away_blocks()
   @since_launch = 0
 }
+
+pub fn World.celebrate(edit self) { @crowd.since_cheer = 0 }
 
 // The paddle chases the player's hand, and also lifts the water, so holding still makes a fountain.
 pub fn World.stir(edit self, hand: Vec2?) {
@@ -56,5 +60,6 @@ pub fn World.animate(edit self, seconds: F32, unspent: F32) {
   @time += seconds
   @since_launch = @since_launch.map(since => since + seconds)
   for k, swell in @seen.swells { @high_water[k] = max(@high_water[k], swell.height) }
+  @crowd.watch(@seen.swells, seconds)
   if @seen.is_on_cradle { @cradle = @seen.ship } else { slipway.sink_cradle(edit @cradle, seconds) }
 }

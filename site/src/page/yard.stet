@@ -123,5 +123,8 @@ fn step(edit world: World) {
   reading = world.step()
   if not @is_judging { return }
   if edit @trial is some(trial) { trial.record(reading) }
-  if @trial?.verdict == :success { @filled.add(board.order) }
+  if @trial?.verdict == :success {
+    @filled.add(board.order)
+    world.celebrate()
+  }
 }

@@ -47,6 +47,8 @@ pub fn draw(
 fn behind_hull(world: World, draft: Draft) -> gpu.Buffer<Shape> {
   var brush = Painter {}
   town.paint_sails(edit brush, world.time)
+  world.crowd.paint_fireworks(edit brush)
+  world.crowd.paint(edit brush, world.time)
   slipway.paint_warps(edit brush, world.seen.ship.pose.to_world(weighing.deck_of(draft.design)))
   slipway.paint_cradle(edit brush, draft.design, world.cradle.pose)
   slipway.paint_blocks(edit brush, world.since_launch else 0)
