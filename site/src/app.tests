@@ -23,7 +23,9 @@ test "the river lies in its bed, under the town and the sky" {
   [spire, hub, wall] =
     look(tab, wide, [vec2(8.5, 11), vec2(35.5, 10.4), vec2(10, 3.2)]) else panic("three")
   expect spire.g > spire.r + 15 and hub.r < 170 and wall.r > wall.b + 40
-  expect look(tab, wide, [land.crest + vec2(0.9, 0.95)])[0].is_near(0xd8392b)
+  [onlooker, duck] =
+    look(tab, wide, [land.crest + vec2(0.9, 0.95), vec2(22.69, 0.67)]) else panic("two")
+  expect onlooker.is_near(0xd8392b) and duck.is_near(0x167a4e)
 }
 
 test "the ship stands on the slip until the blocks are knocked away, and can be brought back" {

@@ -7,6 +7,7 @@ import ./physics/launch { Launch, Snapshot, step_seconds }
 import ./rules/trial { Reading }
 import ./scene/crowd { Crowd }
 import ./scene/slipway
+import ./scene/wildlife { Duck }
 
 // `since_launch` is none while she's on the blocks. `high_water` is the highest that each swell has
 // been.
@@ -18,6 +19,7 @@ pub type World {
   pub readonly seen: Snapshot,
   pub readonly cradle: Body,
   pub readonly crowd: Crowd = Crowd {},
+  pub readonly ducks: List<Duck> = wildlife.ducks(),
   pub readonly high_water: List<F32>,
   pub readonly since_launch: F32? = none,
   pub readonly time: F32,
@@ -61,5 +63,6 @@ pub fn World.animate(edit self, seconds: F32, unspent: F32) {
   @since_launch = @since_launch.map(since => since + seconds)
   for k, swell in @seen.swells { @high_water[k] = max(@high_water[k], swell.height) }
   @crowd.watch(@seen.swells, seconds)
+  for edit duck in @ducks { duck.ride(@seen.swells, @seen.ship.center(), seconds) }
   if @seen.is_on_cradle { @cradle = @seen.ship } else { slipway.sink_cradle(edit @cradle, seconds) }
 }

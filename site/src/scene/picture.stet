@@ -17,6 +17,7 @@ import ./slipway
 import ./town
 import ./upper_works
 import ./wall
+import ./wildlife
 
 pub fn draw(
   canvas: HTMLCanvasElement,
@@ -49,6 +50,8 @@ fn behind_hull(world: World, draft: Draft) -> gpu.Buffer<Shape> {
   town.paint_sails(edit brush, world.time)
   world.crowd.paint_fireworks(edit brush)
   world.crowd.paint(edit brush, world.time)
+  wildlife.paint_others(edit brush, world.time)
+  for duck in world.ducks { duck.paint(edit brush, world.time) }
   slipway.paint_warps(edit brush, world.seen.ship.pose.to_world(weighing.deck_of(draft.design)))
   slipway.paint_cradle(edit brush, draft.design, world.cradle.pose)
   slipway.paint_blocks(edit brush, world.since_launch else 0)
