@@ -79,3 +79,12 @@ canvas.drawing { cursor: crosshair; }
 .tools button { flex-direction: column; gap: 3px; height: auto; padding: 6px 9px; font-size: 12px; color: inherit; }
 .tools button[aria-pressed=true] { color: #0a2a40; background: #7fe3e0; }
 .toasts { --toasts-inset: auto 1rem 9rem auto; }
+
+.forecast { grid-area: trace; justify-self: end; min-width: 16rem; }
+.forecast b { color: #ffd23f; }
+.key { margin: 6px 0 0; padding: 0; list-style: none; font-size: 12px; }
+.key li { display: flex; align-items: center; gap: 8px; margin: 4px 0 0; }
+.key li::before { content: ""; width: 18px; border-radius: 6px; }
+.key .waterline::before { border-top: 2px dashed #20c0e0; }
+.key .center::before { width: 12px; height: 12px; margin: 0 3px; background: #e8483a; }
+.key .metacenter::before { height: 5px; background: #22b865; }

@@ -5,6 +5,7 @@ import site
 import widgets/toasts
 import ./page/board
 import ./page/dock { Dock }
+import ./page/forecast_card { ForecastCard }
 import ./page/order_card { OrderCard }
 import ./page/pointer
 import ./page/roll_trace { RollTrace }
@@ -53,6 +54,7 @@ view Page() {
     } else {
       <OrderCard/>
       if yard.trial is some(trial) { <RollTrace trial={trial} earlier={yard.earlier}/> }
+      if board.tool is not none { <ForecastCard forecast={board.draft.forecast}/> }
       <WaterTally tally={yard.tally}/>
       if yard.wet_mark > 0 { <WetLabel height={yard.wet_mark} camera={yard.camera}/> }
       <Dock/>

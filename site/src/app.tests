@@ -158,7 +158,11 @@ test "a hull is drawn, fitted out and reshaped on the board" {
   expect handle.is_near(0x2f7fd0) and beside.b > beside.r + 80
 
   for _ in 0..3 { tab.click("Undo") }
-  expect look_at_board(tab, points)[1].is_lining()
+
+  // With her upper works and three weights, the 6 m box weighs 12.65 and balances 4.13 m up.
+  [bare, center] = look_at_board(tab, [vec2(-1.5, 3), vec2(0, 4.13)]) else panic("two")
+  expect bare.is_lining() and center.is_near(0xe8483a)
+  expect tab.is_visible("Top-heavy") and tab.is_visible("Draft 2.1 m")
 }
 
 test "she can't be launched until the owner's terms are met" {

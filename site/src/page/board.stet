@@ -3,6 +3,7 @@ import shading { Vec2 }
 import extra/undo
 import widgets/toasts
 import ../design/design { Design }
+import ../design/forecast { Forecast }
 import ../design/orders { Order }
 import ../design/sketch
 import ../design/tools { Tool }
@@ -27,7 +28,13 @@ live preview: Design = if @tool is some(tool) and tool != :outline {
   @design
 }
 
-pub live draft = Draft { design: @preview, tool: @tool, stroke: @stroke, is_mirrored: @is_mirrored }
+pub live draft = Draft {
+  design: @preview,
+  tool: @tool,
+  stroke: @stroke,
+  is_mirrored: @is_mirrored,
+  forecast: Forecast.of(@preview.hull(), @order.mass_of(@preview)),
+}
 
 pub fn take_order(next: Order) {
   @shelved[@order] = @design

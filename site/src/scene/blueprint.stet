@@ -2,6 +2,7 @@
 import graphics { RenderPass }
 import shading { Vec2, fract, smoothstep, srgb, vec2 }
 import ../design/design { Design, last_column, last_row, peg, peg_gap }
+import ../design/forecast { Forecast }
 import ../design/orders { Order }
 import ../design/tools { Tool }
 import ../physics/ship { berth }
@@ -12,7 +13,13 @@ const ruling = srgb(0x9ccbf5)
 const far_corner = peg(last_column, last_row).at()
 
 // The work in hand. `design` includes what the stroke has done so far.
-pub data Draft { design: Design, tool: Tool?, stroke: List<Vec2>, is_mirrored: Bool }
+pub data Draft {
+  design: Design,
+  tool: Tool?,
+  stroke: List<Vec2>,
+  is_mirrored: Bool,
+  forecast: Forecast?,
+}
 
 pub fn draw_sheet(edit pass: RenderPass, order: Order, blur: F32) {
   half_beam = F32(order.widest) / 2
@@ -33,12 +40,26 @@ fn paint_dashes(edit painter: Painter, from: Vec2, to: Vec2, color: u32) {
   }
 }
 
+fn paint_forecast(edit painter: Painter, forecast: Forecast) {
+  end = vec2(far_corner.x, forecast.waterline)
+  paint_dashes(edit painter, tools.mirrored(end), end, 0x20c0e0)
+  painter.disc(forecast.center, 0.24, 0xffffff)
+  painter.disc(forecast.center, 0.18, 0xe8483a)
+  painter.line(
+    forecast.metacenter - vec2(0.35, 0),
+    forecast.metacenter + vec2(0.35, 0),
+    0.16,
+    0x22b865,
+  )
+}
+
 pub fn paint_marks(edit painter: Painter, draft: Draft) {
   painter.pose = berth
   if draft.is_mirrored {
     paint_dashes(edit painter, Vec2.zero(), vec2(0, far_corner.y), 0xe0a040)
   }
 
+  if draft.forecast is some(found) { paint_forecast(edit painter, found) }
   if draft.tool == :reshape {
     for corner in draft.design.outline {
       painter.disc(corner.at(), 0.22, 0xffffff)
