@@ -6,6 +6,7 @@ import widgets/toasts
 import ./page/board
 import ./page/dock { Dock }
 import ./page/forecast_card { ForecastCard }
+import ./page/keys
 import ./page/order_card { OrderCard }
 import ./page/pointer
 import ./page/roll_trace { RollTrace }
@@ -38,7 +39,7 @@ task play {
 }
 
 view Page() {
-  <main class="dark">
+  <main class="dark" on.keydown={keys.press(event)}>
     <canvas
       role="img"
       aria-label="A ship in cross section, at a slipway on a narrow river"

@@ -202,3 +202,17 @@ test "a touch on the blocks launches her, and slow motion runs at a quarter of t
   wait(3.8s)
   expect tab.attribute(css(".trace .roll"), "points")?.bytes.count(byte => byte == ',') == 10
 }
+
+test "the keys undo and launch, but can't change a ship that's under way" {
+  set_time_limit(3m)
+  tab = open_yard()
+  use_tool(tab, "Erase", [vec2(3.5, 4.5)])
+  tab.pointer_up()
+  tab.press("l")
+  expect tab.is_disabled("Knock away the blocks")
+  tab.press("ctrl+z")
+  tab.press("l")
+  tab.press("ctrl+shift+z")
+  tab.click("Back to the slip")
+  expect not tab.is_disabled("Knock away the blocks")
+}
