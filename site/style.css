@@ -52,7 +52,7 @@ canvas { position: absolute; z-index: -1; inset: 0; width: 100%; height: 100%; t
 .tally dt { color: inherit; }
 .tally dd { margin: 0; font-weight: 600; color: #7fe3e0; }
 
-.report { font-size: 15px; text-align: center; }
+.report { align-self: center; margin: 0; font-size: 15px; text-align: center; }
 .report.good { background: #17694a; }
 .report.bad { background: #93291f; }
 
@@ -88,3 +88,29 @@ canvas.drawing { cursor: crosshair; }
 .key .waterline::before { border-top: 2px dashed #20c0e0; }
 .key .center::before { width: 12px; height: 12px; margin: 0 3px; background: #e8483a; }
 .key .metacenter::before { height: 5px; background: #22b865; }
+
+/* A narrow window stacks the panels. */
+@media (max-width: 860px) and (orientation: portrait) {
+  main { grid-template: "order" auto "tally" auto "trace" auto "." 1fr "dock" auto / minmax(0, 1fr); }
+  .order, .forecast { width: 100%; }
+  .tally { grid-template-columns: repeat(4, auto); }
+  .tally div, .tally div:last-child { flex-direction: column; padding: 0; border: 0; }
+  .key { display: flex; flex-wrap: wrap; gap: 0 10px; }
+}
+
+/* A small one gives the ship all the room that it can. */
+@media (max-width: 860px), (max-height: 500px) {
+  main { gap: 6px; padding: 6px; }
+  .panel:not(.tools) { padding: 6px 10px; }
+  .order h1 { font-size: 1.1rem; }
+  .order [role=tab] { padding: 0 2px; font-size: 13px; }
+  .launched .order, main:has(.drawing) .tally { display: none; }
+  .trace svg { height: 52px; }
+  .tools button { padding: 4px 6px; }
+}
+
+@media (max-height: 500px) {
+  .order h1, .order [role=tabpanel] p, main:has(.drawing) .order { display: none; }
+  .tally { gap: 0; }
+  .forecast { min-width: 0; }
+}

@@ -39,7 +39,7 @@ task play {
 }
 
 view Page() {
-  <main class="dark" on.keydown={keys.press(event)}>
+  <main class="dark" class.launched={yard.is_launched} on.keydown={keys.press(event)}>
     <canvas
       role="img"
       aria-label="A ship in cross section, at a slipway on a narrow river"

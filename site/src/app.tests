@@ -216,3 +216,11 @@ test "the keys undo and launch, but can't change a ship that's under way" {
   tab.click("Back to the slip")
   expect not tab.is_disabled("Knock away the blocks")
 }
+
+test "the controls fit a phone" {
+  set_time_limit(3m)
+  tab = open_yard()
+  tab.resize(390, 800)
+  wait(100ms)
+  expect not tab.overflows_horizontally(css("main"))
+}

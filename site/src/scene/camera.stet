@@ -11,7 +11,7 @@ pub fn Camera.wide(aspect: F32, ship_x: F32) -> Camera {
   needed = clamp(aspect * 40, mix(26, 37, afloat), right - left)
   height = max(needed / aspect, mix(32, 26, afloat))
   x = mix(left + needed / 2, right - needed / 2, smoothstep(-9, 10, ship_x))
-  Camera { center: vec2(x, mix(5.5, 3.5, afloat)), size: vec2(height * aspect, height) }
+  Camera { center: vec2(x, mix(5.5, height * 0.14, afloat)), size: vec2(height * aspect, height) }
 }
 
 // The drawing board, whose foot is at `keel`.
