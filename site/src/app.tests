@@ -92,7 +92,7 @@ test "the tug's launch is traced, tallied, marked and judged" {
   expect tab.texts(css(".tally dt")) == ["In the basin", "Aboard", "Ashore", "All specks"]
   expect tab.texts(css(".tally dd")) == ["5,000", "0", "0", "5,000"]
   tab.click("Knock away the blocks")
-  expect tab.is_visible("There she goes…")
+  expect tab.is_visible("There she goes…") and not tab.is_visible("Next ship")
 
   // A hand in the river makes no difference while she's being judged.
   drag(tab, wide, [vec2(10, -1)])
@@ -101,7 +101,7 @@ test "the tug's launch is traced, tallied, marked and judged" {
   wait(8.1s)
   expect tab.texts(css(".report.good"))
     == ["A good launch! She floats clear, and stayed within the marked tilt."]
-  expect tab.count(css(".tick")) == 1
+  expect tab.count(css(".tick")) == 1 and tab.is_visible("Next ship")
 
   // The page has to show just what the same launch gives without it.
   design = Order.tug.first_draft()
@@ -223,4 +223,17 @@ test "the controls fit a phone" {
   tab.resize(390, 800)
   wait(100ms)
   expect not tab.overflows_horizontally(css("main"))
+}
+
+test "a ship that capsizes is reported, and doesn't fill her order" {
+  set_time_limit(5m)
+  tab = open_yard()
+  tab.click("Ferry")
+  tab.click("Knock away the blocks")
+  wait(10s)
+  expect tab.is_visible("She's over the marked tilt!")
+  wait(8.1s)
+  expect tab.texts(css(".report.bad"))
+    == ["She rolled too far. Try a wider hull, or weights low down."]
+  expect tab.count(css(".tick")) == 0 and not tab.is_visible("Next ship")
 }

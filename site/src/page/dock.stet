@@ -30,6 +30,11 @@ pub view Dock() {
           <Icon name={icons.hammer}/>"Knock away the blocks"
         }
       </button>
+      if yard.trial?.verdict == :success and yard.next_order is some(order) {
+        <button class="primary" on.click={yard.take_order(order)}>
+          "Next ship"<Icon name={icons.arrow_right}/>
+        </button>
+      }
     </div>
   </footer>
 }

@@ -29,6 +29,7 @@ var hand: Vec2? = none
 
 pub live is_launched = @trial is not none
 pub live is_judging = @trial is some(trial) and trial.verdict is none
+pub live next_order: Order? = Order.all.first_where(order => not @filled.has(order))
 pub live complaint = board.order.complaint(board.design)
 
 // This is in meters. The ripples of the resting river don't count as a wave.
