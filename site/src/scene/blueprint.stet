@@ -45,12 +45,9 @@ fn paint_forecast(edit painter: Painter, forecast: Forecast) {
   paint_dashes(edit painter, tools.mirrored(end), end, 0x20c0e0)
   painter.disc(forecast.center, 0.24, 0xffffff)
   painter.disc(forecast.center, 0.18, 0xe8483a)
-  painter.line(
-    forecast.metacenter - vec2(0.35, 0),
-    forecast.metacenter + vec2(0.35, 0),
-    0.16,
-    0x22b865,
-  )
+  (left, right) = (forecast.metacenter - vec2(0.35, 0), forecast.metacenter + vec2(0.35, 0))
+  painter.line(left, right, 0.26, 0xffffff)
+  painter.line(left, right, 0.16, 0x22b865)
 }
 
 pub fn paint_marks(edit painter: Painter, draft: Draft) {

@@ -73,7 +73,7 @@ pub fn Crowd.paint_fireworks(self, edit painter: Painter) {
   for rocket in 0..18 {
     age = (since - F32(rocket) * 0.45) / 1.8
     if not (0 < age < 1) { continue }
-    burst = vec2(2 + fract(F32(rocket) * 0.618 + 0.7) * 30, 10.2 + random(rocket) * 2)
+    burst = vec2(2 + fract(F32(rocket) * 0.618 + 0.7) * 30, 9.3 + random(rocket) * 1.5)
     painter.stand_at(burst - vec2(0, age * age))
     painter.opacity = smoothstep(1, 0.6, age)
     for spark in 0..32 {

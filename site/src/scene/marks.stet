@@ -16,7 +16,9 @@ fn on_dial(degrees: Int, outward: F32 = 0) -> Vec2 {
 pub fn paint_tilt_dial(edit painter: Painter, ship: Body, marked: Int, since_launch: F32) {
   pivot = ship.pose.to_world(vec2(0, 3))
   painter.stand_at(pivot)
-  painter.opacity = saturate(since_launch - 2)
+
+  // It fades in as she slides, and out again if she sinks or turns over.
+  painter.opacity = saturate(min(since_launch - 2, ship.pose.to_world(vec2(0, 7)).y - 1.5))
   for degrees in -marked..marked {
     painter.line(on_dial(degrees), on_dial(degrees + 1), 0.07, 0xffffff)
     if degrees % 10 == 0 {

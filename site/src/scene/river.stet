@@ -9,7 +9,7 @@ import ./camera { Camera }
 const shallows = srgb(0x3fd0cf)
 const midwater = srgb(0x0f8aa8)
 const depths = srgb(0x0a3868)
-const tint = srgb(0x30bce0)
+const tint = srgb(0x68cfe8)
 const foam = srgb(0xf4ffff)
 
 // In both, red is the amount of water and green is the foam. The `broad` blobs are wide enough to
@@ -96,7 +96,7 @@ fn body(fine: Rgba, broad: Rgba, point: Vec2, time: F32) -> Rgba {
 
   rim = smoothstep(1.7, 1.0, fine.r) * smoothstep(-3, -1.5, point.y)
   whiteness = max(smoothstep(0.2, 0.95, fine.g / fine.r) * 0.9, rim * 0.6)
-  water.mix(foam, whiteness).with_alpha(cover * (0.74 + 0.2 * smoothstep(-1.5, 0, point.y)))
+  water.mix(foam, whiteness).with_alpha(cover * (0.68 + 0.27 * smoothstep(-1.5, 0, point.y)))
 }
 
 // Each speck shows faintly within the water, and more brightly as it moves, so currents can be

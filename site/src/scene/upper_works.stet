@@ -16,7 +16,9 @@ const teak: u32 = 0x9a5528
 
 pub fn paint(edit painter: Painter, order: Order, design: Design, ship: Pose, time: F32) {
   (low, high) = design.hull().bounds()
-  painter.stand_at(ship.to_world(weighing.deck_of(design)), scale: min((high.x - low.x) / 7, 1))
+  full_beam: F32 = if order == :lightship { 7 } else { 8.6 }
+  scale = min((high.x - low.x) / full_beam, 1)
+  painter.stand_at(ship.to_world(weighing.deck_of(design)), scale: scale)
   painter.pose.turn = ship.turn
   match order {
     :tug => tug(edit painter, time)
