@@ -21,6 +21,9 @@ const cushion = spacing * 0.4
 const cushion_stiffness: F32 = 20_000
 const cushion_damping: F32 = 120
 
+// A solid crowds a speck that touches it by this much, about as water in its place would.
+const solid_crowding: F32 = 0.55
+
 const top_speed: F32 = 22
 const kernel_scale = 7 * area / (F32(pi) * reach * reach)
 
@@ -82,7 +85,10 @@ pub fn Water.find_neighbors(edit self) {
 pub fn Water.flow(edit self, edit touches: [Touch], seconds: F32) {
   @crowding.fill(kernel_scale)
   measure_pairs(@specks, @nearby, edit @slopes, edit @crowding)
-  for touch in touches { @crowding[touch.speck] += nearness(touch).powi(4) * 0.55 }
+  for touch in touches {
+    @crowding[touch.speck] += nearness(touch).powi(4) * solid_crowding
+  }
+
   for id, edit speck in @specks {
     squeeze = (@crowding[id] - speck.density) / seconds
     speck.density = @crowding[id]
@@ -156,12 +162,11 @@ fn push_pairs(edit specks: [Speck], nearby: Neighbors, slopes: [Vec2], seconds: 
   }
 }
 
-// A solid crowds a speck about as much as water in its place would.
 fn nearness(touch: Touch) -> F32 { max(1 - touch.clearance.gap / reach, 0) }
 
 fn push_from_solid(speck: Speck, touch: Touch) -> Vec2 {
   (normal, depth) = (touch.clearance.normal, cushion - touch.clearance.gap)
-  push = normal * (speck.pressure * nearness(touch).powi(3) * (4 * 0.55 / reach))
+  push = normal * (speck.pressure * nearness(touch).powi(3) * (4 * solid_crowding / reach))
   if depth <= 0 { return push }
   slip = speck.velocity - touch.velocity
   bounce = max(depth * cushion_stiffness - slip.dot(normal) * cushion_damping, 0)
