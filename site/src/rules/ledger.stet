@@ -30,6 +30,7 @@ pub fn Ledger.open(take chart: Chart, take spots: List<Spot>) -> Ledger? {
 pub fn Ledger.move(edit self, speck: SpeckId, goal: Spot) -> Bool {
   spec from = old @spots[speck].cell
   claim result == (@spots[speck] == goal)
+  claim @spots[speck] == Spot { ..goal, cell: @chart.walk(from, goal.cell) }
   claim identical(@chart, old @chart)
   claim every other in 0..speck_count { other == speck or @spots[other] == (old @spots)[other] }
   claim if @chart.at(from) == :outside and @chart.at(@spots[speck].cell) != :outside {
