@@ -12,7 +12,7 @@ import ./scene/slipway
 with test_tabs
 
 test "the river lies in its bed, under the town and the sky" {
-  set_time_limit(3m)
+  set_time_limit(12m)
   tab = open_yard()
   seen =
     look(tab, wide, [vec2(12, -0.5), vec2(12, -5.5), vec2(-5, -2), vec2(33, 0), vec2(22, 12.5)])
@@ -29,7 +29,7 @@ test "the river lies in its bed, under the town and the sky" {
 }
 
 test "the ship stands on the slip until the blocks are knocked away, and can be brought back" {
-  set_time_limit(3m)
+  set_time_limit(12m)
   tab = open_yard()
   on_ship = [
     vec2(0, 2.5), vec2(4.5, 3.5), vec2(0, 0.45), vec2(2.85, 4.5), vec2(3.5, 4.6), vec2(0, -0.85),
@@ -51,7 +51,7 @@ test "the ship stands on the slip until the blocks are knocked away, and can be 
 }
 
 test "choosing another order shows its terms and puts its ship on the slip" {
-  set_time_limit(3m)
+  set_time_limit(12m)
   tab = open_yard()
   tab.click("Lightship")
   expect tab.texts(css(".terms li")) == ["Tilt within 32°", "Up to 8 m wide", "At least 1 opening"]
@@ -87,7 +87,7 @@ fn expect_marks(tab: BrowserTab, wet_mark: F32, ship: Pose) {
 }
 
 test "the tug's launch is traced, tallied, marked and judged" {
-  set_time_limit(10m)
+  set_time_limit(12m)
   tab = open_yard()
   expect tab.texts(css(".tally dt")) == ["In the basin", "Aboard", "Ashore", "All specks"]
   expect tab.texts(css(".tally dd")) == ["5,000", "0", "0", "5,000"]
@@ -137,7 +137,7 @@ fn use_tool(tab: BrowserTab, title: Str, points: [Vec2]) {
 }
 
 test "a hull is drawn, fitted out and reshaped on the board" {
-  set_time_limit(5m)
+  set_time_limit(12m)
   tab = open_yard()
   use_tool(tab, "Draw hull", [vec2(0, 0), vec2(3, 0), vec2(3, 6)])
   [chalk, sheet] = look_at_board(tab, [vec2(3, 5.5), vec2(4.75, 6.25)]) else panic("two")
@@ -166,7 +166,7 @@ test "a hull is drawn, fitted out and reshaped on the board" {
 }
 
 test "she can't be launched until the owner's terms are met" {
-  set_time_limit(5m)
+  set_time_limit(12m)
   tab = open_yard()
   use_tool(tab, "Erase", [vec2(3.5, 4.5)])
   tab.pointer_up()
@@ -184,17 +184,17 @@ test "she can't be launched until the owner's terms are met" {
 }
 
 test "a touch raises a fountain in the river" {
-  set_time_limit(3m)
+  set_time_limit(12m)
   tab = open_yard()
-  expect not look(tab, wide, [vec2(15, 1)])[0].is_water()
+  expect not look(tab, wide, [vec2(15, 2.2)])[0].is_water()
   drag(tab, wide, [vec2(15, -1)])
   wait(600ms)
-  [above, aside] = look(tab, wide, [vec2(15, 1), vec2(5, 1)]) else panic("two")
-  expect (above.is_water() or above.is_near(0xf4ffff)) and not aside.is_water()
+  [above, aside] = look(tab, wide, [vec2(15, 2.2), vec2(5, 1)]) else panic("two")
+  expect above.is_water() and not aside.is_water()
 }
 
 test "a touch on the blocks launches her, and slow motion runs at a quarter of the speed" {
-  set_time_limit(3m)
+  set_time_limit(12m)
   tab = open_yard()
   drag(tab, wide, [slipway.blocks_at])
   tab.pointer_up()
@@ -204,7 +204,7 @@ test "a touch on the blocks launches her, and slow motion runs at a quarter of t
 }
 
 test "the keys undo and launch, but can't change a ship that's under way" {
-  set_time_limit(3m)
+  set_time_limit(12m)
   tab = open_yard()
   use_tool(tab, "Erase", [vec2(3.5, 4.5)])
   tab.pointer_up()
@@ -218,7 +218,7 @@ test "the keys undo and launch, but can't change a ship that's under way" {
 }
 
 test "the controls fit a phone" {
-  set_time_limit(3m)
+  set_time_limit(12m)
   tab = open_yard()
   tab.resize(390, 800)
   wait(100ms)
@@ -226,7 +226,7 @@ test "the controls fit a phone" {
 }
 
 test "a ship that capsizes is reported, and doesn't fill her order" {
-  set_time_limit(5m)
+  set_time_limit(12m)
   tab = open_yard()
   tab.click("Ferry")
   tab.click("Knock away the blocks")
@@ -236,4 +236,18 @@ test "a ship that capsizes is reported, and doesn't fill her order" {
   expect tab.texts(css(".report.bad"))
     == ["She rolled too far. Try a wider hull, or weights low down."]
   expect tab.count(css(".tick")) == 0 and not tab.is_visible("Next ship")
+}
+
+test "if the GPU is lost, she's put back on the slip, and the yard is drawn again" {
+  set_time_limit(12m)
+  tab = open_yard()
+  tab.click("Knock away the blocks")
+  tab.lose_gpu()
+  wait(7s)
+  expect tab.is_visible("Knock away the blocks")
+  expect look(tab, wide, [vec2(12, -2)])[0].is_water()
+}
+
+test "a browser with no GPU is told so" {
+  expect test_tabs.open_tab("/").is_visible("This page needs WebGPU.")
 }

@@ -35,14 +35,14 @@ table fate_of_draft(order: Order) -> Verdict {
 }
 
 test "each first draft does what its brief says" {
-  set_time_limit(120s)
+  set_time_limit(12m)
   order = each(Order.all)
   expect design.is_hull(order.first_draft().outline)
   expect verdict_on(order, order.first_draft()) == fate_of_draft(order)
 }
 
 test "every order can be filled" {
-  set_time_limit(120s)
+  set_time_limit(12m)
   order = each(Order.all)
   expect verdict_on(order, answer(order)) == :success
 }

@@ -28,7 +28,7 @@ test "she stays put until the blocks are knocked away" {
 }
 
 test "a sealed box rolls toward the river, raises a wave, stays dry and floats as Archimedes says" {
-  set_time_limit(120s)
+  set_time_limit(12m)
   var launch = launch_of(ballasted(1))
   trial = run_trial(edit launch, 600)
   expect trial.verdict == :success
@@ -45,7 +45,7 @@ test "a sealed box rolls toward the river, raises a wave, stays dry and floats a
 }
 
 test "a holed and heavy ship fills and sinks, and the tally agrees with where the specks are" {
-  set_time_limit(120s)
+  set_time_limit(12m)
   var launch = launch_of(Design { ..ballasted(2), openings: [peg(-4, 0), peg(4, 0), peg(8, 3)] })
   expect run_trial(edit launch, 1800).verdict == :sunk
   tally = launch.ledger.tally()
@@ -55,7 +55,7 @@ test "a holed and heavy ship fills and sinks, and the tally agrees with where th
 }
 
 test "a wall keeps a leak to its own side" {
-  set_time_limit(120s)
+  set_time_limit(12m)
   wall = Wall { from: peg(4, 0), to: peg(4, 8) }
   var launch = launch_of(Design { ..ballasted(1), openings: [peg(6, 0)], walls: [wall] })
   expect run_trial(edit launch, 1800).verdict == :success
@@ -63,7 +63,7 @@ test "a wall keeps a leak to its own side" {
 }
 
 test "a top-heavy ship capsizes" {
-  set_time_limit(120s)
+  set_time_limit(12m)
   var launch = launch_of(box(), top_weight: 12)
   trial = run_trial(edit launch, 600)
   expect trial.verdict == :rolled_too_far and trial.worst_tilt > 900

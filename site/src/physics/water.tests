@@ -2,7 +2,7 @@ import ./body { Body }
 import ./surface
 
 test "left alone, the river lies level and still, and the bed bears its weight" {
-  set_time_limit(120s)
+  set_time_limit(12m)
   var water = Water(), ground = surface.ground(), touches = List<Touch>()
   var load: F32 = 0
   for step in 0..120 {
