@@ -27,7 +27,7 @@ They're kept in whole numbers, in site/src/rules. The physics is in floats, and 
 - Proved: a success means that no reading of her roll passed the mark on either side, and that every reading of the last three seconds had her clear. A verdict comes within 45 seconds, and is final. The wet mark is the highest reading of the wave.
 - Only tested: the readings themselves, that a ship that's still filling fails, and that every order can be filled.
 
-Nothing is proved about how the water and the ship move, the drawing tools, the picture or the page's text. Tests compare her draft with Archimedes, scribble with the tools at random, and look for the river, the ship, the marks, the town, an onlooker and a duck in the page's pixels. The spray, fireworks, umbrellas, fish and gulls have only been looked at, and the page has only been run on a software GPU.
+Nothing is proved about how the water and the ship move, the drawing tools, the picture or the page's text. Tests compare her draft with Archimedes, scribble with the tools at random, and look for the river, the ship, the marks, the town, an onlooker, a duck and a firework in the page's pixels. The spray, umbrellas, fish and gulls have only been looked at, and the page has only been run on a software GPU.
 
     stet prove --thorough
     stet test --thorough --scripts

@@ -109,6 +109,7 @@ test "the tug's launch is traced, tallied, marked and judged" {
   trial = run_trial(edit launch, 450)
   expect number_in(tab.texts(css(".trace b"))[0]) == F64(trial.worst_tilt) / 10.0
   expect tab.is_visible("Marked tilt 45°")
+  expect tab.attribute(css(".trace rect:first-child"), "height")?.to_float() == 14.0
   expect tab.attribute(css(".trace .roll"), "points")?.bytes.count(byte => byte == ',') == 180
   [basin, aboard, ashore, all] =
     tab.texts(css(".tally dd")).map(text => number_in(text)) else panic("four")
@@ -118,6 +119,11 @@ test "the tug's launch is traced, tallied, marked and judged" {
   wet_mark = F32(trial.wet_mark) / 100
   expect tab.texts(css(".wet b")) == ["{wet_mark.to_fixed(2)} m"]
   expect_marks(tab, wet_mark, launch.snapshot(0).ship.pose)
+
+  // The first rocket bursts over the middle of the town.
+  wait(400ms)
+  sky = List.filled_by(15, k => vec2(23, 10 + F32(k) * 0.2))
+  expect look(tab, on_river, sky).any(color => color.is_near(0xe8483a))
 
   tab.click("Back to the slip")
   wait(100ms)

@@ -75,3 +75,17 @@ test "a speck that's forced through the shell is put back outside" {
   expect launch.step().aboard == 0
   expect specks_in(launch, -4, 4) == 0
 }
+
+test "a ship that stands on the bed is aground, though her hull shows above the water" {
+  set_time_limit(12m)
+  outline = [peg(-12, 0), peg(12, 0), peg(12, 14), peg(-12, 14)]
+  weights = List.filled_by(23 * 13, k => peg(k % 23 - 11, k / 23 + 1))
+  var launch = launch_of(Design { outline, weights })
+  expect run_trial(edit launch, 3600).verdict == :aground
+}
+
+test "a hull that's drawn behind its cradle topples backward, and never leaves the slip" {
+  set_time_limit(12m)
+  var launch = launch_of(Design { outline: [peg(-8, 8), peg(-12, 8), peg(-12, 14), peg(-8, 14)] })
+  expect run_trial(edit launch, 3600).verdict == :stuck
+}
