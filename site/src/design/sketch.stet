@@ -4,7 +4,7 @@ import ../geometry { Segment }
 import ./design { Peg, is_hull, peg, symmetric, without_repeats }
 
 // A wobble smaller than this is the hand's, and not the hull's.
-const wobble: F32 = 0.25
+const wobble: F32 = 0.17
 
 // The stroke is closed with a straight plate. This is none if it's too small or too tangled.
 pub fn outline_from(stroke: [Vec2], is_mirrored: Bool) -> List<Peg>? {

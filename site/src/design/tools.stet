@@ -25,6 +25,8 @@ pub fn Tool.applied(self, design: Design, stroke: [Vec2], is_mirrored: Bool) -> 
 
   match self {
     :outline => if sketch.outline_from(stroke, is_mirrored) is some(outline) {
+      // The old walls would seldom reach the new shell.
+      changed.walls.clear()
       changed.set_outline(outline)
     }
     :reshape => reshape(edit changed, stroke, is_mirrored)

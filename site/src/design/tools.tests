@@ -46,3 +46,8 @@ test "no scribbling, on the board or off it, spoils the design" (scribbles: [Scr
     expect Set.of(drawn.openings).size == drawn.openings.size
   }
 }
+
+test "a newly drawn hull has none of the old one's walls" {
+  drawn = Tool.outline.applied(Order.yacht.first_draft(), stroke([(0, 0), (4, 0), (4, 4)]), true)
+  expect drawn.hull().area() == 32 and drawn.walls.is_empty()
+}
