@@ -14,7 +14,7 @@ const lining_shade = srgb(0xc7935f)
 table paint_of(order: Order) -> u32 {
   :tug       => 0x17263c
   :ferry     => 0x14504a
-  :coaler    => 0x2b2428
+  :coaler    => 0x7a2c1a
   :crane     => 0x27336b
   :lightship => 0xb01e1e
   :yacht     => 0x5a2468
