@@ -244,6 +244,34 @@ test "a ship that capsizes is reported, and doesn't fill her order" {
   expect tab.count(css(".tick")) == 0 and not tab.is_visible("Next ship")
 }
 
+fn draw(tab: BrowserTab, title: Str, strokes: [List<Vec2>]) {
+  tab.click(title)
+  wait(1.2s)
+  for stroke in strokes {
+    drag(tab, close_up, stroke.map(point => berth.to_world(point)))
+    tab.pointer_up()
+  }
+}
+
+test "a barge that's slowly filling at 18 seconds is kept waiting, and sinks without a tick" {
+  set_time_limit(12m)
+  tab = open_yard()
+  tab.click("Coal barge")
+  tab.click("Mirror")
+  draw(tab, "Erase", [[vec2(-4, 2.5), vec2(4, 2.5)]])
+  draw(tab, "Draw hull", [[vec2(-5, 0), vec2(5, 0), vec2(5, 3), vec2(-5, 3)]])
+  draw(tab, "Opening", [F32(-1.5), 1.5, -2.5, 2.5, -3.5, 3.5].map(x => [vec2(x, 3)]))
+  draw(tab, "Weight", [[vec2(0, 0.5)]])
+  tab.click("Knock away the blocks")
+  wait(18.1s)
+  expect tab.texts(css(".tally dd"))[1] == "205"
+  expect tab.texts(css(".report")) == ["She's in. Will she settle?"]
+  wait(16s)
+  expect tab.texts(css(".report.bad"))
+    == ["She sank. Try higher sides, or walls to keep the water to one part."]
+  expect tab.count(css(".tick")) == 0
+}
+
 test "if the GPU is lost, she's put back on the slip, and the yard is drawn again" {
   set_time_limit(12m)
   tab = open_yard()

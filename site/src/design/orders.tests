@@ -47,6 +47,29 @@ test "every order can be filled" {
   expect verdict_on(order, answer(order)) == :success
 }
 
+// A box with a row of weights between these columns. A launch is so sensitive that even the order
+// of the corners and the openings can change it.
+fn boxed(corner: Peg, openings: [Peg], first: design.Column, last: design.Column) -> Design {
+  foot = peg(corner.column, 0)
+  var ship = Design { outline: [foot.mirrored(), foot, corner, corner.mirrored()], openings }
+  for column in first..=last { ship.add_weight(peg(column, 1)) }
+  ship
+}
+
+fn hatches(row: design.Row) -> List<Peg> {
+  [peg(-3, row), peg(3, row), peg(-5, row), peg(5, row), peg(-7, row), peg(7, row)]
+}
+
+test "a barge whose hatches let in a trickle isn't passed, and sinks" {
+  set_time_limit(12m)
+  expect verdict_on(:coaler, boxed(peg(10, 6), hatches(6), 0, 0)) == :sunk
+}
+
+test "a yacht isn't passed in a lull in her flooding" {
+  set_time_limit(12m)
+  expect verdict_on(:yacht, boxed(peg(12, 9), [peg(-12, 4)], -7, 5)) == :sunk
+}
+
 test "an owner complains of too much beam or too few openings" {
   expect Order.lightship.complaint(Order.tug.first_draft()) == "She may be no wider than 8 m."
   expect Order.lightship.complaint(box()) == "She needs 1 more opening."
