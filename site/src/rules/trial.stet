@@ -7,7 +7,10 @@ pub const longest = 45 * readings_a_second
 // She has to have been floating clear for this long when the trial ends.
 pub const steady_spell = 3 * readings_a_second
 
-// A few specks may drip in during that spell without counting as a leak.
+// She also has to have taken no new water for this long.
+pub const tight_spell = 10 * readings_a_second
+
+// A few specks may drip in during a spell without counting as a leak.
 const drips = 3
 
 // She's `aground` if she touches the bed or either bank, and `sunk` if none of her hull shows.
@@ -20,6 +23,15 @@ pub data Reading { roll: i16, berth: Berth, aboard: Size = 0, run_up: Size = 0 }
 pub type Verdict = success | rolled_too_far | stuck | aground | sunk | leaking
 
 pub fn Reading.tilt(self) -> Int { Int(@roll).abs() }
+
+// At no moment of the last ten seconds has she had more than a few drips above what she had aboard
+// at some time before them. So water that sloshes out and back in is no leak.
+spec fn is_tight(readings: [Reading]) -> Bool {
+  start = readings.size - tight_spell
+  start > 0 and every late in start..readings.size {
+    any early in 0..start { readings[late].aboard <= readings[early].aboard + drips }
+  }
+}
 
 // `marked_tilt` and `worst_tilt` are in tenths of a degree, and `wet_mark` is in centimeters.
 pub type Trial {
@@ -39,6 +51,7 @@ pub type Trial {
   claim if @verdict == :success {
     every k in @readings.size - steady_spell..@readings.size { @readings[k].berth == :clear }
   }
+  claim if @verdict == :success { is_tight(@readings) }
 
 pub fn Trial.new(marked_tilt: Size) -> Trial { Trial { marked_tilt } }
 

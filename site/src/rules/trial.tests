@@ -40,6 +40,13 @@ test "water aboard is allowed once it has stopped coming in" {
   expect trial_of(k => Reading { ..upright, aboard: k / 10 }).verdict == :leaking
 }
 
+test "a leak that never stops is never passed, though it comes in spurts" {
+  seconds_apart = each(1..=10)
+  delay = each(0, 1, 59, 200, 599)
+  trial = trial_of(k => Reading { ..upright, aboard: (k + delay) / (seconds_apart * 60) * 4 })
+  expect (trial.verdict, trial.readings.size) == (some(:leaking), 45 * 60)
+}
+
 test "the wet mark stays where the wave reached" {
   expect with_one(Reading { ..upright, run_up: 170 }).wet_mark == 170
 }
