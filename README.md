@@ -24,8 +24,12 @@ They're kept in whole numbers, in site/src/rules. The physics is in floats, and 
 - Only tested: that the chart matches the drawing, that a refused speck is put back, and that inner walls hold water.
 
 **A launch succeeds only if she floats clear and stays within the marked tilt.** A trial lasts 18 seconds, or up to 45 if she's still bumping or filling. To float clear is to be off the cradle, touching no ground, with some of her hull above the river.
-- Proved: a success means that no reading of her roll passed the mark on either side, and that every reading of the last three seconds had her clear. A verdict comes within 45 seconds, and is final. The wet mark is the highest reading of the wave.
-- Only tested: the readings themselves, that a ship that's still filling fails, and that every order can be filled.
+
+**She also has to have taken no new water for ten seconds.** At no moment of them may she have had more than three specks above the most that she had aboard before them, so water that sloshes out and back in is no leak. If she floats at 45 seconds and hasn't met that, she fails as still filling.
+- Proved: a success means that no reading of her roll passed the mark on either side, that every reading of the last three seconds had her clear, and that no reading of the last ten showed new water. From 18 seconds on, she's passed as soon as all that is so, and a ship that stays dry, clear and within her mark is passed at 18. She fails as still filling just when she's within her mark and clear at 45 seconds, with new water in the last ten. A verdict comes within 45 seconds, and is final. The wet mark is the highest reading of the wave.
+- Only tested: the readings themselves, which of the other failures she's given and when, and that every order can be filled.
+
+**A very slow leak can still sink a ship after she's passed.** No trial can see for ever ahead, and a leak of up to three specks in ten seconds, or one that pauses for that long, gets through. A low barge with open hatches can be passed at 19 seconds and be under at 36, and for so marginal a ship even the order in which her hatches were cut can decide whether she's passed.
 
 Nothing is proved about how the water and the ship move, the drawing tools, the picture or the page's text. Tests compare her draft with Archimedes, scribble with the tools at random, and look for the river, the ship, the marks, the town, an onlooker, a duck and a firework in the page's pixels. The spray, umbrellas, fish and gulls have only been looked at, and the page has only been run on a software GPU.
 

@@ -110,7 +110,9 @@ test "the tug's launch is traced, tallied, marked and judged" {
   expect number_in(tab.texts(css(".trace b"))[0]) == F64(trial.worst_tilt) / 10.0
   expect tab.is_visible("Marked tilt 45°")
   expect tab.attribute(css(".trace rect:first-child"), "height")?.to_float() == 14.0
-  expect tab.attribute(css(".trace .roll"), "points")?.bytes.count(byte => byte == ',') == 180
+
+  // Her last splash came aboard just after 8 seconds, so she's passed just after 18.
+  expect tab.attribute(css(".trace .roll"), "points")?.bytes.count(byte => byte == ',') == 181
   [basin, aboard, ashore, all] =
     tab.texts(css(".tally dd")).map(text => number_in(text)) else panic("four")
   expect aboard == F64(launch.snapshot(0).tally.aboard) and aboard > 20.0
@@ -129,7 +131,7 @@ test "the tug's launch is traced, tallied, marked and judged" {
   wait(100ms)
   expect tab.texts(css(".tally dd")) == ["5,000", "0", "0", "5,000"]
   tab.click("Knock away the blocks")
-  expect tab.attribute(css(".trace .earlier"), "points")?.bytes.count(byte => byte == ',') == 180
+  expect tab.attribute(css(".trace .earlier"), "points")?.bytes.count(byte => byte == ',') == 181
 }
 
 fn look_at_board(tab: BrowserTab, points: [Vec2]) -> List<Color> {

@@ -52,6 +52,22 @@ pub type Trial {
     every k in @readings.size - steady_spell..@readings.size { @readings[k].berth == :clear }
   }
   claim if @verdict == :success { is_tight(@readings) }
+  // A ship that has done all that's asked of her isn't failed or kept waiting.
+  claim if @has_settled() and is_tight(@readings) { @verdict == :success }
+  claim if @has_settled() and @readings.all(seen => seen.aboard == 0) { @verdict == :success }
+  claim (@verdict == :leaking) == (@is_afloat_at_end() and not is_tight(@readings))
+
+spec fn Trial.has_settled(self) -> Bool {
+  @readings.size >= shortest
+    and @worst_tilt <= @marked_tilt
+    and @readings[@readings.size - steady_spell..].all(seen => seen.berth == :clear)
+}
+
+spec fn Trial.is_afloat_at_end(self) -> Bool {
+  @readings.size == longest
+    and @worst_tilt <= @marked_tilt
+    and @readings[longest - 1].berth == :clear
+}
 
 pub fn Trial.new(marked_tilt: Size) -> Trial { Trial { marked_tilt } }
 
@@ -74,24 +90,31 @@ pub fn Trial.record(edit self, reading: Reading) {
 
 // This is none while it's too soon to say.
 fn judge(readings: [Reading], is_within_tilt: Bool) -> Verdict? {
-  // A ship that has done all that's asked of her isn't failed or kept waiting.
-  claim if readings.size >= shortest
-      and is_within_tilt
-      and readings[readings.size - steady_spell..].all(
-        seen => seen.berth == :clear and seen.aboard == 0
-      ) {
-    result == :success
-  }
-
   if readings.size < shortest { return none }
   if not is_within_tilt { return :rolled_too_far }
 
   spell = readings[readings.size - steady_spell..]
   (first, last) = (spell[0], spell[steady_spell - 1])
   is_steady = spell.all(seen => seen.berth == last.berth)
-  is_filling = last.aboard > first.aboard + drips
+
+  // A ship that isn't afloat is only waited for while the water is plainly rising in her.
+  is_filling = if last.berth == :clear {
+    has_taken_new_water(readings)
+  } else {
+    last.aboard > first.aboard + drips
+  }
+
   if (is_filling or not is_steady) and readings.size < longest { return none }
   verdict_for(last.berth, is_steady, is_filling)
+}
+
+fn has_taken_new_water(readings: [Reading]) -> Bool {
+  require readings.size > tight_spell
+  claim result == not is_tight(readings)
+
+  start = readings.size - tight_spell
+  fullest = readings[..start].max_by(seen => seen.aboard) else panic("there's an earlier reading")
+  readings[start..].any(seen => seen.aboard > fullest.aboard + drips)
 }
 
 table verdict_for(berth: Berth, is_steady: Bool, is_filling: Bool) -> Verdict {

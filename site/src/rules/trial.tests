@@ -40,6 +40,40 @@ test "water aboard is allowed once it has stopped coming in" {
   expect trial_of(k => Reading { ..upright, aboard: k / 10 }).verdict == :leaking
 }
 
+// She's upright, and this is the verdict with the number of readings that it took.
+fn outcome(berth: Berth, aboard_at: fn(Int) -> Size) -> (Verdict?, Int) {
+  trial = trial_of(k => Reading { roll: 0, berth, aboard: aboard_at(k) })
+  (trial.verdict, trial.readings.size)
+}
+
+test "a dry ship is passed at 18 seconds" {
+  expect outcome(:clear, _ => 0) == (some(:success), 18 * 60)
+}
+
+test "three specks at 12 seconds are drips, but four put the verdict off for ten seconds" {
+  expect outcome(:clear, k => if k < 12 * 60 { 0 } else { 3 }) == (some(:success), 18 * 60)
+  expect outcome(:clear, k => if k < 12 * 60 { 0 } else { 4 }) == (some(:success), 22 * 60 + 1)
+}
+
+test "new water counts even if it's gone again the next moment" {
+  expect outcome(:clear, k => if k == 12 * 60 { 4 } else { 0 }) == (some(:success), 22 * 60 + 1)
+}
+
+test "water that sloshes out and back in is no leak" {
+  expect outcome(:clear, k => if k == 300 or k > 17 * 60 { 80 } else { 20 })
+    == (some(:success), 18 * 60)
+}
+
+test "her last new water has to be ten seconds old at 45 seconds" {
+  expect outcome(:clear, k => min(k, 35 * 60 - 1) * 4) == (some(:success), 45 * 60)
+  expect outcome(:clear, k => min(k, 35 * 60) * 4) == (some(:leaking), 45 * 60)
+}
+
+test "a ship that isn't afloat is failed three seconds after she stops filling" {
+  (berth, verdict) = each((Berth.on_slip, Verdict.stuck), (:aground, :aground), (:sunk, :sunk))
+  expect outcome(berth, k => min(k, 20 * 60) * 4) == (some(verdict), 23 * 60)
+}
+
 test "a leak that never stops is never passed, though it comes in spurts" {
   seconds_apart = each(1..=10)
   delay = each(0, 1, 59, 200, 599)
