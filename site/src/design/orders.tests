@@ -1,14 +1,16 @@
 import ../physics/launch { Launch }
 import ../physics/trials { run_trial }
-import ../rules/trial { Verdict }
+import ../rules/trial { Trial, Verdict }
 import ./design { Peg }
 import ./samples { box }
 
-fn verdict_on(order: Order, design: Design) -> Verdict? {
+fn trial_of(order: Order, design: Design) -> Trial {
   expect order.complaint(design) is none
   var launch = Launch(design, order.mass_of(design))
-  run_trial(edit launch, order.marked_tilt * 10).verdict
+  run_trial(edit launch, order.marked_tilt * 10)
 }
+
+fn verdict_on(order: Order, design: Design) -> Verdict? { trial_of(order, design).verdict }
 
 // The order's first draft with a squarer hull, and a row of weights between these columns.
 fn redrawn(order: Order, corner: Peg, first: design.Column, last: design.Column) -> Design {
@@ -47,14 +49,17 @@ test "every order can be filled" {
   expect verdict_on(order, answer(order)) == :success
 }
 
-// A box with a row of weights between these columns. A launch is so sensitive that even the order
-// of the corners and the openings can change it.
-fn boxed(corner: Peg, openings: [Peg], first: design.Column, last: design.Column) -> Design {
+// A launch is so sensitive that even the order of the corners and the openings can change it.
+fn boxed(corner: Peg, openings: [Peg], weights: [Peg] = [], walls: [Wall] = []) -> Design {
   foot = peg(corner.column, 0)
-  var ship = Design { outline: [foot.mirrored(), foot, corner, corner.mirrored()], openings }
-  for column in first..=last { ship.add_weight(peg(column, 1)) }
-  ship
+  Design { outline: [foot.mirrored(), foot, corner, corner.mirrored()], openings, weights, walls }
 }
+
+fn ballast(first: design.Column, last: design.Column) -> List<Peg> {
+  List.filled_by(last - first + 1, k => peg(first + k, 1))
+}
+
+fn wall_across(row: design.Row) -> Wall { Wall { from: peg(-10, row), to: peg(10, row) } }
 
 fn hatches(row: design.Row) -> List<Peg> {
   [peg(-3, row), peg(3, row), peg(-5, row), peg(5, row), peg(-7, row), peg(7, row)]
@@ -62,12 +67,33 @@ fn hatches(row: design.Row) -> List<Peg> {
 
 test "a barge whose hatches let in a trickle isn't passed, and sinks" {
   set_time_limit(12m)
-  expect verdict_on(:coaler, boxed(peg(10, 6), hatches(6), 0, 0)) == :sunk
+  expect verdict_on(:coaler, boxed(peg(10, 6), hatches(6), weights: ballast(0, 0))) == :sunk
 }
 
 test "a yacht isn't passed in a lull in her flooding" {
   set_time_limit(12m)
-  expect verdict_on(:yacht, boxed(peg(12, 9), [peg(-12, 4)], -7, 5)) == :sunk
+  expect verdict_on(:yacht, boxed(peg(12, 9), [peg(-12, 4)], weights: ballast(-7, 5))) == :sunk
+}
+
+test "a barge that ships one wave and no more is soon passed" {
+  set_time_limit(12m)
+  trial = trial_of(:coaler, boxed(peg(10, 6), hatches(6)))
+  expect trial.verdict == :success and trial.readings.size <= 25 * 60
+  expect 170 <= (trial.readings.last()?.aboard else 0) <= 190
+}
+
+test "a yacht whose double bottom floods is passed" {
+  set_time_limit(12m)
+  trial = trial_of(:yacht, boxed(peg(10, 8), [peg(0, 0)], walls: [wall_across(2)]))
+  expect trial.verdict == :success and trial.readings.any(seen => seen.aboard > 200)
+}
+
+test "a barge is passed though water sloshes in and out above a wall" {
+  set_time_limit(12m)
+  barge = boxed(peg(10, 8), hatches(8), weights: ballast(-4, 4), walls: [wall_across(7)])
+  trial = trial_of(:coaler, barge)
+  aboard = trial.readings[trial.readings.size - 600..].map(seen => seen.aboard).sorted()
+  expect trial.verdict == :success and aboard[599] - aboard[0] > 10
 }
 
 test "an owner complains of too much beam or too few openings" {
