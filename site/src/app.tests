@@ -274,6 +274,30 @@ test "a barge that's slowly filling at 18 seconds is kept waiting, and sinks wit
   expect tab.count(css(".tick")) == 0
 }
 
+test "a yacht that's passed and then goes under is said to have sunk, and keeps her tick" {
+  set_time_limit(12m)
+  tab = open_yard()
+  tab.click("Yacht")
+  tab.click("Mirror")
+  draw(tab, "Draw hull", [[vec2(-6, 0), vec2(6, 0), vec2(6, 3), vec2(-6, 3)]])
+  draw(tab, "Opening", [[vec2(-6, 2)]])
+  draw(tab, "Weight", [[vec2(-3, 0.5), vec2(1.5, 0.5)]])
+  tab.click("Knock away the blocks")
+  wait(40s)
+  expect tab.texts(css(".tally dd"))[1] == "18"
+  wait(34s)
+  expect tab.texts(css(".report.good"))
+    == ["A good launch! She floats clear, and stayed within the marked tilt."]
+  wait(2s)
+  expect tab.texts(css(".report")) == ["She was passed, but has since sunk."]
+  expect tab.count(css(".report.good")) == 0
+  expect tab.count(css(".tick")) == 1 and tab.is_visible("Next ship")
+
+  tab.click("Back to the slip")
+  tab.click("Knock away the blocks")
+  expect tab.is_visible("There she goes…") and tab.count(css(".tick")) == 1
+}
+
 test "if the GPU is lost, she's put back on the slip, and the yard is drawn again" {
   set_time_limit(12m)
   tab = open_yard()
