@@ -18,6 +18,11 @@ table finding(verdict: Verdict) -> Str {
   :leaking        => "She's still filling. Move her openings higher, or wall them off."
 }
 
+fn words_for(trial: Trial) -> Text {
+  if trial.verdict is some(verdict) { return finding(verdict) }
+  commentary(trial.readings.last()?.berth else :on_slip, trial.worst_tilt > trial.marked_tilt)
+}
+
 pub view Report(trial: Trial) {
   <p
     class="panel report"
@@ -25,10 +30,6 @@ pub view Report(trial: Trial) {
     class.good={trial.verdict == :success}
     class.bad={trial.verdict is some(verdict) and verdict != :success}
   >
-    if trial.verdict is some(verdict) {
-      {finding(verdict)}
-    } else {
-      {commentary(trial.readings.last()?.berth else :on_slip, trial.worst_tilt > trial.marked_tilt)}
-    }
+    {words_for(trial)}
   </p>
 }

@@ -1,0 +1,24 @@
+import ../rules/trial { Reading }
+
+fn judged(berth: Berth) -> Trial {
+  var trial = Trial(400)
+  while trial.verdict is none { trial.record(Reading { roll: 0, berth }) }
+  trial
+}
+
+// Each stretch is a berth, and the number of readings that she stays in it.
+test "a passed ship is said to have sunk whenever she's under" (stretches: List<(Berth, u8)>) {
+  var trial = judged(:clear), has_been_under = false
+  for (berth, length) in stretches {
+    for _ in 0..length {
+      trial.record(Reading { roll: 0, berth })
+      has_been_under = has_been_under or berth == :sunk
+      if berth == :sunk {
+        expect words_for(trial) == "She was passed, but has since sunk."
+      }
+
+      if not has_been_under { expect words_for(trial).starts_with("A good launch!") }
+      expect trial.verdict == :success
+    }
+  }
+}
