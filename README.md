@@ -29,7 +29,9 @@ They're kept in whole numbers, in site/src/rules. The physics is in floats, and 
 - Proved: a success means that no reading of her roll passed the mark on either side, that every reading of the last three seconds had her clear, and that no reading of the last ten showed new water. From 18 seconds on, she's passed as soon as all that is so, and a ship that stays dry, clear and within her mark is passed at 18. She fails as still filling just when she's within her mark and clear at 45 seconds, with new water in the last ten. A verdict comes within 45 seconds, and is final. The wet mark is the highest reading of the wave.
 - Only tested: the readings themselves, which of the other failures she's given and when, and that every order can be filled.
 
-**A very slow leak can still sink a ship after she's passed.** No trial can see for ever ahead, and a leak of up to three specks in ten seconds, or one that pauses for that long, gets through. A low barge with open hatches can be passed at 19 seconds and be under at 36, and for so marginal a ship even the order in which her hatches were cut can decide whether she's passed.
+**A very slow leak can still sink a ship after she's passed.** No trial can see for ever ahead, and a leak of up to three specks in ten seconds, or one that pauses for that long, gets through. A low barge with open hatches can be passed at 19 seconds and be under at 36, and for so marginal a ship even the order in which her hatches were cut can decide whether she's passed. When a passed ship goes under, the report says that she has since sunk, and her verdict and her tick stay. A splash can duck a sound ship, so it takes that back if she floats clear again for three seconds. A passed ship that only grounds, with her hull showing, keeps her good report.
+- Proved: a passed ship is marked as sunk at any later reading that has her under. No other kind of reading starts that, only a clear one ends it, and a ship that wasn't passed is never so marked.
+- Only tested: those three seconds, the report's words, and that the tick stays.
 
 Nothing is proved about how the water and the ship move, the drawing tools, the picture or the page's text. Tests compare her draft with Archimedes, scribble with the tools at random, and look for the river, the ship, the marks, the town, an onlooker, a duck and a firework in the page's pixels. The spray, umbrellas, fish and gulls have only been looked at, and the page has only been run on a software GPU.
 

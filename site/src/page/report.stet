@@ -19,6 +19,7 @@ table finding(verdict: Verdict) -> Str {
 }
 
 fn words_for(trial: Trial) -> Text {
+  if trial.has_since_sunk() { return "She was passed, but has since sunk." }
   if trial.verdict is some(verdict) { return finding(verdict) }
   commentary(trial.readings.last()?.berth else :on_slip, trial.worst_tilt > trial.marked_tilt)
 }
@@ -27,7 +28,7 @@ pub view Report(trial: Trial) {
   <p
     class="panel report"
     role="status"
-    class.good={trial.verdict == :success}
+    class.good={trial.verdict == :success and not trial.has_since_sunk()}
     class.bad={trial.verdict is some(verdict) and verdict != :success}
   >
     {words_for(trial)}

@@ -22,3 +22,20 @@ test "a passed ship is said to have sunk whenever she's under" (stretches: List<
     }
   }
 }
+
+test "a passed ship that comes up again floats clear after three clear seconds on end" {
+  var trial = judged(:clear)
+  trial.record(Reading { roll: 0, berth: :sunk })
+  for k in 0..100 + 3 * 60 {
+    expect words_for(trial) == "She was passed, but has since sunk."
+    trial.record(Reading { roll: 0, berth: if k == 99 { :aground } else { :clear } })
+  }
+
+  expect words_for(trial).starts_with("A good launch!")
+}
+
+test "a ship that failed and then goes under isn't said to have been passed" {
+  var trial = judged(:aground)
+  trial.record(Reading { roll: 0, berth: :sunk })
+  expect words_for(trial).starts_with("She's aground.")
+}

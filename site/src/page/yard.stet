@@ -119,12 +119,13 @@ fn follow_player(edit world: World) {
 }
 
 fn step(edit world: World) {
+  was_judging = @is_judging
+
   // Nobody may meddle with a launch that's being judged.
-  world.stir(if @is_judging { none } else { @hand })
+  world.stir(if was_judging { none } else { @hand })
   reading = world.step()
-  if not @is_judging { return }
   if edit @trial is some(trial) { trial.record(reading) }
-  if @trial?.verdict == :success {
+  if was_judging and @trial?.verdict == :success {
     @filled.add(board.order)
     world.celebrate()
   }

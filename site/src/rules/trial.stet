@@ -34,12 +34,14 @@ spec fn is_tight(readings: [Reading]) -> Bool {
 }
 
 // `marked_tilt` and `worst_tilt` are in tenths of a degree, and `wet_mark` is in centimeters.
+// `until_afloat` is how many clear readings a passed ship that has gone under still needs.
 pub type Trial {
   pub readonly marked_tilt: Size,
   pub readonly readings: List<Reading> = [],
   pub readonly worst_tilt: Size = 0,
   pub readonly wet_mark: Size = 0,
   pub readonly verdict: Verdict? = none,
+  until_afloat: Size = 0,
 }
   claim every seen in @readings { seen.tilt() <= @worst_tilt and seen.run_up <= @wet_mark }
   claim @worst_tilt == 0 or @readings.any(seen => seen.tilt() == @worst_tilt)
@@ -56,6 +58,7 @@ pub type Trial {
   claim if @has_settled() and is_tight(@readings) { @verdict == :success }
   claim if @has_settled() and @readings.all(seen => seen.aboard == 0) { @verdict == :success }
   claim (@verdict == :leaking) == (@is_afloat_at_end() and not is_tight(@readings))
+  claim if @has_since_sunk() { @verdict == :success }
 
 spec fn Trial.has_settled(self) -> Bool {
   @readings.size >= shortest
@@ -71,15 +74,26 @@ spec fn Trial.is_afloat_at_end(self) -> Bool {
 
 pub fn Trial.new(marked_tilt: Size) -> Trial { Trial { marked_tilt } }
 
+// A splash can put a sound ship under for a moment, so this ends once she's steadily clear again.
+pub fn Trial.has_since_sunk(self) -> Bool { @until_afloat > 0 }
+
 pub fn Trial.record(edit self, reading: Reading) {
   // A verdict is final, and until then no reading is left out.
   claim if old @verdict is none {
     @readings == old @readings + [reading]
   } else {
-    identical(self, old self)
+    identical(self, Trial { ..old self, until_afloat: @until_afloat })
   }
 
   claim @marked_tilt == old @marked_tilt
+  claim if old @verdict == :success and reading.berth == :sunk { @has_since_sunk() }
+  claim if @has_since_sunk() != old @has_since_sunk() {
+    reading.berth == if @has_since_sunk() { :sunk } else { :clear }
+  }
+
+  if @verdict == :success and (reading.berth == :sunk or @has_since_sunk()) {
+    @until_afloat = if reading.berth == :clear { @until_afloat - 1 } else { steady_spell }
+  }
 
   if @verdict is not none { return }
   @readings.push(reading)
