@@ -3,7 +3,7 @@
 import shading { Vec2, vec2 }
 import ../design/design { Design, opening_radius }
 import ../geometry { Segment }
-import ../rules/chart { Cell, Chart, Material, columns, rows }
+import ../rules/chart { Cell, Chart, Material, columns, furthest, rows }
 import ./field { Field }
 
 pub const half_thickness: F32 = 0.11
@@ -16,7 +16,7 @@ const charted_half_thickness: F32 = 0.06
 
 pub fn cell_at(point: Vec2) -> Cell {
   place = ((point - first_cell) / cell_size + 0.5).map(shading.floor)
-  Cell { column: place.x.to_int_clamped(-2000, 2000), row: place.y.to_int_clamped(-2000, 2000) }
+  Cell { column: place.x.to_int_clamped(-furthest, furthest), row: place.y.to_int_clamped(-furthest, furthest) }
 }
 
 pub fn center_of(cell: Cell) -> Vec2 {

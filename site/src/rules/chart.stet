@@ -7,7 +7,11 @@ pub const rows = 100
 // The `hold` is all of the space inside the hull, and an `opening` is a gap in her shell.
 pub type Material = outside | steel | opening | hold
 
-pub data Cell { column: Int, row: Int }
+// The whole yard is well within this many cells of the ship.
+pub const furthest = 2000
+
+pub type Coordinate = Int where -furthest <= it <= furthest
+pub data Cell { column: Coordinate, row: Coordinate }
 
 // The cells come in rows, from the keel upward.
 pub data Chart { cells: List<Material> } where cells.size == columns * rows
@@ -30,42 +34,99 @@ table can_flow(from: Material, to: Material) -> Bool {
   _        | _        => true
 }
 
+// ## A move, as the claims see it
+
+// Whether the two cells share a side.
+pub spec fn is_beside(a: Cell, b: Cell) -> Bool {
+  (a.column - b.column).abs() + (a.row - b.row).abs() == 1
+}
+
 // Whether the cell is in the rectangle that has the other two at its corners.
 pub spec fn is_between(cell: Cell, a: Cell, b: Cell) -> Bool {
   min(a.column, b.column) <= cell.column <= max(a.column, b.column)
     and min(a.row, b.row) <= cell.row <= max(a.row, b.row)
 }
 
-// Steps are never diagonal, so a speck can't slip between two cells that meet at a corner.
-fn Cell.step_toward(self, goal: Cell) -> Cell {
-  (across, up) = (goal.column - @column, goal.row - @row)
-  if across.abs() >= up.abs() {
-    Cell { column: @column + across.clamp(-1, 1), row: @row }
+// A move is a straight line from the middle of one cell to the middle of another. This is positive
+// if it cuts through `cell`, 0 if it only grazes a corner, and negative if it misses.
+pub spec fn bite(cell: Cell, start: Cell, goal: Cell) -> Int {
+  if not is_between(cell, start, goal) { return -1 }
+  (width, height) = ((goal.column - start.column).abs(), (goal.row - start.row).abs())
+  (across, up) = ((cell.column - start.column).abs(), (cell.row - start.row).abs())
+  width + height - 2 * (across * height - up * width).abs()
+}
+
+// Whether a speck that set out for `goal` and got as far as `end` has been in this cell.
+pub spec fn has_passed(cell: Cell, start: Cell, end: Cell, goal: Cell) -> Bool {
+  bite(cell, start, goal) >= 0 and is_between(cell, start, end)
+}
+
+// Steel stops water, and so does a flaw in the chart that leaves the hold bare.
+pub spec fn is_barred(from: Material, to: Material) -> Bool {
+  to == :steel or (from == :outside and to == :hold) or (from == :hold and to == :outside)
+}
+
+// ## Walking
+
+// The next cell on the straight line from `start` to `goal`. Steps are never diagonal, so a speck
+// can't slip between two cells that meet at a corner.
+fn Cell.step_along(self, start: Cell, goal: Cell) -> Cell {
+  proved require self != goal and bite(self, start, goal) >= 0
+  claim is_beside(self, result) and is_between(result, self, goal)
+  claim bite(result, start, goal) >= 0
+
+  // No cell is skipped.
+  claim every cell: Cell {
+    if bite(cell, start, goal) > 0 and is_between(cell, start, result) {
+      cell == result or is_between(cell, start, self)
+    }
+  }
+
+  (width, height) = ((goal.column - start.column).abs(), (goal.row - start.row).abs())
+  (across, up) = ((@column - start.column).abs(), (@row - start.row).abs())
+  if (2 * across + 1) * height <= (2 * up + 1) * width {
+    Cell { column: @column + (goal.column - @column).clamp(-1, 1), row: @row }
   } else {
-    Cell { column: @column, row: @row + up.clamp(-1, 1) }
+    Cell { column: @column, row: @row + (goal.row - @row).clamp(-1, 1) }
   }
 }
 
-// Takes a speck toward `goal`, a cell at a time, and returns the last cell that it can reach.
+// Takes a speck straight toward `goal`, a cell at a time, and returns the last cell that it can
+// reach.
 pub fn Chart.walk(self, start: Cell, goal: Cell) -> Cell {
-  claim is_between(result, start, goal)
-  claim if @at(start) != :steel { @at(result) != :steel }
+  claim terminates
+  claim is_between(result, start, goal) and bite(result, start, goal) >= 0
 
-  // Water that gets into the hold has come by way of an opening.
-  claim if @at(start) == :outside and @at(result) != :outside {
-    any gap: Cell { @at(gap) == :opening and is_between(gap, start, result) }
+  // Water neither stops in steel nor passes through it.
+  claim if @at(start) != :steel { @at(result) != :steel }
+  claim if @at(start) != :steel {
+    every cell: Cell {
+      if bite(cell, start, goal) > 0 and is_between(cell, start, result) { @at(cell) != :steel }
+    }
   }
 
-  // Water is never held back where nothing is in its way.
-  claim if @at(start) != :steel and result != goal {
-    any other: Cell {
-      is_between(other, start, goal) and not can_flow(@at(result), @at(other))
+  // Water that gets in has gone through an opening.
+  claim if @at(start) == :outside and @at(result) != :outside {
+    any gap: Cell {
+      @at(gap) == :opening and has_passed(gap, start, result, goal)
+    }
+  }
+
+  // Water is held back only by the very next cell on its way.
+  claim if result != goal {
+    any next: Cell {
+      is_beside(result, next)
+        and is_between(next, result, goal)
+        and bite(next, start, goal) >= 0
+        and is_barred(@at(result), @at(next))
     }
   }
 
   var here = start
   while here != goal {
-    next = here.step_toward(goal)
+    decreases (goal.column - here.column).abs() + (goal.row - here.row).abs()
+
+    next = here.step_along(start, goal)
     if not can_flow(@at(here), @at(next)) { break }
     here = next
   }

@@ -35,7 +35,7 @@ pub fn Ledger.move(edit self, speck: SpeckId, goal: Spot) -> Bool {
   claim every other in 0..speck_count { other == speck or @spots[other] == (old @spots)[other] }
   claim if @chart.at(from) == :outside and @chart.at(@spots[speck].cell) != :outside {
     any gap: Cell {
-      @chart.at(gap) == :opening and chart.is_between(gap, from, @spots[speck].cell)
+      @chart.at(gap) == :opening and chart.has_passed(gap, from, @spots[speck].cell, goal.cell)
     }
   }
 
