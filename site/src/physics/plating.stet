@@ -16,7 +16,10 @@ const charted_half_thickness: F32 = 0.06
 
 pub fn cell_at(point: Vec2) -> Cell {
   place = ((point - first_cell) / cell_size + 0.5).map(shading.floor)
-  Cell { column: place.x.to_int_clamped(-furthest, furthest), row: place.y.to_int_clamped(-furthest, furthest) }
+  Cell {
+    column: place.x.to_int_clamped(-furthest, furthest),
+    row: place.y.to_int_clamped(-furthest, furthest),
+  }
 }
 
 pub fn center_of(cell: Cell) -> Vec2 {

@@ -66,6 +66,27 @@ pub spec fn is_barred(from: Material, to: Material) -> Bool {
   to == :steel or (from == :outside and to == :hold) or (from == :hold and to == :outside)
 }
 
+// ## Compartments
+// The chart doesn't number them. The claims are about every set of cells that is one, so they don't
+// rest on any code that finds them.
+
+// Whether these cells are a part of the hold that's walled off from the rest of it.
+pub spec fn Chart.is_compartment(self, cells: [Cell]) -> Bool {
+  every cell in cells {
+    @at(cell) == :hold and every next: Cell {
+      if is_beside(cell, next) and @at(next) == :hold { cells.has(next) }
+    }
+  }
+}
+
+pub spec fn Chart.opens_into(self, gap: Cell, compartment: [Cell]) -> Bool {
+  @at(gap) == :opening and any cell in compartment { is_beside(cell, gap) }
+}
+
+pub spec fn Chart.is_shut_off(self, compartment: [Cell]) -> Bool {
+  @is_compartment(compartment) and every gap: Cell { not @opens_into(gap, compartment) }
+}
+
 // ## Walking
 
 // The next cell on the straight line from `start` to `goal`. Steps are never diagonal, so a speck
@@ -109,6 +130,14 @@ pub fn Chart.walk(self, start: Cell, goal: Cell) -> Cell {
   claim if @at(start) == :outside and @at(result) != :outside {
     any gap: Cell {
       @at(gap) == :opening and has_passed(gap, start, result, goal)
+    }
+  }
+
+  // Water gets into a compartment only through one of its own openings, even from next door.
+  claim every compartment: List<Cell> {
+    is_entered = compartment.has(result) and not compartment.has(start)
+    if @at(start) != :steel and @is_compartment(compartment) and is_entered {
+      any gap: Cell { @opens_into(gap, compartment) and has_passed(gap, start, result, goal) }
     }
   }
 

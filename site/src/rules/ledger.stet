@@ -18,9 +18,19 @@ pub type Ledger { pub readonly chart: Chart, pub readonly spots: List<Spot> }
   claim if @chart.is_sealed() {
     every spot in @spots { @chart.at(spot.cell) == :outside }
   }
+  // A compartment that has no opening is always dry, however full the rest of her is.
+  claim every compartment: List<Cell> {
+    if @chart.is_shut_off(compartment) {
+      every spot in @spots { not compartment.has(spot.cell) }
+    }
+  }
 
 // A ship starts dry, so this is none unless every speck is outside her.
 pub fn Ledger.open(take chart: Chart, take spots: List<Spot>) -> Ledger? {
+  claim (result is not none)
+    == (spots.size == speck_count and every spot in spots { chart.at(spot.cell) == :outside })
+  claim if result is some(ledger) { ledger.chart == chart and ledger.spots == spots }
+
   if spots.size != speck_count { return none }
   if spots.any(spot => chart.at(spot.cell) != :outside) { return none }
   Ledger { chart, spots }
@@ -46,6 +56,7 @@ pub fn Ledger.move(edit self, speck: SpeckId, goal: Spot) -> Bool {
 
 pub fn Ledger.place_of(self, spot: Spot) -> Place {
   claim (result == :aboard) == (@chart.at(spot.cell) == :hold)
+  claim (result == :ashore) == (spot.is_over_land and @chart.at(spot.cell) != :hold)
 
   if @chart.at(spot.cell) == :hold { return :aboard }
   if spot.is_over_land { :ashore } else { :basin }

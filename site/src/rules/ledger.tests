@@ -26,3 +26,17 @@ test "a speck that's refused stays on the deck" {
   expect ledger.spots[0] == afloat(15, 31)
   expect ledger.tally() == Tally { basin: speck_count }
 }
+
+type NearBox = Int where 5 <= it <= 35
+
+test "however a speck is thrown about the open side of a wall, it never gets to the other" (
+  throws: List<(NearBox, NearBox)>,
+) {
+  var ledger = above_box(:opening)
+  expect ledger.move(0, afloat(15, 20))
+  for (column, row) in throws {
+    _ = ledger.move(0, afloat(column, row))
+    end = ledger.spots[0].cell
+    expect not (20 <= end.column <= 30 and 10 <= end.row <= 30)
+  }
+}
