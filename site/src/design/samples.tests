@@ -1,6 +1,7 @@
+import random
 import shading { Vec2, vec2 }
 import ../geometry { Segment }
-import ./design { Design, peg }
+import ./design { Design, Peg, Wall, is_hull, peg }
 
 // A closed box, 8 meters wide and 4 deep.
 pub fn box() -> Design {
@@ -16,4 +17,30 @@ pub fn stroke(points: [(F32, F32)]) -> List<Vec2> {
   }
 
   path
+}
+
+pub fn any_peg(edit rng: random.Rng) -> Peg { peg(rng.below(25) - 12, rng.below(15)) }
+
+// A closed hull of 3 to 10 corners, anywhere on the board. Most have notches or spikes.
+pub fn any_hull(edit rng: random.Rng) -> Design {
+  var outline = List<Peg>()
+  while not is_hull(outline) { outline = [any_peg(edit rng), any_peg(edit rng), any_peg(edit rng)] }
+  for _ in 0..rng.below(8) {
+    corner = any_peg(edit rng)
+    grown = List.filled_by(outline.size, k => outline[..k] + [corner] + outline[k..])
+    if grown.first_where(longer => is_hull(longer)) is some(longer) { outline = longer }
+  }
+
+  Design { outline }
+}
+
+// The same, with up to four walls and four openings, all at any angle.
+pub fn any_design(edit rng: random.Rng) -> Design {
+  var design = any_hull(edit rng)
+  for _ in 0..rng.below(5) {
+    design.add_wall(Wall { from: any_peg(edit rng), to: any_peg(edit rng) })
+  }
+
+  for _ in 0..rng.below(5) { design.add_opening(any_peg(edit rng).at()) }
+  design
 }

@@ -1,5 +1,8 @@
+import random
 import ../design/design { Peg, Wall, is_hull, peg }
-import ../design/samples { box }
+import ../design/orders { Order }
+import ../design/samples { any_design, box }
+import ./survey { Point, Survey }
 
 test "the chart has each part of a design where it was drawn" {
   wall = Wall { from: peg(-4, 0), to: peg(-4, 12) }
@@ -21,6 +24,38 @@ test "plates at any angle leave no cell of the hold beside the outside" (a: Peg,
   for k, found in charted.cells {
     if found != :hold { continue }
     expect [k - 1, k + 1, k - columns, k + columns].all(next => charted.cells[next] != :outside)
+  }
+}
+
+fn every_cell() -> List<Cell> {
+  List.filled_by(columns * rows, k => Cell { column: k % columns, row: k / columns })
+}
+
+fn middle_of(cell: Cell) -> Point {
+  Point { x: F64(cell.column - 75) / 10.0, y: F64(cell.row - 15) / 10.0 }
+}
+
+fn expect_charted_as_drawn(design: Design) {
+  (charted, drawn) = (chart_of(design), Survey(design))
+  expect every_cell().first_where(cell => not drawn.allows(middle_of(cell), charted.at(cell)))
+    is none
+}
+
+test "every cell of each first draft's chart is what the drawing has there" {
+  expect_charted_as_drawn(each(Order.all).first_draft())
+}
+
+test "every cell of a chart is what the drawing has there, whatever is drawn" (seed: u32) {
+  var rng = random.new(seed)
+  expect_charted_as_drawn(any_design(edit rng))
+}
+
+test "a point is in the cell whose middle is nearest, on the chart or beyond it" {
+  for column in -400..600 {
+    cell = Cell { column, row: column / 2 }
+    middle = vec2(F32(middle_of(cell).x), F32(middle_of(cell).y))
+    expect (center_of(cell) - middle).length() < 0.001
+    expect cell_at(middle - 0.049) == cell and cell_at(middle + 0.049) == cell
   }
 }
 
