@@ -25,6 +25,21 @@ pub unique type Launch {
   plates: Surface,
   is_on_blocks: Bool = true,
 }
+  claim every pub method {
+    if (old self).is_posted() { @is_posted() }
+  }
+  claim every method { @ledger.chart == old @ledger.chart }
+
+// The ledger has each speck where it is: over land or not, and in the cell that it's in, or at
+// whose middle it has just been put back.
+spec fn Launch.is_posted(self) -> Bool {
+  every id in 0..speck_count {
+    (at, spot, pose) = (@water.specks[id].at, @ledger.spots[id], @ship.body.pose)
+    is_in_cell = spot.cell == plating.cell_at(pose.to_local(at))
+    is_put_back = identical(at, pose.to_world(plating.center_of(spot.cell)))
+    spot.is_over_land == land.is_over_land(at) and (is_in_cell or is_put_back)
+  }
+}
 
 // All that's needed to draw a launch.
 pub data Snapshot {
@@ -43,6 +58,8 @@ fn spot_of(speck: Speck, ship: Ship) -> Spot {
 }
 
 export fn Launch.new(design: Design, mass: Mass) -> Launch {
+  claim result.is_posted() and result.ledger.chart == plating.chart_of(design)
+
   (water, ship) = (Water(), Ship(design, mass))
   spots = water.specks.map(speck => spot_of(speck, ship))
   ledger = Ledger.open(plating.chart_of(design), spots) else panic("she's built on dry land")
@@ -57,6 +74,8 @@ export fn Launch.new(design: Design, mass: Mass) -> Launch {
 
 // Things are shown as they were `rewind` seconds ago, so that frames between steps move smoothly.
 export fn Launch.snapshot(self, rewind: F32) -> Snapshot {
+  claim result.tally == @ledger.tally()
+
   var body = @ship.body
   body.advance(-rewind)
   Snapshot {
@@ -73,6 +92,8 @@ export fn Launch.knock_away_blocks(edit self) { @is_on_blocks = false }
 export fn Launch.stir(edit self, at: Vec2, velocity: Vec2) { @water.stir(at, velocity) }
 
 export fn Launch.step(edit self) -> Reading {
+  claim result.aboard == @ledger.tally().aboard
+
   @water.find_neighbors()
   @ground.find_close(Body {}, @water.specks)
   @plates.find_close(@ship.body, @water.specks)
@@ -111,10 +132,14 @@ fn Launch.flow(edit self, seconds: F32) {
 // The plates' push keeps out nearly every speck. One that was fast enough to get through is refused
 // by the ledger, and put back where the ledger has it.
 fn Launch.post_to_ledger(edit self) {
+  claim @is_posted()
+
   for id in 0..speck_count {
     if @ledger.move(id, spot_of(@water.specks[id], @ship)) { continue }
-    at = @ship.body.pose.to_world(plating.center_of(@ledger.spots[id].cell))
+    cell = @ledger.spots[id].cell
+    at = @ship.body.pose.to_world(plating.center_of(cell))
     @water.put_back(id, at, @ship.body.velocity_at(at))
+    _ = @ledger.move(id, Spot { cell, is_over_land: land.is_over_land(at) })
   }
 }
 

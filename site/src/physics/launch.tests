@@ -1,6 +1,9 @@
+import random
 import shading { vec2 }
 import ../design/design { Wall, peg }
-import ../design/samples { box }
+import ../design/samples { any_design, box }
+import ./body { Pose }
+import ./survey { Point, Survey }
 import ./trials { run_trial }
 import ./weighing { Load }
 
@@ -19,6 +22,67 @@ fn specks_in(launch: Launch, left: F32, right: F32) -> Int {
     at = launch.ship.body.pose.to_local(speck.at)
     left + 0.05 <= at.x < right - 0.05 and 0.05 <= at.y < 3.95
   })
+}
+
+// Where each speck really is on the drawing.
+fn points_on_drawing(launch: Launch) -> List<Point> {
+  (origin, angle) = (launch.ship.body.pose.origin, F64(launch.ship.body.angle))
+  (cos, sin) = (angle.cos(), angle.sin())
+  launch.water.specks.map(speck => {
+    (x, y) = (F64(speck.at.x - origin.x), F64(speck.at.y - origin.y))
+    Point { x: x * cos + y * sin, y: y * cos - x * sin }
+  })
+}
+
+// Counts the specks by where they really are. The ledger is only asked about those too near to
+// call.
+fn expect_true_tally(launch: Launch, drawn: Survey) {
+  var counted = Tally {}
+  for id, point in points_on_drawing(launch) {
+    booked = launch.ledger.place_of(launch.ledger.spots[id])
+    if drawn.has_aboard(point) else (booked == :aboard) {
+      counted.aboard += 1
+    } else if 0 <= launch.water.specks[id].at.x <= 33 {
+      counted.basin += 1
+    } else {
+      counted.ashore += 1
+    }
+  }
+
+  expect launch.snapshot(0).tally == counted
+}
+
+test "the tally is true of any ship at any angle, however the water is flung at her" (seed: u32) {
+  var rng = random.new(seed)
+  design = any_design(edit rng)
+  var launch = launch_of(design)
+  for _ in 0..4 {
+    // She lies across the quay, or across the crest of the far bank, or in midstream.
+    origin = vec2([F32(0), 33, 12][rng.below(3)], 2)
+    launch.ship.body.angle = F32(rng.float() * 12.0 - 6.0)
+    launch.ship.body.pose = Pose { origin, turn: shading.direction(launch.ship.body.angle) }
+    for id in 0..speck_count {
+      at = origin + vec2(F32(rng.float()), F32(rng.float())) * 20 - 10
+      launch.water.put_back(id, at, vec2(0, 0))
+    }
+
+    launch.post_to_ledger()
+    expect_true_tally(launch, Survey(design))
+  }
+}
+
+test "a speck that's put back is counted where it's put, and not where it was going" {
+  var launch = launch_of(box())
+  launch.ship.body.pose = Pose { origin: vec2(0, 2) }
+
+  // It comes from the river, and would cross the whole ship to reach the yard.
+  for at in [vec2(5, -5), vec2(5, 4), vec2(-5, 4)] {
+    launch.water.put_back(0, at, vec2(0, 0))
+    launch.post_to_ledger()
+  }
+
+  expect launch.water.specks[0].at.x > 4
+    and launch.ledger.place_of(launch.ledger.spots[0]) == :basin
 }
 
 test "she stays put until the blocks are knocked away" {

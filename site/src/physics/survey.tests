@@ -94,6 +94,12 @@ pub fn Survey.allows(self, point: Point, material: Material) -> Bool {
   }
 }
 
+// This is none for a speck that's too near to call: one that's in an opening, or on the outline.
+pub fn Survey.has_aboard(self, point: Point) -> Bool? {
+  gap = @gap_to_outline(point)
+  if gap < 0.02 or (gap < 0.14 and @is_cut(point, 0.08)) { none } else { @encloses(point) }
+}
+
 // A wall is trimmed off where it's outside the hull, and may be where it's buried in the shell.
 fn Survey.holds(self, point: Point) -> Bool { @encloses(point) and @gap_to_outline(point) > 0.02 }
 
