@@ -1,9 +1,10 @@
 import random
 import shading { vec2 }
 import ../design/design { Wall, peg }
+import ../design/orders { Order }
 import ../design/samples { any_design, box }
 import ./body { Pose }
-import ./survey { Point, Survey }
+import ./survey { Point, Survey, line_between }
 import ./trials { run_trial }
 import ./weighing { Load }
 
@@ -124,6 +125,51 @@ test "a wall keeps a leak to its own side" {
   var launch = launch_of(Design { ..ballasted(1), openings: [peg(6, 0)], walls: [wall] })
   expect run_trial(edit launch, 1800).verdict == :success
   expect specks_in(launch, 2, 4) > 50 and specks_in(launch, -4, 2) == 0
+}
+
+type Partition = slanted | level | corner_to_corner | in_twin_hull
+
+// Each of these ships has her openings to the right of her first wall, as it was drawn.
+fn partitioned(partition: Partition) -> Design {
+  (wall, openings) = match partition {
+    :slanted => (Wall { from: peg(2, 0), to: peg(7, 8) }, [peg(6, 0), peg(8, 3)])
+    :level => (Wall { from: peg(-10, 3), to: peg(10, 3) }, [peg(-5, 0), peg(5, 0)])
+    :corner_to_corner => (Wall { from: peg(-8, 0), to: peg(8, 8) }, [peg(0, 0), peg(8, 4)])
+    :in_twin_hull => (Wall { from: peg(4, 4), to: peg(3, 8) }, [peg(7, 0), peg(10, 3)])
+  }
+
+  hull = if partition == :in_twin_hull { Order.yacht.first_draft() } else { ballasted(1) }
+  Design { ..hull, walls: [wall], openings }
+}
+
+// The dial and the trace show the roll, so it has to be the angle that she's drawn at.
+fn expect_true_reading(launch: Launch, reading: Reading, design: Design) {
+  pose = launch.ship.body.pose
+  mast = shading.direction((90 - F32(reading.roll) / 10) * F32(pi) / 180)
+  expect (pose.to_world(vec2(0, 1)) - pose.origin - mast).length() < 0.001
+  expect reading.aboard == launch.snapshot(0).tally.aboard
+  if reading.berth == :clear {
+    corners = design.outline.map(corner => pose.to_world(corner.at()))
+    expect corners.all(corner => land.distance(corner) > 0)
+    expect corners.any(corner => corner.y > 0) and pose.origin.x > 0
+  }
+}
+
+test "at every step of a launch, the far side of a wall is dry, and the tally and reading are true" {
+  set_time_limit(12m)
+  design = partitioned(each(Partition.all))
+  (drawn, wall) = (Survey(design), line_between(design.walls[0].from, design.walls[0].to))
+  var launch = launch_of(design)
+  launch.knock_away_blocks()
+  for _ in 0..trial.shortest {
+    reading = launch.step()
+    expect_true_reading(launch, reading, design)
+    expect_true_tally(launch, drawn)
+    beyond = points_on_drawing(launch).filter(point => wall.offset_of(point) > 0.02)
+    expect beyond.all(point => drawn.has_aboard(point) != true)
+  }
+
+  expect launch.snapshot(0).tally.aboard > 100
 }
 
 test "a top-heavy ship capsizes" {
