@@ -3,7 +3,8 @@
 import shading { Vec2, vec2 }
 import ../geometry { Polygon, Segment }
 
-pub const peg_gap: F32 = 0.5
+pub const pegs_a_meter = 2
+pub const peg_gap = 1 / F32(pegs_a_meter)
 pub const last_column = 12
 pub const last_row = 14
 pub const opening_radius: F32 = 0.65
@@ -60,6 +61,12 @@ pub fn without_repeats(outline: [Peg]) -> List<Peg> {
 }
 
 pub fn Design.hull(self) -> Polygon { Polygon.through(@outline.map(corner => corner.at())) }
+
+// Her greatest width, in pegs.
+pub fn Design.beam(self) -> Int {
+  columns = @outline.map(corner => corner.column)
+  (columns.max() else 0) - (columns.min() else 0)
+}
 
 pub fn Design.opening_centers(self) -> List<Vec2> {
   hull = @hull()

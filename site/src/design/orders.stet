@@ -3,7 +3,7 @@
 import shading { vec2 }
 import ../physics/body { Mass }
 import ../physics/weighing { Load }
-import ./design { Design, Wall, peg, symmetric }
+import ./design { Design, Wall, peg, pegs_a_meter, symmetric }
 
 // `marked_tilt` is in degrees, and `widest` is in meters.
 pub table Order | title: Str   | marked_tilt: Size | widest: Size | least_openings: Size {
@@ -35,11 +35,19 @@ table upper_works(order: Order) -> Load {
 
 pub fn Order.mass_of(self, design: Design) -> Mass { weighing.mass_of(design, upper_works(self)) }
 
+// The owner's terms: she has enough openings, and no two of her corners are too far apart.
+pub spec fn Order.is_met_by(self, design: Design) -> Bool {
+  design.openings.size >= @least_openings and every left in design.outline {
+    every right in design.outline { right.column - left.column <= @widest * pegs_a_meter }
+  }
+}
+
 // Why the owner won't have this design launched, if there's a reason.
 pub fn Order.complaint(self, design: Design) -> Text? {
-  (low, high) = design.hull().bounds()
+  claim (result is none) == @is_met_by(design)
+
   missing = @least_openings - design.openings.size
-  if high.x - low.x > F32(@widest) { return "She may be no wider than {@widest} m." }
+  if design.beam() > @widest * pegs_a_meter { return "She may be no wider than {@widest} m." }
   if missing > 0 {
     return "She needs {missing.with_noun("more opening", "more openings")}."
   }

@@ -101,3 +101,14 @@ test "an owner complains of too much beam or too few openings" {
   expect Order.lightship.complaint(box()) == "She needs 1 more opening."
   expect Order.ferry.complaint(box()) is none
 }
+
+test "a hull may be just as wide as its order says, wherever it's drawn, but not a peg wider" {
+  (order, meters) = each((Order.tug, 10), (:crane, 11), (:lightship, 8))
+  for extra in [0, 1] {
+    outline = [peg(-12, 9), peg(-3, 0), peg(meters * 2 + extra - 12, 4)]
+    drawn = Design { outline, openings: [peg(-12, 9), peg(-3, 0)] }
+    (low, high) = drawn.hull().bounds()
+    expect high.x - low.x == F32(meters) + F32(extra) / 2
+    expect (order.complaint(drawn) is none) == (extra == 0)
+  }
+}
