@@ -24,7 +24,10 @@ pub fn any_peg(edit rng: random.Rng) -> Peg { peg(rng.below(25) - 12, rng.below(
 // A closed hull of 3 to 10 corners, anywhere on the board. Most have notches or spikes.
 pub fn any_hull(edit rng: random.Rng) -> Design {
   var outline = List<Peg>()
-  while not is_hull(outline) { outline = [any_peg(edit rng), any_peg(edit rng), any_peg(edit rng)] }
+  while not is_hull(outline) {
+    outline = [any_peg(edit rng), any_peg(edit rng), any_peg(edit rng)]
+  }
+
   for _ in 0..rng.below(8) {
     corner = any_peg(edit rng)
     grown = List.filled_by(outline.size, k => outline[..k] + [corner] + outline[k..])

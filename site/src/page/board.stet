@@ -1,17 +1,15 @@
-// The drawing board: which ship is being built, her design, and the tool in the player's hand.
+// The drawing board: the tool in the player's hand, and the changes that it has made.
 import shading { Vec2 }
 import extra/undo
 import widgets/toasts
 import ../design/design { Design }
 import ../design/forecast { Forecast }
-import ../design/orders { Order }
 import ../design/sketch
 import ../design/tools { Tool }
 import ../geometry { Segment }
 import ../scene/blueprint { Draft }
+import ./yard
 
-pub var order = Order.tug
-pub var design: Design = Order.tug.first_draft()
 pub var history = undo.History<Design>.new()
 
 // The camera closes in on the ship while there's a tool in hand.
@@ -19,13 +17,10 @@ pub var tool: Tool? = none
 pub var is_mirrored = true
 pub var stroke: List<Vec2> = []
 
-// The designs for the other orders are kept as they were left.
-var shelved = Map<Order, Design>()
-
 live preview: Design = if @tool is some(tool) and tool != :outline {
-  tool.applied(@design, @stroke, @is_mirrored)
+  tool.applied(yard.design, @stroke, @is_mirrored)
 } else {
-  @design
+  yard.design
 }
 
 pub live draft = Draft {
@@ -33,21 +28,23 @@ pub live draft = Draft {
   tool: @tool,
   stroke: @stroke,
   is_mirrored: @is_mirrored,
-  forecast: Forecast.of(@preview.hull(), @order.mass_of(@preview)),
-}
-
-pub fn take_order(next: Order) {
-  @shelved[@order] = @design
-  @order = next
-  @design = @shelved.get(next) else next.first_draft()
-  @history.clear()
+  forecast: Forecast.of(@preview.hull(), yard.order.mass_of(@preview)),
 }
 
 pub fn pick_up(next: Tool?) { (@tool, @stroke) = (next, []) }
 pub fn toggle_mirror() { @is_mirrored = not @is_mirrored }
-pub fn step_back() { @history.undo(edit @design) }
-pub fn step_forward() { @history.redo(edit @design) }
-pub fn start_over() { change_to(@order.first_draft()) }
+pub fn clear_history() { @history.clear() }
+pub fn start_over() { change_to(yard.order.first_draft()) }
+
+pub fn step_back() {
+  var design = copy yard.design
+  if @history.undo(edit design) { yard.redraw(design) }
+}
+
+pub fn step_forward() {
+  var design = copy yard.design
+  if @history.redo(edit design) { yard.redraw(design) }
+}
 
 // A quick hand's events are far apart, so the gaps are filled in.
 pub fn extend_stroke(point: Vec2) {
@@ -63,10 +60,12 @@ pub fn finish_stroke() {
     toasts.show("That's too small or too tangled for a hull. Try a big U.")
   }
 
-  change_to(held.applied(@design, @stroke, @is_mirrored))
+  change_to(held.applied(yard.design, @stroke, @is_mirrored))
   drop_stroke()
 }
 
 fn change_to(take next: Design) {
-  if next != @design { @history.record(replace(edit @design, next)) }
+  if next == yard.design { return }
+  @history.record(yard.design)
+  yard.redraw(next)
 }

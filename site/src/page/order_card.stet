@@ -1,7 +1,6 @@
 // The title, the choice of ships, and what's asked of the chosen one.
 import widgets/tabs
 import ../design/orders { Order }
-import ./board
 import ./yard
 
 pub view OrderCard() {
@@ -11,7 +10,7 @@ pub view OrderCard() {
       id="orders"
       aria-label="Ships"
       items={Order.all}
-      selected={board.order}
+      selected={yard.order}
       on.select={yard.take_order(value)}
     >
       view label(order) {
@@ -20,12 +19,12 @@ pub view OrderCard() {
       }
     </tabs.Tabs>
     <tabs.Panel id="orders">
-      <p>{orders.brief(board.order)}</p>
+      <p>{orders.brief(yard.order)}</p>
       <ul class="terms">
-        <li>"Tilt within {board.order.marked_tilt}°"</li>
-        <li>"Up to {board.order.widest} m wide"</li>
-        if board.order.least_openings > 0 {
-          <li>"At least {board.order.least_openings.with_noun("opening", "openings")}"</li>
+        <li>"Tilt within {yard.order.marked_tilt}°"</li>
+        <li>"Up to {yard.order.widest} m wide"</li>
+        if yard.order.least_openings > 0 {
+          <li>"At least {yard.order.least_openings.with_noun("opening", "openings")}"</li>
         }
       </ul>
     </tabs.Panel>

@@ -22,7 +22,7 @@ pub fn press(event: PointerEvent) {
   if yard.is_launched { return }
   if board.tool is not none {
     board.extend_stroke(berth.to_local(point))
-  } else if board.design.hull().contains(berth.to_local(point)) {
+  } else if yard.design.hull().contains(berth.to_local(point)) {
     board.pick_up(:reshape)
   } else if (point - slipway.blocks_at).length() < 1.2 {
     yard.knock_away_blocks()

@@ -1,12 +1,14 @@
-// The launch that's under way, and the loop that moves and draws the world.
+// The order book, the launch that's under way, and the loop that moves and draws the world.
 import browser
 import gpu
 import graphics
 import shading { Vec2 }
+import ../design/design { Design }
 import ../design/orders { Order }
 import ../physics/launch { step_seconds }
 import ../physics/ship { berth }
 import ../rules/ledger { Tally, speck_count }
+import ../rules/order_book { OrderBook }
 import ../rules/trial { Reading, Trial }
 import ../scene/camera { Camera }
 import ../scene/picture
@@ -14,23 +16,24 @@ import ../scene/town
 import ../world { World }
 import ./board
 
-// This is none while she's on the blocks.
-pub var trial: Trial? = none
+var book = OrderBook()
 pub var tally = Tally { basin: speck_count }
 pub var is_slow = false
 pub var camera = Camera.wide(1, 0)
 
-// The last launch of this order, and the orders that have had a good one.
+// The last launch of this order.
 pub var earlier: List<Reading> = []
-pub var filled = Set<Order>()
 
 // Where the player is touching the river, if anywhere.
 var hand: Vec2? = none
 
+pub live order = @book.order
+pub live design: Design = @book.design
+pub live filled: Set<Order> = @book.filled
+pub live trial: Trial? = @book.trial
 pub live is_launched = @trial is not none
-pub live is_judging = @trial is some(trial) and trial.verdict is none
 pub live next_order: Order? = Order.all.first_where(order => not @filled.has(order))
-pub live complaint = board.order.complaint(board.design)
+pub live complaint = @order.complaint(@design)
 
 // This is in meters. The ripples of the resting river don't count as a wave.
 pub live wet_mark: F32 = if @trial is some(trial) and trial.wet_mark > 20 {
@@ -40,9 +43,8 @@ pub live wet_mark: F32 = if @trial is some(trial) and trial.wet_mark > 20 {
 }
 
 pub fn knock_away_blocks() {
-  if @complaint is not none { return }
-  board.pick_up(none)
-  @trial = Trial(board.order.marked_tilt * 10)
+  @book.knock_away_blocks()
+  if @is_launched { board.pick_up(none) }
 }
 
 pub fn launch_or_return() {
@@ -51,21 +53,23 @@ pub fn launch_or_return() {
 
 fn return_to_slip() {
   if @trial is some(trial) { @earlier = trial.readings }
-  @trial = none
+  @book.return_to_slip()
 }
 
+pub fn redraw(take design: Design) { @book.redraw(design) }
 pub fn toggle_slow_motion() { @is_slow = not @is_slow }
 pub fn put_hand(at: Vec2?) { @hand = at }
 
 pub fn take_order(order: Order) {
-  if order == board.order { return }
-  (@trial, @earlier) = (none, [])
-  board.take_order(order)
+  if order == @order { return }
+  @book.take_order(order)
+  @earlier = []
+  board.clear_history()
 }
 
 pub fn run(canvas: HTMLCanvasElement) {
   scenery = gpu.Buffer.of(town.scenery())
-  var world = World(board.order, board.design)
+  var world = World(@order, @design)
   var last_frame = await Window.next_frame(), unspent = step_seconds / 4
   @camera = Camera.wide(fit(canvas), berth.origin.x)
   return_to_slip()
@@ -108,8 +112,8 @@ fn fit(canvas: HTMLCanvasElement) -> F32 {
 fn follow_player(edit world: World) {
   is_starting = @trial is some(trial) and trial.readings.is_empty()
   is_recalled = @trial is none and world.since_launch is not none
-  if is_starting or is_recalled or world.order != board.order or world.design != board.design {
-    world = World(board.order, board.design, time: world.time)
+  if is_starting or is_recalled or world.order != @order or world.design != @design {
+    world = World(@order, @design, time: world.time)
   }
 
   if is_starting {
@@ -119,14 +123,11 @@ fn follow_player(edit world: World) {
 }
 
 fn step(edit world: World) {
-  was_judging = @is_judging
+  was_judging = @book.is_judging()
 
   // Nobody may meddle with a launch that's being judged.
   world.stir(if was_judging { none } else { @hand })
   reading = world.step()
-  if edit @trial is some(trial) { trial.record(reading) }
-  if was_judging and @trial?.verdict == :success {
-    @filled.add(board.order)
-    world.celebrate()
-  }
+  @book.record(reading)
+  if was_judging and @book.is_passed() { world.celebrate() }
 }

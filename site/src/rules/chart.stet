@@ -137,7 +137,9 @@ pub fn Chart.walk(self, start: Cell, goal: Cell) -> Cell {
   claim every compartment: List<Cell> {
     is_entered = compartment.has(result) and not compartment.has(start)
     if @at(start) != :steel and @is_compartment(compartment) and is_entered {
-      any gap: Cell { @opens_into(gap, compartment) and has_passed(gap, start, result, goal) }
+      any gap: Cell {
+        @opens_into(gap, compartment) and has_passed(gap, start, result, goal)
+      }
     }
   }
 
