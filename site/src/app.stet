@@ -13,8 +13,13 @@ import ./page/roll_trace { RollTrace }
 import ./page/water_tally { WaterTally }
 import ./page/wet_label { WetLabel }
 import ./page/yard
+import ./rules/order_book { OrderBook }
+import ./world { World }
 
 const config = site.Config { wasm: ["site/src/physics/launch"] }
+
+// A trial gets its readings from World.step alone, whose own claims say where they come from.
+claim never uses OrderBook.record except [World.step]
 
 var screen: HTMLCanvasElement? = none
 var has_gpu: Bool? = none

@@ -64,6 +64,11 @@ fn number_in(text: Str) -> F64 {
   text.replace(",", "").replace("°", "").to_float() else panic("{text} isn't a number")
 }
 
+fn ticked(tab: BrowserTab) -> List<Text> {
+  labels = tab.texts(css("[role=tab]")).filter(label => label.contains("✓"))
+  labels.map(label => Text(label.replace("✓", "").trim()))
+}
+
 fn expect_marks(tab: BrowserTab, wet_mark: F32, ship: Pose) {
   pivot = ship.to_world(vec2(0, 3))
   points = [
@@ -102,6 +107,7 @@ test "the tug's launch is traced, tallied, marked and judged" {
   expect tab.texts(css(".report.good"))
     == ["A good launch! She floats clear, and stayed within the marked tilt."]
   expect tab.count(css(".tick")) == 1 and tab.is_visible("Next ship")
+  expect ticked(tab) == ["Tug"]
 
   // The page has to show just what the same launch gives without it.
   design = Order.tug.first_draft()
@@ -225,6 +231,19 @@ test "the keys undo and launch, but can't change a ship that's under way" {
   expect not tab.is_disabled("Knock away the blocks")
 }
 
+test "choosing another order ends her trial, and one order's changes can't be undone in another" {
+  set_time_limit(12m)
+  tab = open_yard()
+  use_tool(tab, "Weight", [vec2(2, 2)])
+  tab.pointer_up()
+  tab.click("Knock away the blocks")
+  wait(200ms)
+  tab.click("Ferry")
+  expect tab.count(css(".report")) == 0 and tab.is_disabled("Undo")
+  tab.click("Knock away the blocks")
+  expect tab.is_visible("Marked tilt 40°")
+}
+
 test "the controls fit a phone" {
   set_time_limit(12m)
   tab = open_yard()
@@ -296,6 +315,8 @@ test "a yacht that's passed and then goes under is said to have sunk, and keeps 
   tab.click("Back to the slip")
   tab.click("Knock away the blocks")
   expect tab.is_visible("There she goes…") and tab.count(css(".tick")) == 1
+  tab.click("Ferry")
+  expect ticked(tab) == ["Yacht"]
 }
 
 test "if the GPU is lost, she's put back on the slip, and the yard is drawn again" {

@@ -79,14 +79,15 @@ pub fn run(canvas: HTMLCanvasElement) {
     // A hidden tab gets no frames and a slow machine gets few, so the gap is limited.
     seconds = min(F32((now - last_frame) / 1000), 3.1 * step_seconds)
     last_frame = now
-    follow_player(edit world)
     passed = if @is_slow and @is_launched { seconds / 4 } else { seconds }
     unspent += passed
+    var steps = 0
     while unspent >= step_seconds {
-      step(edit world)
+      steps += 1
       unspent -= step_seconds
     }
 
+    world.advance(edit @book, @hand, steps)
     world.animate(passed, unspent)
     @tally = world.seen.tally
     @camera = @camera.toward(framing(world, fit(canvas)), seconds)
@@ -106,28 +107,4 @@ fn framing(world: World, aspect: F32) -> Camera {
 fn fit(canvas: HTMLCanvasElement) -> F32 {
   graphics.resize_to_display(canvas)
   F32(max(canvas.width, 1)) / F32(max(canvas.height, 1))
-}
-
-// Each trial starts from a calm river, so the same design always gets the same verdict.
-fn follow_player(edit world: World) {
-  is_starting = @trial is some(trial) and trial.readings.is_empty()
-  is_recalled = @trial is none and world.since_launch is not none
-  if is_starting or is_recalled or world.order != @order or world.design != @design {
-    world = World(@order, @design, time: world.time)
-  }
-
-  if is_starting {
-    world.knock_away_blocks()
-    step(edit world)
-  }
-}
-
-fn step(edit world: World) {
-  was_judging = @book.is_judging()
-
-  // Nobody may meddle with a launch that's being judged.
-  world.stir(if was_judging { none } else { @hand })
-  reading = world.step()
-  @book.record(reading)
-  if was_judging and @book.is_passed() { world.celebrate() }
 }

@@ -17,7 +17,7 @@ pub type OrderBook {
   claim if @trial is some(trial) {
     @order.is_met_by(@design) and trial.marked_tilt == @order.marked_tilt * 10
   }
-  claim if @is_passed() { @filled.has(@order) }
+  claim if @trial?.verdict == :success { @filled.has(@order) }
   // Neither her order nor her design changes until she's back on the slip.
   claim every method {
     if @trial is not none { @order == old @order and @design == old @design }
@@ -25,7 +25,8 @@ pub type OrderBook {
   // A tick is given only to the order whose trial has succeeded, and is never taken away.
   claim every method {
     every order: Order {
-      @filled.has(order) == ((old @filled).has(order) or (order == @order and @is_passed()))
+      is_earned = order == @order and @trial?.verdict == :success
+      @filled.has(order) == ((old @filled).has(order) or is_earned)
     }
   }
   // Only `record` adds to a trial, so none is carried over from another launch.
