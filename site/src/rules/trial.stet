@@ -58,6 +58,13 @@ pub type Trial {
   claim if @has_settled() and is_tight(@readings) { @verdict == :success }
   claim if @has_settled() and @readings.all(seen => seen.aboard == 0) { @verdict == :success }
   claim (@verdict == :leaking) == (@is_afloat_at_end() and not is_tight(@readings))
+  // She's told the truth about any other failure.
+  claim if @verdict is some(verdict) {
+    (is_over, berth) = (@worst_tilt > @marked_tilt, @readings[@readings.size - 1].berth)
+    (verdict == :rolled_too_far) == is_over
+      and (verdict == :stuck) == (not is_over and berth == :on_slip)
+      and (verdict == :sunk) == (not is_over and berth == :sunk)
+  }
   claim if @has_since_sunk() { @verdict == :success }
 
 spec fn Trial.has_settled(self) -> Bool {
