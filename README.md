@@ -16,18 +16,23 @@ L launches her or brings her back, Escape puts down the tool, and Ctrl+Z and Ctr
 They're kept in whole numbers, in site/src/rules. The physics is in floats, and only proposes moves and reports what it measures.
 
 **The water in the basin, aboard and ashore always totals 5,000 specks.**
-- Proved: there are always 5,000 specks, and the tally counts each in exactly one place.
-- Only tested: that those places agree with where the specks really are.
+- Proved: there are always 5,000 specks, and the tally counts each in exactly one place. After every step, each is booked as over land just if it is, and in the cell of the ship's chart that it's in, or at whose middle it has just been put back. It's aboard just if that cell is in the hold, so one that's still in an opening isn't.
+- Only tested: the sums that say which cell a point is in and whether it's over land, and the figures on the page. The tally is compared with a count of where the specks really lie, for random ships at any angle and at every step of four launches.
+- Checked at run time: that a new ship has no water in her.
 
-**Water enters the hull only through openings.** The ship is charted in 10 cm cells, and sixty times a second each speck's move is walked across that chart. A speck that's refused is put back.
-- Proved: on the chart, a speck never ends in steel, and gets from outside into the hold only if there's an opening in the rectangle between where it was and where it ends. A design with no openings has none on its chart, and such a chart never has a speck aboard.
-- Only tested: that the chart matches the drawing, that a refused speck is put back, and that inner walls hold water.
+**Water enters the hull only through openings.** The ship is charted in 10 cm cells, and sixty times a second each speck's move is walked across that chart, in a straight line from the middle of its old cell to the middle of its new one. A speck that's refused is put back. Where a line just grazes a corner, it's taken to pass on one side.
+- Proved, on the chart: a speck never ends in steel or cuts through it. It gets from outside into the hold only through an opening that's on its line, and into a walled compartment only through one of that compartment's own. A compartment with no opening never has a speck in it. A speck is stopped only by the next cell on its line, and only if that's steel or would take it across the shell where there's no opening. A design with no openings has none on its chart, and such a chart never has a speck aboard.
+- Only tested: that the chart matches the drawing, and so that a wall as drawn makes a compartment on the chart. Every cell is compared with a separate survey of the drawing, for random hulls with notches, walls and openings. Charts are flooded against walls at any angle, and five launches watch the real specks behind a wall.
 
 **A launch succeeds only if she floats clear and stays within the marked tilt.** A trial lasts 18 seconds, or up to 45 if she's still bumping or filling. To float clear is to be off the cradle, touching no ground, with some of her hull above the river.
 
 **She also has to have taken no new water for ten seconds.** At no moment of them may she have had more than three specks above the most that she had aboard before them, so water that sloshes out and back in is no leak. If she floats at 45 seconds and hasn't met that, she fails as still filling.
-- Proved: a success means that no reading of her roll passed the mark on either side, that every reading of the last three seconds had her clear, and that no reading of the last ten showed new water. From 18 seconds on, she's passed as soon as all that is so, and a ship that stays dry, clear and within her mark is passed at 18. She fails as still filling just when she's within her mark and clear at 45 seconds, with new water in the last ten. A verdict comes within 45 seconds, and is final. The wet mark is the highest reading of the wave.
-- Only tested: the readings themselves, which of the other failures she's given and when, and that every order can be filled.
+- Proved: a success means that no reading of her roll passed the mark on either side, that every reading of the last three seconds had her clear, and that no reading of the last ten showed new water. From 18 seconds on, she's passed as soon as all that is so, and a ship that stays dry, clear and within her mark is passed at 18. She fails as still filling just when she's within her mark and clear at 45 seconds, with new water in the last ten. She's said to have rolled too far just when a reading passed the mark, and otherwise to have stuck or sunk just when her last reading says so. A verdict comes within 45 seconds, and is final. The wet mark is the highest reading of the wave.
+- Only tested: that the readings of her roll, her berth and the wave are true, when the other failures are given, and that every order can be filled.
+
+**An order is ticked only by a successful launch of that order.**
+- Proved: an order gets its tick just when its own trial succeeds, and keeps it. That trial is judged against that order's marked tilt. She gets a trial just if she's within the order's beam and has enough openings, and neither her order nor her design can change until she's back on the slip. Each reading that's judged is the next step of a ship built for that order and design, with no hand in the river while she's judged, and nothing else on the page can give a trial a reading.
+- Only tested: that a trial starts from a calm river with the blocks knocked away, what a design weighs, and that the page shows the tick on the right order.
 
 **A very slow leak can still sink a ship after she's passed.** No trial can see for ever ahead, and a leak of up to three specks in ten seconds, or one that pauses for that long, gets through. A low barge with open hatches can be passed at 19 seconds and be under at 36, and for so marginal a ship even the order in which her hatches were cut can decide whether she's passed. When a passed ship goes under, the report says that she has since sunk, and her verdict and her tick stay. A splash can duck a sound ship, so it takes that back if she floats clear again for three seconds. A passed ship that only grounds, with her hull showing, keeps her good report.
 - Proved: a passed ship is marked as sunk at any later reading that has her under. No other kind of reading starts that, only a clear one ends it, and a ship that wasn't passed is never so marked.
@@ -46,9 +51,10 @@ It's all in site/src. Start with physics/launch.stet, which runs as Wasm, and sc
 
 | | |
 |-|-|
-| rules/ | The chart, the ledger of water and the trial, with their claims |
+| rules/ | The chart, the ledger of water, the trial and the order book, with their claims |
 | design/ | A design, the tools that change it, and the orders |
 | physics/ | The water, the ground and the ship |
+| world.stet | Keeps the ship in step with the order book, and gives her trial its readings |
 | scene/ | The shaders, and the shapes that everything is drawn from |
 | page/ | The page's state, its controls and its gauges |
 
