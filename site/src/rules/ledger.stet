@@ -70,7 +70,9 @@ pub fn Ledger.tally(self) -> Tally {
   claim if @chart.is_sealed() { result.aboard == 0 }
 
   var tally = Tally {}
-  for spot in @spots {
+  for counted, spot in @spots {
+    invariant tally.basin + tally.aboard + tally.ashore == counted
+
     match @place_of(spot) {
       :basin => tally.basin += 1
       :aboard => tally.aboard += 1
