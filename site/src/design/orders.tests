@@ -96,6 +96,12 @@ test "a barge is passed though water sloshes in and out above a wall" {
   expect trial.verdict == :success and aboard[599] - aboard[0] > 10
 }
 
+test "a yacht that's holed, and settles on the bed with her sides showing, is aground" {
+  set_time_limit(12m)
+  holes = [peg(-11, 0), peg(7, 0), peg(11, 4), peg(11, 7), peg(0, 14)]
+  expect verdict_on(:yacht, boxed(peg(11, 14), holes, weights: ballast(-10, 10))) == :aground
+}
+
 test "an owner complains of too much beam or too few openings" {
   expect Order.lightship.complaint(Order.tug.first_draft()) == "She may be no wider than 8 m."
   expect Order.lightship.complaint(box()) == "She needs 1 more opening."
