@@ -1,3 +1,5 @@
+import random
+import shading { vec2 }
 import ../physics/launch { Launch }
 import ../physics/trials { run_trial }
 import ../rules/trial { Trial, Verdict }
@@ -100,6 +102,47 @@ test "a yacht that's holed, and settles on the bed with her sides showing, is ag
   set_time_limit(12m)
   holes = [peg(-11, 0), peg(7, 0), peg(11, 4), peg(11, 7), peg(0, 14)]
   expect verdict_on(:yacht, boxed(peg(11, 14), holes, weights: ballast(-10, 10))) == :aground
+}
+
+// A low hull with a tower on it, which shows above the river even when she's on the bed.
+fn towered(corner: Peg) -> Design {
+  Design { outline: symmetric([peg(corner.column, 0), corner, peg(2, corner.row), peg(1, 14)]) }
+}
+
+// Stows weights in her from the keel up, until she weighs this much or is full.
+fn laden(take design: Design, tonnes: F32) -> Design {
+  for row in 1..14 {
+    for column in 0..12 {
+      if Order.yacht.mass_of(design).total >= tonnes { return design }
+      design.add_weight(peg(column, row))
+      design.add_weight(peg(-column, row))
+    }
+  }
+
+  design
+}
+
+test "a ship that nothing could hold up is aground or sunk, however lightly she lies" {
+  set_time_limit(12m)
+  var rng = random.new(each(0..5))
+  var wreck = towered(peg(7 + rng.below(6), 3 + rng.below(3)))
+  hull = wreck.hull()
+  if each(true, false) {
+    // She outweighs the water that she'd displace, even if her plates stood 20 cm proud.
+    most_lift = hull.area() + hull.edges.sum(edge => edge.length()) * 0.2
+    wreck = laden(wreck, most_lift * F32(1.0 + rng.float() * 0.2))
+  } else {
+    wreck = laden(wreck, hull.area())
+    for x in [F32(-2), 2] { wreck.add_opening(vec2(x, 0)) }
+  }
+
+  expect verdict_on(:yacht, wreck) is some(:aground | :sunk)
+}
+
+test "a ship that floats with only her tower showing is passed" {
+  set_time_limit(12m)
+  deep = towered(peg(11, 6))
+  expect verdict_on(:yacht, laden(deep, deep.hull().area())) == :success
 }
 
 test "an owner complains of too much beam or too few openings" {
