@@ -146,5 +146,5 @@ fn Launch.post_to_ledger(edit self) {
 fn Launch.berth(self, has_touched: Bool) -> Berth {
   if @ship.is_on_cradle { return :on_slip }
   if @ship.highest_point() < gauges.river_level(@water.specks) { return :sunk }
-  if has_touched { :aground } else { :clear }
+  if has_touched or @ship.is_near_bed() { :aground } else { :clear }
 }

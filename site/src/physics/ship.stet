@@ -21,6 +21,10 @@ const ground_friction: F32 = 0.4
 const contact_stiffness: F32 = 350
 const contact_damping: F32 = 5
 
+// A few layers of specks that are caught under a hull jam, and bear it as sand would. So with less
+// water than this beneath her, it may be the bed that holds her up.
+const least_water: F32 = 1
+
 // Her warps, which are ropes to both banks, check her and bring her to midstream.
 const midstream: F32 = 12
 const strongest_haul: F32 = 0.6
@@ -46,6 +50,13 @@ pub fn Ship.new(design: Design, mass: Mass) -> Ship {
 
 pub fn Ship.highest_point(self) -> F32 {
   @skin.map(point => @body.pose.to_world(point).y).max() else panic("a hull has corners")
+}
+
+pub fn Ship.is_near_bed(self) -> Bool {
+  @skin.any(local => {
+    point = @body.pose.to_world(local)
+    not land.is_over_land(point) and point.y < land.height_at(point.x) + least_water
+  })
 }
 
 pub fn Ship.advance(edit self, ground: Field, seconds: F32) {

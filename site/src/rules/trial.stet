@@ -13,7 +13,8 @@ pub const tight_spell = 10 * readings_a_second
 // A few specks may drip in during a spell without counting as a leak.
 const drips = 3
 
-// She's `aground` if she touches the bed or either bank, and `sunk` if none of her hull shows.
+// She's `aground` if she touches either bank or is down on the bed, and `sunk` if none of her hull
+// shows.
 pub type Berth = on_slip | aground | sunk | clear
 
 // `roll` is in tenths of a degree toward the river, `aboard` is in specks, and `run_up` is how many
