@@ -10,18 +10,24 @@ fn judged(berth: Berth) -> Trial {
   trial
 }
 
-// Each stretch is a berth, and the number of readings that she stays in it.
-test "a passed ship is said to have sunk whenever she's under" (stretches: List<(Berth, u8)>) {
-  var trial = judged(:clear), has_been_under = false
-  for (berth, length) in stretches {
-    for _ in 0..length {
-      trial.record(Reading { roll: 0, berth })
-      has_been_under = has_been_under or berth == :sunk
-      if berth == :sunk {
+// She keeps to one berth and one roll for this many readings.
+data Stretch { berth: Berth, roll: Roll, length: u8 }
+type Roll = i16 where -500 <= it <= 500
+
+test "a passed ship has her good report just while she's steadily sound" (
+  stretches: List<Stretch>,
+) {
+  var trial = judged(:clear), sound_for = 3 * 60
+  for stretch in stretches {
+    is_sound = stretch.berth == :clear and -400 <= stretch.roll <= 400
+    for _ in 0..stretch.length {
+      trial.record(Reading { roll: stretch.roll, berth: stretch.berth })
+      sound_for = if is_sound { sound_for + 1 } else { 0 }
+      if stretch.berth == :sunk {
         expect words_for(trial) == "She was passed, but has since sunk."
       }
 
-      if not has_been_under { expect words_for(trial).starts_with("A good launch!") }
+      expect words_for(trial).starts_with("A good launch!") == (sound_for >= 3 * 60)
       expect trial.verdict == :success
     }
   }
