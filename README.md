@@ -34,9 +34,11 @@ They're kept in whole numbers, in site/src/rules. The physics is in floats, and 
 - Proved: an order gets its tick just when its own trial succeeds, and keeps it. That trial is judged against that order's marked tilt. She gets a trial just if she's within the order's beam and has enough openings, and neither her order nor her design can change until she's back on the slip. Each reading that's judged is the next step of a ship built for that order and design, with no hand in the river while she's judged, and nothing else on the page can give a trial a reading.
 - Only tested: that a trial starts from a calm river with the blocks knocked away, what a design weighs, and that the page shows the tick on the right order.
 
-**A very slow leak can still sink a ship after she's passed.** No trial can see for ever ahead, and a leak of up to three specks in ten seconds, or one that pauses for that long, gets through. A low barge with open hatches can be passed at 19 seconds and be under at 36, and for so marginal a ship even the order in which her hatches were cut can decide whether she's passed. When a passed ship goes under, the report says that she has since sunk, and her verdict and her tick stay. A splash can duck a sound ship, so it takes that back if she floats clear again for three seconds. A passed ship that only grounds, with her hull showing, keeps her good report.
-- Proved: a passed ship is marked as sunk at any later reading that has her under. No other kind of reading starts that, only a clear one ends it, and a ship that wasn't passed is never so marked.
-- Only tested: those three seconds, the report's words, and that the tick stays.
+**A very slow leak can still sink a ship after she's passed.** No trial can see for ever ahead, and a leak of up to three specks in ten seconds, or one that pauses for that long, gets through. A low barge with open hatches can be passed at 19 seconds and be under at 36, and for so marginal a ship even the order in which her hatches were cut can decide whether she's passed.
+
+**A passed ship keeps her good report only while she's clear and within her mark.** Otherwise it says that she has since sunk, rolled too far or run aground. Her verdict and her tick stay. A splash can upset a sound ship, so the good report comes back once she has been sound for three seconds. One that has gone under is said to have sunk until then.
+- Proved: any later reading that isn't clear and within the mark gives her a mishap, and one that has her under marks her as sunk. A mishap is only started by a reading that shows it, only a sound reading ends it, and a ship that wasn't passed never has one.
+- Only tested: those three seconds, the report's words, and that the page goes on taking readings after the verdict.
 
 Nothing is proved about how the water and the ship move, the drawing tools, the picture or the page's text. Tests compare her draft with Archimedes, scribble with the tools at random, and look for the river, the ship, the marks, the town, an onlooker, a duck and a firework in the page's pixels. The spray, umbrellas, fish and gulls have only been looked at, and the page has only been run on a software GPU.
 

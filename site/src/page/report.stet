@@ -1,5 +1,5 @@
 // What's said of a launch, as it happens and afterward.
-import ../rules/trial { Berth, Trial, Verdict }
+import ../rules/trial { Berth, Mishap, Trial, Verdict }
 
 table commentary(berth: Berth, is_past_mark: Bool) -> Str {
   _        | true => "She's over the marked tilt!"
@@ -18,8 +18,14 @@ table finding(verdict: Verdict) -> Str {
   :leaking        => "She's still filling. Move her openings higher, or wall them off."
 }
 
+table sequel(mishap: Mishap) -> Str {
+  :sunk           => "She was passed, but has since sunk."
+  :rolled_too_far => "She was passed, but has since rolled too far."
+  :aground        => "She was passed, but has since run aground."
+}
+
 fn words_for(trial: Trial) -> Text {
-  if trial.has_since_sunk() { return "She was passed, but has since sunk." }
+  if trial.mishap is some(mishap) { return sequel(mishap) }
   if trial.verdict is some(verdict) { return finding(verdict) }
   commentary(trial.readings.last()?.berth else :on_slip, trial.worst_tilt > trial.marked_tilt)
 }
@@ -28,7 +34,7 @@ pub view Report(trial: Trial) {
   <p
     class="panel report"
     role="status"
-    class.good={trial.verdict == :success and not trial.has_since_sunk()}
+    class.good={trial.verdict == :success and trial.mishap is none}
     class.bad={trial.verdict is some(verdict) and verdict != :success}
   >
     {words_for(trial)}

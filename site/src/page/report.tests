@@ -64,11 +64,15 @@ test "a yacht that's passed and then turns over isn't said to have stayed within
 
   reading = launch.step()
   expect reading.tilt() > 1500 and reading.berth == :clear
-  expect not words_for(trial).starts_with("A good launch!")
+
+  // She went under as she turned.
+  expect words_for(trial) == "She was passed, but has since sunk."
 }
 
-test "a ship that's passed and then grounds isn't said to float clear" {
+test "a ship that's passed and then grounds or rolls past her mark is told which" {
   var trial = judged(:clear)
-  trial.record(Reading { roll: 0, berth: :aground })
-  expect not words_for(trial).starts_with("A good launch!")
+  trial.record(Reading { roll: 400, berth: :aground })
+  expect words_for(trial) == "She was passed, but has since run aground."
+  trial.record(Reading { roll: -401, berth: :clear })
+  expect words_for(trial) == "She was passed, but has since rolled too far."
 }

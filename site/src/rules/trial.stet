@@ -23,6 +23,9 @@ pub data Reading { roll: i16, berth: Berth, aboard: Size = 0, run_up: Size = 0 }
 
 pub type Verdict = success | rolled_too_far | stuck | aground | sunk | leaking
 
+// What may befall a ship after she's passed.
+pub type Mishap = sunk | rolled_too_far | aground
+
 pub fn Reading.tilt(self) -> Int { Int(@roll).abs() }
 
 // At no moment of the last ten seconds has she had more than a few drips above what she had aboard
@@ -35,14 +38,16 @@ spec fn is_tight(readings: [Reading]) -> Bool {
 }
 
 // `marked_tilt` and `worst_tilt` are in tenths of a degree, and `wet_mark` is in centimeters.
-// `until_afloat` is how many clear readings a passed ship that has gone under still needs.
+// A splash can upset a sound ship for a moment, so a `mishap` is forgotten after `until_sound` more
+// good readings on end.
 pub type Trial {
   pub readonly marked_tilt: Size,
   pub readonly readings: List<Reading> = [],
   pub readonly worst_tilt: Size = 0,
   pub readonly wet_mark: Size = 0,
   pub readonly verdict: Verdict? = none,
-  until_afloat: Size = 0,
+  pub readonly mishap: Mishap? = none,
+  until_sound: Size = 0,
 }
   claim every seen in @readings { seen.tilt() <= @worst_tilt and seen.run_up <= @wet_mark }
   claim @worst_tilt == 0 or @readings.any(seen => seen.tilt() == @worst_tilt)
@@ -66,7 +71,7 @@ pub type Trial {
       and (verdict == :stuck) == (not is_over and berth == :on_slip)
       and (verdict == :sunk) == (not is_over and berth == :sunk)
   }
-  claim if @has_since_sunk() { @verdict == :success }
+  claim if @mishap is not none { @verdict == :success and @until_sound > 0 }
 
 spec fn Trial.has_settled(self) -> Bool {
   @readings.size >= shortest
@@ -82,32 +87,55 @@ spec fn Trial.is_afloat_at_end(self) -> Bool {
 
 pub fn Trial.new(marked_tilt: Size) -> Trial { Trial { marked_tilt } }
 
-// A splash can put a sound ship under for a moment, so this ends once she's steadily clear again.
-pub fn Trial.has_since_sunk(self) -> Bool { @until_afloat > 0 }
-
 pub fn Trial.record(edit self, reading: Reading) {
   // A verdict is final, and until then no reading is left out.
   claim if old @verdict is none {
     @readings == old @readings + [reading]
   } else {
-    identical(self, Trial { ..old self, until_afloat: @until_afloat })
+    identical(self, Trial { ..old self, mishap: @mishap, until_sound: @until_sound })
   }
 
   claim @marked_tilt == old @marked_tilt
-  claim if old @verdict == :success and reading.berth == :sunk { @has_since_sunk() }
-  claim if @has_since_sunk() != old @has_since_sunk() {
-    reading.berth == if @has_since_sunk() { :sunk } else { :clear }
+
+  // A passed ship has a mishap whenever she isn't sound, and is never given one that she hasn't had.
+  spec is_sound = reading.berth == :clear and reading.tilt() <= old @marked_tilt
+  claim if old @verdict == :success and not is_sound { @mishap is not none }
+  claim if old @verdict == :success and reading.berth == :sunk { @mishap == :sunk }
+  claim if @mishap != old @mishap {
+    match @mishap {
+      none => is_sound
+      some(:sunk) => reading.berth == :sunk
+      some(:rolled_too_far) => reading.tilt() > @marked_tilt
+      some(:aground) => reading.berth is :aground | :on_slip
+    }
   }
 
-  if @verdict == :success and (reading.berth == :sunk or @has_since_sunk()) {
-    @until_afloat = if reading.berth == :clear { @until_afloat - 1 } else { steady_spell }
-  }
-
+  if @verdict == :success { @watch(reading) }
   if @verdict is not none { return }
   @readings.push(reading)
   @worst_tilt = max(@worst_tilt, reading.tilt())
   @wet_mark = max(@wet_mark, reading.run_up)
   @verdict = judge(@readings, @worst_tilt <= @marked_tilt)
+}
+
+fn Trial.watch(edit self, reading: Reading) {
+  proved require @verdict == :success
+
+  if mishap_in(reading.berth, reading.tilt() > @marked_tilt) is some(latest) {
+    // A ship that has sunk isn't said to be any better until she's sound again.
+    if @mishap != :sunk { @mishap = latest }
+    @until_sound = steady_spell
+  } else if @mishap is not none {
+    @until_sound -= 1
+    if @until_sound == 0 { @mishap = none }
+  }
+}
+
+table mishap_in(berth: Berth, is_past_mark: Bool) -> Mishap? {
+  :sunk  | _    => :sunk
+  _      | true => :rolled_too_far
+  :clear | _    => none
+  _      | _    => :aground
 }
 
 // This is none while it's too soon to say.
