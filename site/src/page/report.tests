@@ -76,3 +76,13 @@ test "a ship that's passed and then grounds or rolls past her mark is told which
   trial.record(Reading { roll: -401, berth: :clear })
   expect words_for(trial) == "She was passed, but has since rolled too far."
 }
+
+test "a ship that bobs under and up to the end, and never touches, isn't told that she's aground" {
+  var trial = Trial(400)
+  while trial.verdict is none {
+    berth: Berth = if trial.readings.size % 120 < 30 { :sunk } else { :clear }
+    trial.record(Reading { roll: 0, berth })
+  }
+
+  expect trial.verdict != :success and not words_for(trial).contains("aground")
+}
