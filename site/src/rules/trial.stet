@@ -71,6 +71,9 @@ pub type Trial {
       and (verdict == :stuck) == (not is_over and berth == :on_slip)
       and (verdict == :sunk) == (not is_over and berth == :sunk)
   }
+  claim if @verdict == :aground {
+    @readings[@readings.size - steady_spell..].any(seen => seen.berth == :aground)
+  }
   claim if @mishap is not none { @verdict == :success and @until_sound > 0 }
 
 spec fn Trial.has_settled(self) -> Bool {
@@ -97,7 +100,8 @@ pub fn Trial.record(edit self, reading: Reading) {
 
   claim @marked_tilt == old @marked_tilt
 
-  // A passed ship has a mishap whenever she isn't sound, and is never given one that she hasn't had.
+  // A passed ship has a mishap whenever she isn't sound, and is never given one that she hasn't
+  // had.
   spec is_sound = reading.berth == :clear and reading.tilt() <= old @marked_tilt
   claim if old @verdict == :success and not is_sound { @mishap is not none }
   claim if old @verdict == :success and reading.berth == :sunk { @mishap == :sunk }
