@@ -27,7 +27,7 @@ They're kept in whole numbers, in site/src/rules. The physics is in floats, and 
 **A launch succeeds only if she floats clear and stays within the marked tilt.** A trial lasts 18 seconds, or up to 45 if she's still bumping or filling. To float clear is to be off the cradle, touching no ground, with a meter of water under her and some of her hull above the river.
 
 **She also has to have taken no new water for ten seconds.** At no moment of them may she have had more than three specks above the most that she had aboard before them, so water that sloshes out and back in is no leak. If she floats at 45 seconds and hasn't met that, she fails as still filling.
-- Proved: a success means that no reading of her roll passed the mark on either side, that every reading of the last three seconds had her clear, and that no reading of the last ten showed new water. From 18 seconds on, she's passed as soon as all that is so, and a ship that stays dry, clear and within her mark is passed at 18. She fails as still filling just when she's within her mark and clear at 45 seconds, with new water in the last ten. She's said to have rolled too far just when a reading passed the mark, and otherwise to have stuck or sunk just when her last reading says so. A verdict comes within 45 seconds, and is final. The wet mark is the highest reading of the wave.
+- Proved: a success means that no reading of her roll passed the mark on either side, that every reading of the last three seconds had her clear, and that no reading of the last ten showed new water. From 18 seconds on, she's passed as soon as all that is so, and a ship that stays dry, clear and within her mark is passed at 18. She fails as still filling just when she's within her mark and clear at 45 seconds, with new water in the last ten. She's said to have rolled too far just when a reading passed the mark, and otherwise to have stuck or sunk just when her last reading says so. She's said to be aground only if a reading of the last three seconds had her so. A verdict comes within 45 seconds, and is final. The wet mark is the highest reading of the wave.
 - Only tested: that the readings of her roll, her berth and the wave are true, when the other failures are given, and that every order can be filled.
 
 **An order is ticked only by a successful launch of that order.**

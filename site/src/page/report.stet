@@ -16,6 +16,7 @@ table finding(verdict: Verdict) -> Str {
   :aground        => "She's aground. Try less weight, or a shallower hull."
   :sunk           => "She sank. Try higher sides, or walls to keep the water to one part."
   :leaking        => "She's still filling. Move her openings higher, or wall them off."
+  :unsteady       => "She never stayed afloat for long. Try higher sides, or less weight."
 }
 
 table sequel(mishap: Mishap) -> Str {

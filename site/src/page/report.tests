@@ -84,5 +84,5 @@ test "a ship that bobs under and up to the end, and never touches, isn't told th
     trial.record(Reading { roll: 0, berth })
   }
 
-  expect trial.verdict != :success and not words_for(trial).contains("aground")
+  expect words_for(trial) == "She never stayed afloat for long. Try higher sides, or less weight."
 }

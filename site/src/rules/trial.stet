@@ -21,7 +21,8 @@ pub type Berth = on_slip | aground | sunk | clear
 // centimeters above its usual level the river reaches on the far bank.
 pub data Reading { roll: i16, berth: Berth, aboard: Size = 0, run_up: Size = 0 }
 
-pub type Verdict = success | rolled_too_far | stuck | aground | sunk | leaking
+// She's `unsteady` if time runs out when she's clear, but was under or on the slip a moment ago.
+pub type Verdict = success | rolled_too_far | stuck | aground | sunk | leaking | unsteady
 
 // What may befall a ship after she's passed.
 pub type Mishap = sunk | rolled_too_far | aground
@@ -73,6 +74,10 @@ pub type Trial {
   }
   claim if @verdict == :aground {
     @readings[@readings.size - steady_spell..].any(seen => seen.berth == :aground)
+  }
+  claim if @verdict == :unsteady {
+    @is_afloat_at_end()
+      and @readings[@readings.size - steady_spell..].all(seen => seen.berth != :aground)
   }
   claim if @mishap is not none { @verdict == :success and @until_sound > 0 }
 
@@ -159,7 +164,8 @@ fn judge(readings: [Reading], is_within_tilt: Bool) -> Verdict? {
   }
 
   if (is_filling or not is_steady) and readings.size < longest { return none }
-  verdict_for(last.berth, is_steady, is_filling)
+  has_touched = spell.any(seen => seen.berth == :aground)
+  verdict_for(last.berth, is_steady, is_filling, has_touched)
 }
 
 fn has_taken_new_water(readings: [Reading]) -> Bool {
@@ -171,10 +177,12 @@ fn has_taken_new_water(readings: [Reading]) -> Bool {
   readings[start..].any(seen => seen.aboard > fullest.aboard + drips)
 }
 
-table verdict_for(berth: Berth, is_steady: Bool, is_filling: Bool) -> Verdict {
-  :on_slip | _    | _     => :stuck
-  :sunk    | _    | _     => :sunk
-  :clear   | _    | true  => :leaking
-  :clear   | true | false => :success
-  _        | _    | _     => :aground
+table verdict_for(berth: Berth, is_steady: Bool, is_filling: Bool, has_touched: Bool) -> Verdict {
+  :on_slip | _     | _     | _     => :stuck
+  :sunk    | _     | _     | _     => :sunk
+  :aground | _     | _     | _     => :aground
+  :clear   | _     | true  | _     => :leaking
+  :clear   | true  | false | _     => :success
+  :clear   | false | false | true  => :aground
+  :clear   | false | false | false => :unsteady
 }
