@@ -51,3 +51,13 @@ test "a newly drawn hull has none of the old one's walls" {
   drawn = Tool.outline.applied(Order.yacht.first_draft(), stroke([(0, 0), (4, 0), (4, 4)]), true)
   expect drawn.hull().area() == 32 and drawn.walls.is_empty()
 }
+
+test "dragging a corner on one side leaves the openings on the other side alone" {
+  cut = Tool.opening.applied(Order.coaler.first_draft(), stroke([(4.5, 1), (3.5, 0)]), false)
+  wider = Tool.reshape.applied(cut, stroke([(-4.5, 2.5), (-5, 2.5)]), false)
+  expect cut.openings.size > 6 and wider.openings == cut.openings
+}
+
+test "with the mirror, an opening beside the center line has a twin" {
+  expect Tool.opening.applied(box(), stroke([(0.3, 4)]), true).openings == [peg(1, 8), peg(-1, 8)]
+}
