@@ -1,4 +1,5 @@
-import ./samples { box }
+import random
+import ./samples { any_hull, any_peg, box }
 
 fn length_of(plates: [Segment]) -> F32 { plates.sum(plate => plate.length()) }
 
@@ -42,4 +43,34 @@ test "an outline that's tangled, tiny or empty is refused" {
   design.set_outline([peg(0, 0), peg(1, 0), peg(1, 1)])
   design.set_outline([])
   expect design == box()
+}
+
+// A hull with openings cut at any points along its plates, as close together as they'll go.
+fn riddled(edit rng: random.Rng) -> Design {
+  var design = any_hull(edit rng)
+  places = design.hull().edges.flat_map(edge => edge.points(0.07))
+  for place in rng.sample(places, 40) { design.add_opening(place) }
+  design
+}
+
+test "openings keep their distance, wherever they're cut" (seed: u32) {
+  var rng = random.new(seed)
+  centers = riddled(edit rng).opening_centers()
+  for k, center in centers {
+    expect centers[..k].all(other => (other - center).length() > 0.9)
+  }
+}
+
+test "moving a corner disturbs no opening that's away from its plates" (seed: u32) {
+  var rng = random.new(seed)
+  before = riddled(edit rng)
+  var outline = copy before.outline, after = copy before
+  outline[rng.below(outline.size)] = any_peg(edit rng)
+  after.set_outline(outline)
+
+  (old_edges, new_edges) = (before.hull().edges, after.hull().edges)
+  changed = (old_edges + new_edges).filter(edge => old_edges.has(edge) != new_edges.has(edge))
+  for opening in before.openings {
+    if changed.all(edge => edge.distance(opening.at()) > 0.5) { expect after.openings.has(opening) }
+  }
 }
