@@ -96,14 +96,22 @@ fn has_room(hull: Polygon, weight: Peg) -> Bool {
 // ## Changes
 // One that makes no sense, such as a weight outside the hull, leaves the design as it was.
 
-// Whatever is left outside the new hull is taken off the ship.
+// Whatever is left outside the new hull is taken off the ship. An opening whose plate has moved is
+// cut afresh, if there's room.
 pub fn Design.set_outline(edit self, take outline: List<Peg>) {
   if not is_hull(outline) { return }
+  old_hull = @hull()
   @outline = outline
   hull = @hull()
   @walls.retain(wall => not hull.clip(wall.line()).is_empty())
   @weights.retain(weight => has_room(hull, weight))
-  for opening in replace(edit @openings, []) { @add_opening(opening.at()) }
+
+  displaced = @openings.filter(opening => {
+    (hull.nearest(opening.at()) - old_hull.nearest(opening.at())).length() > 0.001
+  })
+
+  @openings.retain(opening => not displaced.has(opening))
+  for opening in displaced { @add_opening(opening.at()) }
 }
 
 pub fn Design.add_wall(edit self, wall: Wall) {
@@ -114,10 +122,10 @@ pub fn Design.add_wall(edit self, wall: Wall) {
 }
 
 pub fn Design.add_opening(edit self, near: Vec2) {
-  center = @hull().nearest(near)
-  if @opening_centers().all(other => (other - center).length() > 0.9) {
-    @openings.push(Peg.near(center))
-  }
+  hull = @hull()
+  opening = Peg.near(hull.nearest(near))
+  center = hull.nearest(opening.at())
+  if @opening_centers().all(other => (other - center).length() > 0.9) { @openings.push(opening) }
 }
 
 pub fn Design.add_weight(edit self, weight: Peg) {
