@@ -72,6 +72,13 @@ test "a barge whose hatches let in a trickle isn't passed, and sinks" {
   expect verdict_on(:coaler, boxed(peg(10, 6), hatches(6), weights: ballast(0, 0))) == :sunk
 }
 
+test "that barge sinks too if her hatches are cut in one stroke, or kept from her first draft" {
+  set_time_limit(12m)
+  columns = each([-7, -5, -3, 3, 5, 7], [3, 5, 7, -7, -5, -3])
+  barge = boxed(peg(10, 6), columns.map(column => peg(column, 6)), weights: ballast(0, 0))
+  expect verdict_on(:coaler, barge) == :sunk
+}
+
 test "a yacht isn't passed in a lull in her flooding" {
   set_time_limit(12m)
   expect verdict_on(:yacht, boxed(peg(12, 9), [peg(-12, 4)], weights: ballast(-7, 5))) == :sunk
