@@ -2,7 +2,7 @@ import random
 import shading { vec2 }
 import ../design/design { Wall, peg }
 import ../design/orders { Order }
-import ../design/samples { any_design, box }
+import ../design/samples { any_design, any_peg, box }
 import ./body { Pose }
 import ./survey { Point, Survey, line_between }
 import ./trials { run_trial }
@@ -84,6 +84,24 @@ test "a speck that's put back is counted where it's put, and not where it was go
 
   expect launch.water.specks[0].at.x > 4
     and launch.ledger.place_of(launch.ledger.spots[0]) == :basin
+}
+
+// A launch magnifies the least difference, so the two ships have to agree in every digit.
+test "she's the same ship in whatever order she was fitted out" (seed: u32) {
+  var rng = random.new(seed)
+  var design = any_design(edit rng)
+  for _ in 0..30 { design.add_weight(any_peg(edit rng)) }
+  var refitted = copy design
+  rng.shuffle(edit refitted.openings)
+  rng.shuffle(edit refitted.weights)
+  rng.shuffle(edit refitted.walls)
+  for edit wall in refitted.walls {
+    if rng.chance(0.5) { wall = Wall { from: wall.to, to: wall.from } }
+  }
+
+  (first, second) = (launch_of(design), launch_of(refitted))
+  expect first.ship == second.ship
+  expect first.plates == second.plates and first.ledger == second.ledger
 }
 
 test "she stays put until the blocks are knocked away" {
