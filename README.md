@@ -34,7 +34,7 @@ They're kept in whole numbers, in site/src/rules. The physics is in floats, and 
 - Proved: an order gets its tick just when its own trial succeeds, and keeps it. That trial is judged against that order's marked tilt. She gets a trial just if she's within the order's beam and has enough openings, and neither her order nor her design can change until she's back on the slip. Each reading that's judged is the next step of a ship built for that order and design, with no hand in the river while she's judged, and nothing else on the page can give a trial a reading.
 - Only tested: that a trial starts from a calm river with the blocks knocked away, what a design weighs, and that the page shows the tick on the right order.
 
-**A very slow leak can still sink a ship after she's passed.** No trial can see for ever ahead, and a leak of up to three specks in ten seconds, or one that pauses for that long, gets through. A low barge with open hatches can be passed at 19 seconds and be under at 36, and for so marginal a ship even the order in which her hatches were cut can decide whether she's passed.
+**A very slow leak can still sink a ship after she's passed.** No trial can see for ever ahead, and a leak of up to three specks in ten seconds, or one that pauses for that long, gets through. A yacht with one opening at her waterline can be passed, and be under at 75 seconds.
 
 **A passed ship keeps her good report only while she's clear and within her mark.** Otherwise it says that she has since sunk, rolled too far or run aground. Her verdict and her tick stay. A splash can upset a sound ship, so the good report comes back once she has been sound for three seconds. One that has gone under is said to have sunk until then.
 - Proved: any later reading that isn't clear and within the mark gives her a mishap, and one that has her under marks her as sunk. A mishap is only started by a reading that shows it, only a sound reading ends it, and a ship that wasn't passed never has one.

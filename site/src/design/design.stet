@@ -15,6 +15,7 @@ const least_area: F32 = 4
 pub type Column = Int where -last_column <= it <= last_column
 pub type Row = Int where 0 <= it <= last_row
 pub data Peg { column: Column, row: Row }
+Peg is Ordered
 
 pub fn peg(column: Column, row: Row) -> Peg { Peg { column, row } }
 
@@ -33,7 +34,8 @@ pub data Wall { from: Peg, to: Peg }
 pub fn Wall.line(self) -> Segment { Segment { from: @from.at(), to: @to.at() } }
 
 // An opening is cut at the point of the shell that's nearest to its peg, so it follows the shell
-// when that's reshaped.
+// when that's reshaped. A launch magnifies even a rounding, so the walls, openings and weights are
+// sorted before any sums are done with them, and the order in which they were added doesn't count.
 pub data Design {
   outline: List<Peg>,
   walls: List<Wall> = [],
@@ -75,8 +77,10 @@ pub fn Design.opening_centers(self) -> List<Vec2> {
 
 // The hull's plates, with the openings cut out of them.
 pub fn Design.shell(self) -> List<Segment> {
-  var plates = @hull().edges
-  for center in @opening_centers() {
+  hull = @hull()
+  var plates = copy hull.edges
+  for opening in @openings.sorted_by(at => (at.column.abs(), at)) {
+    center = hull.nearest(opening.at())
     plates = plates.flat_map(plate => plate.without_circle(center, opening_radius))
   }
 
@@ -86,7 +90,13 @@ pub fn Design.shell(self) -> List<Segment> {
 // Walls are trimmed to the hull, so one that's drawn right across it fits tightly.
 pub fn Design.inner_plates(self) -> List<Segment> {
   hull = @hull()
-  @walls.flat_map(wall => hull.clip(wall.line()))
+  ends = @walls.map(wall => if wall.from < wall.to {
+    (wall.from, wall.to)
+  } else {
+    (wall.to, wall.from)
+  })
+
+  ends.sorted().flat_map(((from, to)) => hull.clip(Wall { from, to }.line()))
 }
 
 fn has_room(hull: Polygon, weight: Peg) -> Bool {

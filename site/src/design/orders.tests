@@ -51,7 +51,7 @@ test "every order can be filled" {
   expect verdict_on(order, answer(order)) == :success
 }
 
-// A launch is so sensitive that even the order of the corners and the openings can change it.
+// A launch is so sensitive that even the order of the corners can change it.
 fn boxed(corner: Peg, openings: [Peg], weights: [Peg] = [], walls: [Wall] = []) -> Design {
   foot = peg(corner.column, 0)
   Design { outline: [foot.mirrored(), foot, corner, corner.mirrored()], openings, weights, walls }

@@ -26,7 +26,7 @@ fn plate_load(plate: Segment, per_meter: F32) -> Load {
 pub fn mass_of(design: Design, upper_works: Load) -> Mass {
   var loads = design.shell().map(plate => plate_load(plate, shell_per_meter))
   loads += design.inner_plates().map(plate => plate_load(plate, wall_per_meter))
-  loads += design.weights.map(weight => Load { at: weight.at(), mass: one_weight })
+  loads += design.weights.sorted().map(weight => Load { at: weight.at(), mass: one_weight })
   loads.push(Load { ..upper_works, at: deck_of(design) + upper_works.at })
 
   total = loads.sum(load => load.mass)
