@@ -304,10 +304,15 @@ test "a yacht that's passed and then goes under is said to have sunk, and keeps 
   tab.click("Knock away the blocks")
   wait(40s)
   expect tab.texts(css(".tally dd"))[1] == "18"
-  wait(34s)
+  wait(33s)
   expect tab.texts(css(".report.good"))
     == ["A good launch! She floats clear, and stayed within the marked tilt."]
-  wait(2s)
+
+  // Her low corner is down on the bed a second before her high one goes under.
+  wait(1.3s)
+  expect tab.texts(css(".report")) == ["She was passed, but has since run aground."]
+  expect tab.count(css(".report.good")) == 0
+  wait(1.7s)
   expect tab.texts(css(".report")) == ["She was passed, but has since sunk."]
   expect tab.count(css(".report.good")) == 0
   expect tab.count(css(".tick")) == 1 and tab.is_visible("Next ship")
