@@ -274,6 +274,16 @@ fn draw(tab: BrowserTab, title: Str, strokes: [List<Vec2>]) {
   }
 }
 
+test "a design that's reset can still be got back after a look at another order" {
+  set_time_limit(12m)
+  tab = open_yard()
+  draw(tab, "Erase", [[vec2(3.5, 4.5)]])
+  for label in ["Reset", "Ferry", "Tug"] { tab.click(label) }
+  expect not tab.is_disabled("Undo")
+  tab.click("Undo")
+  expect tab.texts(css(".hint b")) == ["She needs 2 more openings."]
+}
+
 test "a barge that's slowly filling at 18 seconds is kept waiting, and sinks without a tick" {
   set_time_limit(12m)
   tab = open_yard()
