@@ -1,3 +1,4 @@
+import random
 import shading { Vec2, vec2 }
 import test_tabs { BrowserTab, css, wait }
 import ./design/orders { Order }
@@ -282,6 +283,60 @@ test "a design that's reset can still be got back after a look at another order"
   expect not tab.is_disabled("Undo")
   tab.click("Undo")
   expect tab.texts(css(".hint b")) == ["She needs 2 more openings."]
+}
+
+// Each of an order's `versions` lists the hatches that are left, by their meters from the center
+// line.
+data Drafts { title: Text, deck: F32, versions: List<List<F32>>, shown: Int = 0 }
+
+fn Drafts.change_to(edit self, hatches: [F32]) {
+  if hatches == @versions[@shown] { return }
+  @versions.truncate(@shown + 1)
+  @versions.push(hatches)
+  @shown += 1
+}
+
+test "each order keeps all its own steps to undo and redo, however the player goes between them" {
+  set_time_limit(12m)
+  var rng = random.new(each(0..2)), chosen = 0
+  var ships = [
+    Drafts { title: "Tug", deck: 4.5, versions: [[3.5]] },
+    Drafts { title: "Coal barge", deck: 2.5, versions: [[1.5, 2.5, 3.5]] },
+  ]
+
+  tab = open_yard()
+  draw(tab, "Erase", [])
+  for _ in 0..40 {
+    if rng.chance(0.3) { chosen = 1 - chosen }
+    edit ship = ships[chosen]
+    tab.click(ship.title)
+    (first, hatches) = (copy ship.versions[0], copy ship.versions[ship.shown])
+    (can_undo, can_redo) = (ship.shown > 0, ship.shown < ship.versions.size - 1)
+    expect tab.is_disabled("Undo") != can_undo and tab.is_disabled("Redo") != can_redo
+    missing = 2 * (first.size - hatches.size)
+    expect tab.texts(css(".hint b")).join("")
+      == if missing == 0 { "" } else { "She needs {missing} more openings." }
+
+    match rng.below(4) {
+      0 if can_undo => {
+        tab.click("Undo")
+        ship.shown -= 1
+      }
+      1 if can_redo => {
+        tab.click("Redo")
+        ship.shown += 1
+      }
+      2 | 3 if not hatches.is_empty() => {
+        drag(tab, close_up, [berth.to_world(vec2(hatches[0], ship.deck))])
+        tab.pointer_up()
+        ship.change_to(hatches[1..])
+      }
+      else => {
+        tab.click("Reset")
+        ship.change_to(first)
+      }
+    }
+  }
 }
 
 test "a barge that's slowly filling at 18 seconds is kept waiting, and sinks without a tick" {
