@@ -10,7 +10,7 @@ A shipyard on a narrow river, drawn in the browser by WebGPU. Draw a ship's cros
 - **Launch her,** in slow motion if you like. Every launch starts from a calm river, and the last one's trace stays behind the new one, so you can see what a change did.
 - **Splash in the river,** except while a launch is being judged.
 
-L launches her or brings her back, Escape puts down the tool, and Ctrl+Z and Ctrl+Shift+Z undo and redo. Designs last until the page is reloaded.
+L launches her or brings her back, Escape puts down the tool, and Ctrl+Z and Ctrl+Shift+Z undo and redo. Each order keeps its design, its steps to undo and its tick until the page is reloaded.
 
 ## The rules
 They're kept in whole numbers, in site/src/rules. The physics is in floats, and only proposes moves and reports what it measures.

@@ -4,13 +4,16 @@ import extra/undo
 import widgets/toasts
 import ../design/design { Design }
 import ../design/forecast { Forecast }
+import ../design/orders { Order }
 import ../design/sketch
 import ../design/tools { Tool }
 import ../geometry { Segment }
 import ../scene/blueprint { Draft }
 import ./yard
 
+// Each order has its own steps to undo, and the others' are `shelved`.
 pub var history = undo.History<Design>.new()
+var shelved = Map<Order, undo.History<Design>>()
 
 // The camera closes in on the ship while there's a tool in hand.
 pub var tool: Tool? = none
@@ -33,8 +36,12 @@ pub live draft = Draft {
 
 pub fn pick_up(next: Tool?) { (@tool, @stroke) = (next, []) }
 pub fn toggle_mirror() { @is_mirrored = not @is_mirrored }
-pub fn clear_history() { @history.clear() }
 pub fn start_over() { change_to(yard.order.first_draft()) }
+
+pub fn swap_history(from: Order, to: Order) {
+  @shelved[from] = @history
+  @history = @shelved.get(to) else undo.History<Design>.new()
+}
 
 pub fn step_back() {
   var design = copy yard.design

@@ -62,9 +62,9 @@ pub fn put_hand(at: Vec2?) { @hand = at }
 
 pub fn take_order(order: Order) {
   if order == @order { return }
+  board.swap_history(@order, order)
   @book.take_order(order)
   @earlier = []
-  board.clear_history()
 }
 
 pub fn run(canvas: HTMLCanvasElement) {
