@@ -232,6 +232,21 @@ test "the keys undo and launch, but can't change a ship that's under way" {
   expect not tab.is_disabled("Knock away the blocks")
 }
 
+test "holding L launches her once, or brings her back once, however often the key repeats" {
+  set_time_limit(12m)
+  tab = open_yard()
+  for offered in ["Back to the slip", "Knock away the blocks"] {
+    tab.key_down("l")
+    for _ in 0..3 {
+      wait(100ms)
+      tab.key_repeat("l")
+      expect tab.is_visible(offered)
+    }
+
+    tab.key_up("l")
+  }
+}
+
 test "choosing another order ends her trial, and one order's changes can't be undone in another" {
   set_time_limit(12m)
   tab = open_yard()
