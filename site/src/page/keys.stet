@@ -17,7 +17,7 @@ var listener = shortcuts.Listener()
 pub fn press(event: KeyEvent) {
   shortcut = @listener.press(event, commands) else return
   match shortcut {
-    :launch => yard.launch_or_return()
+    :launch => if not event.repeat { yard.launch_or_return() }
     :put_down => board.pick_up(none)
     :undo => if not yard.is_launched { board.step_back() }
     :redo => if not yard.is_launched { board.step_forward() }
