@@ -46,7 +46,7 @@ They're kept in whole numbers, in site/src/rules. The physics is in floats, and 
 **A very slow leak can still sink a ship after she's passed.** No trial can see for ever ahead, and a leak of up to three specks in ten seconds, or one that pauses for that long, gets through. A yacht with one opening in her side can be passed, and be under at 75 seconds.
 
 **A passed ship keeps her good report only while she's clear and within her mark.** Otherwise it says that she has since sunk, rolled too far or run aground. Her verdict and her tick stay. A splash can upset a sound ship, so the good report comes back once she has been sound for three seconds. One that has gone under is said to have sunk until then.
-- Proved: any later reading that isn't clear and within the mark gives her a mishap, and one that has her under marks her as sunk. A mishap is only started by a reading that shows it, only a sound reading ends it, and a ship that wasn't passed never has one.
+- Proved: any later reading that isn't clear and within the mark gives her a mishap, and one that has her under marks her as sunk for as long as the mishap lasts. A mishap is only started by a reading that shows it, only a sound reading ends it, and a ship that wasn't passed never has one.
 - Only tested: those three seconds, the report's words, and that the page goes on taking readings after the verdict.
 
 Nothing is proved about how the water and the ship move, the drawing tools, the picture or the page's text. Tests compare her draft with Archimedes, scribble with the tools at random, and look for the river, the ship, the marks, the town, an onlooker, a duck and a firework in the page's pixels. The spray, umbrellas, fish and gulls have only been looked at, and the page has only been run on a software GPU.

@@ -110,6 +110,7 @@ pub fn Trial.record(edit self, reading: Reading) {
   spec is_sound = reading.berth == :clear and reading.tilt() <= old @marked_tilt
   claim if old @verdict == :success and not is_sound { @mishap is not none }
   claim if old @verdict == :success and reading.berth == :sunk { @mishap == :sunk }
+  claim if old @mishap == :sunk and not is_sound { @mishap == :sunk }
   claim if @mishap != old @mishap {
     match @mishap {
       none => is_sound
