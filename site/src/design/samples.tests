@@ -8,6 +8,12 @@ pub fn box() -> Design {
   Design { outline: [peg(-8, 0), peg(8, 0), peg(8, 8), peg(-8, 8)] }
 }
 
+// The same outline, begun at each of its corners and drawn both ways round.
+pub fn every_way_round(outline: [Peg]) -> List<List<Peg>> {
+  starts = List.filled_by(outline.size, k => outline[k..] + outline[..k])
+  starts + starts.map(corners => corners.reversed())
+}
+
 // The pointer's path, if it went straight from each of these points to the next.
 pub fn stroke(points: [(F32, F32)]) -> List<Vec2> {
   var path = List<Vec2>()

@@ -1,8 +1,10 @@
 import random
 import shading { vec2 }
-import ../design/design { Wall, peg }
+import ../design/design { Wall, peg, symmetric }
 import ../design/orders { Order }
-import ../design/samples { any_design, any_peg, box }
+import ../design/samples { any_design, any_peg, box, every_way_round, stroke }
+import ../design/tools { Tool }
+import ../rules/trial { Trial }
 import ./body { Pose }
 import ./survey { Point, Survey, line_between }
 import ./trials { run_trial }
@@ -87,6 +89,50 @@ test "a speck that's put back is counted where it's put, and not where it was go
 }
 
 // A launch magnifies the least difference, so the two ships have to agree in every digit.
+fn are_alike(first: Launch, second: Launch) -> Bool {
+  first.ship == second.ship and first.plates == second.plates and first.ledger == second.ledger
+}
+
+// Ships that are alike on the blocks have one launch, so only the first and the last are sent down.
+fn one_trial_of(order: Order, drawings: [Design]) -> Trial {
+  var launches = drawings.map(drawn => Launch(drawn, order.mass_of(drawn)))
+  expect launches.count(launch => not are_alike(launch, launches[0])) == 0
+  last = launches.size - 1
+  first_trial = run_trial(edit launches[0], order.marked_tilt * 10)
+  expect run_trial(edit launches[last], order.marked_tilt * 10) == first_trial
+  expect launches[last].snapshot(0) == launches[0].snapshot(0)
+  first_trial
+}
+
+test "a barge has one launch, wherever her outline begins, and with corners on her sides" {
+  set_time_limit(12m)
+  (square, dragged_square) =
+    (symmetric([peg(10, 0), peg(10, 6)]), symmetric([peg(10, 0), peg(10, 1), peg(10, 6)]))
+  barges = (every_way_round(square) + every_way_round(dragged_square)).map(outline => Design {
+    outline,
+    openings: symmetric([peg(3, 6), peg(5, 6), peg(7, 6)]),
+    weights: [peg(0, 1)],
+  })
+
+  expect barges.size == 20
+  expect one_trial_of(:coaler, barges).verdict == :sunk
+}
+
+test "the tug has one launch, wherever her outline begins, and with a corner put back on her deck" {
+  set_time_limit(12m)
+  tug = Order.tug.first_draft()
+  var tugs = every_way_round(tug.outline).map(outline => Design { ..tug, outline })
+  expect tugs.size == 16
+  for height in [F32(5), 6, 7] {
+    peaked = Tool.reshape.applied(tug, stroke([(0, 4.5), (0, height)]), true)
+    flattened = Tool.reshape.applied(peaked, stroke([(0, height), (0, 4.5)]), true)
+    expect peaked.hull().area() > tug.hull().area() and flattened.outline.has(peg(0, 9))
+    tugs.push(flattened)
+  }
+
+  expect one_trial_of(:tug, tugs).verdict == :success
+}
+
 test "she's the same ship in whatever order she was fitted out" (seed: u32) {
   var rng = random.new(seed)
   var design = any_design(edit rng)
@@ -99,9 +145,7 @@ test "she's the same ship in whatever order she was fitted out" (seed: u32) {
     if rng.chance(0.5) { wall = Wall { from: wall.to, to: wall.from } }
   }
 
-  (first, second) = (launch_of(design), launch_of(refitted))
-  expect first.ship == second.ship
-  expect first.plates == second.plates and first.ledger == second.ledger
+  expect are_alike(launch_of(design), launch_of(refitted))
 }
 
 test "she stays put until the blocks are knocked away" {
