@@ -53,3 +53,24 @@ pub fn any_design(edit rng: random.Rng) -> Design {
   for _ in 0..rng.below(5) { design.add_opening(any_peg(edit rng).at()) }
   design
 }
+
+// Every peg from one end of a straight line to the other.
+pub fn pegs_along(from: Peg, to: Peg) -> List<Peg> {
+  (across, up) = (to.column - from.column, to.row - from.row)
+  steps = across.gcd(up)
+  List.filled_by(steps + 1, k => peg(from.column + across / steps * k, from.row + up / steps * k))
+}
+
+// The same shape, begun anywhere and drawn either way round, with corners on its straight plates.
+pub fn retraced(edit rng: random.Rng, outline: [Peg]) -> List<Peg> {
+  var corners = List<Peg>()
+  for k, corner in outline {
+    for on_plate in pegs_along(corner, outline[(k + 1) % outline.size]) {
+      if on_plate == corner or (not outline.has(on_plate) and rng.chance(0.4)) {
+        corners.push(on_plate)
+      }
+    }
+  }
+
+  every_way_round(corners)[rng.below(corners.size * 2)]
+}

@@ -2,7 +2,7 @@ import random
 import shading { vec2 }
 import ../design/design { Wall, peg, symmetric }
 import ../design/orders { Order }
-import ../design/samples { any_design, any_peg, box, every_way_round, stroke }
+import ../design/samples { any_design, any_peg, box, every_way_round, retraced, stroke }
 import ../design/tools { Tool }
 import ../rules/trial { Trial }
 import ./body { Pose }
@@ -146,6 +146,13 @@ test "she's the same ship in whatever order she was fitted out" (seed: u32) {
   }
 
   expect are_alike(launch_of(design), launch_of(refitted))
+}
+
+test "she's the same ship however her outline was traced" (seed: u32) {
+  var rng = random.new(seed)
+  design = any_design(edit rng)
+  redrawn = Design { ..design, outline: retraced(edit rng, design.outline) }
+  expect are_alike(launch_of(design), launch_of(redrawn))
 }
 
 test "she stays put until the blocks are knocked away" {
