@@ -16,7 +16,7 @@ The spec doesn't settle these. Each says what the page does today.
 ## What you can do
 - **Take one of six orders.** Each has a marked tilt, a greatest beam, and perhaps some openings that she must have. The tug and the yacht can go as they are. The other first drafts capsize or sink until you mend them.
 - **Draw a hull** in one stroke, or drag its corners. Add inner walls and weights, and cut openings. The blueprint shows her waterline and her center of gravity as you work.
-- **Launch her,** in slow motion if you like. Every launch starts from a calm river, and the last one's trace stays behind the new one, so you can see what a change did. The order in which you added her openings, walls and weights makes no difference. The corner that her outline starts from can, by a little, and for a marginal ship a little may decide the verdict.
+- **Launch her,** in slow motion if you like. Every launch starts from a calm river, and the last one's trace stays behind the new one, so you can see what a change did. The order in which you added her openings, walls and weights makes no difference. Nor does where her outline begins, which way it runs, or a corner on a straight plate, which can still be dragged.
 - **Splash in the river,** except while a launch is being judged.
 
 L launches her or brings her back, Escape puts down the tool, and Ctrl+Z and Ctrl+Shift+Z undo and redo. Each order keeps its design, its steps to undo and its tick until the page is reloaded.

@@ -67,10 +67,11 @@ pub fn Polygon.contains(self, point: Vec2) -> Bool {
   @edges.count(edge => edge.passes_right_of(point)) % 2 == 1
 }
 
-// The nearest point on any edge.
+// The nearest point on any edge. A tie is settled by place, so the order of the edges doesn't
+// count.
 pub fn Polygon.nearest(self, point: Vec2) -> Vec2 {
-  edge = @edges.min_by(edge => edge.distance(point)) else return point
-  edge.nearest(point)
+  feet = @edges.map(edge => edge.nearest(point))
+  feet.min_by(foot => ((point - foot).length(), foot.x, foot.y)) else point
 }
 
 pub fn Polygon.distance(self, point: Vec2) -> F32 { (point - @nearest(point)).length() }

@@ -43,8 +43,10 @@ pub data Design {
   weights: List<Peg> = [],
 }
 
+pub fn polygon_of(outline: [Peg]) -> Polygon { Polygon.through(outline.map(corner => corner.at())) }
+
 pub fn is_hull(outline: [Peg]) -> Bool {
-  shape = Polygon.through(outline.map(corner => corner.at()))
+  shape = polygon_of(outline)
   shape.area() >= least_area and shape.is_simple()
 }
 
@@ -62,7 +64,25 @@ pub fn without_repeats(outline: [Peg]) -> List<Peg> {
   kept
 }
 
-pub fn Design.hull(self) -> Polygon { Polygon.through(@outline.map(corner => corner.at())) }
+// This is positive where the outline turns left, and zero for a corner on a straight plate.
+fn turn_at(outline: [Peg], k: Int) -> F32 {
+  (before, after) =
+    (outline[(k + outline.size - 1) % outline.size], outline[(k + 1) % outline.size])
+  (outline[k].at() - before.at()).cross(after.at() - outline[k].at())
+}
+
+// Her shape, which is the same to the last digit however the outline was traced. It has only the
+// corners where the shell turns, and runs counterclockwise from the lowest of the leftmost.
+pub fn Design.hull(self) -> Polygon {
+  var corners = List<Peg>()
+  for k, corner in @outline {
+    if turn_at(@outline, k) != 0 { corners.push(corner) }
+  }
+
+  corners.rotate_left(corners.find_min_by(corner => corner) else panic("a hull has corners"))
+  if turn_at(corners, 0) < 0 { corners[1..].reverse() }
+  polygon_of(corners)
+}
 
 // Her greatest width, in pegs.
 pub fn Design.beam(self) -> Int {

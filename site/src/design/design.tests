@@ -74,3 +74,13 @@ test "moving a corner disturbs no opening that's away from its plates" (seed: u3
     if changed.all(edge => edge.distance(opening.at()) > 0.5) { expect after.openings.has(opening) }
   }
 }
+
+test "an opening that's as near to two plates stays in one, when a far corner becomes the leftmost" {
+  spread = each(1..=4)
+  spike = [peg(0, 4 + spread), peg(-8, 4), peg(0, 4 - spread), peg(8, 0), peg(8, 14)]
+  var design = Design { outline: spike + [peg(4, 14)] }
+  design.add_opening(vec2(-3.5, 2))
+  before = design.opening_centers()
+  design.set_outline(spike + [peg(-12, 14)])
+  expect design.outline.has(peg(-12, 14)) and design.opening_centers() == before
+}

@@ -1,6 +1,6 @@
 // What each tool does to a design. A stroke is the path of the pointer while it's held down.
 import shading { Vec2, vec2 }
-import ./design { Design, Peg, Wall, is_hull, without_repeats }
+import ./design { Design, Peg, Wall, is_hull, polygon_of, without_repeats }
 import ./sketch
 
 pub table Tool | title: Str  | hint: Str {
@@ -75,7 +75,7 @@ fn reshape(edit design: Design, stroke: [Vec2], is_mirrored: Bool) {
 fn take_hold(edit outline: List<Peg>, point: Vec2) -> Peg? {
   nearest = try outline.min_by(corner => (corner.at() - point).length())
   if (nearest.at() - point).length() < grasp { return nearest }
-  edge = try Design { outline }.hull().edges.find_where(edge => edge.distance(point) < grasp)
+  edge = try polygon_of(outline).edges.find_where(edge => edge.distance(point) < grasp)
   outline.insert(edge + 1, Peg.near(point))
   Peg.near(point)
 }

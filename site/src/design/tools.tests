@@ -14,6 +14,14 @@ test "a corner can be pulled out of a plate, and goes if it's dropped on its nei
   expect Tool.reshape.applied(bulged, stroke([(5, 2), (4, 4)]), false) == box()
 }
 
+test "a corner on a straight plate stays, and can be dragged, as can the plates around it" {
+  marked = Design { outline: [peg(8, 8), peg(8, 4), peg(8, 0), peg(-8, 0), peg(-8, 8)] }
+  expect Tool.reshape.applied(marked, stroke([(4, 2.3), (5, 2)]), false).outline
+    == [peg(8, 8), peg(10, 4), peg(8, 0), peg(-8, 0), peg(-8, 8)]
+  expect Tool.reshape.applied(marked, stroke([(-4, 2), (-5, 2)]), false).outline
+    == [peg(8, 8), peg(8, 4), peg(8, 0), peg(-8, 0), peg(-10, 4), peg(-8, 8)]
+}
+
 test "a corner stops short of tangling the hull" {
   dented = Tool.reshape.applied(box(), stroke([(4, 2), (-6, 2)]), false)
   expect dented.outline[2] == peg(-7, 4)
