@@ -155,6 +155,12 @@ test "she's the same ship however her outline was traced" (seed: u32) {
   expect are_alike(launch_of(design), launch_of(redrawn))
 }
 
+test "a wall across her is the same in halves, drawn past her sides, or mirrored onto itself" {
+  plain = Tool.wall.applied(box(), stroke([(-4, 2), (4, 2)]), false)
+  drag = each(stroke([(0, 2), (4, 2)]), stroke([(-5.5, 2), (5.5, 2)]), stroke([(-4, 2), (5, 2)]))
+  expect are_alike(launch_of(Tool.wall.applied(box(), drag, true)), launch_of(plain))
+}
+
 test "she stays put until the blocks are knocked away" {
   var launch = launch_of(box())
   for _ in 0..20 { expect launch.step().berth == :on_slip }
