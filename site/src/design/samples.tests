@@ -1,7 +1,7 @@
 import random
 import shading { Vec2, vec2 }
-import ../geometry { Segment }
-import ./design { Design, Peg, Wall, is_hull, peg }
+import ../geometry { Polygon, Segment }
+import ./design { Column, Design, Peg, Row, Wall, is_hull, peg }
 
 // A closed box, 8 meters wide and 4 deep.
 pub fn box() -> Design {
@@ -73,4 +73,41 @@ pub fn retraced(edit rng: random.Rng, outline: [Peg]) -> List<Peg> {
   }
 
   every_way_round(corners)[rng.below(corners.size * 2)]
+}
+
+// The wall, run on by as many as three pegs, so long as all that's added is outside the hull.
+fn run_on(edit rng: random.Rng, hull: Polygon, take wall: Wall) -> Wall {
+  step = pegs_along(wall.to, wall.from)[1]
+  (across, up) = (wall.to.column - step.column, wall.to.row - step.row)
+  for _ in 0..rng.below(4) {
+    (some(column), some(row)) =
+      (Column.of(wall.to.column + across), Row.of(wall.to.row + up)) else break
+    added = Segment { from: wall.to.at(), to: peg(column, row).at() }
+    if added.points(0.005)[1..].any(point => hull.contains(point)) { break }
+    wall.to = peg(column, row)
+  }
+
+  wall
+}
+
+// The same inner plates, from walls that are drawn in pieces, over each other, and past the shell.
+pub fn rewalled(edit rng: random.Rng, design: Design) -> List<Wall> {
+  var walls = List<Wall>()
+  for wall in design.walls {
+    pegs = pegs_along(wall.from, wall.to)
+    start = rng.below(pegs.size - 1)
+    end = start + rng.below(pegs.size - start)
+    if end > 0 { walls.push(run_on(edit rng, design.hull(), Wall { from: pegs[end], to: wall.from })) }
+    walls.push(run_on(edit rng, design.hull(), Wall { from: pegs[start], to: wall.to }))
+  }
+
+  rng.shuffle(edit walls)
+  walls
+}
+
+// Any peg that puts an opening in the same place as this one does.
+pub fn repegged(edit rng: random.Rng, hull: Polygon, opening: Peg) -> Peg {
+  around = List.filled_by(25, k => Peg.near(opening.at() + vec2(F32(k % 5 - 2), F32(k / 5 - 2)) / 2))
+  alike = around.filter(other => hull.nearest(other.at()) == hull.nearest(opening.at()))
+  alike[rng.below(alike.size)]
 }

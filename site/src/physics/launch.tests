@@ -2,7 +2,9 @@ import random
 import shading { vec2 }
 import ../design/design { Wall, peg, symmetric }
 import ../design/orders { Order }
-import ../design/samples { any_design, any_peg, box, every_way_round, retraced, stroke }
+import ../design/samples {
+  any_design, any_peg, box, every_way_round, repegged, retraced, rewalled, stroke,
+}
 import ../design/tools { Tool }
 import ../rules/trial { Trial }
 import ./body { Pose }
@@ -152,6 +154,15 @@ test "she's the same ship however her outline was traced" (seed: u32) {
   var rng = random.new(seed)
   design = any_design(edit rng)
   redrawn = Design { ..design, outline: retraced(edit rng, design.outline) }
+  expect are_alike(launch_of(design), launch_of(redrawn))
+}
+
+test "she's the same ship whichever pegs gave her the same walls and openings" (seed: u32) {
+  var rng = random.new(seed)
+  var design = any_design(edit rng)
+  for _ in 0..10 { design.add_opening(any_peg(edit rng).at()) }
+  var redrawn = Design { ..design, walls: rewalled(edit rng, design) }
+  for edit opening in redrawn.openings { opening = repegged(edit rng, design.hull(), opening) }
   expect are_alike(launch_of(design), launch_of(redrawn))
 }
 
