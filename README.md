@@ -16,13 +16,16 @@ The spec doesn't settle these. Each says what the page does today.
 ## What you can do
 - **Take one of six orders.** Each has a marked tilt, a greatest beam, and perhaps some openings that she must have. The tug and the yacht can go as they are. The other first drafts capsize or sink until you mend them.
 - **Draw a hull** in one stroke, or drag its corners. Add inner walls and weights, and cut openings. The blueprint shows her waterline and her center of gravity as you work.
-- **Launch her,** in slow motion if you like. Every launch starts from a calm river, and the last one's trace stays behind the new one, so you can see what a change did. The order in which you added her openings, walls and weights makes no difference. Nor does where her outline begins, which way it runs, or a corner on a straight plate, which can still be dragged.
+- **Launch her,** in slow motion if you like. Every launch starts from a calm river, and the last one's trace stays behind the new one, so you can see what a change did.
 - **Splash in the river,** except while a launch is being judged.
 
 L launches her or brings her back, Escape puts down the tool, and Ctrl+Z and Ctrl+Shift+Z undo and redo. Each order keeps its design, its steps to undo and its tick until the page is reloaded.
 
 ## The rules
 They're kept in whole numbers, in site/src/rules. The physics is in floats, and only proposes moves and reports what it measures.
+
+**The same ship for the same order always gets the same launch, however she was drawn.** It makes no difference where her outline begins, which way it runs, or whether it has corners on a straight plate, which can still be dragged. Nor does the order in which she was fitted out, or whether a wall was drawn in pieces, over another or past her shell. An opening follows its plate, so a corner that's pulled far out and put back can leave one a peg from where it was, and she's then another ship.
+- Only tested: random ships are redrawn in all those ways, and all that a launch is built from has to agree in every digit.
 
 **The water in the basin, aboard and ashore always totals 5,000 specks.**
 - Proved: there are always 5,000 specks, and the tally counts each in exactly one place. After every step, each is booked as over land just if it is, and in the cell of the ship's chart that it's in, or at whose middle it has just been put back. It's aboard just if that cell is in the hold, so one that's still in an opening isn't.

@@ -19,14 +19,15 @@ pub fn Segment.nearest(self, point: Vec2) -> Vec2 {
 
 pub fn Segment.distance(self, point: Vec2) -> F32 { (point - @nearest(point)).length() }
 
-// The share of the way along this segment at which the other crosses or touches it. Parallel
-// segments never cross.
-pub fn Segment.crossing(self, other: Segment) -> F32? {
+// Where the other crosses or touches it. Parallel segments never cross. Between pegs only the last
+// division rounds, so the point is the same however far either segment runs on.
+pub fn Segment.crossing(self, other: Segment) -> Vec2? {
   (mine, theirs, gap) = (@to - @from, other.to - other.from, other.from - @from)
   turn = mine.cross(theirs)
   if turn == 0 { return none }
   (share, their_share) = (gap.cross(theirs) / turn, gap.cross(mine) / turn)
-  if 0 <= share <= 1 and 0 <= their_share <= 1 { share } else { none }
+  if not (0 <= share <= 1 and 0 <= their_share <= 1) { return none }
+  (@from * turn + mine * gap.cross(theirs)) / turn
 }
 
 // Whether a ray that goes right from the point would cross it.
@@ -95,9 +96,9 @@ pub fn Polygon.is_simple(self) -> Bool {
 // The parts of a line that are inside the polygon, in order.
 pub fn Polygon.clip(self, line: Segment) -> List<Segment> {
   var cuts = @edges.filter_map(edge => line.crossing(edge))
-  cuts.extend([0, 1])
-  cuts.sort()
-  pieces = List.filled_by(cuts.size - 1, k => line.part(cuts[k], cuts[k + 1]))
+  cuts.extend([line.from, line.to])
+  cuts.sort_by(cut => cut.dot(line.to - line.from))
+  pieces = List.filled_by(cuts.size - 1, k => Segment { from: cuts[k], to: cuts[k + 1] })
   pieces.filter(piece => @contains(piece.at(0.5)) and @distance(piece.at(0.5)) > 0.01)
 }
 
@@ -112,5 +113,5 @@ pub fn Polygon.bounds(self) -> (Vec2, Vec2) {
 pub fn Polygon.span_at(self, x: F32) -> (Vec2, Vec2)? {
   plumb = Segment { from: vec2(x, -16), to: vec2(x, 16) }
   cuts = @edges.filter_map(edge => plumb.crossing(edge))
-  (plumb.at(try cuts.min()), plumb.at(try cuts.max()))
+  (try cuts.min_by(cut => cut.y), try cuts.max_by(cut => cut.y))
 }

@@ -33,9 +33,34 @@ pub data Wall { from: Peg, to: Peg }
 
 pub fn Wall.line(self) -> Segment { Segment { from: @from.at(), to: @to.at() } }
 
+// Walls that lie on one line, and point the same way, have the same course.
+fn Wall.course(self) -> (Int, Int, Int) {
+  (across, up) = (@to.column - @from.column, @to.row - @from.row)
+  steps = across.gcd(up)
+  (across / steps, up / steps, (up * @from.column - across * @from.row) / steps)
+}
+
+// Walls that meet or overlap on one line are made into one.
+fn joined(walls: [Wall]) -> List<Wall> {
+  forward = walls
+    .filter(wall => wall.from != wall.to)
+    .map(wall => Wall { from: min(wall.from, wall.to), to: max(wall.from, wall.to) })
+
+  var runs = List<Wall>()
+  for wall in forward.sorted_by(wall => (wall.course(), wall.from)) {
+    if edit runs.last() is some(run) and run.course() == wall.course() and wall.from <= run.to {
+      run.to = max(run.to, wall.to)
+    } else {
+      runs.push(wall)
+    }
+  }
+
+  runs
+}
+
 // An opening is cut at the point of the shell that's nearest to its peg, so it follows the shell
-// when that's reshaped. A launch magnifies even a rounding, so the walls, openings and weights are
-// sorted before any sums are done with them, and the order in which they were added doesn't count.
+// when that's reshaped. A launch magnifies even a rounding, so each part of her is put in one form
+// and one order before any sums are done with it, and how it was drawn doesn't count.
 pub data Design {
   outline: List<Peg>,
   walls: List<Wall> = [],
@@ -97,10 +122,8 @@ pub fn Design.opening_centers(self) -> List<Vec2> {
 
 // The hull's plates, with the openings cut out of them.
 pub fn Design.shell(self) -> List<Segment> {
-  hull = @hull()
-  var plates = copy hull.edges
-  for opening in @openings.sorted_by(at => (at.column.abs(), at)) {
-    center = hull.nearest(opening.at())
+  var plates = @hull().edges
+  for center in @opening_centers().sorted_by(at => (Peg.near(at).column.abs(), Peg.near(at))) {
     plates = plates.flat_map(plate => plate.without_circle(center, opening_radius))
   }
 
@@ -110,13 +133,7 @@ pub fn Design.shell(self) -> List<Segment> {
 // Walls are trimmed to the hull, so one that's drawn right across it fits tightly.
 pub fn Design.inner_plates(self) -> List<Segment> {
   hull = @hull()
-  ends = @walls.map(wall => if wall.from < wall.to {
-    (wall.from, wall.to)
-  } else {
-    (wall.to, wall.from)
-  })
-
-  ends.sorted().flat_map(((from, to)) => hull.clip(Wall { from, to }.line()))
+  joined(@walls).flat_map(wall => hull.clip(wall.line()))
 }
 
 fn has_room(hull: Polygon, weight: Peg) -> Bool {

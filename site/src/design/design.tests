@@ -20,6 +20,15 @@ test "a wall is trimmed to the hull, and one that misses it isn't kept" {
   expect (length_of(design.inner_plates()) - 4).abs() < 0.001
 }
 
+test "walls on one line are one plate where they meet or overlap, and two across a gap" {
+  spans = [(3, 1), (-6, -4), (-4, -1), (2, 5), (3, 4), (0, 0)]
+  walls = spans.map(((from, to)) => Wall { from: peg(from, 4), to: peg(to, 4) })
+  beside = Wall { from: peg(-2, 5), to: peg(2, 5) }
+  plates = Design { ..box(), walls: walls + [beside] }.inner_plates()
+  expect plates.map(plate => (plate.from.x, plate.to.x, plate.from.y)).sorted()
+    == [(-3, -0.5, 2), (-1, 1, 2.5), (0.5, 2.5, 2)]
+}
+
 test "a weight goes only on a free peg inside the hull" {
   var design = box()
   for weight in [peg(0, 1), peg(0, 1), peg(0, 0), peg(10, 3)] { design.add_weight(weight) }

@@ -97,7 +97,10 @@ pub fn rewalled(edit rng: random.Rng, design: Design) -> List<Wall> {
     pegs = pegs_along(wall.from, wall.to)
     start = rng.below(pegs.size - 1)
     end = start + rng.below(pegs.size - start)
-    if end > 0 { walls.push(run_on(edit rng, design.hull(), Wall { from: pegs[end], to: wall.from })) }
+    if end > 0 {
+      walls.push(run_on(edit rng, design.hull(), Wall { from: pegs[end], to: wall.from }))
+    }
+
     walls.push(run_on(edit rng, design.hull(), Wall { from: pegs[start], to: wall.to }))
   }
 
@@ -107,7 +110,8 @@ pub fn rewalled(edit rng: random.Rng, design: Design) -> List<Wall> {
 
 // Any peg that puts an opening in the same place as this one does.
 pub fn repegged(edit rng: random.Rng, hull: Polygon, opening: Peg) -> Peg {
-  around = List.filled_by(25, k => Peg.near(opening.at() + vec2(F32(k % 5 - 2), F32(k / 5 - 2)) / 2))
+  around =
+    List.filled_by(25, k => Peg.near(opening.at() + vec2(F32(k % 5 - 2), F32(k / 5 - 2)) / 2))
   alike = around.filter(other => hull.nearest(other.at()) == hull.nearest(opening.at()))
   alike[rng.below(alike.size)]
 }
