@@ -4,22 +4,13 @@ A shipyard on a narrow river, drawn in the browser by WebGPU. Draw a ship's cros
 
     stet run    # serves it at http://127.0.0.1:8080
 
-## Questions for the owner
-The spec doesn't settle these. Each says what the page does today.
-- **Is a meter of water the right least depth?** Specks that are caught under a hull jam and bear her up to 0.8 m off the bed, so with under a meter beneath her she counts as aground. A ship that really floats so deep fails too.
-- **Should a ship that's under at her verdict be waited for?** A raft that's all but awash can be told at 20 seconds that she sank, and float for good a few seconds later. Her report doesn't change.
-- **Should designs and ticks be saved?** A reload loses them, with no warning.
-- **Should the tools work from the keyboard?** They need a pointer, as splashing does, so the keys alone can fill only the tug and the yacht.
-- **Should the blueprint's forecast allow for openings and the thickness of her plates?** It calls a ship with a hole in her keel steady, and a ship that it calls too heavy may just float.
-- **Should spray count toward the wet mark?** Only the river's own water does, so specks can be thrown over a bank whose mark is a meter below its crest.
-
 ## What you can do
 - **Take one of six orders.** Each has a marked tilt, a greatest beam, and perhaps some openings that she must have. The tug and the yacht can go as they are. The other first drafts capsize or sink until you mend them.
 - **Draw a hull** in one stroke, or drag its corners. Add inner walls and weights, and cut openings. The blueprint shows her waterline and her center of gravity as you work.
 - **Launch her,** in slow motion if you like. Every launch starts from a calm river, and the last one's trace stays behind the new one, so you can see what a change did.
 - **Splash in the river,** except while a launch is being judged.
 
-L launches her or brings her back, Escape puts down the tool, and Ctrl+Z and Ctrl+Shift+Z undo and redo. Each order keeps its design, its steps to undo and its tick until the page is reloaded.
+L launches her or brings her back, Escape puts down the tool, and Ctrl+Z and Ctrl+Shift+Z undo and redo. Each order keeps its own steps to undo until the page is reloaded. The tools need a pointer, as splashing does, so the keys alone can fill only the tug and the yacht.
 
 ## The rules
 They're kept in whole numbers, in site/src/rules. The physics is in floats, and only proposes moves and reports what it measures.
@@ -36,15 +27,24 @@ They're kept in whole numbers, in site/src/rules. The physics is in floats, and 
 - Proved, on the chart: a speck never ends in steel or cuts through it. It gets from outside into the hold only through an opening that's on its line, and into a walled compartment only through one of that compartment's own. A compartment with no opening never has a speck in it. A speck is stopped only by the next cell on its line, and only if that's steel or would take it across the shell where there's no opening. A design with no openings has none on its chart, and such a chart never has a speck aboard.
 - Only tested: that the chart matches the drawing, and so that a wall as drawn makes a compartment on the chart. Every cell is compared with a separate survey of the drawing, for random hulls with notches, walls and openings. Charts are flooded against walls at any angle, and five launches watch the real specks behind a wall.
 
-**A launch succeeds only if she floats clear and stays within the marked tilt.** A trial lasts 18 seconds, or up to 45 if she's still bumping or filling. To float clear is to be off the cradle, touching no ground, with a meter of water under her and some of her hull above the river.
+**A launch succeeds only if she floats clear and stays within the marked tilt.** A trial lasts 18 seconds, or up to 45 if she's still bumping or filling. To float clear is to be off the cradle, touching no ground, with a meter of water under her and some of her hull above the river. With less than a meter she's aground, even if she's really afloat, since specks that are caught under a hull jam and bear her up to 0.8 m off the bed. A ship that's under at her verdict has failed, even if she comes up later. One that isn't afloat is judged once she has lain the same way for three seconds, with no water rising in her.
 
 **She also has to have taken no new water for ten seconds.** At no moment of them may she have had more than three specks above the most that she had aboard before them, so water that sloshes out and back in is no leak. If she floats at 45 seconds and hasn't met that, she fails as still filling. If she has met it but is still bobbing under, she's told that she never stayed afloat.
 - Proved: a success means that no reading of her roll passed the mark on either side, that every reading of the last three seconds had her clear, and that no reading of the last ten showed new water. From 18 seconds on, she's passed as soon as all that is so, and a ship that stays dry, clear and within her mark is passed at 18. She fails as still filling just when she's within her mark and clear at 45 seconds, with new water in the last ten. She's said to have rolled too far just when a reading passed the mark, and otherwise to have stuck or sunk just when her last reading says so. She's said to be aground only if a reading of the last three seconds had her so. A verdict comes within 45 seconds, and is final. The wet mark is the highest reading of the wave.
 - Only tested: that the readings of her roll, her berth and the wave are true, and so that a ship lying on the bed isn't passed. So are the moment at which the other failures are given, and that every order can be filled.
 
-**An order is ticked only by a successful launch of that order.**
+**An order is ticked only by a successful launch of that order,** on this visit or an earlier one.
 - Proved: an order gets its tick just when its own trial succeeds, and keeps it. That trial is judged against that order's marked tilt. She gets a trial just if she's within the order's beam and has enough openings, and neither her order nor her design can change until she's back on the slip. Each reading that's judged is the next step of a ship built for that order and design, with no hand in the river while she's judged, and nothing else on the page can give a trial a reading.
 - Only tested: that a trial starts from a calm river with the blocks knocked away, what a design weighs, and that the page shows the tick on the right order.
+
+**Each order's design and tick, and which order is in hand, are kept in this browser as soon as they change.** A reload loses no tick. It puts her on the slip, with nothing to undo and no earlier trace, and a launch that had no verdict earns nothing. Reset brings back the first draft, and leaves the tick.
+- A saved design that can't be read, or whose outline is no hull, gives way to its order's first draft. The page says so once, and the rest of what's saved stands.
+- If the browser won't save, the page goes on working, and says once in that visit that work isn't being kept.
+- A tab saves only what's changed in it, and reads what's saved only as it opens. So two tabs don't wipe out each other's work or disturb each other's launches, and each sees the other's work after a reload. For one order's design, and for the order in hand, the later change is kept.
+
+**The forecast says "Open below the waterline" if any part of an opening is below the waterline that it shows,** whatever walls she has. "Too heavy to float" comes first. Its marks and figures are still those of a dry ship, and she may still be launched. It ignores the thickness of her plates, so a ship that it calls too heavy may just float.
+
+**Spray doesn't count toward the wet mark.** Only the river's own water does, so specks can be thrown over a bank whose mark is a meter below its crest.
 
 **A very slow leak can still sink a ship after she's passed.** No trial can see for ever ahead, and a leak of up to three specks in ten seconds, or one that pauses for that long, gets through. A yacht with one opening in her side can be passed, and be under at 75 seconds.
 
