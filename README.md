@@ -43,6 +43,7 @@ They're kept in whole numbers, in site/src/rules. The physics is in floats, and 
 - A tab saves only what's changed in it, and reads what's saved only as it opens. So two tabs don't wipe out each other's work or disturb each other's launches, and each sees the other's work after a reload. For one order's design, and for the order in hand, the later change is kept.
 
 **The forecast says "Open below the waterline" if any part of an opening is below the waterline that it shows,** whatever walls she has. "Too heavy to float" comes first. Its marks and figures are still those of a dry ship, and she may still be launched. It ignores the thickness of her plates, so a ship that it calls too heavy may just float.
+- Only tested: for random ships, the warning is compared with a search of the outline for its lowest cut.
 
 **Spray doesn't count toward the wet mark.** Only the river's own water does, so specks can be thrown over a bank whose mark is a meter below its crest.
 

@@ -354,6 +354,17 @@ test "each order keeps all its own steps to undo and redo, however the player go
   }
 }
 
+test "the forecast warns of a hole in her keel, and she may still be launched" {
+  set_time_limit(12m)
+  tab = open_yard()
+  tab.click("Yacht")
+  draw(tab, "Draw hull", [[vec2(0, 0), vec2(5, 0), vec2(5, 4)]])
+  expect tab.texts(css(".forecast b")) == ["Steady"] and tab.is_visible("Draft 1.0 m")
+  draw(tab, "Opening", [[vec2(0, 0)]])
+  expect tab.texts(css(".forecast b")) == ["Open below the waterline"]
+  expect tab.is_visible("Draft 1.0 m") and not tab.is_disabled("Knock away the blocks")
+}
+
 test "a barge that's slowly filling at 18 seconds is kept waiting, and sinks without a tick" {
   set_time_limit(12m)
   tab = open_yard()

@@ -36,6 +36,14 @@ pub fn Segment.passes_right_of(self, point: Vec2) -> Bool {
   (@from.y > point.y) != (@to.y > point.y) and (@to.y > @from.y) == is_on_left
 }
 
+// The part of it that's no higher than this.
+pub fn Segment.below(self, height: F32) -> Segment? {
+  (low, high) = if @from.y < @to.y { (@from, @to) } else { (@to, @from) }
+  if low.y > height { return none }
+  if high.y <= height { return self }
+  Segment { from: low, to: low.mix(high, (height - low.y) / (high.y - low.y)) }
+}
+
 // What's left of the segment after a round hole is punched through it.
 pub fn Segment.without_circle(self, center: Vec2, radius: F32) -> List<Segment> {
   if @distance(center) >= radius { return [self] }

@@ -130,6 +130,12 @@ pub fn Design.shell(self) -> List<Segment> {
   plates
 }
 
+// An opening takes in all of the outline that's within its radius, even around a corner.
+pub fn Design.is_open_below(self, height: F32) -> Bool {
+  wetted = @hull().edges.filter_map(edge => edge.below(height))
+  @opening_centers().any(center => wetted.any(edge => edge.distance(center) < opening_radius))
+}
+
 // Walls are trimmed to the hull, so one that's drawn right across it fits tightly.
 pub fn Design.inner_plates(self) -> List<Segment> {
   hull = @hull()

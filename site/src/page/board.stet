@@ -31,7 +31,7 @@ pub live draft = Draft {
   tool: @tool,
   stroke: @stroke,
   is_mirrored: @is_mirrored,
-  forecast: Forecast.of(@preview.hull(), yard.order.mass_of(@preview)),
+  forecast: Forecast.of(@preview, yard.order.mass_of(@preview)),
 }
 
 pub fn pick_up(next: Tool?) { (@tool, @stroke) = (next, []) }

@@ -103,6 +103,6 @@ pub fn Survey.has_aboard(self, point: Point) -> Bool? {
 // A wall is trimmed off where it's outside the hull, and may be where it's buried in the shell.
 fn Survey.holds(self, point: Point) -> Bool { @encloses(point) and @gap_to_outline(point) > 0.02 }
 
-fn Survey.is_cut(self, point: Point, slack: F64) -> Bool {
+pub fn Survey.is_cut(self, point: Point, slack: F64) -> Bool {
   @openings.any(center => center.gap_to(point) < half_opening + slack)
 }
