@@ -1,5 +1,6 @@
 // A ship's cross section, as the player has drawn it on a board of pegs. The origin is at the foot
 // of the board's center line.
+import json { Json }
 import shading { Vec2, vec2 }
 import ../geometry { Polygon, Segment }
 
@@ -67,6 +68,8 @@ pub data Design {
   openings: List<Peg> = [],
   weights: List<Peg> = [],
 }
+
+pub Design is Json { is_saved = true }
 
 pub fn polygon_of(outline: [Peg]) -> Polygon { Polygon.through(outline.map(corner => corner.at())) }
 

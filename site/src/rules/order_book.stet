@@ -34,10 +34,15 @@ pub type OrderBook {
     if @trial is some(trial) { trial.readings.is_empty() or @trial == old @trial }
   }
 
-pub fn OrderBook.new() -> OrderBook {
-  claim result.filled.is_empty() and result.trial is none
+// The arguments are what's left from earlier visits.
+pub fn OrderBook.new(
+  order: Order = :tug,
+  take designs: Map<Order, Design> = Map(),
+  take filled: Set<Order> = Set(),
+) -> OrderBook {
+  claim result.order == order and result.filled == filled and result.trial is none
 
-  OrderBook { order: :tug, design: Order.tug.first_draft() }
+  OrderBook { order, design: designs.get(order) else order.first_draft(), filled, shelved: designs }
 }
 
 pub fn OrderBook.is_judging(self) -> Bool { @trial is some(trial) and trial.verdict is none }
