@@ -15,8 +15,8 @@ L launches her or brings her back, Escape puts down the tool, and Ctrl+Z and Ctr
 ## The rules
 They're kept in whole numbers, in site/src/rules. The physics is in floats, and only proposes moves and reports what it measures.
 
-**The same ship for the same order always gets the same launch, however she was drawn.** It makes no difference where her outline begins, which way it runs, or whether it has corners on a straight plate, which can still be dragged. Nor does the order in which she was fitted out, or whether a wall was drawn in pieces, over another or past her shell. An opening follows its plate, so a corner that's pulled far out and put back can leave one a peg from where it was, and she's then another ship.
-- Only tested: random ships are redrawn in all those ways, and all that a launch is built from has to agree in every digit.
+**The same ship for the same order always gets the same launch, however she was drawn, and before or after a reload.** It makes no difference where her outline begins, which way it runs, or whether it has corners on a straight plate, which can still be dragged. Nor does the order in which she was fitted out, or whether a wall was drawn in pieces, over another or past her shell. An opening follows its plate, so a corner that's pulled far out and put back can leave one a peg from where it was, and she's then another ship.
+- Only tested: random ships are redrawn in all those ways, and all that a launch is built from has to agree in every digit. Random designs are saved, and have to come back just as they were.
 
 **The water in the basin, aboard and ashore always totals 5,000 specks.**
 - Proved: there are always 5,000 specks, and the tally counts each in exactly one place. After every step, each is booked as over land just if it is, and in the cell of the ship's chart that it's in, or at whose middle it has just been put back. It's aboard just if that cell is in the hold, so one that's still in an opening isn't.
@@ -34,13 +34,16 @@ They're kept in whole numbers, in site/src/rules. The physics is in floats, and 
 - Only tested: that the readings of her roll, her berth and the wave are true, and so that a ship lying on the bed isn't passed. So are the moment at which the other failures are given, and that every order can be filled.
 
 **An order is ticked only by a successful launch of that order,** on this visit or an earlier one.
-- Proved: an order gets its tick just when its own trial succeeds, and keeps it. That trial is judged against that order's marked tilt. She gets a trial just if she's within the order's beam and has enough openings, and neither her order nor her design can change until she's back on the slip. Each reading that's judged is the next step of a ship built for that order and design, with no hand in the river while she's judged, and nothing else on the page can give a trial a reading.
-- Only tested: that a trial starts from a calm river with the blocks knocked away, what a design weighs, and that the page shows the tick on the right order.
+- Proved: during a visit, an order gets its tick just when its own trial succeeds, and keeps it. That trial is judged against that order's marked tilt. She gets a trial just if she's within the order's beam and has enough openings, and neither her order nor her design can change until she's back on the slip. Each reading that's judged is the next step of a ship built for that order and design, with no hand in the river while she's judged, and nothing else on the page can give a trial a reading.
+- Proved, of what's saved: a tick is only written for the order whose trial has succeeded, and no other save writes over it. Given what the browser holds, the page opens with just the ticks that are in it, and doesn't take a good one for spoiled. A tick that's written into the browser's storage by hand is believed.
+- Only tested: that a trial starts from a calm river with the blocks knocked away, what a design weighs, that a tick is saved once it's earned and fetched again, and that the page shows it on the right order.
 
 **Each order's design and tick, and which order is in hand, are kept in this browser as soon as they change.** A reload loses no tick. It puts her on the slip, with nothing to undo and no earlier trace, and a launch that had no verdict earns nothing. Reset brings back the first draft, and leaves the tick.
 - A saved design that can't be read, or whose outline is no hull, gives way to its order's first draft. The page says so once, and the rest of what's saved stands.
 - If the browser won't save, the page goes on working, and says once in that visit that work isn't being kept.
 - A tab saves only what's changed in it, and reads what's saved only as it opens. So two tabs don't wipe out each other's work or disturb each other's launches, and each sees the other's work after a reload. For one order's design, and for the order in hand, the later change is kept.
+- Proved: a save touches no other order's design or tick, and touches this order's design only if it's a design that's being saved.
+- Only tested: the rest, with two tabs that take turns at random, and with reloads, spoiled saves and a full browser on the page itself. The browser itself may lose its last minute of saves if it's killed.
 
 **The forecast says "Open below the waterline" if any part of an opening is below the waterline that it shows,** whatever walls she has. "Too heavy to float" comes first. Its marks and figures are still those of a dry ship, and she may still be launched. It ignores the thickness of her plates, so a ship that it calls too heavy may just float.
 - Only tested: for random ships, the warning is compared with a search of the outline for its lowest cut.
@@ -66,11 +69,11 @@ It's all in site/src. Start with physics/launch.stet, which runs as Wasm, and sc
 
 | | |
 |-|-|
-| rules/ | The chart, the ledger of water, the trial and the order book, with their claims |
+| rules/ | The chart, the ledger of water, the trial, the order book and what's saved of it, with their claims |
 | design/ | A design, the tools that change it, and the orders |
 | physics/ | The water, the ground and the ship |
 | world.stet | Keeps the ship in step with the order book, and gives her trial its readings |
 | scene/ | The shaders, and the shapes that everything is drawn from |
 | page/ | The page's state, its controls and its gauges |
 
-The page uses Stet's look, icons, tabs, toasts, shortcuts and extra/undo. It leaves out extra/data_table, since the tally is four figures with nothing to sort, and dialogs and tooltips, since a verdict shouldn't cover the ship and each tool's hint has to show on a touch screen too.
+The page uses Stet's look, icons, tabs, toasts, shortcuts and extra/undo. It leaves out extra/data_table, since the tally is four figures with nothing to sort, and dialogs and tooltips, since a verdict shouldn't cover the ship and each tool's hint has to show on a touch screen too. It saves through Storage, and not storage's slots, which would bring in another tab's changes as they're made.

@@ -14,12 +14,17 @@ import ./page/water_tally { WaterTally }
 import ./page/wet_label { WetLabel }
 import ./page/yard
 import ./rules/order_book { OrderBook }
+import ./rules/saved_work
 import ./world { World }
 
 const config = site.Config { wasm: ["site/src/physics/launch"] }
 
 // A trial gets its readings from World.step alone, whose own claims say where they come from.
 claim never uses OrderBook.record except [World.step]
+
+// A tick from an earlier visit has been through these two, whose own claims say which they keep.
+claim never uses Storage.set except [saved_work.save, saved_work.load]
+claim never uses OrderBook.new except [saved_work.load]
 
 var screen: HTMLCanvasElement? = none
 var has_gpu: Bool? = none

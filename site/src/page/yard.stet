@@ -8,15 +8,15 @@ import ../design/orders { Order }
 import ../physics/launch { step_seconds }
 import ../physics/ship { berth }
 import ../rules/ledger { Tally, speck_count }
-import ../rules/order_book { OrderBook }
 import ../rules/trial { Reading, Trial }
 import ../scene/camera { Camera }
 import ../scene/picture
 import ../scene/town
 import ../world { World }
 import ./board
+import ./saving
 
-var book = OrderBook()
+var book = saving.opening_book()
 pub var tally = Tally { basin: speck_count }
 pub var is_slow = false
 pub var camera = Camera.wide(1, 0)
@@ -56,7 +56,11 @@ fn return_to_slip() {
   @book.return_to_slip()
 }
 
-pub fn redraw(take design: Design) { @book.redraw(design) }
+pub fn redraw(take design: Design) {
+  @book.redraw(design)
+  saving.keep(@book, :design)
+}
+
 pub fn toggle_slow_motion() { @is_slow = not @is_slow }
 pub fn put_hand(at: Vec2?) { @hand = at }
 
@@ -64,6 +68,7 @@ pub fn take_order(order: Order) {
   if order == @order { return }
   board.swap_history(@order, order)
   @book.take_order(order)
+  saving.keep(@book, :order)
   @earlier = []
 }
 
@@ -87,7 +92,9 @@ pub fn run(canvas: HTMLCanvasElement) {
       unspent -= step_seconds
     }
 
+    was_judging = @book.is_judging()
     world.advance(edit @book, @hand, steps)
+    if was_judging and @book.is_passed() { saving.keep(@book, :tick) }
     world.animate(passed, unspent)
     @tally = world.seen.tally
     @camera = @camera.toward(framing(world, fit(canvas)), seconds)

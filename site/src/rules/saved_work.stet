@@ -40,6 +40,8 @@ pub fn save(book: OrderBook, change: Change) -> Bool {
 
 // Returns the book, and whether anything was spoiled. That's thrown away, so it's only found once.
 pub fn load() -> (OrderBook, Bool) {
+  claim before Storage.set(_, _, text) { text is none }
+
   var texts = Map<Text, Text>()
   for key in Storage.keys(:local) {
     if Storage.get(:local, key) is some(text) { texts[key] = text }

@@ -1,0 +1,26 @@
+// Keeps the player's work in the browser, and says so when something's amiss.
+import widgets/toasts
+import ../rules/order_book { OrderBook }
+import ../rules/saved_work { Change }
+
+// The book as the page found it, and whether any of it was spoiled.
+var found = saved_work.load()
+var has_warned = false
+
+pub fn opening_book() -> OrderBook { @found.0 }
+
+task report_spoilage {
+  if @found.1 {
+    warn("Some of your saved work couldn't be read, so that part starts afresh.")
+  }
+}
+
+pub fn keep(book: OrderBook, change: Change) {
+  proved require if change == :tick { book.is_passed() }
+
+  if saved_work.save(book, change) or @has_warned { return }
+  @has_warned = true
+  warn("This browser won't save, so your work isn't being kept.")
+}
+
+fn warn(text: Str) { toasts.show(text, kind: :warning, duration: 10s) }
