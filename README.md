@@ -13,7 +13,7 @@ A shipyard on a narrow river, drawn in the browser by WebGPU. Draw a ship's cros
 L launches her or brings her back, Escape puts down the tool, and Ctrl+Z and Ctrl+Shift+Z undo and redo. Each order keeps its own steps to undo until the page is reloaded. The tools need a pointer, as splashing does, so the keys alone can fill only the tug and the yacht.
 
 ## The rules
-They're kept in whole numbers, in site/src/rules. The physics is in floats, and only proposes moves and reports what it measures.
+Those that are proved are kept in whole numbers, in site/src/rules. The physics is in floats, and only proposes moves and reports what it measures.
 
 **The same ship for the same order always gets the same launch, however she was drawn, and before or after a reload.** It makes no difference where her outline begins, which way it runs, or whether it has corners on a straight plate, which can still be dragged. Nor does the order in which she was fitted out, or whether a wall was drawn in pieces, over another or past her shell. An opening follows its plate, so a corner that's pulled far out and put back can leave one a peg from where it was, and she's then another ship.
 - Only tested: random ships are redrawn in all those ways, and all that a launch is built from has to agree in every digit. Random designs are saved, and have to come back just as they were.
@@ -27,7 +27,7 @@ They're kept in whole numbers, in site/src/rules. The physics is in floats, and 
 - Proved, on the chart: a speck never ends in steel or cuts through it. It gets from outside into the hold only through an opening that's on its line, and into a walled compartment only through one of that compartment's own. A compartment with no opening never has a speck in it. A speck is stopped only by the next cell on its line, and only if that's steel or would take it across the shell where there's no opening. A design with no openings has none on its chart, and such a chart never has a speck aboard.
 - Only tested: that the chart matches the drawing, and so that a wall as drawn makes a compartment on the chart. Every cell is compared with a separate survey of the drawing, for random hulls with notches, walls and openings. Charts are flooded against walls at any angle, and five launches watch the real specks behind a wall.
 
-**A launch succeeds only if she floats clear and stays within the marked tilt.** A trial lasts 18 seconds, or up to 45 if she's still bumping or filling. To float clear is to be off the cradle, touching no ground, with a meter of water under her and some of her hull above the river. With less than a meter she's aground, even if she's really afloat, since specks that are caught under a hull jam and bear her up to 0.8 m off the bed. A ship that's under at her verdict has failed, even if she comes up later. One that isn't afloat is judged once she has lain the same way for three seconds, with no water rising in her.
+**A launch succeeds only if she floats clear and stays within the marked tilt.** A trial lasts 18 seconds, or up to 45 if she's still bumping or filling. To float clear is to be off the cradle, touching no ground, with a meter of water under her and some of her hull above the river. With less than a meter she's aground, even if she's really afloat, since specks that are caught under a hull jam and bear her up to 0.8 m off the bed. A ship that's under at her verdict has failed, even if she comes up later. From 18 seconds on, one that isn't afloat is judged once she has lain the same way for three seconds, with no water rising in her.
 
 **She also has to have taken no new water for ten seconds.** At no moment of them may she have had more than three specks above the most that she had aboard before them, so water that sloshes out and back in is no leak. If she floats at 45 seconds and hasn't met that, she fails as still filling. If she has met it but is still bobbing under, she's told that she never stayed afloat.
 - Proved: a success means that no reading of her roll passed the mark on either side, that every reading of the last three seconds had her clear, and that no reading of the last ten showed new water. From 18 seconds on, she's passed as soon as all that is so, and a ship that stays dry, clear and within her mark is passed at 18. She fails as still filling just when she's within her mark and clear at 45 seconds, with new water in the last ten. She's said to have rolled too far just when a reading passed the mark, and otherwise to have stuck or sunk just when her last reading says so. She's said to be aground only if a reading of the last three seconds had her so. A verdict comes within 45 seconds, and is final. The wet mark is the highest reading of the wave.
