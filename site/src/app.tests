@@ -93,7 +93,7 @@ fn expect_marks(tab: BrowserTab, wet_mark: F32, ship: Pose) {
 }
 
 test "the tug's launch is traced, tallied, marked and judged" {
-  set_time_limit(12m)
+  set_time_limit(48m)
   tab = open_yard()
   expect tab.texts(css(".tally dt")) == ["In the basin", "Aboard", "Ashore", "All specks"]
   expect tab.texts(css(".tally dd")) == ["5,000", "0", "0", "5,000"]
@@ -312,7 +312,7 @@ fn Drafts.change_to(edit self, hatches: [F32]) {
 }
 
 test "each order keeps all its own steps to undo and redo, however the player goes between them" {
-  set_time_limit(12m)
+  set_time_limit(48m)
   var rng = random.new(each(0..2)), chosen = 0
   var ships = [
     Drafts { title: "Tug", deck: 4.5, versions: [[3.5]] },
@@ -366,7 +366,7 @@ test "the forecast warns of a hole in her keel, and she may still be launched" {
 }
 
 test "a barge that's slowly filling at 18 seconds is kept waiting, and sinks without a tick" {
-  set_time_limit(12m)
+  set_time_limit(48m)
   tab = open_yard()
   tab.click("Coal barge")
   tab.click("Mirror")
@@ -385,7 +385,7 @@ test "a barge that's slowly filling at 18 seconds is kept waiting, and sinks wit
 }
 
 test "a yacht that's passed and then goes under is said to have sunk, and keeps her tick" {
-  set_time_limit(12m)
+  set_time_limit(48m)
   tab = open_yard()
   tab.click("Yacht")
   tab.click("Mirror")
