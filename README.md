@@ -8,6 +8,7 @@ A shipyard on a narrow river, drawn in the browser by WebGPU. Draw a ship's cros
 - **Take one of six orders.** Each has a marked tilt, a greatest beam, and perhaps some openings that she must have. The tug and the yacht can go as they are. The other first drafts capsize or sink until you mend them.
 - **Draw a hull** in one stroke, or drag its corners. Add inner walls and weights, and cut openings. The blueprint shows her waterline and her center of gravity as you work.
 - **Launch her,** in slow motion if you like. Every launch starts from a calm river, and the last one's trace stays behind the new one, so you can see what a change did.
+- **Earn three stars for each order,** by sparing iron, keeping the wave low, and keeping her dry or steady. Each order keeps its best ship, which you can bring back.
 - **Splash in the river,** except while a launch is being judged.
 
 L launches her or brings her back, Escape puts down the tool, and Ctrl+Z and Ctrl+Shift+Z undo and redo. Each order keeps its own steps to undo until the page is reloaded. The tools need a pointer, as splashing does, so the keys alone can fill only the tug and the yacht.
@@ -38,10 +39,29 @@ Those that are proved are kept in whole numbers, in site/src/rules. The physics 
 - Proved, of what's saved: a tick is only written for the order whose trial has succeeded, and no other save writes over it. Given what the browser holds, the page opens with just the ticks that are in it, and doesn't take a good one for spoiled. A tick that's written into the browser's storage by hand is believed.
 - Only tested: that a trial starts from a calm river with the blocks knocked away, what a design weighs, that a tick is saved once it's earned and fetched again, and that the page shows it on the right order.
 
+**A star is given just when a passed launch kept that limit.** A failed launch earns none, and she may be launched over any limit.
+
+| Order | Iron | Wet mark | Third star |
+|-|-|-|-|
+| Tug | 7.00 t | 2.90 m | no speck aboard |
+| Ferry | 8.00 t | 3.50 m | worst roll 27.0° |
+| Coal barge | 7.50 t | 4.60 m | 60 specks aboard |
+| Crane ship | 10.50 t | 4.20 m | worst roll 28.0° |
+| Lightship | 8.00 t | 2.60 m | no speck aboard |
+| Yacht | 7.00 t | 2.00 m | worst roll 21.0° |
+
+Iron is what her shell, walls and weights weigh, without her upper works, to the nearest 0.01 t. Specks aboard are the most that she had at any moment. Figures are judged as they're shown, and one that equals its limit keeps it. They run from the blocks to the verdict, and are then fixed. A star shows as lost as soon as its figure is over the limit, and all three do as soon as she's past her marked tilt or has failed.
+
+**Each order keeps its best passed launch, which gives way only to a better one, in any tab, on any visit.** More stars is better, and then less iron. In a tie the earlier stays. Stars from different launches don't add up. Launch a best's design again, and it earns the same figures and stars.
+- A best is saved as soon as it's earned, and outlasts a reload and Reset. A passed launch is compared with the saved best too, so one that another tab has already beaten or matched isn't called a new best, and the other tab's is shown.
+- A saved best that can't be read, or whose design breaks its order's beam or openings, is dropped with the usual notice. The tick and the design in hand stay. A tick from before there were stars has none until she's passed again.
+- "Best ship" brings the best's design back, as one step to undo. It's disabled if there's no best, or if that ship is already on the slip, however she was drawn.
+- "Next ship" goes to the first unticked order, or else to the first other order with fewer than three stars, if there is one.
+
 **Each order's design and tick, and which order is in hand, are kept in this browser as soon as they change.** A reload loses no tick. It puts her on the slip, with nothing to undo and no earlier trace, and a launch that had no verdict earns nothing. Reset brings back the first draft, and leaves the tick.
 - A saved design that can't be read, or whose outline is no hull, gives way to its order's first draft. The page says so once, and the rest of what's saved stands.
 - If the browser won't save, the page goes on working, and says once in that visit that work isn't being kept.
-- A tab saves only what's changed in it, and reads what's saved only as it opens. So two tabs don't wipe out each other's work or disturb each other's launches, and each sees the other's work after a reload. For one order's design, and for the order in hand, the later change is kept.
+- A tab saves only what's changed in it, and reads what's saved only as it opens, but for an order's best when she's passed. So two tabs don't wipe out each other's work or disturb each other's launches, and each sees the other's work after a reload. For one order's design, and for the order in hand, the later change is kept.
 - Proved: a save touches no other order's design or tick, and touches this order's design only if it's a design that's being saved.
 - Only tested: the rest, with two tabs that take turns at random, and with reloads, spoiled saves and a full browser on the page itself. The browser itself may lose its last minute of saves if it's killed.
 
