@@ -22,11 +22,21 @@ fn plate_load(plate: Segment, per_meter: F32) -> Load {
   Load { at: plate.at(0.5), mass: plate.length() * per_meter, spread: plate.length().powi(2) / 12 }
 }
 
-// `upper_works` is placed from the middle of her deck.
-pub fn mass_of(design: Design, upper_works: Load) -> Mass {
+fn ironwork(design: Design) -> List<Load> {
   var loads = design.shell().map(plate => plate_load(plate, shell_per_meter))
   loads += design.inner_plates().map(plate => plate_load(plate, wall_per_meter))
-  loads += design.weights.sorted().map(weight => Load { at: weight.at(), mass: one_weight })
+  loads + design.weights.sorted().map(weight => Load { at: weight.at(), mass: one_weight })
+}
+
+// What her shell, walls and weights weigh, in hundredths of a tonne.
+pub fn iron_of(design: Design) -> Size {
+  tonnes = ironwork(design).sum(load => load.mass)
+  (tonnes * 100).round().to_int() else panic("her weight is a number")
+}
+
+// `upper_works` is placed from the middle of her deck.
+pub fn mass_of(design: Design, upper_works: Load) -> Mass {
+  var loads = ironwork(design)
   loads.push(Load { ..upper_works, at: deck_of(design) + upper_works.at })
 
   total = loads.sum(load => load.mass)

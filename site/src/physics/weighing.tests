@@ -21,3 +21,13 @@ test "weights, walls and upper works each draw the center of gravity toward them
   topped = mass_of(box(), Load { at: vec2(0, 2), mass: 24 * 0.32 }).center
   expect (topped - vec2(0, 4)).length() < 0.001
 }
+
+test "her iron is her shell, walls and weights, to the nearest hundredth of a tonne" {
+  expect iron_of(box()) == 768
+  wall = Wall { from: peg(0, 0), to: peg(0, 14) }
+  expect iron_of(Design { ..box(), walls: [wall], weights: [peg(4, 1)] }) == 768 + 48 + 60
+
+  // Each opening saves 0.416 t, which leaves 7.264 t and then 6.848 t.
+  expect iron_of(Design { ..box(), openings: [peg(4, 8)] }) == 726
+  expect iron_of(Design { ..box(), openings: [peg(4, 8), peg(-4, 8)] }) == 685
+}

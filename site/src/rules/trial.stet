@@ -38,14 +38,15 @@ spec fn is_tight(readings: [Reading]) -> Bool {
   }
 }
 
-// `marked_tilt` and `worst_tilt` are in tenths of a degree, and `wet_mark` is in centimeters.
-// A splash can upset a sound ship for a moment, so a `mishap` is forgotten after `until_sound` more
-// good readings on end.
+// `marked_tilt` and `worst_tilt` are in tenths of a degree, `wet_mark` is in centimeters, and
+// `most_aboard` is in specks. A splash can upset a sound ship for a moment, so a `mishap` is
+// forgotten after `until_sound` more good readings on end.
 pub type Trial {
   pub readonly marked_tilt: Size,
   pub readonly readings: List<Reading> = [],
   pub readonly worst_tilt: Size = 0,
   pub readonly wet_mark: Size = 0,
+  pub readonly most_aboard: Size = 0,
   pub readonly verdict: Verdict? = none,
   pub readonly mishap: Mishap? = none,
   until_sound: Size = 0,
@@ -53,6 +54,8 @@ pub type Trial {
   claim every seen in @readings { seen.tilt() <= @worst_tilt and seen.run_up <= @wet_mark }
   claim @worst_tilt == 0 or @readings.any(seen => seen.tilt() == @worst_tilt)
   claim @wet_mark == 0 or @readings.any(seen => seen.run_up == @wet_mark)
+  claim every seen in @readings { seen.aboard <= @most_aboard }
+  claim @most_aboard == 0 or @readings.any(seen => seen.aboard == @most_aboard)
   claim if @verdict is none { @readings.size < longest } else { @readings.size >= shortest }
   claim if @verdict == :success {
     every seen in @readings { -@marked_tilt <= seen.roll <= @marked_tilt }
@@ -125,6 +128,7 @@ pub fn Trial.record(edit self, reading: Reading) {
   @readings.push(reading)
   @worst_tilt = max(@worst_tilt, reading.tilt())
   @wet_mark = max(@wet_mark, reading.run_up)
+  @most_aboard = max(@most_aboard, reading.aboard)
   @verdict = judge(@readings, @worst_tilt <= @marked_tilt)
 }
 

@@ -84,3 +84,9 @@ test "a leak that never stops is never passed, though it comes in spurts" {
 test "the wet mark stays where the wave reached" {
   expect with_one(Reading { ..upright, run_up: 170 }).wet_mark == 170
 }
+
+test "the most that she had aboard counts though it sloshes out, and is fixed at the verdict" {
+  var trial = with_one(Reading { ..upright, aboard: 7 })
+  trial.record(Reading { ..upright, aboard: 90 })
+  expect trial.most_aboard == 7
+}
