@@ -115,3 +115,19 @@ pub fn repegged(edit rng: random.Rng, hull: Polygon, opening: Peg) -> Peg {
   alike = around.filter(other => hull.nearest(other.at()) == hull.nearest(opening.at()))
   alike[rng.below(alike.size)]
 }
+
+// A centered hull with straight sides and a flat deck, whose sizes are in meters. Its openings are
+// in the deck and its weights just above the keel, this many meters out toward the yard.
+pub fn plain_hull(
+  keel: F32,
+  deck: F32,
+  depth: F32,
+  openings: [F32] = [],
+  weights: [F32] = [],
+) -> Design {
+  Design {
+    outline: design.symmetric([Peg.near(vec2(keel / 2, 0)), Peg.near(vec2(deck / 2, depth))]),
+    openings: openings.map(out => Peg.near(vec2(-out, depth))),
+    weights: weights.map(out => Peg.near(vec2(-out, 0.5))),
+  }
+}
