@@ -1,5 +1,6 @@
 // The ships that the yard has been asked for. Each comes with a first draft, which may well not
 // survive its launch.
+import json { Json }
 import shading { vec2 }
 import ../physics/body { Mass }
 import ../physics/weighing { Load }
@@ -14,6 +15,8 @@ pub table Order | title: Str   | marked_tilt: Size | widest: Size | least_openin
   lightship     | "Lightship"  | 32                | 8            | 1
   yacht         | "Yacht"      | 60                | 12           | 0
 }
+
+pub Order is Json
 
 pub table brief(order: Order) -> Str {
   :tug       => "She's ready to go as she is. Can you keep her dry inside?"

@@ -1,0 +1,20 @@
+import ../design/design { Design }
+import ./order_book { OrderBook }
+import ./trial { Reading }
+
+// Launches this design, if her owner will allow it. Her wave and her roll are as they're given for
+// one reading, and she's then upright and clear until her verdict.
+pub fn launch_with(edit book: OrderBook, design: Design, run_up: Size = 0, roll: i16 = 0) {
+  book.return_to_slip()
+  book.redraw(design)
+  book.knock_away_blocks()
+  book.record(Reading { roll, berth: :clear, run_up })
+  while book.is_judging() { book.record(Reading { roll: 0, berth: :clear }) }
+}
+
+// The same, for one that's sure to be passed, in a browser with nothing saved.
+pub fn pass_with(edit book: OrderBook, design: Design, run_up: Size = 0, roll: i16 = 0) {
+  launch_with(edit book, design, run_up: run_up, roll: roll)
+  if not book.is_passed() { panic("she wasn't passed") }
+  book.rank_launch(none)
+}
