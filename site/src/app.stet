@@ -22,8 +22,11 @@ const config = site.Config { wasm: ["site/src/physics/launch"] }
 // A trial gets its readings from World.step alone, whose own claims say where they come from.
 claim never uses OrderBook.record except [World.step]
 
-// A tick from an earlier visit has been through these two, whose own claims say which they keep.
-claim never uses Storage.set except [saved_work.save, saved_work.load]
+// A launch is only ranked beside the best that's saved, which may be another tab's.
+claim never uses OrderBook.rank_launch except [saved_work.save_best]
+
+// A tick or a best from an earlier visit has been through these, whose own claims say what's kept.
+claim never uses Storage.set except [saved_work.save, saved_work.save_best, saved_work.load]
 claim never uses OrderBook.new except [saved_work.load]
 
 var screen: HTMLCanvasElement? = none

@@ -18,7 +18,18 @@ task report_spoilage {
 pub fn keep(book: OrderBook, change: Change) {
   proved require if change == :tick { book.is_passed() }
 
-  if saved_work.save(book, change) or @has_warned { return }
+  if not saved_work.save(book, change) { report_refusal() }
+}
+
+pub fn keep_pass(edit book: OrderBook) {
+  proved require book.is_passed()
+
+  keep(book, :tick)
+  if not saved_work.save_best(edit book) { report_refusal() }
+}
+
+fn report_refusal() {
+  if @has_warned { return }
   @has_warned = true
   warn("This browser won't save, so your work isn't being kept.")
 }

@@ -94,7 +94,7 @@ pub fn run(canvas: HTMLCanvasElement) {
 
     was_judging = @book.is_judging()
     world.advance(edit @book, @hand, steps)
-    if was_judging and @book.is_passed() { saving.keep(@book, :tick) }
+    if was_judging and @book.is_passed() { saving.keep_pass(edit @book) }
     world.animate(passed, unspent)
     @tally = world.seen.tally
     @camera = @camera.toward(framing(world, fit(canvas)), seconds)

@@ -1,8 +1,10 @@
-// The player's work, as it's kept in the browser. Each design and each tick has a key of its own,
+// The player's work, as it's kept in the browser. Each design, tick and best has a key of its own,
 // so saving one can't disturb another, and one that's spoiled costs no other.
 import json
 import ../design/design { Design, is_hull }
 import ../design/orders { Order }
+import ../physics/weighing { iron_of }
+import ./best { Best }
 import ./order_book { OrderBook }
 
 const order_key = "order"
@@ -10,6 +12,7 @@ const tick_text = "passed"
 
 fn design_key(order: Order) -> Text { "design/{order.name}" }
 fn tick_key(order: Order) -> Text { "tick/{order.name}" }
+fn best_key(order: Order) -> Text { "best/{order.name}" }
 
 // What has just changed: the order in hand, its design, or its tick.
 pub type Change = order | design | tick
@@ -24,6 +27,7 @@ pub fn save(book: OrderBook, change: Change) -> Bool {
     every order: Order {
       (key == tick_key(order)) == (change == :tick and order == book.order)
         and (key == design_key(order)) == (change == :design and order == book.order)
+        and key != best_key(order)
     }
   }
 
@@ -36,6 +40,39 @@ pub fn save(book: OrderBook, change: Change) -> Bool {
     :design => Storage.set(:local, design_key(book.order), json.encode(book.design))
     :tick => Storage.set(:local, tick_key(book.order), tick_text)
   }
+}
+
+// Ranks the launch that has just been passed, and saves her order's best. Another tab may have
+// saved one since this tab opened, so that's read first. Returns false if the browser won't keep
+// it.
+pub fn save_best(edit book: OrderBook) -> Bool {
+  proved require book.is_passed()
+
+  claim before Storage.set(_, key, _) { key == best_key(old book.order) }
+  claim never uses Storage.set except [offer]
+  claim book.bests.get(book.order) is some(best) and offer(best) called
+
+  book.rank_launch(saved_best(book.order))
+  offer(book.bests.get(book.order) else panic("a passed order has a best"))
+}
+
+fn saved_best(order: Order) -> Best? { best_in(order, Storage.get(:local, best_key(order))) }
+
+// A best is written just if its key holds a worse one, or none that can be read.
+fn offer(best: Best) -> Bool {
+  claim before Storage.set(_, key, text) {
+    key == best_key(best.order)
+      and text == json.encode(best)
+      and last Storage.get(:local, key) returned held
+      and best.beats(best_in(best.order, held))
+  }
+
+  claim Storage.set called
+    or last Storage.get(:local, best_key(best.order)) returned held
+      and not best.beats(best_in(best.order, held))
+
+  if not best.beats(saved_best(best.order)) { return true }
+  Storage.set(:local, best_key(best.order), json.encode(best))
 }
 
 // Returns the book, and whether anything was spoiled. That's thrown away, so it's only found once.
@@ -59,10 +96,40 @@ fn design_in(text: Str) -> Design? {
   if is_hull(design.outline) { design } else { none }
 }
 
+// This is none unless it could be a passed launch of this order.
+fn best_in(order: Order, text: Str?) -> Best? {
+  claim if result is some(best) {
+    best.order == order and is_hull(best.design.outline) and order.is_met_by(best.design)
+  }
+
+  best = try json.try_decode<Best>(try text)
+  is_allowed = is_hull(best.design.outline) and order.complaint(best.design) is none
+  if best.order != order or not is_allowed { return none }
+  if best.figures.iron != iron_of(best.design) { return none }
+  if best.figures.roll > order.marked_tilt * 10 { none } else { best }
+}
+
+fn bests_from(texts: Map<Text, Text>) -> Map<Order, Best> {
+  claim every order: Order {
+    result.get(order) == best_in(order, texts.get(best_key(order)))
+  }
+
+  var bests = Map<Order, Best>()
+  for order in Order.all {
+    if best_in(order, texts.get(best_key(order))) is some(best) { bests[order] = best }
+  }
+
+  bests
+}
+
 fn book_from(texts: Map<Text, Text>) -> OrderBook {
   claim result.trial is none
   claim every order: Order {
     result.filled.has(order) == (texts.get(tick_key(order)) == tick_text)
+  }
+
+  claim every order: Order {
+    result.bests.get(order) == best_in(order, texts.get(best_key(order)))
   }
 
   var designs = Map<Order, Design>()
@@ -74,7 +141,7 @@ fn book_from(texts: Map<Text, Text>) -> OrderBook {
 
   filled = Set.of(Order.all.filter(order => texts.get(tick_key(order)) == tick_text))
   in_hand = if texts.get(order_key) is some(name) { Order.from_name(name) } else { none }
-  OrderBook(order: in_hand else :tug, designs: designs, filled: filled)
+  OrderBook(order: in_hand else :tug, designs: designs, filled: filled, bests: bests_from(texts))
 }
 
 // A key that isn't this page's is left alone.
@@ -83,11 +150,19 @@ fn spoiled_keys(texts: Map<Text, Text>) -> List<Text> {
     if texts.get(tick_key(order)) == tick_text { not result.has(tick_key(order)) }
   }
 
+  claim every order: Order {
+    if best_in(order, texts.get(best_key(order))) is not none { not result.has(best_key(order)) }
+  }
+
   texts.filter((key, text) => is_spoiled(key, text)).keys()
 }
 
 fn is_spoiled(key: Str, text: Str) -> Bool {
   if Order.all.any(order => key == tick_key(order)) { return text != tick_text }
   if Order.all.any(order => key == design_key(order)) { return design_in(text) is none }
+  if Order.all.first_where(order => key == best_key(order)) is some(order) {
+    return best_in(order, text) is none
+  }
+
   key == order_key and Order.from_name(text) is none
 }

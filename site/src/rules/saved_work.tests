@@ -1,7 +1,9 @@
 import page { FakeStorage }
 import random
 import ../design/design { Wall, peg }
-import ../design/samples { any_design, any_peg }
+import ../design/samples { any_design, any_peg, plain_hull }
+import ./sample_launches { launch_with }
+import ./stars { Figures }
 import ./trial { Reading }
 
 with Storage = FakeStorage()
@@ -82,7 +84,7 @@ test "an earlier visit's work is read" {
   (book, was_spoiled) = load()
   expect book.order == :crane and book.design == Design { outline: stored_ferry.outline }
   expect book.filled == Set.of([Order.ferry, :crane]) and not was_spoiled
-  expect design_for(book, :ferry) == stored_ferry
+  expect design_for(book, :ferry) == stored_ferry and book.bests.is_empty()
 }
 
 test "a design that's unreadable or no hull gives way to the first draft, and is only found once" {
@@ -114,4 +116,89 @@ test "a spoiled tick is no tick, and a spoiled choice of order is the tug" {
   (book, was_spoiled) = load()
   expect was_spoiled and book.order == :tug and book.filled == Set.of([Order.ferry])
   expect load() == (book, false) and Storage.get(:local, "another page's") == "own"
+}
+
+// A ferry's launch, ranked as the ticket words it.
+data Ranked { design: Design, stars: Int, iron: Int }
+
+test "whatever three tabs launch, the saved best is the earliest of the best" (seed: u32) {
+  var rng = random.new(seed), tabs = [load().0, load().0, load().0], leader: Ranked? = none
+  for _ in 0..12 {
+    edit book = tabs[rng.below(3)]
+    if rng.chance(0.2) { book = load().0 }
+    book.take_order(:ferry)
+
+    // These boxes weigh from 7.04 t to 8.96 t, and many of them tie.
+    (beam, depth) = (9 + rng.below(2), 2 + rng.below(3))
+    (run_up, roll) = (349 + rng.below(4), [269, 270, 271, 272, 401][rng.below(5)])
+    design = plain_hull(F32(beam), F32(beam), F32(depth))
+    launch_with(edit book, design, run_up: run_up, roll: i16(roll))
+    if book.is_passed() {
+      expect save_best(edit book)
+      iron = (beam + depth) * 64
+      stars = [iron <= 800, run_up <= 350, roll <= 270].count(is_kept => is_kept)
+      is_better =
+        leader is not some(was) or stars > was.stars or (stars == was.stars and iron < was.iron)
+      if is_better { leader = Ranked { design, stars, iron } }
+      expect book.is_new_best == is_better and book.bests.get(:ferry)?.design == leader?.design
+    }
+
+    (reloaded, was_spoiled) = load()
+    expect reloaded.bests.get(:ferry)?.design == leader?.design and not was_spoiled
+    expect reloaded.total_stars() == (leader?.stars else 0)
+  }
+}
+
+// This too is what players' browsers hold. The triangle's plates are 19.31 m long.
+const stored_best = `{"order":"ferry","design":{`
+  + triangle
+  + `},`
+  + `"figures":{"iron":618,"wet_mark":351,"roll":270,"specks":4}}`
+
+test "an earlier visit's best is read" {
+  store_a_visit()
+  _ = Storage.set(:local, "best/ferry", stored_best)
+  (book, was_spoiled) = load()
+  best = book.bests.get(:ferry) else panic("it was saved")
+  expect best.design == Design { outline: stored_ferry.outline } and not was_spoiled
+  expect best.figures == Figures { iron: 618, wet_mark: 351, roll: 270, specks: 4 }
+  expect book.stars_of(:ferry) == 2 and book.total_stars() == 2
+}
+
+test "a best that's unreadable or can't have been passed is dropped once, and the rest stays" {
+  store_a_visit()
+  _ = Storage.set(:local, "best/crane", stored_best.replace("ferry", "crane"))
+  (intact, _) = load()
+  expect intact.bests.size == 1
+
+  // This triangle is 10.5 m wide, and has its true weight.
+  too_wide =
+    stored_best.replace(`"column":8`, `"column":12`).replace("-8", "-9").replace("618", "759")
+  (key, spoiled) = each(
+    ("best/ferry", ""),
+    ("best/ferry", `{}`),
+    ("best/ferry", stored_best[..stored_best.size - 1]),
+    ("best/ferry", stored_best.replace(`,"roll":270`, "")),
+    ("best/ferry", stored_best.replace("351", "-1")),
+    ("best/ferry", stored_best.replace(triangle, `"outline":[]`)),
+    ("best/ferry", stored_best.replace("618", "617")),
+    ("best/ferry", stored_best.replace("270", "401")),
+    ("best/ferry", too_wide),
+    ("best/tug", stored_best.replace("ferry", "tug")),
+    ("best/yacht", stored_best),
+  )
+
+  _ = Storage.set(:local, key, spoiled)
+  expect load() == (intact, true)
+  expect load() == (intact, false)
+}
+
+test "a best that's spoiled while the page is open is written afresh at her next pass" {
+  var book = OrderBook(order: :ferry)
+  launch_with(edit book, plain_hull(9, 9, 2))
+  expect save_best(edit book)
+  _ = Storage.set(:local, "best/ferry", "\{spoiled")
+  launch_with(edit book, plain_hull(10, 10, 3))
+  expect save_best(edit book) and not book.is_new_best
+  expect load().0.bests.get(:ferry)?.design == plain_hull(9, 9, 2)
 }
