@@ -21,10 +21,11 @@ canvas { position: absolute; z-index: -1; inset: 0; width: 100%; height: 100%; t
 .panel { min-width: 0; padding: 10px 14px; border-radius: 12px; color: #fdf4e0; background: rgb(18 33 56 / 0.88); }
 .panel p { margin: 0; }
 
-.order { grid-area: order; width: 27rem; max-width: 100%; }
+.order { grid-area: order; display: grid; grid-template-columns: minmax(0, 1fr) auto; align-items: baseline; width: 27rem; max-width: 100%; }
+.order [role=tablist], .order [role=tabpanel] { grid-column: 1 / -1; }
 .order h1 { margin: 0; font-size: 1.35rem; font-style: italic; color: #ffd98a; }
 .order [role=tablist] { gap: 0; justify-content: space-between; }
-.order [role=tab] { gap: 2px; min-height: 2rem; padding: 0 4px; white-space: nowrap; }
+.order [role=tab] { flex-direction: column; gap: 0; min-height: 2.6rem; padding: 0 4px; white-space: nowrap; }
 .order [role=tabpanel] { margin: 0; padding: 6px 0 0; }
 .terms { display: flex; flex-wrap: wrap; gap: 4px 6px; margin: 5px 0 0; padding: 0; list-style: none; font-size: 12px; }
 .terms li { margin: 0; padding: 1px 8px; border-radius: 1em; background: rgb(255 255 255 / 0.13); }
@@ -33,7 +34,17 @@ canvas { position: absolute; z-index: -1; inset: 0; width: 100%; height: 100%; t
 .controls { display: flex; flex-wrap: wrap; justify-content: center; align-items: center; gap: 8px; pointer-events: auto; }
 .controls .primary { min-height: 2.6rem; font-size: 15px; font-weight: 600; }
 
+.earned { display: flex; gap: 2px; height: 11px; font-size: 11px; line-height: 1; }
 .tick { color: #6fe3a5; }
+.stars, .total { color: #ffd23f; }
+.total { font-weight: 600; white-space: nowrap; }
+
+.limits { display: flex; gap: 6px; margin: 6px 0 0; padding: 0; list-style: none; font-size: 12px; line-height: 1.25; font-variant-numeric: tabular-nums; }
+.limits li { flex: 1; display: flex; flex-direction: column; margin: 0; padding: 2px 8px; border-radius: 6px; white-space: nowrap; background: rgb(0 0 0 / 0.25); }
+.limits .limit { color: #ffd23f; }
+.limits b { color: #6fe3a5; }
+.limits .over { color: #ff9484; }
+.limits .best { color: #7fe3e0; }
 
 .trace { grid-area: trace; justify-self: center; width: 100%; max-width: 44rem; font-variant-numeric: tabular-nums; }
 .trace p { display: flex; justify-content: space-between; gap: 1em; }

@@ -2,7 +2,7 @@ import random
 import shading { Vec2, vec2 }
 import test_tabs { BrowserTab, css, wait }
 import ./design/orders { Order }
-import ./looking { Color, close_up, drag, look, on_river, open_yard, wide }
+import ./looking { Color, close_up, drag, draw, in_hand, look, notices, on_river, open_yard, reload, ticked, wide }
 import ./physics/body { Pose }
 import ./physics/land
 import ./physics/launch { Launch }
@@ -63,11 +63,6 @@ test "choosing another order shows its terms and puts its ship on the slip" {
 
 fn number_in(text: Str) -> F64 {
   text.replace(",", "").replace("°", "").to_float() else panic("{text} isn't a number")
-}
-
-fn ticked(tab: BrowserTab) -> List<Text> {
-  labels = tab.texts(css("[role=tab]")).filter(label => label.contains("✓"))
-  labels.map(label => Text(label.replace("✓", "").trim()))
 }
 
 fn expect_marks(tab: BrowserTab, wet_mark: F32, ship: Pose) {
@@ -281,15 +276,6 @@ test "a ship that capsizes is reported, and doesn't fill her order" {
   expect tab.count(css(".tick")) == 0 and not tab.is_visible("Next ship")
 }
 
-fn draw(tab: BrowserTab, title: Str, strokes: [List<Vec2>]) {
-  tab.click(title)
-  wait(1.2s)
-  for stroke in strokes {
-    drag(tab, close_up, stroke.map(point => berth.to_world(point)))
-    tab.pointer_up()
-  }
-}
-
 test "a design that's reset can still be got back after a look at another order" {
   set_time_limit(12m)
   tab = open_yard()
@@ -415,19 +401,6 @@ test "a yacht that's passed and then goes under is said to have sunk, and keeps 
   expect ticked(tab) == ["Yacht"]
 }
 
-fn reload(tab: BrowserTab) {
-  tab.reload()
-  wait(200ms)
-}
-
-fn in_hand(tab: BrowserTab) -> Text {
-  tab.texts(css("[role=tab][aria-selected=true]")).join("").replace("✓", "").trim()
-}
-
-fn notices(tab: BrowserTab) -> List<Text> {
-  tab.texts(css(".toasts [data-kind]")).map(text => Text(text.replace(" ×", "")))
-}
-
 // Which of these places in her hold have a weight drawn at them.
 fn stowed(tab: BrowserTab, places: [Vec2]) -> List<Bool> {
   seen = look(tab, wide, places.map(place => berth.to_world(place - vec2(0, 0.05))))
@@ -449,7 +422,7 @@ test "a reload keeps the order in hand, its design and the ticks, and Reset leav
   expect tab.is_visible("Knock away the blocks") and tab.is_disabled("Undo")
   expect stowed(tab, [vec2(-2, 2), vec2(0, 1), vec2(2, 2), vec2(0, 2)]) == [true, true, true, false]
 
-  tab.click("Tug ✓")
+  tab.click("Tug ✓ 0 stars")
   draw(tab, "Erase", [[vec2(3.5, 4.5)]])
   tab.click("Reset")
   reload(tab)
@@ -509,7 +482,7 @@ test "two tabs keep each other's work, and neither disturbs the other's launch" 
 
   second.close()
   expect stowed(first, [vec2(0, 1), vec2(0, 2)]) == [true, false]
-  first.click("Tug ✓")
+  first.click("Tug ✓ 0 stars")
   expect first.texts(css(".hint b")) == ["She needs 2 more openings."]
 }
 

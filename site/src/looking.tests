@@ -57,3 +57,32 @@ pub fn look(tab: BrowserTab, camera: Camera, points: [Vec2]) -> List<Color> {
   tab.set_gpu_drawing(false)
   colors
 }
+
+fn title_in(label: Str) -> Text { label.replace("✓", "").replace("★", "").replace("☆", "").trim() }
+
+pub fn ticked(tab: BrowserTab) -> List<Text> {
+  labels = tab.texts(css("[role=tab]")).filter(label => label.contains("✓"))
+  labels.map(label => title_in(label))
+}
+
+pub fn draw(tab: BrowserTab, title: Str, strokes: [List<Vec2>]) {
+  tab.click(title)
+  wait(1.2s)
+  for stroke in strokes {
+    drag(tab, close_up, stroke.map(point => berth.to_world(point)))
+    tab.pointer_up()
+  }
+}
+
+pub fn reload(tab: BrowserTab) {
+  tab.reload()
+  wait(200ms)
+}
+
+pub fn in_hand(tab: BrowserTab) -> Text {
+  title_in(tab.texts(css("[role=tab][aria-selected=true]")).join(""))
+}
+
+pub fn notices(tab: BrowserTab) -> List<Text> {
+  tab.texts(css(".toasts [data-kind]")).map(text => Text(text.replace(" ×", "")))
+}

@@ -8,6 +8,7 @@ import ../design/orders { Order }
 import ../design/sketch
 import ../design/tools { Tool }
 import ../geometry { Segment }
+import ../physics/weighing
 import ../scene/blueprint { Draft }
 import ./yard
 
@@ -33,6 +34,8 @@ pub live draft = Draft {
   is_mirrored: @is_mirrored,
   forecast: Forecast.of(@preview, yard.order.mass_of(@preview)),
 }
+
+pub live iron = weighing.iron_of(@preview)
 
 pub fn pick_up(next: Tool?) { (@tool, @stroke) = (next, []) }
 pub fn toggle_mirror() { @is_mirrored = not @is_mirrored }

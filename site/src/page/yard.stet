@@ -7,6 +7,7 @@ import ../design/design { Design }
 import ../design/orders { Order }
 import ../physics/launch { step_seconds }
 import ../physics/ship { berth }
+import ../rules/best { Best }
 import ../rules/ledger { Tally, speck_count }
 import ../rules/trial { Reading, Trial }
 import ../scene/camera { Camera }
@@ -32,7 +33,10 @@ pub live design: Design = @book.design
 pub live filled: Set<Order> = @book.filled
 pub live trial: Trial? = @book.trial
 pub live is_launched = @trial is not none
-pub live next_order: Order? = Order.all.first_where(order => not @filled.has(order))
+pub live bests: Map<Order, Best> = @book.bests
+pub live best: Best? = @bests.get(@order)
+pub live total_stars = @book.total_stars()
+pub live next_order: Order? = @book.next_order()
 pub live complaint = @order.complaint(@design)
 
 // This is in meters. The ripples of the resting river don't count as a wave.
