@@ -63,9 +63,14 @@ canvas { position: absolute; z-index: -1; inset: 0; width: 100%; height: 100%; t
 .tally dt { color: inherit; }
 .tally dd { margin: 0; font-weight: 600; color: #7fe3e0; }
 
-.report { align-self: center; margin: 0; font-size: 15px; text-align: center; }
-.report.good { background: #17694a; }
-.report.bad { background: #93291f; }
+.outcome { font-size: 15px; text-align: center; }
+.outcome:has(.good) { background: #17694a; }
+.outcome:has(.bad) { background: #93291f; }
+.outcome p { display: inline; }
+.outcome .new-best { margin-left: 0.5em; font-weight: 600; white-space: nowrap; color: #ffd23f; }
+.outcome .limits b { color: inherit; }
+.outcome .star-earned { color: #ffd23f; }
+.outcome .star-lost { color: #ffb4a8; }
 
 .wet {
   position: absolute;

@@ -1,10 +1,21 @@
 // Stars and best ships, as the player meets them on the page.
+import json
 import shading { vec2 }
-import test_tabs { BrowserTab, css, wait }
-import ./looking { close_up, drag, draw, open_yard }
+import test_tabs { BrowserTab, becomes_true, css, wait }
+import ./design/design { Design }
+import ./design/orders { Order }
+import ./design/samples { plain_hull }
+import ./looking { close_up, drag, draw, on_river, open_yard, reload }
 import ./physics/ship { berth }
 
 with test_tabs
+
+// Opens the page again with this ship on the slip, as if she had been drawn on an earlier visit.
+fn put_on_slip(tab: BrowserTab, order: Order, design: Design) {
+  tab.store(:local, "order", order.name)
+  tab.store(:local, "design/{order.name}", json.encode(design))
+  reload(tab)
+}
 
 fn await_verdict(tab: BrowserTab) {
   for _ in 0..46 {
@@ -28,6 +39,8 @@ fn labels(tab: BrowserTab) -> List<Text> {
 fn total(tab: BrowserTab) -> Text { tab.texts(css(".total")).join("") }
 fn iron(tab: BrowserTab) -> Text { tab.texts(css(".order .limits b")).join("") }
 fn best(tab: BrowserTab) -> List<Text> { tab.texts(css(".order .best")) }
+fn scores(tab: BrowserTab) -> List<Text> { tab.texts(css(".outcome li")) }
+fn signs(tab: BrowserTab) -> Text { tab.texts(css(".outcome .sign")).join("") }
 
 test "each order shows its three limits, and a fresh browser has no stars and no best" {
   set_time_limit(12m)
@@ -71,12 +84,48 @@ test "the tug's first draft earns a tick and a best, and the yacht's earns one s
   tab = open_yard()
   expect iron(tab) == "8.89 t"
   launch(tab)
+  expect signs(tab) == "✗✗✗" and tab.is_visible("A new best!")
   expect best(tab) == ["Best 8.89 t ☆", "Best 3.42 m ☆", "Best 49 ☆"] and total(tab) == "★ 0 of 18"
 
   tab.click("Yacht")
   expect best(tab).is_empty()
   launch(tab)
+  expect scores(tab)
+    == ["✗ Iron 9.35 t / 7.00 t", "★ Wet mark 1.89 m / 2.00 m", "✗ Worst roll 24.9° / 21.0°"]
   expect best(tab) == ["Best 9.35 t ☆", "Best 1.89 m ★", "Best 24.9° ☆"]
   expect labels(tab) == ["Tug✓☆☆☆", "Ferry", "Coalbarge", "Craneship", "Lightship", "Yacht✓★☆☆"]
   expect total(tab) == "★ 1 of 18"
+}
+
+fn aboard(tab: BrowserTab) -> Text { tab.texts(css(".tally dd"))[1] }
+
+test "a tug loses a star with her first speck, and a dry one keeps all three through a splash" {
+  set_time_limit(24m)
+  tab = open_yard()
+  put_on_slip(tab, :tug, plain_hull(7, 9, 2.5, openings: [2.5, 3.5]))
+  tab.click("Knock away the blocks")
+  while aboard(tab) == "0" {
+    expect signs(tab) == "☆☆☆"
+    wait(50ms)
+  }
+
+  expect signs(tab) == "☆☆✗" and not tab.is_visible("A new best!")
+  await_verdict(tab)
+  expect scores(tab)
+    == ["★ Iron 6.11 t / 7.00 t", "★ Wet mark 1.99 m / 2.90 m", "✗ Specks aboard 2 / 0"]
+
+  put_on_slip(tab, :tug, plain_hull(8, 9, 2.5, openings: [2.5, 3.5]))
+  expect total(tab) == "★ 2 of 18"
+  launch(tab)
+  dry: List<Text> = [
+    "★ Iron 6.34 t / 7.00 t",
+    "★ Wet mark 2.52 m / 2.90 m",
+    "★ Specks aboard 0 / 0",
+  ]
+  expect scores(tab) == dry and tab.is_visible("A new best!")
+
+  drag(tab, on_river, [vec2(6, -1)])
+  expect becomes_true(10s, () => aboard(tab) != "0")
+  expect scores(tab) == dry and total(tab) == "★ 3 of 18"
+  expect best(tab) == ["Best 6.34 t ★", "Best 2.52 m ★", "Best 0 ★"]
 }

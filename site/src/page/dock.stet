@@ -1,6 +1,7 @@
 // The controls along the foot of the window.
 import icons { Icon }
 import ../design/tools { Tool }
+import ../rules/stars
 import ./board
 import ./report { Report }
 import ./yard
@@ -10,7 +11,7 @@ pub view Dock() {
     if not yard.is_launched { <Hint/> }
     <div class="controls">
       if yard.trial is some(trial) {
-        <Report trial={trial}/>
+        <Report trial={trial} offered={stars.offered_by(yard.order)} iron={board.iron} is_new_best={yard.is_new_best}/>
         <div class="panel tools">
           <button class="ghost" aria-pressed={yard.is_slow} on.click={yard.toggle_slow_motion()}>
             <Icon name={icons.snail}/>"Slow motion"

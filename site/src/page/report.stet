@@ -1,5 +1,7 @@
 // What's said of a launch, as it happens and afterward.
+import ../rules/stars { Figures, Standing, Star }
 import ../rules/trial { Berth, Mishap, Trial, Verdict }
+import ./figures { title_of, written }
 
 table commentary(berth: Berth, is_past_mark: Bool) -> Str {
   _        | true => "She's over the marked tilt!"
@@ -31,13 +33,43 @@ fn words_for(trial: Trial) -> Text {
   commentary(trial.readings.last()?.berth else :on_slip, trial.worst_tilt > trial.marked_tilt)
 }
 
-pub view Report(trial: Trial) {
-  <p
-    class="panel report"
-    role="status"
-    class.good={trial.verdict == :success and trial.mishap is none}
-    class.bad={trial.verdict is some(verdict) and verdict != :success}
-  >
-    {words_for(trial)}
-  </p>
+pub view Report(trial: Trial, offered: [Star], iron: Size, is_new_best: Bool) {
+  <section class="panel outcome">
+    <div role="status">
+      <p
+        class="report"
+        class.good={trial.verdict == :success and trial.mishap is none}
+        class.bad={trial.verdict is some(verdict) and verdict != :success}
+      >
+        {words_for(trial)}
+      </p>
+      if is_new_best { <p class="new-best">"A new best!"</p> }
+    </div>
+    <ul class="limits" aria-label="Stars for this launch">
+      for star in offered key star.measure {
+        <Score
+          star={star}
+          figure={Figures.of(iron, trial).get(star.measure)}
+          standing={star.standing(iron, trial)}
+        />
+      }
+    </ul>
+  </section>
+}
+
+// A star's sign, and its name for a screen reader.
+table sign_of(standing: Standing) -> (Str, Str) {
+  :in_reach => ("☆", "Still to be had")
+  :lost => ("✗", "Lost")
+  :earned => ("★", "Earned")
+}
+
+view Score(star: Star, figure: Size, standing: Standing) {
+  <li class="star-{standing.name}">
+    <span>
+      <span class="sign" role="img" aria-label={sign_of(standing).1}>{sign_of(standing).0}</span>
+      " {title_of(star.measure)}"
+    </span>
+    <span><b>{written(star.measure, figure)}</b>" / {written(star.measure, star.limit)}"</span>
+  </li>
 }

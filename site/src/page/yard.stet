@@ -35,6 +35,7 @@ pub live trial: Trial? = @book.trial
 pub live is_launched = @trial is not none
 pub live bests: Map<Order, Best> = @book.bests
 pub live best: Best? = @bests.get(@order)
+pub live is_new_best = @book.is_new_best
 pub live total_stars = @book.total_stars()
 pub live next_order: Order? = @book.next_order()
 pub live complaint = @order.complaint(@design)
