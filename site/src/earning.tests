@@ -5,8 +5,10 @@ import test_tabs { BrowserTab, becomes_true, css, wait }
 import ./design/design { Design }
 import ./design/orders { Order }
 import ./design/samples { plain_hull }
-import ./looking { close_up, drag, draw, on_river, open_yard, reload }
+import ./looking { close_up, drag, draw, in_hand, notices, on_river, open_yard, reload }
 import ./physics/ship { berth }
+import ./rules/order_book { OrderBook }
+import ./rules/sample_launches { pass_with }
 
 with test_tabs
 
@@ -60,6 +62,7 @@ test "each order shows its three limits, and a fresh browser has no stars and no
   }
 
   expect total(tab) == "★ 0 of 18" and tab.count(css(".stars")) == 0
+  expect tab.is_disabled("Best ship")
 }
 
 test "her iron shows as she's drawn, even if she's too heavy to float, and she may be launched" {
@@ -128,4 +131,117 @@ test "a tug loses a star with her first speck, and a dry one keeps all three thr
   expect becomes_true(10s, () => aboard(tab) != "0")
   expect scores(tab) == dry and total(tab) == "★ 3 of 18"
   expect best(tab) == ["Best 6.34 t ★", "Best 2.52 m ★", "Best 0 ★"]
+}
+
+// Draws a hull with straight sides and a flat deck, and launches her.
+fn draw_and_launch(tab: BrowserTab, keel: F32, deck: F32, depth: F32) {
+  if tab.is_visible("Back to the slip") { tab.click("Back to the slip") }
+  draw(tab, "Draw hull", [[vec2(0, 0), vec2(keel / 2, 0), vec2(deck / 2, depth)]])
+  launch(tab)
+}
+
+test "the best of five ferries outlasts Reset and a reload, and comes back as one step to undo" {
+  set_time_limit(48m)
+  tab = open_yard()
+  tab.click("Ferry")
+  first_draft = iron(tab)
+  draw_and_launch(tab, 10, 10, 3)
+  expect scores(tab)
+    == ["✗ Iron 8.32 t / 8.00 t", "✗ Wet mark 4.12 m / 3.50 m", "★ Worst roll 26.8° / 27.0°"]
+  draw_and_launch(tab, 10, 10, 2.5)
+  expect scores(tab)
+    == ["★ Iron 8.00 t / 8.00 t", "✗ Wet mark 3.92 m / 3.50 m", "★ Worst roll 25.6° / 27.0°"]
+  expect tab.is_visible("A new best!")
+
+  draw_and_launch(tab, 8, 10, 2.5)
+  lightest: List<Text> = ["Best 7.48 t ★", "Best 3.27 m ★", "Best 28.3° ☆"]
+  expect tab.is_visible("A new best!") and best(tab) == lightest and labels(tab)[1] == "Ferry✓★★☆"
+  tab.click("Back to the slip")
+  expect tab.is_disabled("Best ship")
+  launch(tab)
+  expect signs(tab) == "★★✗" and not tab.is_visible("A new best!")
+
+  draw_and_launch(tab, 7, 7, 2.5)
+  expect scores(tab)[..2] == ["✗ Iron 6.08 t / 8.00 t", "✗ Wet mark 2.89 m / 3.50 m"]
+  expect signs(tab) == "✗✗✗" and best(tab) == lightest and not tab.is_visible("A new best!")
+
+  for label in ["Back to the slip", "Reset"] { tab.click(label) }
+  reload(tab)
+  expect iron(tab) == first_draft and labels(tab)[1] == "Ferry✓★★☆" and total(tab) == "★ 2 of 18"
+  tab.click("Best ship")
+  expect iron(tab) == "7.48 t" and tab.is_disabled("Best ship")
+  tab.click("Undo")
+  expect iron(tab) == first_draft and tab.is_disabled("Undo") and not tab.is_disabled("Best ship")
+}
+
+test "two tabs keep the better ferry, whichever is launched later" {
+  set_time_limit(48m)
+  (first, second) = (open_yard(), open_yard())
+  put_on_slip(first, :ferry, plain_hull(8, 10, 2))
+  put_on_slip(second, :ferry, plain_hull(10, 10, 3))
+  is_better_first = each(true, false)
+  (earlier, later) = if is_better_first { (first, second) } else { (second, first) }
+  later.hide()
+  launch(earlier)
+  earlier.hide()
+  later.show()
+  launch(later)
+  expect later.is_visible("A new best!") != is_better_first and total(later) == "★ 3 of 18"
+
+  earlier.show()
+  for tab in [first, second] { reload(tab) }
+  for tab in [first, second] {
+    expect labels(tab)[1] == "Ferry✓★★★" and iron(tab) == "8.32 t"
+    tab.click("Best ship")
+    expect iron(tab) == "7.19 t"
+  }
+}
+
+test "an old tick has no stars, and a spoiled best costs neither her tick nor her design" {
+  set_time_limit(24m)
+  tab = open_yard()
+  tab.store(:local, "tick/tug", "passed")
+  put_on_slip(tab, :tug, plain_hull(8, 9, 2.5, openings: [2.5, 3.5]))
+  expect labels(tab)[0] == "Tug✓" and tab.is_disabled("Best ship") and notices(tab).is_empty()
+
+  launch(tab)
+  expect labels(tab)[0] == "Tug✓★★★" and tab.stored(:local, "best/tug") is not none
+  tab.store(:local, "best/tug", "\{spoiled")
+  reload(tab)
+  expect notices(tab) == ["Some of your saved work couldn't be read, so that part starts afresh."]
+  expect labels(tab)[0] == "Tug✓" and iron(tab) == "6.34 t" and tab.is_disabled("Best ship")
+  reload(tab)
+  expect notices(tab).is_empty()
+}
+
+test "a best that the browser won't save is kept for the visit, and the player is told" {
+  set_time_limit(24m)
+  tab = open_yard()
+  put_on_slip(tab, :yacht, plain_hull(9, 9, 1.5))
+  tab.set_storage_full(true)
+  launch(tab)
+  expect total(tab) == "★ 3 of 18" and tab.is_visible("A new best!")
+  expect notices(tab) == ["This browser won't save, so your work isn't being kept."]
+}
+
+// Saves a tick and a best with three stars, as an earlier visit would have.
+fn store_three_stars(tab: BrowserTab, order: Order) {
+  var book = OrderBook(order: order)
+  pass_with(edit book, plain_hull(8, 8, 2, openings: [-2.5, -1.5, -0.5, 0.5, 1.5, 2.5]))
+  tab.store(:local, "tick/{order.name}", "passed")
+  tab.store(:local, "best/{order.name}", json.encode(book.bests.get(order)))
+}
+
+test "once all are ticked, the next ship is one that's short of a star, until there's none" {
+  set_time_limit(24m)
+  tab = open_yard()
+  for order in [Order.tug, :ferry, :coaler, :lightship] { store_three_stars(tab, order) }
+  tab.store(:local, "tick/crane", "passed")
+  tab.store(:local, "design/crane", json.encode(plain_hull(11, 11, 2, weights: [4, 4.5, 5])))
+  put_on_slip(tab, :yacht, plain_hull(9, 9, 1.5))
+  launch(tab)
+  tab.click("Next ship")
+  expect in_hand(tab) == "Crane ship" and total(tab) == "★ 15 of 18"
+  launch(tab)
+  expect total(tab) == "★ 18 of 18" and not tab.is_visible("Next ship")
 }

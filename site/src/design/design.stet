@@ -145,6 +145,15 @@ pub fn Design.inner_plates(self) -> List<Segment> {
   joined(@walls).flat_map(wall => hull.clip(wall.line()))
 }
 
+// Whether the two differ only in how they were drawn.
+pub fn Design.is_same_ship(self, other: Design) -> Bool {
+  @hull() == other.hull()
+    and @shell() == other.shell()
+    and @openings.size == other.openings.size
+    and @inner_plates() == other.inner_plates()
+    and @weights.sorted() == other.weights.sorted()
+}
+
 fn has_room(hull: Polygon, weight: Peg) -> Bool {
   hull.contains(weight.at()) and hull.distance(weight.at()) > 0.3
 }

@@ -1,5 +1,5 @@
 import random
-import ./samples { any_hull, any_peg, box }
+import ./samples { any_design, any_hull, any_peg, box, repegged, retraced, rewalled }
 
 fn length_of(plates: [Segment]) -> F32 { plates.sum(plate => plate.length()) }
 
@@ -92,4 +92,26 @@ test "an opening that's as near to two plates stays in one, when a far corner be
   before = design.opening_centers()
   design.set_outline(spike + [peg(-12, 14)])
   expect design.outline.has(peg(-12, 14)) and design.opening_centers() == before
+}
+
+test "she's the same ship however she was drawn, and another if any part is missing" (seed: u32) {
+  var rng = random.new(seed)
+  var design = any_design(edit rng)
+  for _ in 0..10 { design.add_weight(any_peg(edit rng)) }
+  redrawn = Design {
+    outline: retraced(edit rng, design.outline),
+    walls: rewalled(edit rng, design),
+    openings: design.openings.reversed().map(opening => repegged(edit rng, design.hull(), opening)),
+    weights: design.weights.reversed(),
+  }
+
+  expect design.is_same_ship(redrawn) and not design.is_same_ship(any_hull(edit rng))
+  expect design.is_same_ship(Design { ..design, walls: [] }) == design.walls.is_empty()
+  expect design.is_same_ship(Design { ..design, openings: [] }) == design.openings.is_empty()
+  expect design.is_same_ship(Design { ..design, weights: [] }) == design.weights.is_empty()
+}
+
+test "she's another ship if an opening is moved" {
+  hatched = Design { ..box(), openings: [peg(2, 8)] }
+  expect not hatched.is_same_ship(Design { ..box(), openings: [peg(3, 8)] })
 }

@@ -36,10 +36,15 @@ pub live draft = Draft {
 }
 
 pub live iron = weighing.iron_of(@preview)
+pub live can_recall_best = yard.best is some(best) and not best.design.is_same_ship(yard.design)
 
 pub fn pick_up(next: Tool?) { (@tool, @stroke) = (next, []) }
 pub fn toggle_mirror() { @is_mirrored = not @is_mirrored }
 pub fn start_over() { change_to(yard.order.first_draft()) }
+
+pub fn recall_best() {
+  if yard.best is some(best) { change_to(best.design) }
+}
 
 pub fn swap_history(from: Order, to: Order) {
   @shelved[from] = @history

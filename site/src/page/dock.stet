@@ -70,6 +70,9 @@ view Tools() {
       <Icon name={icons.redo_2}/>"Redo"
     </button>
     <button class="ghost" on.click={board.start_over()}><Icon name={icons.file}/>"Reset"</button>
+    <button class="ghost" disabled={not board.can_recall_best} on.click={board.recall_best()}>
+      <Icon name={icons.star}/>"Best ship"
+    </button>
   </div>
 }
 
