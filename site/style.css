@@ -72,7 +72,7 @@ canvas { position: absolute; z-index: -1; inset: 0; width: 100%; height: 100%; t
 .outcome .star-earned { color: #ffd23f; }
 .outcome .star-lost { color: #ffb4a8; }
 
-.wet {
+.wet, .wave-limit {
   position: absolute;
   translate: 0 -50%;
   margin: 0;
@@ -87,6 +87,8 @@ canvas { position: absolute; z-index: -1; inset: 0; width: 100%; height: 100%; t
 }
 
 .wet b { display: block; font-size: 16px; font-variant-numeric: tabular-nums; }
+.wave-limit { z-index: -1; padding: 2px 5px; font-size: 11px; color: #ffd23f; background: #17263c; }
+.wave-limit b { display: block; }
 
 canvas.drawing { cursor: crosshair; }
 .hint { margin: 0; padding: 3px 12px; border-radius: 1em; text-align: center; color: #fdf4e0; background: rgb(46 32 41 / 0.8); }

@@ -11,7 +11,7 @@ import ./page/order_card { OrderCard }
 import ./page/pointer
 import ./page/roll_trace { RollTrace }
 import ./page/water_tally { WaterTally }
-import ./page/wet_label { WetLabel }
+import ./page/wet_label { LimitLabel, WetLabel }
 import ./page/yard
 import ./rules/order_book { OrderBook }
 import ./rules/saved_work
@@ -70,6 +70,7 @@ view Page() {
       if yard.trial is some(trial) { <RollTrace trial={trial} earlier={yard.earlier}/> }
       if board.tool is not none { <ForecastCard forecast={board.draft.forecast}/> }
       <WaterTally tally={yard.tally}/>
+      <LimitLabel order={yard.order} camera={yard.camera}/>
       if yard.wet_mark > 0 { <WetLabel height={yard.wet_mark} camera={yard.camera}/> }
       <Dock/>
     }

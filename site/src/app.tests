@@ -2,7 +2,9 @@ import random
 import shading { Vec2, vec2 }
 import test_tabs { BrowserTab, css, wait }
 import ./design/orders { Order }
-import ./looking { Color, close_up, drag, draw, in_hand, look, notices, on_river, open_yard, reload, ticked, wide }
+import ./looking {
+  Color, close_up, drag, draw, in_hand, look, notices, on_river, open_yard, reload, ticked, wide,
+}
 import ./physics/body { Pose }
 import ./physics/land
 import ./physics/launch { Launch }
@@ -59,6 +61,17 @@ test "choosing another order shows its terms and puts its ship on the slip" {
   [side, lantern] =
     look(tab, wide, [vec2(3, 3.5), vec2(0, 8.85)].map(at => berth.to_world(at))) else panic("two")
   expect side.is_near(0xb01e1e) and lantern.is_near(0xffe76a)
+}
+
+test "each order's wave limit is painted on the far bank, at its own height" {
+  set_time_limit(12m)
+  tab = open_yard()
+  points = [F32(2.9), 4.6].map(height => land.bank_at(height) - vec2(1.25, 0))
+  expect look(tab, wide, points).map(color => color.is_near(0xffd23f)) == [true, false]
+  expect tab.texts(css(".wave-limit b")) == ["2.90 m"]
+  tab.click("Coal barge")
+  expect look(tab, wide, points).map(color => color.is_near(0xffd23f)) == [false, true]
+  expect tab.texts(css(".wave-limit b")) == ["4.60 m"]
 }
 
 fn number_in(text: Str) -> F64 {

@@ -41,6 +41,11 @@ pub fn offered_by(order: Order) -> [Star; stars_an_order] {
   [Star { measure: :iron, limit: iron }, Star { measure: :wet_mark, limit: wet_mark }, third]
 }
 
+// This is none if no star of the order's goes by this measure.
+pub fn limit_on(order: Order, measure: Measure) -> Size? {
+  offered_by(order).first_where(star => star.measure == measure)?.limit
+}
+
 pub fn Star.is_kept_by(self, figures: Figures) -> Bool { figures.get(@measure) <= @limit }
 
 // Whether she was within this limit at every moment from the blocks to the verdict.

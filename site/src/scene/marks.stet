@@ -1,8 +1,10 @@
-// What a launch is measured by: the marked tilt, and the wet mark on the far bank.
+// What a launch is measured by: the marked tilt, and the wet mark and its limit on the far bank.
 import math { pi }
 import shading { Vec2, direction, saturate, vec2 }
+import ../design/orders { Order }
 import ../physics/body { Body, Pose }
 import ../physics/land
+import ../rules/stars
 import ./painter { Painter }
 
 const dial_radius: F32 = 8.5
@@ -49,4 +51,28 @@ pub fn label_at(wet_mark: F32) -> Vec2 { land.bank_at(wet_mark) + vec2(2, 0) }
 pub fn paint_wet_mark(edit painter: Painter, wet_mark: F32) {
   painter.stand_at(land.bank_at(wet_mark))
   painter.line(vec2(-2.5, 0), vec2(2, 0), 0.14, 0x7ff5f0)
+}
+
+// This is in meters.
+pub fn wave_limit(order: Order) -> F32 {
+  F32(stars.limit_on(order, :wet_mark) else panic("every order limits her wave")) / 100
+}
+
+// The page puts the limit in words to the left of this, where the wet mark's own never are.
+pub fn limit_label_at(order: Order) -> Vec2 { land.bank_at(wave_limit(order)) - vec2(3.9, 0) }
+
+// The limit is a checkered band with a star at its end. It's broader than the wet mark's line, so
+// both show when they're level.
+pub fn paint_wave_limit(edit painter: Painter, order: Order) {
+  painter.stand_at(land.bank_at(wave_limit(order)))
+  painter.box(vec2(-1.25, -0.2), 2.5, 0.4, 0x17263c)
+  for k in 0..3 { painter.box(vec2(-2.05 + F32(k) * 0.8, -0.15), 0.45, 0.3, 0xffd23f) }
+
+  center = vec2(-3.1, 0)
+  painter.disc(center, 0.7, 0x17263c)
+  for k in 0..5 {
+    ray = direction(F32(90 + 72 * k) * F32(pi) / 180)
+    side = ray.perpendicular() * 0.2
+    painter.triangle(center + side, center + ray * 0.62, center - side, 0xffd23f)
+  }
 }

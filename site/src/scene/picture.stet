@@ -68,6 +68,7 @@ fn in_front(world: World, draft: Draft, wet_mark: F32) -> gpu.Buffer<Shape> {
     marks.paint_tilt_dial(edit brush, world.seen.ship, world.order.marked_tilt, since)
   }
 
+  marks.paint_wave_limit(edit brush, world.order)
   if wet_mark > 0 { marks.paint_wet_mark(edit brush, wet_mark) }
   gpu.Buffer.of(brush.shapes)
 }
