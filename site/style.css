@@ -54,6 +54,9 @@ canvas { position: absolute; z-index: -1; inset: 0; width: 100%; height: 100%; t
 .trace svg * { vector-effect: non-scaling-stroke; }
 .trace rect { fill: rgb(232 72 58 / 0.5); }
 .trace line { stroke: rgb(255 255 255 / 0.25); stroke-dasharray: 3 4; }
+.trace .limit { color: #6fe3a5; stroke: #6fe3a5; stroke-dasharray: 8 4; }
+.trace .seconds { position: relative; height: 13px; font-size: 11px; line-height: 15px; white-space: nowrap; }
+.trace .seconds span { position: absolute; translate: -50% 0; }
 .trace polyline { fill: none; stroke: #ffd23f; stroke-width: 2; stroke-linejoin: round; }
 .trace .earlier { stroke: rgb(255 255 255 / 0.3); stroke-width: 1.5; }
 

@@ -15,6 +15,7 @@ import ./page/wet_label { LimitLabel, WetLabel }
 import ./page/yard
 import ./rules/order_book { OrderBook }
 import ./rules/saved_work
+import ./rules/stars
 import ./world { World }
 
 const config = site.Config { wasm: ["site/src/physics/launch"] }
@@ -67,7 +68,13 @@ view Page() {
       <p class="panel">"This page needs WebGPU."</p>
     } else {
       <OrderCard/>
-      if yard.trial is some(trial) { <RollTrace trial={trial} earlier={yard.earlier}/> }
+      if yard.trial is some(trial) {
+        <RollTrace
+          trial={trial}
+          earlier={yard.earlier}
+          star_limit={stars.limit_on(yard.order, :roll)}
+        />
+      }
       if board.tool is not none { <ForecastCard forecast={board.draft.forecast}/> }
       <WaterTally tally={yard.tally}/>
       <LimitLabel order={yard.order} camera={yard.camera}/>

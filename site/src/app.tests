@@ -276,6 +276,23 @@ test "the controls fit a phone" {
   expect not tab.overflows_horizontally(css("main"))
 }
 
+test "the trace has a scale of seconds, and the roll star's limit if her order has one" {
+  set_time_limit(12m)
+  tab = open_yard()
+  tab.click("Knock away the blocks")
+  expect tab.texts(css(".seconds span")) == ["0 s", "5 s", "10 s", "15 s"]
+  expect tab.count(css(".trace .limit")) == 0
+
+  // The yacht's graph runs to 80°, which is 48 from its middle.
+  tab.click("Yacht")
+  tab.click("Knock away the blocks")
+  expect tab.texts(css(".trace span.limit")) == ["★ up to 21.0°"]
+  heights = ["line.limit:not(.limit + .limit)", "line.limit + .limit"].map(
+    line => number_in(tab.attribute(css(line), "y1") else "")
+  )
+  expect heights.map(y => y.to_fixed(1)) == ["37.4", "62.6"]
+}
+
 test "a ship that capsizes is reported, and doesn't fill her order" {
   set_time_limit(12m)
   tab = open_yard()
