@@ -58,7 +58,9 @@ pub fn look(tab: BrowserTab, camera: Camera, points: [Vec2]) -> List<Color> {
   colors
 }
 
-fn title_in(label: Str) -> Text { label.replace("✓", "").replace("★", "").replace("☆", "").trim() }
+fn title_in(label: Str) -> Text {
+  label.replace("✓", "").replace("★", "").replace("☆", "").trim()
+}
 
 pub fn ticked(tab: BrowserTab) -> List<Text> {
   labels = tab.texts(css("[role=tab]")).filter(label => label.contains("✓"))

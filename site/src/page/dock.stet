@@ -11,7 +11,12 @@ pub view Dock() {
     if not yard.is_launched { <Hint/> }
     <div class="controls">
       if yard.trial is some(trial) {
-        <Report trial={trial} offered={stars.offered_by(yard.order)} iron={board.iron} is_new_best={yard.is_new_best}/>
+        <Report
+          trial={trial}
+          offered={stars.offered_by(yard.order)}
+          iron={board.iron}
+          is_new_best={yard.is_new_best}
+        />
         <div class="panel tools">
           <button class="ghost" aria-pressed={yard.is_slow} on.click={yard.toggle_slow_motion()}>
             <Icon name={icons.snail}/>"Slow motion"

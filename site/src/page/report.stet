@@ -60,8 +60,8 @@ pub view Report(trial: Trial, offered: [Star], iron: Size, is_new_best: Bool) {
 // A star's sign, and its name for a screen reader.
 table sign_of(standing: Standing) -> (Str, Str) {
   :in_reach => ("☆", "Still to be had")
-  :lost => ("✗", "Lost")
-  :earned => ("★", "Earned")
+  :lost     => ("✗", "Lost")
+  :earned   => ("★", "Earned")
 }
 
 view Score(star: Star, figure: Size, standing: Standing) {

@@ -66,7 +66,9 @@ pub fn limit_label_at(order: Order) -> Vec2 { land.bank_at(wave_limit(order)) - 
 pub fn paint_wave_limit(edit painter: Painter, order: Order) {
   painter.stand_at(land.bank_at(wave_limit(order)))
   painter.box(vec2(-1.25, -0.2), 2.5, 0.4, 0x17263c)
-  for k in 0..3 { painter.box(vec2(-2.05 + F32(k) * 0.8, -0.15), 0.45, 0.3, 0xffd23f) }
+  for k in 0..3 {
+    painter.box(vec2(-2.05 + F32(k) * 0.8, -0.15), 0.45, 0.3, 0xffd23f)
+  }
 
   center = vec2(-3.1, 0)
   painter.disc(center, 0.7, 0x17263c)
