@@ -188,6 +188,29 @@ test "a hull is drawn, fitted out and reshaped on the board" {
   expect tab.is_visible("Top-heavy") and tab.is_visible("Draft 2.1 m")
 }
 
+test "each of the barge's six openings has an arrow, and is as light as her hold on both sides" {
+  set_time_limit(12m)
+  tab = open_yard()
+  tab.click("Coal barge")
+  draw(tab, "Wall", [])
+  arrows = [F32(-3.5), -2.5, -1.5, 1.5, 2.5, 3.5].map(x => vec2(x, 2.5))
+  seen = look_at_board(tab, arrows + [vec2(2, 2.4), vec2(2, 2.6), vec2(-0.4, 2.5)])
+  expect seen[..6].all(color => color.is_near(0x1489d6))
+  expect seen[6].is_lining() and seen[7].is_lining() and seen[8].is_near(0x7a2c1a)
+}
+
+test "a ship that's all openings is still drawn, and has no iron" {
+  set_time_limit(12m)
+  tab = open_yard()
+  draw(tab, "Erase", [[vec2(0, 0.5), vec2(0.5, 0.5)], [vec2(3.5, 4.5)]])
+  tab.click("Mirror")
+  square = [vec2(-1, 0), vec2(1, 0), vec2(1, 2), vec2(-1, 2)]
+  draw(tab, "Draw hull", [square])
+  draw(tab, "Opening", [square + [square[0]]])
+  expect tab.texts(css(".order .limits b")) == ["0.00 t"]
+  expect look_at_board(tab, [vec2(0.4, 1.1)])[0].is_lining()
+}
+
 test "she can't be launched until the owner's terms are met" {
   set_time_limit(12m)
   tab = open_yard()

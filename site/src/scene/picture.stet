@@ -56,6 +56,7 @@ fn behind_hull(world: World, draft: Draft) -> gpu.Buffer<Shape> {
   slipway.paint_cradle(edit brush, draft.design, world.cradle.pose)
   slipway.paint_blocks(edit brush, world.since_launch else 0)
   upper_works.paint(edit brush, world.order, draft.design, world.seen.ship.pose, world.time)
+  hull.paint_glow(edit brush, draft.design, world.seen.ship.pose)
   gpu.Buffer.of(brush.shapes)
 }
 
@@ -63,6 +64,7 @@ fn in_front(world: World, draft: Draft, wet_mark: F32) -> gpu.Buffer<Shape> {
   var brush = Painter { pose: world.seen.ship.pose }
   hull.paint_weights(edit brush, draft.design)
   hull.paint_plates(edit brush, world.order, draft.design)
+  hull.paint_arrows(edit brush, draft.design)
   if draft.tool is not none { blueprint.paint_marks(edit brush, draft) }
   if world.since_launch is some(since) {
     marks.paint_tilt_dial(edit brush, world.seen.ship, world.order.marked_tilt, since)
