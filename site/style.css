@@ -119,19 +119,63 @@ canvas.drawing { cursor: crosshair; }
   .key { display: flex; flex-wrap: wrap; gap: 0 10px; }
 }
 
+/* Unless the window is large, parts of the order make way for the drawing board and the launch. */
+@media (max-width: 860px), (max-height: 760px) {
+  :is(main:has(.drawing), .launched) .brief { display: none; }
+}
+
+@media (max-width: 860px), (max-height: 640px) {
+  main:has(.drawing) :is(h1, .total, .best) { display: none; }
+}
+
 /* A small one gives the ship all the room that it can. */
 @media (max-width: 860px), (max-height: 500px) {
   main { gap: 6px; padding: 6px; }
   .panel:not(.tools) { padding: 6px 10px; }
   .order h1 { font-size: 1.1rem; }
-  .order [role=tab] { padding: 0 2px; font-size: 13px; }
-  .launched .order, main:has(.drawing) .tally { display: none; }
+  .order [role=tab] { min-height: 2.3rem; padding: 0 2px; font-size: 13px; }
+  .order [role=tabpanel] { padding: 0; }
+  .launched .order, main:has(.drawing) .tally, .wave-limit span { display: none; }
+  .terms, .limits { gap: 4px; font-size: 11px; }
+  .limits li { padding: 1px 5px; }
+  .outcome { font-size: 13px; }
+  .launched .controls .primary { padding: 0 8px; font-size: 13px; }
   .trace svg { height: 52px; }
   .tools button { padding: 4px 6px; }
+  .toasts { --toasts-inset: 6px 6px auto auto; }
 }
 
+/* An upright phone that's short has little room above the ship. */
+@media (max-width: 860px) and (orientation: portrait) and (max-height: 760px) {
+  .order [role=tab], .brief, .forecast { font-size: 12px; }
+  .tally { justify-content: space-between; }
+  .tally div, .tally div:last-child { flex-direction: row; gap: 4px; }
+  .tally :is(dt, dd), .key, .hint { font-size: 11px; }
+  .key { margin: 0; }
+}
+
+/* On its side, it has the limits beside the rest of the order, and the controls in one row. */
 @media (max-height: 500px) {
-  .order h1, .order [role=tabpanel] p, main:has(.drawing) .order { display: none; }
-  .tally { gap: 0; }
+  .order { grid-template: "tabs total" auto "tabs limits" auto "terms limits" auto / auto auto; column-gap: 6px; align-items: start; width: auto; }
+  .order h1, .brief { display: none; }
+  .order [role=tablist] { grid-area: tabs; }
+  .order [role=tab], .total, .tally :is(dt, dd), .outcome, .hint, .controls .primary { font-size: 12px; }
+  .order [role=tab] { padding: 0 clamp(2px, 2vw - 10px, 8px); }
+  .order [role=tabpanel] { display: contents; }
+  .total { grid-area: total; justify-self: end; line-height: 1.2; }
+  .terms { grid-area: terms; }
+  .terms li { padding: 1px 5px; }
+  .order .limits { grid-area: limits; flex-direction: column; gap: 0; margin: 0; }
+  .order .limits li { flex-direction: row; gap: 0 6px; padding: 0; background: none; }
+  main:has(.drawing) .order { column-gap: 0; }
+  main:has(.drawing) :is([role=tablist], .terms) { display: none; }
+  main:has(.drawing) .order .limits li { flex-direction: column; }
+  .tally, .tally div { gap: 0 8px; }
   .forecast { min-width: 0; }
+  .trace svg { height: 40px; }
+  .dock { gap: 4px; }
+  .controls { flex-wrap: nowrap; align-items: end; gap: 4px; }
+  .controls .primary { min-width: 0; padding: 0 8px; white-space: normal; }
+  .tools { flex: none; }
+  .tools button { padding: 4px 3px; font-size: 11px; }
 }
