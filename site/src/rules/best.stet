@@ -19,7 +19,15 @@ pub fn Best.of(order: Order, design: Design, trial: Trial) -> Best {
   proved require trial.verdict == :success
 
   claim result.order == order and result.design == design
-  claim result.figures.iron == iron_of(design)
+  claim result.figures == Figures {
+    iron: iron_of(design),
+    wet_mark: trial.wet_mark,
+    roll: trial.worst_tilt,
+    specks: trial.most_aboard,
+  }
+
+  claim result.stars()
+    == offered_by(order).count(star => star.standing(iron_of(design), trial) == :earned)
   claim every star in offered_by(order) {
     star.is_kept_by(result.figures) == star.was_kept(iron_of(design), trial)
   }

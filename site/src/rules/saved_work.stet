@@ -115,7 +115,12 @@ fn bests_from(texts: Map<Text, Text>) -> Map<Order, Best> {
   }
 
   var bests = Map<Order, Best>()
-  for order in Order.all {
+  for done, order in Order.all {
+    invariant every other: Order {
+      bests.get(other)
+        == if Int(other) < done { best_in(other, texts.get(best_key(other))) } else { none }
+    }
+
     if best_in(order, texts.get(best_key(order))) is some(best) { bests[order] = best }
   }
 
@@ -151,13 +156,19 @@ fn spoiled_keys(texts: Map<Text, Text>) -> List<Text> {
   }
 
   claim every order: Order {
-    if best_in(order, texts.get(best_key(order))) is not none { not result.has(best_key(order)) }
+    if best_in(order, texts.get(best_key(order))) returns some(_) {
+      not result.has(best_key(order))
+    }
   }
 
   texts.filter((key, text) => is_spoiled(key, text)).keys()
 }
 
 fn is_spoiled(key: Str, text: Str) -> Bool {
+  claim every order: Order {
+    if key == best_key(order) { result == (best_in(order, text) is none) }
+  }
+
   if Order.all.any(order => key == tick_key(order)) { return text != tick_text }
   if Order.all.any(order => key == design_key(order)) { return design_in(text) is none }
   if Order.all.first_where(order => key == best_key(order)) is some(order) {
