@@ -1,12 +1,12 @@
 # Sideways Down the Slip
 
-A shipyard on a narrow river, drawn in the browser by WebGPU. Draw a ship's cross section, stow her ballast and knock away the blocks. She slides down, tips off the edge and shoulders aside 5,000 specks of water, whose pushing is all that holds her up. The page traces her roll, counts the water, and leaves a wet mark where the wave climbed the far bank.
+A shipyard on a narrow river, drawn in the browser by WebGPU. Draw a ship's cross section, stow her ballast and knock away the blocks. She slides down, tips off the edge and shoulders aside 5,000 specks of water, whose pushing is all that holds her up. The page traces her roll, counts the water, and leaves a wet mark where the wave climbed the far bank, beside a band that's painted at the order's limit.
 
     stet run    # serves it at http://127.0.0.1:8080
 
 ## What you can do
 - **Take one of six orders.** Each has a marked tilt, a greatest beam, and perhaps some openings that she must have. The tug and the yacht can go as they are. The other first drafts capsize or sink until you mend them.
-- **Draw a hull** in one stroke, or drag its corners. Add inner walls and weights, and cut openings. The blueprint shows her waterline and her center of gravity as you work.
+- **Draw a hull** in one stroke, or drag its corners. Add inner walls and weights, and cut openings, each of which has an arrow where water can get in. The blueprint shows her waterline and her center of gravity as you work.
 - **Launch her,** in slow motion if you like. Every launch starts from a calm river, and the last one's trace stays behind the new one, so you can see what a change did.
 - **Earn three stars for each order,** by sparing iron, keeping the wave low, and keeping her dry or steady. Each order keeps its best ship, which you can bring back.
 - **Splash in the river,** except while a launch is being judged.
@@ -51,12 +51,18 @@ Those that are proved are kept in whole numbers, in site/src/rules. The physics 
 | Yacht | 7.00 t | 2.00 m | worst roll 21.0° |
 
 Iron is what her shell, walls and weights weigh, without her upper works, to the nearest 0.01 t. Specks aboard are the most that she had at any moment. Figures are judged as they're shown, and one that equals its limit keeps it. They run from the blocks to the verdict, and are then fixed. A star shows as lost as soon as its figure is over the limit, and all three do as soon as she's past her marked tilt or has failed.
+- Proved: a star is earned just when her trial succeeded and kept that limit, which for the wave, her roll and her specks means at every reading. It's still to be had just while there's no verdict, and no reading has passed that limit or her marked tilt. No later reading changes a star that's lost or earned.
+- Only tested: that the limits are those of the table, what her iron weighs, the figures and signs on the page, and that every order can have three stars.
 
 **Each order keeps its best passed launch, which gives way only to a better one, in any tab, on any visit.** More stars is better, and then less iron. In a tie the earlier stays. Stars from different launches don't add up. Launch a best's design again, and it earns the same figures and stars.
 - A best is saved as soon as it's earned, and outlasts a reload and Reset. A passed launch is compared with the saved best too, so one that another tab has already beaten or matched isn't called a new best, and the other tab's is shown.
-- A saved best that can't be read, or whose design breaks its order's beam or openings, is dropped with the usual notice. The tick and the design in hand stay. A tick from before there were stars has none until she's passed again.
+- A saved best that can't be read, or whose design breaks its order's beam or openings, is dropped with the usual notice. So is one that's another order's, whose iron isn't its design's, or whose roll is past the marked tilt. The tick and the design in hand stay. A tick from before there were stars has none until she's passed again.
 - "Best ship" brings the best's design back, as one step to undo. It's disabled if there's no best, or if that ship is already on the slip, however she was drawn.
 - "Next ship" goes to the first unticked order, or else to the first other order with fewer than three stars, if there is one.
+- Proved, during a visit: an order's best changes only when a passed launch of that order is ranked, and then only for a better one, so no order loses a star. It's then the one that it was, the saved one, or that launch, with her own design, figures and stars. It's called new just if the launch beat both of the others.
+- Proved, of what's saved: ranking a launch writes that order's best just if its key was found to hold a worse one, or none that's good, and no other save writes to that key. Given what the browser holds, the page opens with just the good bests that are in it, and throws none of them away. Each is within its order's beam and openings.
+- Only tested: that a pass is ranked at once, that a best reads back as it was saved, the total, and the two buttons. Three tabs take turns at random, and two launch on the page itself. That a best's design earns the same again rests on her always getting the same launch, which is tested too.
+- A browser has no lock on its storage, so if two tabs pass the same order within a few milliseconds, the worse ship may be the one that's saved. A wet mark, a roll or a count of specks that's written into storage by hand is believed, since only a launch could check it.
 
 **Each order's design and tick, and which order is in hand, are kept in this browser as soon as they change.** A reload loses no tick. It puts her on the slip, with nothing to undo and no earlier trace, and a launch that had no verdict earns nothing. Reset brings back the first draft, and leaves the tick.
 - A saved design that can't be read, or whose outline is no hull, gives way to its order's first draft. The page says so once, and the rest of what's saved stands.
@@ -76,7 +82,7 @@ Iron is what her shell, walls and weights weigh, without her upper works, to the
 - Proved: any later reading that isn't clear and within the mark gives her a mishap, and one that has her under marks her as sunk for as long as the mishap lasts. A mishap is only started by a reading that shows it, only a sound reading ends it, and a ship that wasn't passed never has one.
 - Only tested: those three seconds, the report's words, and that the page goes on taking readings after the verdict.
 
-Nothing is proved about how the water and the ship move, the drawing tools, the picture or the page's text. Tests compare her draft with Archimedes, scribble with the tools at random, and look for the river, the ship, the marks, the town, an onlooker, a duck and a firework in the page's pixels. The spray, umbrellas, fish and gulls have only been looked at, and the page has only been run on a software GPU.
+Nothing is proved about how the water and the ship move, the drawing tools, the picture or the page's text. Tests compare her draft with Archimedes, scribble with the tools at random, and look for the river, the ship, the marks, the openings, the town, an onlooker, a duck and a firework in the page's pixels. At five sizes of phone, they check that no panel or notice covers the buttons, the drawing board, or the place where a passed hull floats. A mast may reach behind a panel. The spray, umbrellas, fish and gulls have only been looked at, and the page has only been run on a software GPU.
 
     stet prove --thorough
     stet test --thorough --scripts
@@ -89,11 +95,11 @@ It's all in site/src. Start with physics/launch.stet, which runs as Wasm, and sc
 
 | | |
 |-|-|
-| rules/ | The chart, the ledger of water, the trial, the order book and what's saved of it, with their claims |
+| rules/ | The chart, the ledger of water, the trial, its stars, the best launch, the order book and what's saved of it, with their claims |
 | design/ | A design, the tools that change it, and the orders |
 | physics/ | The water, the ground and the ship |
 | world.stet | Keeps the ship in step with the order book, and gives her trial its readings |
 | scene/ | The shaders, and the shapes that everything is drawn from |
 | page/ | The page's state, its controls and its gauges |
 
-The page uses Stet's look, icons, tabs, toasts, shortcuts and extra/undo. It leaves out extra/data_table, since the tally is four figures with nothing to sort, and dialogs and tooltips, since a verdict shouldn't cover the ship and each tool's hint has to show on a touch screen too. It saves through Storage, and not storage's slots, which would bring in another tab's changes as they're made.
+The page uses Stet's look, icons, tabs, toasts, shortcuts and extra/undo. It leaves out extra/data_table, since the tally is four figures and the limits are three, with nothing to sort, and dialogs and tooltips, since a verdict shouldn't cover the ship and each tool's hint has to show on a touch screen too. It saves through Storage, and not storage's slots, which would bring in another tab's changes as they're made.
