@@ -117,6 +117,8 @@ canvas.drawing { cursor: crosshair; }
   .tally { grid-template-columns: repeat(4, auto); }
   .tally div, .tally div:last-child { flex-direction: column; padding: 0; border: 0; }
   .key { display: flex; flex-wrap: wrap; gap: 0 10px; }
+  .wet { padding: 2px 4px; font-size: 9px; }
+  .wet b { font-size: 13px; }
 }
 
 /* Unless the window is large, parts of the order make way for the drawing board and the launch. */

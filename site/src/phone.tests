@@ -5,6 +5,7 @@ import test_tabs { BoundingBox, BrowserTab, css, wait }
 import ./design/orders { Order }
 import ./design/samples { plain_hull }
 import ./looking { open_yard, reload }
+import ./physics/land
 import ./physics/ship { berth }
 import ./rules/order_book { OrderBook }
 import ./rules/sample_launches { pass_with }
@@ -90,5 +91,10 @@ test "on a phone, the trace and the report leave a passed ship and the buttons u
   for size in phones {
     camera = Camera.wide(turn_to(tab, size), 12)
     expect_uncovered(tab, size, window_box(camera, size, vec2(5, -3), vec2(19, 8)))
+
+    // Her wet mark is all but level with the limit, and its label has to leave that in sight.
+    band =
+      window_box(camera, size, land.bank_at(2) - vec2(3.8, 0.2), land.bank_at(2) + vec2(0, 0.2))
+    expect not tab.bounding_box(css(".wet")).overlaps(band)
   }
 }
