@@ -9,6 +9,7 @@ A shipyard on a narrow river, drawn in the browser by WebGPU. Draw a ship's cros
 - **Draw a hull** in one stroke, or drag its corners. Add inner walls and weights, and cut openings, each of which has an arrow where water can get in. The blueprint shows her waterline and her center of gravity as you work.
 - **Launch her,** in slow motion if you like. Every launch starts from a calm river, and the last one's trace stays behind the new one, so you can see what a change did.
 - **Earn three stars for each order,** by sparing iron, keeping the wave low, and keeping her dry or steady. Each order keeps its best ship, which you can bring back.
+- **Pump her out,** once she has her verdict, and watch her rise and right herself.
 - **Splash in the river,** except while a launch is being judged.
 
 L launches her or brings her back, Escape puts down the tool, and Ctrl+Z and Ctrl+Shift+Z undo and redo. Each order keeps its own steps to undo until the page is reloaded. The tools need a pointer, as splashing does, so the keys alone can fill only the tug and the yacht.
@@ -73,6 +74,11 @@ Iron is what her shell, walls and weights weigh, without her upper works, to the
 
 **The forecast says "Open below the waterline" if any part of an opening is below the waterline that it shows,** whatever walls she has. "Too heavy to float" comes first. Its marks and figures are still those of a dry ship, and she may still be launched. It ignores the thickness of her plates, so a ship that it calls too heavy may just float.
 - Only tested: for random ships, the warning is compared with a search of the outline for its lowest cut.
+
+**The pump takes only water that's aboard, and no more than 20 specks a second.** It takes the lowest first, as she lies, from any compartment, and throws them over her side toward the far bank. So it's the one way for a speck to pass her steel, and it only leads out. Slow motion slows it too. Every ship has it, and it's no part of her design or her weight.
+- One press of "Pump her out" starts it, and another stops it. It stops by itself when she's dry, and stays off if more water comes in. Going back to the slip, taking another order or reloading stops it, and every launch begins with it off.
+- **It can't be started until her verdict,** whether that passes or fails her, and the button is disabled until then, as it is while she's dry. Pumping would change her roll, her specks and even her verdict, so a best's design would no longer earn the same again.
+- It changes no verdict, tick, star or best. A failed ship that's pumped until she floats has still failed.
 
 **Spray doesn't count toward the wet mark.** Only the river's own water does, so specks can be thrown over a bank whose mark is a meter below its crest.
 
