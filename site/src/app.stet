@@ -13,6 +13,8 @@ import ./page/roll_trace { RollTrace }
 import ./page/water_tally { WaterTally }
 import ./page/wet_label { LimitLabel, WetLabel }
 import ./page/yard
+import ./physics/launch { Launch }
+import ./rules/ledger { Ledger }
 import ./rules/order_book { OrderBook }
 import ./rules/saved_work
 import ./rules/stars
@@ -22,6 +24,9 @@ const config = site.Config { wasm: ["site/src/physics/launch"] }
 
 // A trial gets its readings from World.step alone, whose own claims say where they come from.
 claim never uses OrderBook.record except [World.step]
+
+// Only Launch.step works the pump, and its own claims say how often.
+claim never uses Ledger.pump_out except [Launch.step]
 
 // A launch is only ranked beside the best that's saved, which may be another tab's.
 claim never uses OrderBook.rank_launch except [saved_work.save_best]

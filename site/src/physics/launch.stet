@@ -2,10 +2,12 @@
 import math { pi }
 import shading { Vec2 }
 import ../design/design { Design }
-import ../rules/ledger { Ledger, Spot, Tally, speck_count }
+import ../rules/ledger { Ledger, SpeckId, Spot, Tally, speck_count }
+import ../rules/pump
 import ../rules/trial { Berth, Reading }
 import ./body { Body, Mass }
 import ./gauges { Swell }
+import ./hose { Hose }
 import ./land
 import ./plating
 import ./ship { Ship }
@@ -16,7 +18,8 @@ import ./water { Touch, Water }
 pub const step_seconds = 1 / F32(trial.readings_a_second)
 const flows_a_step = 4
 
-// It runs as Wasm, and being unique lets it stay there from one call to the next.
+// It runs as Wasm, and being unique lets it stay there from one call to the next. `hose` is as
+// it lay at the pump's last stroke, and is none while the pump is off.
 pub unique type Launch {
   water: Water,
   ledger: Ledger,
@@ -24,11 +27,14 @@ pub unique type Launch {
   ground: Surface,
   plates: Surface,
   is_on_blocks: Bool = true,
+  steps: Size = 0,
+  hose: Hose? = none,
 }
   claim every pub method {
     if (old self).is_posted() { @is_posted() }
   }
   claim every method { @ledger.chart == old @ledger.chart }
+  claim every pub method except [step] { @steps == old @steps }
 
 // The ledger has each speck where it is: over land or not, and in the cell that it's in, or at
 // whose middle it has just been put back.
@@ -48,6 +54,7 @@ pub data Snapshot {
   ship: Body,
   is_on_cradle: Bool,
   tally: Tally,
+  hose: Hose?,
 }
 
 fn spot_of(speck: Speck, ship: Ship) -> Spot {
@@ -84,6 +91,7 @@ export fn Launch.snapshot(self, rewind: F32) -> Snapshot {
     ship: body,
     is_on_cradle: @ship.is_on_cradle,
     tally: @ledger.tally(),
+    hose: @hose,
   }
 }
 
@@ -91,9 +99,16 @@ export fn Launch.knock_away_blocks(edit self) { @is_on_blocks = false }
 
 export fn Launch.stir(edit self, at: Vec2, velocity: Vec2) { @water.stir(at, velocity) }
 
-export fn Launch.step(edit self) -> Reading {
+export fn Launch.step(edit self, is_pumping: Bool = false) -> Reading {
   claim result.aboard == @ledger.tally().aboard
 
+  // The pump takes one speck at each stroke while it's on and she's wet, and none otherwise.
+  spec is_due = is_pumping and pump.is_stroke(old @steps) and old @ledger.tally().aboard > 0
+  claim Ledger.pump_out.calls.size == if is_due { 1 } else { 0 }
+  claim @steps == old @steps + 1
+
+  if not is_pumping { @hose = none } else if pump.is_stroke(@steps) { @pump_one() }
+  @steps += 1
   @water.find_neighbors()
   @ground.find_close(Body {}, @water.specks)
   @plates.find_close(@ship.body, @water.specks)
@@ -112,6 +127,36 @@ export fn Launch.step(edit self) -> Reading {
     run_up: (gauges.run_up(@water.specks) * 100).round().to_int_clamped(0, 10_000),
   }
 }
+
+fn Launch.pump_one(edit self) {
+  id = @lowest_aboard() else return
+  outlet = hose.outlet_of(@ship, @water.specks)
+  @hose = Hose { intake: @water.specks[id].at, outlet }
+  @water.put_back(id, outlet, hose.jet)
+  @ledger.pump_out(id, spot_of(@water.specks[id], @ship))
+}
+
+// Down is the world's, so in a capsized ship this is a speck that lies under her deck.
+fn Launch.lowest_aboard(self) -> SpeckId? {
+  claim (result is none) == (@ledger.tally().aboard == 0)
+  claim if result is some(lowest) {
+    @is_aboard(lowest) and every id in 0..speck_count {
+      not (@is_aboard(id) and @height_of(id) < @height_of(lowest))
+    }
+  }
+
+  var lowest: SpeckId? = none
+  for id in 0..speck_count {
+    if not @is_aboard(id) { continue }
+    if lowest is some(other) and not (@height_of(id) < @height_of(other)) { continue }
+    lowest = id
+  }
+
+  lowest
+}
+
+fn Launch.is_aboard(self, id: SpeckId) -> Bool { @ledger.place_of(@ledger.spots[id]) == :aboard }
+fn Launch.height_of(self, id: SpeckId) -> F32 { @water.specks[id].at.y }
 
 // The ship gets back every push that she gives the water, and that's all that holds her up.
 fn Launch.flow(edit self, seconds: F32) {

@@ -285,3 +285,83 @@ test "a hull that's drawn behind its cradle topples backward, and never leaves t
   var launch = launch_of(Design { outline: [peg(-8, 8), peg(-12, 8), peg(-12, 14), peg(-8, 14)] })
   expect run_trial(edit launch, 3600).verdict == :stuck
 }
+
+// ## The pump
+
+// The specks that have gone further than this.
+fn moved_since(before: [Speck], launch: Launch, meters: F32) -> List<Int> {
+  var ids = List<Int>()
+  for id, speck in launch.water.specks {
+    if (speck.at - before[id].at).length() > meters { ids.push(id) }
+  }
+
+  ids
+}
+
+test "however any ship lies, the pump throws her lowest speck into the open air" (seed: u32) {
+  var rng = random.new(seed)
+  design = any_design(edit rng)
+  drawn = Survey(design)
+  var launch = launch_of(design)
+
+  // She lies on the slip, in midstream, on the bed, or against the far bank.
+  origin = [vec2(-9, 4), vec2(12, 0), vec2(12, -5), vec2(26, 0)][rng.below(4)]
+  launch.ship.body.angle = F32(rng.float() * 12.0 - 6.0)
+  launch.ship.body.pose = Pose { origin, turn: shading.direction(launch.ship.body.angle) }
+  for id in 0..speck_count by 5 {
+    at = origin + vec2(F32(rng.float()), F32(rng.float())) * 20 - 10
+    launch.water.put_back(id, at, vec2(0, 0))
+  }
+
+  launch.post_to_ledger()
+  for _ in 0..3 {
+    (before, points, aboard) =
+      (copy launch.water.specks, points_on_drawing(launch), launch.ledger.tally().aboard)
+    launch.pump_one()
+    if aboard == 0 {
+      expect launch.water.specks == before
+      return
+    }
+
+    [taken] = moved_since(before, launch, 0) else panic("a stroke takes one speck")
+    expect drawn.has_aboard(points[taken]) != false
+    for id, point in points {
+      if drawn.has_aboard(point) == true { expect before[id].at.y >= before[taken].at.y }
+    }
+
+    (thrown, on_drawing) = (launch.water.specks[taken].at, points_on_drawing(launch)[taken])
+    expect not drawn.encloses(on_drawing) and drawn.gap_to_outline(on_drawing) > 0.5
+    expect thrown.y > 0 and land.distance(thrown) > 0.2
+    expect launch.ledger.tally().aboard == aboard - 1
+    expect_true_tally(launch, drawn)
+  }
+}
+
+test "the pump takes 20 specks a second from both sides of a wall, and no more if it's jiggled" {
+  set_time_limit(12m)
+  wall = Wall { from: peg(0, 0), to: peg(0, 8) }
+  design = Design { ..ballasted(2), openings: [peg(-4, 0), peg(4, 0)], walls: [wall] }
+  drawn = Survey(design)
+  var launch = launch_of(design), rng = random.new(1), sides = Set<Bool>()
+  _ = run_trial(edit launch, 1800)
+  for chance in [1.0, 1.0, 0.0, 0.5, 0.9] {
+    var taken = 0
+    for _ in 0..60 {
+      (before, points, is_on) =
+        (copy launch.water.specks, points_on_drawing(launch), rng.chance(chance))
+      _ = launch.step(is_pumping: is_on)
+      expect_true_tally(launch, drawn)
+
+      // Only the pump can move a speck a meter in one step.
+      for id in moved_since(before, launch, 1) {
+        expect is_on and drawn.has_aboard(points[id]) != false
+        sides.add(points[id].x > 0.0)
+        taken += 1
+      }
+    }
+
+    expect if chance == 1.0 { taken == 20 } else { taken <= 20 }
+  }
+
+  expect sides.size == 2
+}

@@ -52,6 +52,11 @@ pub fn Ship.highest_point(self) -> F32 {
   @skin.map(point => @body.pose.to_world(point).y).max() else panic("a hull has corners")
 }
 
+// How far she reaches toward the far bank.
+pub fn Ship.furthest_across(self) -> F32 {
+  @skin.map(point => @body.pose.to_world(point).x).max() else panic("a hull has corners")
+}
+
 pub fn Ship.is_near_bed(self) -> Bool {
   @skin.any(local => {
     point = @body.pose.to_world(local)

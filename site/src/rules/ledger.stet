@@ -1,5 +1,5 @@
-// The account of where every speck of water is. Other modules can only change a Ledger by `move`,
-// so its rules hold whatever the physics does.
+// The account of where every speck of water is. Other modules can only change a Ledger by `move`
+// and `pump_out`, so its rules hold whatever the physics does.
 import ./chart { Cell, Chart }
 
 pub const speck_count = 5000
@@ -52,6 +52,18 @@ pub fn Ledger.move(edit self, speck: SpeckId, goal: Spot) -> Bool {
   cell = @chart.walk(@spots[speck].cell, goal.cell)
   @spots[speck] = Spot { ..goal, cell }
   cell == goal.cell
+}
+
+// Lifts one speck out of the hold, past any steel, and sets it down outside her.
+pub fn Ledger.pump_out(edit self, speck: SpeckId, outlet: Spot) {
+  proved require @place_of(@spots[speck]) == :aboard
+  require @chart.at(outlet.cell) == :outside
+
+  claim @spots[speck] == outlet and identical(@chart, old @chart)
+  claim every other in 0..speck_count { other == speck or @spots[other] == (old @spots)[other] }
+  claim @tally().aboard == (old self).tally().aboard - 1
+
+  @spots[speck] = outlet
 }
 
 pub fn Ledger.place_of(self, spot: Spot) -> Place {

@@ -27,6 +27,14 @@ test "a speck that's refused stays on the deck" {
   expect ledger.tally() == Tally { basin: speck_count }
 }
 
+test "a speck that's pumped out passes the steel, and is still counted" {
+  var ledger = above_box(:opening)
+  expect ledger.move(0, afloat(15, 20)) and ledger.move(1, afloat(15, 20))
+  ledger.pump_out(1, afloat(35, 20))
+  expect ledger.spots[..2] == [afloat(15, 20), afloat(35, 20)]
+  expect ledger.tally() == Tally { basin: speck_count - 1, aboard: 1 }
+}
+
 type NearBox = Int where 5 <= it <= 35
 
 test "however a speck is thrown about the open side of a wall, it never gets to the other" (
