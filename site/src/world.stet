@@ -92,13 +92,15 @@ fn World.step(edit self, edit book: OrderBook, hand: Vec2?) {
 
   claim Launch.step.calls.size == 1
   claim before OrderBook.record(_, reading) { last Launch.step returned reading }
+  claim before Launch.step(_, is_pumping) { is_pumping == old book.is_pumping }
 
   // Nobody may meddle with a launch that's being judged.
   claim if old book.trial is some(trial) and trial.verdict is none { Launch.stir never called }
+  claim before Launch.step(_, is_pumping) { not (is_pumping and (old book).is_judging()) }
 
   was_judging = book.is_judging()
   @stir(if was_judging { none } else { hand })
-  book.record(@launch.step())
+  book.record(@launch.step(is_pumping: book.is_pumping))
   @fair_steps = @fair_steps.map(count => count + 1)
   if was_judging and book.is_passed() { @crowd.since_cheer = 0 }
 }

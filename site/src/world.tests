@@ -1,4 +1,5 @@
 import ./design/samples { box }
+import ./physics/trials { run_trial }
 import ./rules/trial { Reading }
 
 fn readings_in(book: OrderBook) -> List<Reading> { book.trial?.readings else [] }
@@ -45,4 +46,26 @@ test "a trial whose world is lost is given up, and not finished with a ship on t
   world = World(book.order, book.design)
   world.advance(edit book, none, 2)
   expect book.trial is none
+}
+
+test "the pump can't touch a launch that's being judged, and then dries her without changing it" {
+  set_time_limit(12m)
+  var book = OrderBook()
+  var world = World(book.order, book.design)
+  book.knock_away_blocks()
+  while book.is_judging() {
+    book.toggle_pump()
+    world.advance(edit book, none, 1)
+  }
+
+  var alone = Launch(book.design, book.order.mass_of(book.design))
+  unpumped = run_trial(edit alone, 450)
+  expect book.trial == unpumped and world.launch.snapshot(0) == alone.snapshot(0)
+
+  book.toggle_pump()
+  world.advance(edit book, none, 60)
+  expect book.is_pumping and world.launch.snapshot(0).tally.aboard == 49 - 20
+  world.advance(edit book, none, 120)
+  expect not book.is_pumping and world.launch.snapshot(0).tally.aboard == 0
+  expect book.trial == unpumped
 }

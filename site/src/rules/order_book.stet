@@ -8,7 +8,7 @@ import ./trial { Reading, Trial }
 
 // `trial` is none while she's on the blocks. The orders in `filled` have a tick, and `shelved`
 // keeps the other orders' designs as they were left. `is_new_best` says that this trial has just
-// become its order's best.
+// become its order's best, and `is_pumping` that her pump is on.
 pub type OrderBook {
   pub readonly order: Order,
   pub readonly design: Design,
@@ -16,6 +16,7 @@ pub type OrderBook {
   pub readonly filled: Set<Order> = Set(),
   pub readonly bests: Map<Order, Best> = Map(),
   pub readonly is_new_best: Bool = false,
+  pub readonly is_pumping: Bool = false,
   shelved: Map<Order, Design> = Map(),
 }
   // A ship under trial meets her owner's terms, and is judged against her own order's mark.
@@ -50,6 +51,11 @@ pub type OrderBook {
         and now.stars() >= was.stars()
     }
   }
+  // The pump is off on the slip and while she's judged, and never starts by itself.
+  claim if @is_pumping { @trial is some(trial) and trial.verdict is not none }
+  claim every method except [toggle_pump] {
+    if @is_pumping { old @is_pumping }
+  }
 
 // The arguments are what's left from earlier visits.
 pub fn OrderBook.new(
@@ -68,6 +74,7 @@ pub fn OrderBook.new(
 }
 
 pub fn OrderBook.is_judging(self) -> Bool { @trial is some(trial) and trial.verdict is none }
+pub fn OrderBook.has_verdict(self) -> Bool { @trial is some(trial) and trial.verdict is not none }
 pub fn OrderBook.is_passed(self) -> Bool { @trial is some(trial) and trial.verdict == :success }
 
 pub fn OrderBook.stars_of(self, order: Order) -> Int { @bests.get(order)?.stars() else 0 }
@@ -84,7 +91,7 @@ pub fn OrderBook.take_order(edit self, order: Order) {
 
   if order == @order { return }
   @shelved[@order] = @design
-  (@order, @trial, @is_new_best) = (order, none, false)
+  (@order, @trial, @is_new_best, @is_pumping) = (order, none, false, false)
   @design = @shelved.get(order) else order.first_draft()
 }
 
@@ -102,7 +109,17 @@ pub fn OrderBook.knock_away_blocks(edit self) {
   }
 }
 
-pub fn OrderBook.return_to_slip(edit self) { (@trial, @is_new_best) = (none, false) }
+pub fn OrderBook.return_to_slip(edit self) {
+  (@trial, @is_new_best, @is_pumping) = (none, false, false)
+}
+
+// The pump has to wait for her verdict, or her design alone wouldn't decide her launch.
+pub fn OrderBook.toggle_pump(edit self) {
+  claim identical(self, OrderBook { ..old self, is_pumping: @is_pumping })
+  claim if @trial is some(trial) and trial.verdict is not none { @is_pumping != old @is_pumping }
+
+  if @has_verdict() { @is_pumping = not @is_pumping }
+}
 
 pub fn OrderBook.record(edit self, reading: Reading) {
   claim (@trial is none) == (old @trial is none)
@@ -110,6 +127,10 @@ pub fn OrderBook.record(edit self, reading: Reading) {
     after.readings == before.readings + if before.verdict is none { [reading] } else { [] }
   }
 
+  // The pump stops by itself just when she's dry.
+  claim @is_pumping == (old @is_pumping and reading.aboard > 0)
+
+  if reading.aboard == 0 { @is_pumping = false }
   if edit @trial is some(trial) { trial.record(reading) }
   if @trial?.verdict == :success { @filled.add(@order) }
 }

@@ -123,3 +123,36 @@ test "the next ship is the first that's unticked, and then the first other that'
   pass_with(edit book, light)
   expect book.next_order() is none and book.total_stars() == 18
 }
+
+test "the pump waits for a verdict, good or bad, and runs until it's stopped or she's dry" {
+  var book = OrderBook()
+  book.toggle_pump()
+  book.knock_away_blocks()
+  expect not book.is_pumping
+  book.record(Reading { roll: each(0, 1800), berth: :clear, aboard: 5 })
+  book.toggle_pump()
+  expect not book.is_pumping
+
+  judge(edit book, 0)
+  for is_on in [true, false, true] {
+    book.toggle_pump()
+    book.record(Reading { roll: 0, berth: :sunk, aboard: 1 })
+    expect book.is_pumping == is_on
+  }
+
+  for aboard in [0, 5] {
+    book.record(Reading { roll: 0, berth: :clear, aboard })
+    expect not book.is_pumping
+  }
+}
+
+test "the pump stops when she goes back to the slip, or another order is taken" {
+  var book = OrderBook()
+  launch_with(edit book, Order.tug.first_draft())
+  book.toggle_pump()
+  book.take_order(:tug)
+  expect book.is_pumping
+  if each(true, false) { book.return_to_slip() } else { book.take_order(:yacht) }
+  book.knock_away_blocks()
+  expect not book.is_pumping
+}
