@@ -2,37 +2,17 @@
 import json
 import shading { vec2 }
 import test_tabs { BrowserTab, becomes_true, css, wait }
-import ./design/design { Design }
 import ./design/orders { Order }
 import ./design/samples { plain_hull }
-import ./looking { close_up, drag, draw, in_hand, notices, on_river, open_yard, reload }
+import ./looking {
+  aboard, await_verdict, close_up, drag, draw, in_hand, launch, notices, on_river, open_yard,
+  put_on_slip, reload,
+}
 import ./physics/ship { berth }
 import ./rules/order_book { OrderBook }
 import ./rules/sample_launches { pass_with }
 
 with test_tabs
-
-// Opens the page again with this ship on the slip, as if she had been drawn on an earlier visit.
-fn put_on_slip(tab: BrowserTab, order: Order, design: Design) {
-  tab.store(:local, "order", order.name)
-  tab.store(:local, "design/{order.name}", json.encode(design))
-  reload(tab)
-}
-
-fn await_verdict(tab: BrowserTab) {
-  for _ in 0..46 {
-    if tab.count(css(".report.good, .report.bad")) == 1 { return }
-    wait(1s)
-  }
-
-  panic("a verdict comes within 45 seconds")
-}
-
-fn launch(tab: BrowserTab) {
-  tab.click("Knock away the blocks")
-  wait(18.1s)
-  await_verdict(tab)
-}
 
 fn labels(tab: BrowserTab) -> List<Text> {
   tab.texts(css("[role=tab]")).map(label => label.replace(" ", ""))
@@ -99,8 +79,6 @@ test "the tug's first draft earns a tick and a best, and the yacht's earns one s
   expect labels(tab) == ["Tug✓☆☆☆", "Ferry", "Coalbarge", "Craneship", "Lightship", "Yacht✓★☆☆"]
   expect total(tab) == "★ 1 of 18"
 }
-
-fn aboard(tab: BrowserTab) -> Text { tab.texts(css(".tally dd"))[1] }
 
 test "a tug loses a star with her first speck, and a dry one keeps all three through a splash" {
   set_time_limit(24m)

@@ -1,6 +1,9 @@
 // Helpers for the tests that look at the page.
+import json
 import shading { Vec2 }
 import test_tabs { BrowserTab, css, open_blank_tab, wait }
+import ./design/design { Design }
+import ./design/orders { Order }
 import ./physics/ship { berth }
 import ./scene/camera { Camera }
 
@@ -88,3 +91,27 @@ pub fn in_hand(tab: BrowserTab) -> Text {
 pub fn notices(tab: BrowserTab) -> List<Text> {
   tab.texts(css(".toasts [data-kind]")).map(text => Text(text.replace(" ×", "")))
 }
+
+// Opens the page again with this ship on the slip, as if she had been drawn on an earlier visit.
+pub fn put_on_slip(tab: BrowserTab, order: Order, design: Design) {
+  tab.store(:local, "order", order.name)
+  tab.store(:local, "design/{order.name}", json.encode(design))
+  reload(tab)
+}
+
+pub fn await_verdict(tab: BrowserTab) {
+  for _ in 0..46 {
+    if tab.count(css(".report.good, .report.bad")) == 1 { return }
+    wait(1s)
+  }
+
+  panic("a verdict comes within 45 seconds")
+}
+
+pub fn launch(tab: BrowserTab) {
+  tab.click("Knock away the blocks")
+  wait(18.1s)
+  await_verdict(tab)
+}
+
+pub fn aboard(tab: BrowserTab) -> Text { tab.texts(css(".tally dd"))[1] }

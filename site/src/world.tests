@@ -1,4 +1,5 @@
-import ./design/samples { box }
+import math
+import ./design/samples { box, wet_barge }
 import ./physics/trials { run_trial }
 import ./rules/trial { Reading }
 
@@ -68,4 +69,32 @@ test "the pump can't touch a launch that's being judged, and then dries her with
   world.advance(edit book, none, 120)
   expect not book.is_pumping and world.launch.snapshot(0).tally.aboard == 0
   expect book.trial == unpumped
+}
+
+// The specks that she has aboard and her list in degrees, after this many more steps.
+fn lying_after(edit world: World, edit book: OrderBook, steps: Size) -> (Int, F32) {
+  world.advance(edit book, none, steps)
+  seen = world.launch.snapshot(0)
+  (seen.tally.aboard, seen.ship.angle.abs() * 180 / F32(math.pi))
+}
+
+test "a barge lists under her water if she's left alone, and rights herself if she's pumped" {
+  set_time_limit(12m)
+  var book = OrderBook(order: :coaler)
+  var world = World(book.order, book.design)
+  book.redraw(wet_barge())
+  book.knock_away_blocks()
+  while book.is_judging() { world.advance(edit book, none, 1) }
+  expect book.is_passed() and lying_after(edit world, edit book, 0).0 == 180
+
+  if each(true, false) {
+    book.toggle_pump()
+    expect lying_after(edit world, edit book, 8 * 60).0 == 20
+    expect lying_after(edit world, edit book, 60).0 == 0 and not book.is_pumping
+    (aboard, list) = lying_after(edit world, edit book, 10 * 60)
+    expect aboard == 0 and list < 5
+  } else {
+    (aboard, list) = lying_after(edit world, edit book, 19 * 60)
+    expect aboard == 180 and 11 < list < 15
+  }
 }

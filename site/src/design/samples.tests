@@ -131,3 +131,8 @@ pub fn plain_hull(
     weights: weights.map(out => Peg.near(vec2(-out, 0.5))),
   }
 }
+
+// As a coal barge, she's passed with 180 specks aboard, and lies listing under them.
+pub fn wet_barge() -> Design {
+  plain_hull(10, 10, 3, openings: [-3.5, -2.5, -1.5, 1.5, 2.5, 3.5])
+}

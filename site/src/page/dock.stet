@@ -8,7 +8,11 @@ import ./yard
 
 pub view Dock() {
   <footer class="dock">
-    if not yard.is_launched { <Hint/> }
+    if not yard.is_launched {
+      <Hint/>
+    } else if yard.is_wet and not yard.has_verdict {
+      <p class="hint">"She can be pumped out once she's been judged."</p>
+    }
     <div class="controls">
       if yard.trial is some(trial) {
         <Report
@@ -20,6 +24,14 @@ pub view Dock() {
         <div class="panel tools">
           <button class="ghost" aria-pressed={yard.is_slow} on.click={yard.toggle_slow_motion()}>
             <Icon name={icons.snail}/>"Slow motion"
+          </button>
+          <button
+            class="ghost"
+            aria-pressed={yard.is_pumping}
+            disabled={not (yard.is_wet and yard.has_verdict)}
+            on.click={yard.toggle_pump()}
+          >
+            <Icon name={icons.droplets}/>"Pump her out"
           </button>
         </div>
       } else {

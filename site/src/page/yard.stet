@@ -36,6 +36,9 @@ pub live is_launched = @trial is not none
 pub live bests: Map<Order, Best> = @book.bests
 pub live best: Best? = @bests.get(@order)
 pub live is_new_best = @book.is_new_best
+pub live has_verdict = @book.has_verdict()
+pub live is_wet = @tally.aboard > 0
+pub live is_pumping = @book.is_pumping
 pub live total_stars = @book.total_stars()
 pub live next_order: Order? = @book.next_order()
 pub live complaint = @order.complaint(@design)
@@ -67,6 +70,7 @@ pub fn redraw(take design: Design) {
 }
 
 pub fn toggle_slow_motion() { @is_slow = not @is_slow }
+pub fn toggle_pump() { @book.toggle_pump() }
 pub fn put_hand(at: Vec2?) { @hand = at }
 
 pub fn take_order(order: Order) {
