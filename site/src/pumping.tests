@@ -1,9 +1,12 @@
 // The pump, as the player meets it on the page.
+import shading { vec2 }
 import test_tabs { BrowserTab, becomes_true, css, wait }
 import ./design/design { Design, Wall, peg }
 import ./design/orders { Order }
 import ./design/samples { plain_hull, wet_barge }
-import ./looking { aboard, await_verdict, launch, open_yard, put_on_slip, reload, ticked }
+import ./looking {
+  aboard, await_verdict, launch, look, on_river, open_yard, put_on_slip, reload, ticked,
+}
 
 with test_tabs
 
@@ -68,14 +71,27 @@ test "the pump keeps on in a yacht that fills as fast as it works" {
   expect specks(tab) > 200 and is_on(tab)
 }
 
-test "a sunken barge can be pumped, but has still sunk, and has no tick" {
+// Whether the pump shows on a sunken barge's deck, and its jet above the river beside her.
+fn signs_of_work(tab: BrowserTab) -> (Bool, Bool) {
+  on_deck = List.filled_by(8, k => vec2(13 + F32(k) * 0.5, -2.95))
+  in_air = List.filled_by(16, k => vec2(19, 1.2 + F32(k) * 0.1))
+  seen = look(tab, on_river, on_deck + in_air)
+  (seen[..8].any(color => color.is_near(0x22b865)), seen[8..].any(color => color.b > 235))
+}
+
+test "a sunken barge is seen to be pumped, but has still sunk, and has no tick" {
   set_time_limit(12m)
   tab = launched(:coaler, Order.coaler.first_draft())
   said = report(tab)
+  expect signs_of_work(tab) == (false, false)
   tab.click(pump)
   wait(10s)
-  expect is_on(tab) and specks(tab) > 600
+  expect is_on(tab) and specks(tab) > 600 and signs_of_work(tab) == (true, true)
   expect said[0].starts_with("She sank.") and report(tab) == said and ticked(tab).is_empty()
+
+  tab.click(pump)
+  wait(1.5s)
+  expect signs_of_work(tab) == (false, false)
 }
 
 test "there's no pump on the slip, and it's disabled all through a dry launch and after it" {

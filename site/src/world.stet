@@ -6,6 +6,7 @@ import ./physics/body { Body }
 import ./physics/launch { Launch, Snapshot, step_seconds }
 import ./rules/order_book { OrderBook }
 import ./scene/crowd { Crowd }
+import ./scene/pump_rig { Rig }
 import ./scene/slipway
 import ./scene/wildlife { Duck }
 
@@ -22,6 +23,7 @@ pub type World {
   pub readonly cradle: Body,
   pub readonly crowd: Crowd = Crowd {},
   pub readonly ducks: List<Duck> = wildlife.ducks(),
+  pub readonly rig: Rig? = none,
   pub readonly high_water: List<F32>,
   pub readonly since_launch: F32? = none,
   pub readonly time: F32,
@@ -127,5 +129,6 @@ pub fn World.animate(edit self, seconds: F32, unspent: F32) {
   for k, swell in @seen.swells { @high_water[k] = max(@high_water[k], swell.height) }
   @crowd.watch(@seen.swells, seconds)
   for edit duck in @ducks { duck.ride(@seen.swells, @seen.ship.center(), seconds) }
+  @rig = @seen.hose.map(hose => Rig.following(@rig, hose, @seen.ship.pose, seconds))
   if @seen.is_on_cradle { @cradle = @seen.ship } else { slipway.sink_cradle(edit @cradle, seconds) }
 }

@@ -66,6 +66,10 @@ fn in_front(world: World, draft: Draft, wet_mark: F32) -> gpu.Buffer<Shape> {
   hull.paint_plates(edit brush, world.order, draft.design)
   hull.paint_arrows(edit brush, draft.design)
   if draft.tool is not none { blueprint.paint_marks(edit brush, draft) }
+  if world.rig is some(rig) {
+    rig.paint(edit brush, draft.design, world.seen.ship.pose, world.time)
+  }
+
   if world.since_launch is some(since) {
     marks.paint_tilt_dial(edit brush, world.seen.ship, world.order.marked_tilt, since)
   }
