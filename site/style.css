@@ -66,7 +66,7 @@ canvas { position: absolute; z-index: -1; inset: 0; width: 100%; height: 100%; t
 .tally dt { color: inherit; }
 .tally dd { margin: 0; font-weight: 600; color: #7fe3e0; }
 
-.outcome { font-size: 15px; text-align: center; }
+.outcome { min-width: min-content; font-size: 15px; text-align: center; }
 .outcome:has(.good) { background: #17694a; }
 .outcome:has(.bad) { background: #93291f; }
 .outcome p { display: inline; }
@@ -99,6 +99,7 @@ canvas.drawing { cursor: crosshair; }
 .tools { display: flex; gap: 2px; padding: 4px; }
 .tools button { flex-direction: column; gap: 3px; height: auto; padding: 6px 9px; font-size: 12px; color: inherit; }
 .tools button[aria-pressed=true] { color: #0a2a40; background: #7fe3e0; }
+.tools button small { height: 1em; font-size: inherit; line-height: 1; font-style: italic; color: #ffd23f; }
 .toasts { --toasts-inset: auto 1rem 9rem auto; }
 
 .forecast { grid-area: trace; justify-self: end; min-width: 16rem; }
@@ -109,6 +110,12 @@ canvas.drawing { cursor: crosshair; }
 .key .waterline::before { border-top: 2px dashed #20c0e0; }
 .key .center::before { width: 12px; height: 12px; margin: 0 3px; background: #e8483a; }
 .key .metacenter::before { height: 5px; background: #22b865; }
+
+/* The report's words wrap before the controls do, since a second row of them would cover the ship. */
+@media (min-width: 861px) {
+  .launched .controls { flex-wrap: nowrap; }
+  .launched .tools { flex: none; }
+}
 
 /* A narrow window stacks the panels. */
 @media (max-width: 860px) and (orientation: portrait) {
@@ -156,6 +163,13 @@ canvas.drawing { cursor: crosshair; }
   .key { margin: 0; }
 }
 
+/* A narrow one keeps a launch's buttons in one row, under the report. */
+@media (max-width: 480px) {
+  .launched .controls { gap: 8px 4px; }
+  .launched .controls .primary { flex: 1 1 4.5rem; max-width: max-content; white-space: normal; }
+  .launched .tools button { padding: 4px 3px; font-size: 11px; }
+}
+
 /* On its side, it has the limits beside the rest of the order, and the controls in one row. */
 @media (max-height: 500px) {
   .order { grid-template: "tabs total" auto "tabs limits" auto "terms limits" auto / auto auto; column-gap: 6px; align-items: start; width: auto; }
@@ -180,4 +194,9 @@ canvas.drawing { cursor: crosshair; }
   .controls .primary { min-width: 0; padding: 0 8px; white-space: normal; }
   .tools { flex: none; }
   .tools button { padding: 4px 3px; font-size: 11px; }
+}
+
+/* If that row is too short for the report's three figures, the big buttons give way. */
+@media (max-height: 500px) and (max-width: 700px) {
+  .launched .controls .primary { flex-shrink: 1; }
 }

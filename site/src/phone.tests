@@ -3,8 +3,8 @@ import json
 import shading { Vec2, vec2 }
 import test_tabs { BoundingBox, BrowserTab, css, wait }
 import ./design/orders { Order }
-import ./design/samples { plain_hull }
-import ./looking { open_yard, reload }
+import ./design/samples { plain_hull, wet_barge }
+import ./looking { await_verdict, open_yard, put_on_slip, reload }
 import ./physics/land
 import ./physics/ship { berth }
 import ./rules/order_book { OrderBook }
@@ -96,5 +96,38 @@ test "on a phone, the trace and the report leave a passed ship and the buttons u
     band =
       window_box(camera, size, land.bank_at(2) - vec2(3.8, 0.2), land.bank_at(2) + vec2(0, 0.2))
     expect not tab.bounding_box(css(".wet")).overlaps(band)
+  }
+}
+
+// A launch's buttons are side by side, each with room for its words.
+fn expect_one_row(tab: BrowserTab) {
+  buttons = tab.bounding_boxes(css(".controls button"))
+  for k in 1..buttons.size {
+    expect buttons[k].x >= buttons[k - 1].x + buttons[k - 1].width
+  }
+
+  for label in ["Slow motion", "Pump her out", "Back to the slip"] {
+    expect not tab.overflows_horizontally(label)
+  }
+}
+
+test "on a phone, the pump's button leaves a wet ship and the other buttons uncovered" {
+  set_time_limit(12m)
+  tab = open_yard()
+  put_on_slip(tab, :coaler, wet_barge())
+  tab.click("Knock away the blocks")
+  wait(12s)
+  for is_pumping in [false, true] {
+    if is_pumping {
+      await_verdict(tab)
+      tab.click("Pump her out")
+    }
+
+    for size in phones {
+      camera = Camera.wide(turn_to(tab, size), 12)
+      expect tab.is_visible(if is_pumping { "Next ship" } else { "After verdict" })
+      expect_uncovered(tab, size, window_box(camera, size, vec2(5, -3), vec2(19, 8)))
+      expect_one_row(tab)
+    }
   }
 }

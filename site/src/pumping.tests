@@ -11,7 +11,7 @@ import ./looking {
 with test_tabs
 
 const pump = "Pump her out"
-const waiting = "She can be pumped out once she's been judged."
+const waiting = "After verdict"
 
 fn specks(tab: BrowserTab) -> Int { aboard(tab).to_int() else panic("it's a count") }
 fn is_on(tab: BrowserTab) -> Bool { tab.attribute(pump, "aria-pressed") == "true" }

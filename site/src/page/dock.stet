@@ -8,11 +8,7 @@ import ./yard
 
 pub view Dock() {
   <footer class="dock">
-    if not yard.is_launched {
-      <Hint/>
-    } else if yard.is_wet and not yard.has_verdict {
-      <p class="hint">"She can be pumped out once she's been judged."</p>
-    }
+    if not yard.is_launched { <Hint/> }
     <div class="controls">
       if yard.trial is some(trial) {
         <Report
@@ -25,14 +21,7 @@ pub view Dock() {
           <button class="ghost" aria-pressed={yard.is_slow} on.click={yard.toggle_slow_motion()}>
             <Icon name={icons.snail}/>"Slow motion"
           </button>
-          <button
-            class="ghost"
-            aria-pressed={yard.is_pumping}
-            disabled={not (yard.is_wet and yard.has_verdict)}
-            on.click={yard.toggle_pump()}
-          >
-            <Icon name={icons.droplets}/>"Pump her out"
-          </button>
+          <PumpButton/>
         </div>
       } else {
         <Tools/>
@@ -55,6 +44,24 @@ pub view Dock() {
       }
     </div>
   </footer>
+}
+
+// If she's wet and it's still disabled, it says why in place of its icon, which takes no more room.
+view PumpButton() {
+  <button
+    class="ghost"
+    aria-label="Pump her out"
+    aria-pressed={yard.is_pumping}
+    disabled={not (yard.is_wet and yard.has_verdict)}
+    on.click={yard.toggle_pump()}
+  >
+    if yard.is_wet and not yard.has_verdict {
+      <small>"After verdict"</small>
+    } else {
+      <Icon name={icons.droplets}/>
+    }
+    "Pump her out"
+  </button>
 }
 
 view Hint() {
