@@ -129,6 +129,8 @@ export fn Launch.step(edit self, is_pumping: Bool = false) -> Reading {
 }
 
 fn Launch.pump_one(edit self) {
+  claim before Ledger.pump_out(_, taken, _) { (old self).lowest_aboard() == taken }
+
   id = @lowest_aboard() else return
   outlet = hose.outlet_of(@ship, @water.specks)
   @hose = Hose { intake: @water.specks[id].at, outlet }
