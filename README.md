@@ -26,7 +26,7 @@ Those that are proved are kept in whole numbers, in site/src/rules. The physics 
 - Checked at run time: that a new ship has no water in her.
 
 **Water enters the hull only through openings.** The ship is charted in 10 cm cells, and sixty times a second each speck's move is walked across that chart, in a straight line from the middle of its old cell to the middle of its new one. A speck that's refused is put back. Where a line just grazes a corner, it's taken to pass on one side.
-- Proved, on the chart: a speck never ends in steel or cuts through it. It gets from outside into the hold only through an opening that's on its line, and into a walled compartment only through one of that compartment's own. A compartment with no opening never has a speck in it. A speck is stopped only by the next cell on its line, and only if that's steel or would take it across the shell where there's no opening. A design with no openings has none on its chart, and such a chart never has a speck aboard.
+- Proved, on the chart: a speck never ends in steel, and never cuts through it unless it's pumped out. It gets from outside into the hold only through an opening that's on its line, and into a walled compartment only through one of that compartment's own. A compartment with no opening never has a speck in it. A speck is stopped only by the next cell on its line, and only if that's steel or would take it across the shell where there's no opening. A design with no openings has none on its chart, and such a chart never has a speck aboard.
 - Only tested: that the chart matches the drawing, and so that a wall as drawn makes a compartment on the chart. Every cell is compared with a separate survey of the drawing, for random hulls with notches, walls and openings. Charts are flooded against walls at any angle, and five launches watch the real specks behind a wall.
 
 **A launch succeeds only if she floats clear and stays within the marked tilt.** A trial lasts 18 seconds, or up to 45 if she's still bumping or filling. To float clear is to be off the cradle, touching no ground, with a meter of water under her and some of her hull above the river. With less than a meter she's aground, even if she's really afloat, since specks that are caught under a hull jam and bear her up to 0.8 m off the bed. A ship that's under at her verdict has failed, even if she comes up later. From 18 seconds on, one that isn't afloat is judged once she has lain the same way for three seconds, with no water rising in her.
@@ -36,7 +36,7 @@ Those that are proved are kept in whole numbers, in site/src/rules. The physics 
 - Only tested: that the readings of her roll, her berth and the wave are true, and so that a ship lying on the bed isn't passed. So are the moment at which the other failures are given, and that every order can be filled.
 
 **An order is ticked only by a successful launch of that order,** on this visit or an earlier one.
-- Proved: during a visit, an order gets its tick just when its own trial succeeds, and keeps it. That trial is judged against that order's marked tilt. She gets a trial just if she's within the order's beam and has enough openings, and neither her order nor her design can change until she's back on the slip. Each reading that's judged is the next step of a ship built for that order and design, with no hand in the river while she's judged, and nothing else on the page can give a trial a reading.
+- Proved: during a visit, an order gets its tick just when its own trial succeeds, and keeps it. That trial is judged against that order's marked tilt. She gets a trial just if she's within the order's beam and has enough openings, and neither her order nor her design can change until she's back on the slip. Each reading that's judged is the next step of a ship built for that order and design, with no hand in the river and no pump at work while she's judged, and nothing else on the page can give a trial a reading.
 - Proved, of what's saved: a tick is only written for the order whose trial has succeeded, and no other save writes over it. Given what the browser holds, the page opens with just the ticks that are in it, and doesn't take a good one for spoiled. A tick that's written into the browser's storage by hand is believed.
 - Only tested: that a trial starts from a calm river with the blocks knocked away, what a design weighs, that a tick is saved once it's earned and fetched again, and that the page shows it on the right order.
 
@@ -77,8 +77,11 @@ Iron is what her shell, walls and weights weigh, without her upper works, to the
 
 **The pump takes only water that's aboard, and no more than 20 specks a second.** It takes the lowest first, as she lies, from any compartment, and throws them over her side toward the far bank. So it's the one way for a speck to pass her steel, and it only leads out. Slow motion slows it too. Every ship has it, and it's no part of her design or her weight.
 - One press of "Pump her out" starts it, and another stops it. It stops by itself when she's dry, and stays off if more water comes in. Going back to the slip, taking another order or reloading stops it, and every launch begins with it off.
-- **It can't be started until her verdict,** whether that passes or fails her, and the button is disabled until then, as it is while she's dry. Pumping would change her roll, her specks and even her verdict, so a best's design would no longer earn the same again.
+- **It can't be started until her verdict,** whether that passes or fails her, and the button is disabled until then, as it is while she's dry. If she's wet, it says "After verdict". Pumping would change her roll, her specks and even her verdict, so a best's design would no longer earn the same again.
 - It changes no verdict, tick, star or best. A failed ship that's pumped until she floats has still failed.
+- Proved: while it's on and she's wet, it takes one speck at every third step, so 20 in any 60 steps, and however it's switched it takes no other. That speck is booked as aboard, no other that's so booked is lower, and it's then booked as outside her. It's off on the slip and until her verdict. After that each press switches it, it never starts by itself, and a reading stops it just if she's dry.
+- Only tested: that the page takes 60 steps a second, or 15 in slow motion, when the button is enabled, and that the pump and its jet are drawn. For random ships at any angle, the speck that really moves is the lowest that's really in her, and it comes out in the open air. That launches go as they did before there was a pump rests on the tests of their exact figures.
+- Checked at run time: that the outlet is outside her.
 
 **Spray doesn't count toward the wet mark.** Only the river's own water does, so specks can be thrown over a bank whose mark is a meter below its crest.
 
@@ -88,22 +91,22 @@ Iron is what her shell, walls and weights weigh, without her upper works, to the
 - Proved: any later reading that isn't clear and within the mark gives her a mishap, and one that has her under marks her as sunk for as long as the mishap lasts. A mishap is only started by a reading that shows it, only a sound reading ends it, and a ship that wasn't passed never has one.
 - Only tested: those three seconds, the report's words, and that the page goes on taking readings after the verdict.
 
-Nothing is proved about how the water and the ship move, the drawing tools, the picture or the page's text. Tests compare her draft with Archimedes, scribble with the tools at random, and look for the river, the ship, the marks, the openings, the town, an onlooker, a duck and a firework in the page's pixels. At five sizes of phone, they check that no panel or notice covers the buttons, the drawing board, or the place where a passed hull floats. A mast may reach behind a panel. The spray, umbrellas, fish and gulls have only been looked at, and the page has only been run on a software GPU.
+Nothing is proved about how the water and the ship move, the drawing tools, the picture or the page's text. Tests compare her draft with Archimedes, scribble with the tools at random, and look for the river, the ship, the marks, the openings, the town, an onlooker, a duck and a firework in the page's pixels. At five sizes of phone, they check that no panel or notice covers the buttons, the drawing board, or the place where a passed hull floats. A mast may reach behind a panel, and in a short window so may a ship that's on the bed. The spray, umbrellas, fish and gulls have only been looked at, and the page has only been run on a software GPU.
 
     stet prove --thorough
     stet test --thorough --scripts
 
 ## Liberties
-There's no air, so an upturned hull with an opening fills. The weights, the upper works and the cradle are further along the ship than the cut, so water passes them by, and a capsized ship's mast goes through the bed. Two ropes gently haul her to midstream.
+There's no air, so an upturned hull with an opening fills. The weights, the upper works and the cradle are further along the ship than the cut, so water passes them by, and a capsized ship's mast goes through the bed. The pump is only drawn while it works. Its hose passes through her walls and always reaches the air, even from the bed, and its jet doesn't push her. Two ropes gently haul her to midstream.
 
 ## The code
 It's all in site/src. Start with physics/launch.stet, which runs as Wasm, and scene/picture.stet.
 
 | | |
 |-|-|
-| rules/ | The chart, the ledger of water, the trial, its stars, the best launch, the order book and what's saved of it, with their claims |
+| rules/ | The chart, the ledger of water, the trial, its stars, the best launch, the pump's pace, the order book and what's saved of it, with their claims |
 | design/ | A design, the tools that change it, and the orders |
-| physics/ | The water, the ground and the ship |
+| physics/ | The water, the ground, the ship and her pump's hose |
 | world.stet | Keeps the ship in step with the order book, and gives her trial its readings |
 | scene/ | The shaders, and the shapes that everything is drawn from |
 | page/ | The page's state, its controls and its gauges |
