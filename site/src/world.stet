@@ -83,7 +83,12 @@ pub fn World.advance(edit self, edit book: OrderBook, hand: Vec2?, steps: Size) 
     self = World(book.order, book.design, time: @time)
   }
 
-  for _ in 0..steps { @step(edit book, hand) }
+  spec had_trial = book.trial is not none
+  for _ in 0..steps {
+    invariant (book.trial is not none) == had_trial
+
+    @step(edit book, hand)
+  }
 }
 
 fn World.step(edit self, edit book: OrderBook, hand: Vec2?) {
