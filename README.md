@@ -15,30 +15,49 @@ A shipyard on a narrow river, drawn in the browser by WebGPU. Draw a ship's cros
 L launches her or brings her back, Escape puts down the tool, and Ctrl+Z and Ctrl+Shift+Z undo and redo. Each order keeps its own steps to undo until the page is reloaded. The tools need a pointer, as splashing does, so the keys alone can fill only the tug and the yacht.
 
 ## The rules
-Those that are proved are kept in whole numbers, in site/src/rules. The physics is in floats, and only proposes moves and reports what it measures.
+The world moves in *steps*, 60 to a second. Each step gives a *reading*: her roll, the water aboard, the height of the wave, and whether she's on the slip, aground, under or clear. Her *trial* is the time from the blocks to the verdict.
+
+Each rule says what's proved of it. The proofs all leave out four things, which are only tested:
+- **The readings.** The proofs judge what the physics reports, and don't show that it's true. So it's only tested that a ship lying on the bed isn't read as clear.
+- **The numbers.** The proofs take the times and limits from the code. They don't show that those are the ones given here, or that the page takes 60 steps a second.
+- **The page.** Nothing is proved of what it shows, or of which button does what.
+- **Getting saved work back.** The proofs cover what a save may write. They don't show that work is saved as soon as it changes, that the page opens with all of it, or that only what's spoiled is deleted then.
 
 **The same ship for the same order always gets the same launch, however she was drawn, and before or after a reload.** It makes no difference where her outline begins, which way it runs, or whether it has corners on a straight plate, which can still be dragged. Nor does the order in which she was fitted out, or whether a wall was drawn in pieces, over another or past her shell. An opening follows its plate, so a corner that's pulled far out and put back can leave one a peg from where it was, and she's then another ship.
 - Only tested: random ships are redrawn in all those ways, and all that a launch is built from has to agree in every digit. Random designs are saved, and have to come back just as they were.
 
 **The water in the basin, aboard and ashore always totals 5,000 specks.**
-- Proved: there are always 5,000 specks, and the tally counts each in exactly one place. After every step, each is booked as over land just if it is, and in the cell of the ship's chart that it's in, or at whose middle it has just been put back. It's aboard just if that cell is in the hold, so one that's still in an opening isn't.
-- Only tested: the sums that say which cell a point is in and whether it's over land, and the figures on the page. The tally is compared with a count of where the specks really lie, for random ships at any angle and at every step of four launches.
+- Proved: there are always 5,000 specks, and the tally counts each just once. After every step, a speck is counted by where it is: aboard if it's in the hold, or else ashore if it's over land, or else in the basin. One that's still in an opening isn't aboard.
+- Only tested: the sums that say where a point is on the ship, and whether it's over land. The tally is compared with a count of where the specks really lie, for random ships at any angle and at every step of four launches.
 - Checked at run time: that a new ship has no water in her.
 
-**Water enters the hull only through openings.** The ship is charted in 10 cm cells, and sixty times a second each speck's move is walked across that chart, in a straight line from the middle of its old cell to the middle of its new one. A speck that's refused is put back. Where a line just grazes a corner, it's taken to pass on one side.
-- Proved, on the chart: a speck never ends in steel, and never cuts through it unless it's pumped out. It gets from outside into the hold only through an opening that's on its line, and into a walled compartment only through one of that compartment's own. A compartment with no opening never has a speck in it. A speck is stopped only by the next cell on its line, and only if that's steel or would take it across the shell where there's no opening. A design with no openings has none on its chart, and such a chart never has a speck aboard.
+**Water enters the hull only through openings.** The program keeps a *chart* of the ship, in 10 cm cells. At every step, each speck's move is followed across it, in a straight line from the middle of its old cell to the middle of its new one. A speck that's stopped is put back in the last cell that it reached. A line that just grazes a corner is taken to pass on one side.
+- Proved, on the chart:
+  - A speck never ends in steel, and only the pump can take one through it.
+  - It gets into the hold only through an opening that's on its line, and into a walled compartment only through an opening in that compartment.
+  - A ship or a compartment that has no opening stays dry.
+  - Nothing stops a speck but steel, or the shell where it has no opening.
 - Only tested: that the chart matches the drawing, and so that a wall as drawn makes a compartment on the chart. Every cell is compared with a separate survey of the drawing, for random hulls with notches, walls and openings. Charts are flooded against walls at any angle, and five launches watch the real specks behind a wall.
 
 **A launch succeeds only if she floats clear and stays within the marked tilt.** A trial lasts 18 seconds, or up to 45 if she's still bumping or filling. To float clear is to be off the cradle, touching no ground, with a meter of water under her and some of her hull above the river. With less than a meter she's aground, even if she's really afloat, since specks that are caught under a hull jam and bear her up to 0.8 m off the bed. A ship that's under at her verdict has failed, even if she comes up later. From 18 seconds on, one that isn't afloat is judged once she has lain the same way for three seconds, with no water rising in her.
 
 **She also has to have taken no new water for ten seconds.** At no moment of them may she have had more than three specks above the most that she had aboard before them, so water that sloshes out and back in is no leak. If she floats at 45 seconds and hasn't met that, she fails as still filling. If she has met it but is still bobbing under, she's told that she never stayed afloat.
-- Proved: a success means that no reading of her roll passed the mark on either side, that every reading of the last three seconds had her clear, and that no reading of the last ten showed new water. From 18 seconds on, she's passed as soon as all that is so, and a ship that stays dry, clear and within her mark is passed at 18. She fails as still filling just when she's within her mark and clear at 45 seconds, with new water in the last ten. She's said to have rolled too far just when a reading passed the mark, and otherwise to have stuck or sunk just when her last reading says so. She's said to be aground only if a reading of the last three seconds had her so. A verdict comes within 45 seconds, and is final. The wet mark is the highest reading of the wave.
-- Only tested: that the readings of her roll, her berth and the wave are true, and so that a ship lying on the bed isn't passed. So are the moment at which the other failures are given, and that every order can be filled.
+- Proved:
+  - She's passed only if she never rolled past the mark on either side, was clear for the last three seconds, and took no new water in the last ten.
+  - From 18 seconds on, she's passed as soon as all that is so. A ship that stays dry, clear and within her mark is passed at 18.
+  - A verdict comes within 45 seconds, and is final.
+  - The reason for a failure agrees with her readings. She "rolled too far" just if she passed the mark. Otherwise she "never left the slip" or "sank" just if her last reading says so, and is "still filling" just if she's clear at 45 seconds with new water in the last ten. She's called aground only if she was so in the last three seconds.
+  - The wet mark is the highest reading of the wave during her trial.
+- Only tested: the moment at which a failure is given, and that every order can be filled.
 
 **An order is ticked only by a successful launch of that order,** on this visit or an earlier one.
-- Proved: during a visit, an order gets its tick just when its own trial succeeds, and keeps it. That trial is judged against that order's marked tilt. She gets a trial just if she's within the order's beam and has enough openings, and neither her order nor her design can change until she's back on the slip. Each reading that's judged is the next step of a ship built for that order and design, with no hand in the river and no pump at work while she's judged, and nothing else on the page can give a trial a reading.
-- Proved, of what's saved: a tick is only written for the order whose trial has succeeded, and no other save writes over it. Given what the browser holds, the page opens with just the ticks that are in it, and doesn't take a good one for spoiled. A tick that's written into the browser's storage by hand is believed.
-- Only tested: that a trial starts from a calm river with the blocks knocked away, what a design weighs, that a tick is saved once it's earned and fetched again, and that the page shows it on the right order.
+- Proved, during a visit:
+  - An order gets its tick just when its own launch is passed, against its own marked tilt, and then keeps it.
+  - She can be launched just if she's within the order's beam and has enough openings. Her order and her design can't change without ending the launch.
+  - Only that ship's own readings are judged, and no splash or pump can touch her until the verdict.
+- Proved, of what's saved: a tick is saved only for the order that has just been passed, and no other save writes over it.
+- Only tested: that a trial starts from a calm river with the blocks knocked away, and what a design weighs.
+- A tick that's written into the browser's storage by hand is believed.
 
 **A star is given just when a passed launch kept that limit.** A failed launch earns none, and she may be launched over any limit.
 
@@ -52,24 +71,24 @@ Those that are proved are kept in whole numbers, in site/src/rules. The physics 
 | Yacht | 7.00 t | 2.00 m | worst roll 21.0° |
 
 Iron is what her shell, walls and weights weigh, without her upper works, to the nearest 0.01 t. Specks aboard are the most that she had at any moment. Figures are judged as they're shown, and one that equals its limit keeps it. They run from the blocks to the verdict, and are then fixed. A star shows as lost as soon as its figure is over the limit, and all three do as soon as she's past her marked tilt or has failed.
-- Proved: a star is earned just when her trial succeeded and kept that limit, which for the wave, her roll and her specks means at every reading. It's still to be had just while there's no verdict, and no reading has passed that limit or her marked tilt. No later reading changes a star that's lost or earned.
-- Only tested: that the limits are those of the table, what her iron weighs, the figures and signs on the page, and that every order can have three stars.
+- Proved: a star is earned just when she's passed and has kept its limit at every reading. Until the verdict, it's lost just when she goes past that limit or her marked tilt. A star that's lost or earned stays so for that launch.
+- Only tested: what her iron weighs, and that every order can have three stars.
 
 **Each order keeps its best passed launch, which gives way only to a better one, in any tab, on any visit.** More stars is better, and then less iron. In a tie the earlier stays. Stars from different launches don't add up. Launch a best's design again, and it earns the same figures and stars.
 - A best is saved as soon as it's earned, and outlasts a reload and Reset. A passed launch is compared with the saved best too, so one that another tab has already beaten or matched isn't called a new best, and the other tab's is shown.
 - A saved best that can't be read, or whose design breaks its order's beam or openings, is dropped with the usual notice. So is one that's another order's, whose iron isn't its design's, or whose roll is past the marked tilt. The tick and the design in hand stay. A tick from before there were stars has none until she's passed again.
 - "Best ship" brings the best's design back, as one step to undo. It's disabled if there's no best, or if that ship is already on the slip, however she was drawn.
 - "Next ship" goes to the first unticked order, or else to the first other order with fewer than three stars, if there is one.
-- Proved, during a visit: an order's best changes only when a passed launch of that order is ranked, and then only for a better one, so no order loses a star. It's then the one that it was, the saved one, or that launch, with her own design, figures and stars. It's called new just if the launch beat both of the others.
-- Proved, of what's saved: ranking a launch writes that order's best just if its key was found to hold a worse one, or none that's good, and no other save writes to that key. Given what the browser holds, the page opens with just the good bests that are in it, and throws none of them away. Each is within its order's beam and openings.
-- Only tested: that a pass is ranked at once, that a best reads back as it was saved, the total, and the two buttons. Three tabs take turns at random, and two launch on the page itself. That a best's design earns the same again rests on her always getting the same launch, which is tested too.
+- Proved, during a visit: an order's best changes only when that order is passed, and only for a better one, so no order loses a star. The new launch, the tab's best and the best that's fetched from the browser are compared, and the best of them is kept, with its own design and figures. The launch is called a new best just if it beat both of the others.
+- Proved, of what's saved: a best is saved just if the browser is found to hold a worse one for that order, or none that's accepted. No other save writes over it. A saved best is accepted only if it's that order's, and has the beam and openings that the order asks for.
+- Only tested: that a pass is compared at once with the saved best, and that a sound best is accepted and comes back as it was saved. So it's only tested that a best outlasts a reload or another tab's launch. Three tabs take turns at random, and two launch on the page itself. The total, "Best ship" and "Next ship" are only tested too, as is that a best's design earns the same again.
 - A browser has no lock on its storage, so if two tabs pass the same order within a few milliseconds, the worse ship may be the one that's saved. A wet mark, a roll or a count of specks that's written into storage by hand is believed, since only a launch could check it.
 
 **Each order's design and tick, and which order is in hand, are kept in this browser as soon as they change.** A reload loses no tick. It puts her on the slip, with nothing to undo and no earlier trace, and a launch that had no verdict earns nothing. Reset brings back the first draft, and leaves the tick.
 - A saved design that can't be read, or whose outline is no hull, gives way to its order's first draft. The page says so once, and the rest of what's saved stands.
 - If the browser won't save, the page goes on working, and says once in that visit that work isn't being kept.
-- A tab saves only what's changed in it, and reads what's saved only as it opens, but for an order's best when she's passed. So two tabs don't wipe out each other's work or disturb each other's launches, and each sees the other's work after a reload. For one order's design, and for the order in hand, the later change is kept.
-- Proved: a save touches no other order's design or tick, and touches this order's design only if it's a design that's being saved.
+- A tab saves only what's changed in it, and reads what's saved only as it opens, but for an order's best when she's passed. So two tabs don't wipe out each other's work on different orders, or disturb each other's launches, and each sees the other's work after a reload. For one order's design, and for the order in hand, the later change is kept, with no warning.
+- Proved: saving one order's work never writes over another's design or tick. Saving a tick, a best or the order in hand never writes over a design.
 - Only tested: the rest, with two tabs that take turns at random, and with reloads, spoiled saves and a full browser on the page itself. The browser itself may lose its last minute of saves if it's killed.
 
 **The forecast says "Open below the waterline" if any part of an opening is below the waterline that it shows,** whatever walls she has. "Too heavy to float" comes first. Its marks and figures are still those of a dry ship, and she may still be launched. It ignores the thickness of her plates, so a ship that it calls too heavy may just float.
@@ -79,19 +98,23 @@ Iron is what her shell, walls and weights weigh, without her upper works, to the
 - One press of "Pump her out" starts it, and another stops it. It stops by itself when she's dry, and stays off if more water comes in. Going back to the slip, taking another order or reloading stops it, and every launch begins with it off.
 - **It can't be started until her verdict,** whether that passes or fails her, and the button is disabled until then, as it is while she's dry. If she's wet, it says "After verdict". Pumping would change her roll, her specks and even her verdict, so a best's design would no longer earn the same again.
 - It changes no verdict, tick, star or best. A failed ship that's pumped until she floats has still failed.
-- Proved: while it's on and she's wet, it takes one speck at every third step, so 20 in any 60 steps, and however it's switched it takes no other. That speck is booked as aboard, no other that's so booked is lower, and it's then booked as outside her. It's off on the slip and until her verdict. After that each press switches it, it never starts by itself, and a reading stops it just if she's dry.
-- Only tested: that the page takes 60 steps a second, or 15 in slow motion, when the button is enabled, and that the pump and its jet are drawn. For random ships at any angle, the speck that really moves is the lowest that's really in her, and it comes out in the open air. That launches go as they did before there was a pump rests on the tests of their exact figures.
-- Checked at run time: that the outlet is outside her.
+- Proved:
+  - While it's on and she's wet, it takes one speck at every third step, which is 20 a second. No switching of it can make it take more.
+  - It takes a speck that's counted as aboard, and none of those is lower.
+  - It's off on the slip and until her verdict. After that it can be switched on and off, never starts by itself, and stops by itself just when she's dry.
+- Only tested: that slow motion slows it, and that the water comes out in the open air. For random ships at any angle, the speck that moves is the lowest that's really in her. That launches go as they did before there was a pump rests on the tests of their exact figures.
+- Checked at every stroke: that the speck is set down outside her.
 
 **Spray doesn't count toward the wet mark.** Only the river's own water does, so specks can be thrown over a bank whose mark is a meter below its crest.
 
 **A very slow leak can still sink a ship after she's passed.** No trial can see for ever ahead, and a leak of up to three specks in ten seconds, or one that pauses for that long, gets through. A yacht with one opening in her side can be passed, and be under at 75 seconds.
 
 **A passed ship keeps her good report only while she's clear and within her mark.** Otherwise it says that she has since sunk, rolled too far or run aground. Her verdict and her tick stay. A splash can upset a sound ship, so the good report comes back once she has been sound for three seconds. One that has gone under is said to have sunk until then.
-- Proved: any later reading that isn't clear and within the mark gives her a mishap, and one that has her under marks her as sunk for as long as the mishap lasts. A mishap is only started by a reading that shows it, only a sound reading ends it, and a ship that wasn't passed never has one.
-- Only tested: those three seconds, the report's words, and that the page goes on taking readings after the verdict.
+- Proved: she loses her good report just when a reading has her not clear, or past her mark, and can only get it back at a reading that has her sound. Once she has been under, "sunk" stands until then. None of this is said of a ship that wasn't passed.
+- Only tested: that the good report does come back after three seconds, and that readings go on after the verdict.
+- Known bug: it doesn't come back for a ship that's splashed through a whole turn, though she floats upright. REVIEWS.md has the case.
 
-Nothing is proved about how the water and the ship move, the drawing tools, the picture or the page's text. Tests compare her draft with Archimedes, scribble with the tools at random, and look for the river, the ship, the marks, the openings, the town, an onlooker, a duck and a firework in the page's pixels. At five sizes of phone, they check that no panel or notice covers the buttons, the drawing board, or the place where a passed hull floats. A mast may reach behind a panel, and in a short window so may a ship that's on the bed. The spray, umbrellas, fish and gulls have only been looked at, and the page has only been run on a software GPU.
+Nothing is proved about how the water and the ship move, the drawing tools or the picture. Tests compare her draft with Archimedes, scribble with the tools at random, and look for the river, the ship, the marks, the openings, the town, an onlooker, a duck and a firework in the page's pixels. At five sizes of phone, they check that no panel or notice covers the buttons, the drawing board, or the place where a passed hull floats. A mast may reach behind a panel, and in a short window so may a ship that's on the bed. The spray, umbrellas, fish and gulls have only been looked at, and the page has only been run on a software GPU.
 
     stet prove --thorough
     stet test --thorough --scripts
