@@ -54,6 +54,32 @@ pub fn any_design(edit rng: random.Rng) -> Design {
   design
 }
 
+// A hull whose two sides are alike, though one may have more corners on its straight plates.
+pub fn any_symmetric_hull(edit rng: random.Rng) -> Design {
+  loop {
+    side = List.filled_by(2 + rng.below(4), _ => peg(rng.below(13), rng.below(15)))
+    outline = design.symmetric(side)
+    if not is_hull(outline) { continue }
+    return Design { outline: if rng.chance(0.3) { retraced(edit rng, outline) } else { outline } }
+  }
+}
+
+// A drag that begins on or near her shell. It ends close by, or anywhere on the board, or on one of
+// her corners.
+pub fn any_pull(edit rng: random.Rng, design: Design) -> List<Vec2> {
+  places = design.hull().edges.flat_map(edge => edge.points(0.5))
+  corner = design.outline[rng.below(design.outline.size)].at()
+  from = if rng.chance(0.4) { corner } else { places[rng.below(places.size)] }
+  press = from + vec2(F32(rng.float() - 0.5), F32(rng.float() - 0.5)) * 1.4
+  to = match rng.below(5) {
+    0 => design.outline[rng.below(design.outline.size)].at()
+    1 | 2 => any_peg(edit rng).at()
+    else => from + vec2(F32(rng.between(-3, 3)), F32(rng.between(-3, 3))) / 2
+  }
+
+  stroke([(press.x, press.y), (to.x, to.y)])
+}
+
 // Every peg from one end of a straight line to the other.
 pub fn pegs_along(from: Peg, to: Peg) -> List<Peg> {
   (across, up) = (to.column - from.column, to.row - from.row)

@@ -1,6 +1,7 @@
+import random
 import ./design { peg }
 import ./orders { Order }
-import ./samples { box, stroke }
+import ./samples { any_pull, any_symmetric_hull, box, stroke }
 
 test "dragging a corner moves its twin only with the mirror" {
   drag = stroke([(4.1, 0.1), (2, 0)])
@@ -25,6 +26,34 @@ test "a corner on a straight plate stays, and can be dragged, as can the plates 
 test "a corner stops short of tangling the hull" {
   dented = Tool.reshape.applied(box(), stroke([(4, 2), (-6, 2)]), false)
   expect dented.outline[2] == peg(-7, 4)
+}
+
+fn is_own_reflection(points: [Vec2]) -> Bool {
+  points.all(point => points.any(other => (other - vec2(-point.x, point.y)).length() < 0.001))
+}
+
+test "with the mirror, no pulling makes a symmetric hull lopsided" (seed: u32) {
+  var rng = random.new(seed)
+  var ship = any_symmetric_hull(edit rng)
+  for _ in 0..10 {
+    ship = Tool.reshape.applied(ship, any_pull(edit rng, ship), true)
+    expect is_own_reflection(ship.hull().edges.map(edge => edge.from))
+  }
+}
+
+test "with the mirror, each side gets what the pulled side would get without it" {
+  draft = each(Order.all).first_draft()
+  side = each(1, -1)
+  for edge in draft.hull().edges {
+    outward = (edge.from - edge.to).perpendicular().normalize_or_zero()
+    for press in edge.points(0.11).filter(point => point.x * F32(side) > 1) {
+      pull = [press, press + outward * 0.6]
+      alone = Tool.reshape.applied(draft, pull, false).outline
+      kept = alone.filter(corner => corner.column * side >= 0)
+      expect Set.of(Tool.reshape.applied(draft, pull, true).outline)
+        == Set.of(kept + kept.map(corner => corner.mirrored()))
+    }
+  }
 }
 
 test "walls, openings and weights are added in pairs, and rubbed out again" {
