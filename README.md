@@ -26,6 +26,9 @@ Each rule says what's proved of it. The proofs all leave out four things, which 
 **The same ship for the same order always gets the same launch, however she was drawn, and before or after a reload.** It makes no difference where her outline begins, which way it runs, or whether it has corners on a straight plate, which can still be dragged. Nor does the order in which she was fitted out, or whether a wall was drawn in pieces, over another or past her shell. An opening follows its plate, so a corner that's pulled far out and put back can leave one a peg from where it was, and she's then another ship.
 - Only tested: random ships are redrawn in all those ways, and all that a launch is built from has to agree in every digit. Random designs are saved, and have to come back just as they were.
 
+**With Mirror on, Reshape gives the far side the same change as the side that's pulled,** so a symmetric hull stays symmetric. A corner that's new on one side is new on the other, and one on the center line stays on it.
+- Only tested: random symmetric hulls are pulled at random, and every plate of every first draft is pulled with the mirror and without.
+
 **The water in the basin, aboard and ashore always totals 5,000 specks.**
 - Proved: there are always 5,000 specks, and the tally counts each just once. After every step, a speck is counted by where it is: aboard if it's in the hold, or else ashore if it's over land, or else in the basin. One that's still in an opening isn't aboard.
 - Only tested: the sums that say where a point is on the ship, and whether it's over land. The tally is compared with a count of where the specks really lie, for random ships at any angle and at every step of four launches.

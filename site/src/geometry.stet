@@ -1,6 +1,8 @@
 // Lines and polygons. Throughout the program, lengths are in meters and y runs upward.
 import shading { Vec2, saturate, vec2 }
 
+pub fn mirrored(point: Vec2) -> Vec2 { vec2(-point.x, point.y) }
+
 pub data Segment { from: Vec2, to: Vec2 }
 
 pub fn Segment.length(self) -> F32 { (@to - @from).length() }
@@ -84,6 +86,14 @@ pub fn Polygon.nearest(self, point: Vec2) -> Vec2 {
 }
 
 pub fn Polygon.distance(self, point: Vec2) -> F32 { (point - @nearest(point)).length() }
+
+pub fn Polygon.edge_near(self, point: Vec2) -> Int {
+  @edges.find_min_by(edge => edge.distance(point)) else panic("a polygon has edges")
+}
+
+pub fn Polygon.is_symmetric(self) -> Bool {
+  @edges.all(edge => @edges.has(Segment { from: mirrored(edge.to), to: mirrored(edge.from) }))
+}
 
 pub fn Polygon.area(self) -> F32 { @edges.sum(edge => edge.from.cross(edge.to)).abs() / 2 }
 

@@ -10,6 +10,9 @@ pub const last_column = 12
 pub const last_row = 14
 pub const opening_radius: F32 = 0.65
 
+// The pointer has to come this near to a part of the hull to take hold of it.
+pub const grasp: F32 = 0.6
+
 // A hull with fewer square meters than this is taken for a slip of the hand.
 const least_area: F32 = 4
 

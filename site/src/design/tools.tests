@@ -1,5 +1,6 @@
 import random
-import ./design { peg }
+import shading { vec2 }
+import ./design { is_hull, peg }
 import ./orders { Order }
 import ./samples { any_pull, any_symmetric_hull, box, stroke }
 

@@ -5,6 +5,7 @@ import ../design/design { Design, last_column, last_row, peg, peg_gap }
 import ../design/forecast { Forecast }
 import ../design/orders { Order }
 import ../design/tools { Tool }
+import ../geometry { mirrored }
 import ../physics/ship { berth }
 import ./painter { Painter }
 
@@ -42,7 +43,7 @@ fn paint_dashes(edit painter: Painter, from: Vec2, to: Vec2, color: u32) {
 
 fn paint_forecast(edit painter: Painter, forecast: Forecast) {
   end = vec2(far_corner.x, forecast.waterline)
-  paint_dashes(edit painter, tools.mirrored(end), end, 0x20c0e0)
+  paint_dashes(edit painter, mirrored(end), end, 0x20c0e0)
   painter.disc(forecast.center, 0.24, 0xffffff)
   painter.disc(forecast.center, 0.18, 0xe8483a)
   (left, right) = (forecast.metacenter - vec2(0.35, 0), forecast.metacenter + vec2(0.35, 0))
@@ -68,8 +69,6 @@ pub fn paint_marks(edit painter: Painter, draft: Draft) {
   for k in 1..draft.stroke.size {
     (from, to) = (draft.stroke[k - 1], draft.stroke[k])
     painter.line(from, to, 0.16, 0xff7a2e)
-    if draft.is_mirrored {
-      painter.line(tools.mirrored(from), tools.mirrored(to), 0.07, 0xff7a2e)
-    }
+    if draft.is_mirrored { painter.line(mirrored(from), mirrored(to), 0.07, 0xff7a2e) }
   }
 }
