@@ -1,10 +1,11 @@
 // Changes to her hull, as the player makes them on the page.
 import json
 import shading { vec2 }
-import test_tabs { BrowserTab }
+import test_tabs { BrowserTab, css }
 import ./design/design { Design, peg, symmetric }
 import ./design/orders { Order }
-import ./looking { draw, open_yard }
+import ./looking { close_up, drag, draw, open_yard }
+import ./physics/ship { berth }
 
 with test_tabs
 
@@ -12,6 +13,49 @@ with test_tabs
 fn saved(tab: BrowserTab, order: Order) -> Design {
   text = tab.stored(:local, "design/{order.name}") else return order.first_draft()
   json.try_decode<Design>(text) else panic("what's saved is a design")
+}
+
+// Where her openings are, from the yard's side to the river's.
+fn openings(tab: BrowserTab, order: Order) -> List<(F32, F32)> {
+  saved(tab, order).opening_centers().map(center => (center.x, center.y)).sorted()
+}
+
+fn in_deck(height: F32, places: [F32]) -> List<(F32, F32)> { places.map(x => (x, height)) }
+
+test "the barge's hatches go up with her deck, and come down with it" {
+  set_time_limit(12m)
+  tab = open_yard()
+  tab.click("Coal barge")
+  draw(tab, "Reshape", [[vec2(4.5, 2.5), vec2(4.5, 5)]])
+  expect openings(tab, :coaler) == in_deck(5, [-3.5, -2.5, -1.5, 1.5, 2.5, 3.5])
+  expect tab.count(css(".forecast b")) == 1 and not tab.is_visible("Open below the waterline")
+  expect not tab.is_disabled("Knock away the blocks")
+
+  drag(tab, close_up, [vec2(4.5, 5), vec2(4.5, 2.5)].map(point => berth.to_world(point)))
+  tab.pointer_up()
+  expect saved(tab, :coaler) == Order.coaler.first_draft()
+}
+
+test "both of the tug's hatches go up with her deck" {
+  set_time_limit(12m)
+  tab = open_yard()
+  draw(tab, "Reshape", [[vec2(4.5, 4.5), vec2(4.5, 5.5)]])
+  expect openings(tab, :tug) == in_deck(5.5, [-3.5, 3.5])
+}
+
+test "a barge that's drawn afresh has her hatches in her new deck, as far as it reaches" {
+  set_time_limit(12m)
+  tab = open_yard()
+  tab.click("Coal barge")
+  draw(tab, "Draw hull", [[vec2(0, 0), vec2(5, 0), vec2(5, 5), vec2(0, 5)]])
+  expect openings(tab, :coaler) == in_deck(5, [-3.5, -2.5, -1.5, 1.5, 2.5, 3.5])
+
+  tab.click("Undo")
+  narrow = [vec2(0, 0), vec2(3, 0), vec2(3, 3), vec2(0, 3)]
+  drag(tab, close_up, narrow.map(point => berth.to_world(point)))
+  tab.pointer_up()
+  expect openings(tab, :coaler) == in_deck(3, [-2.5, -1.5, 1.5, 2.5])
+  expect tab.texts(css(".hint b")) == ["She needs 2 more openings."]
 }
 
 test "with the mirror, a corner that's pulled from beside an old one is new on both sides" {
