@@ -1,5 +1,5 @@
 import random
-import ./samples { any_design, any_hull, any_peg, box, repegged, retraced, rewalled }
+import ./samples { any_design, any_hull, any_peg, box, repegged, retraced, rewalled, riddled }
 
 fn length_of(plates: [Segment]) -> F32 { plates.sum(plate => plate.length()) }
 
@@ -52,14 +52,6 @@ test "an outline that's tangled, tiny or empty is refused" {
   design.set_outline([peg(0, 0), peg(1, 0), peg(1, 1)])
   design.set_outline([])
   expect design == box()
-}
-
-// A hull with openings cut at any points along its plates, as close together as they'll go.
-fn riddled(edit rng: random.Rng) -> Design {
-  var design = any_hull(edit rng)
-  places = design.hull().edges.flat_map(edge => edge.points(0.07))
-  for place in rng.sample(places, 40) { design.add_opening(place) }
-  design
 }
 
 test "openings keep their distance, wherever they're cut" (seed: u32) {

@@ -54,6 +54,14 @@ pub fn any_design(edit rng: random.Rng) -> Design {
   design
 }
 
+// A hull with openings cut at any points along its plates, as close together as they'll go.
+pub fn riddled(edit rng: random.Rng) -> Design {
+  var design = any_hull(edit rng)
+  places = design.hull().edges.flat_map(edge => edge.points(0.07))
+  for place in rng.sample(places, 40) { design.add_opening(place) }
+  design
+}
+
 // A hull whose two sides are alike, though one may have more corners on its straight plates.
 pub fn any_symmetric_hull(edit rng: random.Rng) -> Design {
   loop {
@@ -161,4 +169,8 @@ pub fn plain_hull(
 // As a coal barge, she's passed with 180 specks aboard, and lies listing under them.
 pub fn wet_barge() -> Design {
   plain_hull(10, 10, 3, openings: [-3.5, -2.5, -1.5, 1.5, 2.5, 3.5])
+}
+
+pub fn is_own_reflection(points: [Vec2]) -> Bool {
+  points.all(point => points.any(other => (other - vec2(-point.x, point.y)).length() < 0.001))
 }

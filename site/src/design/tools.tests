@@ -1,8 +1,7 @@
 import random
-import shading { vec2 }
 import ./design { is_hull, peg }
 import ./orders { Order }
-import ./samples { any_pull, any_symmetric_hull, box, stroke }
+import ./samples { any_pull, any_symmetric_hull, box, is_own_reflection, stroke }
 
 test "dragging a corner moves its twin only with the mirror" {
   drag = stroke([(4.1, 0.1), (2, 0)])
@@ -27,10 +26,6 @@ test "a corner on a straight plate stays, and can be dragged, as can the plates 
 test "a corner stops short of tangling the hull" {
   dented = Tool.reshape.applied(box(), stroke([(4, 2), (-6, 2)]), false)
   expect dented.outline[2] == peg(-7, 4)
-}
-
-fn is_own_reflection(points: [Vec2]) -> Bool {
-  points.all(point => points.any(other => (other - vec2(-point.x, point.y)).length() < 0.001))
 }
 
 test "with the mirror, no pulling makes a symmetric hull lopsided" (seed: u32) {
