@@ -23,11 +23,19 @@ Each rule says what's proved of it. The proofs all leave out four things, which 
 - **The page.** Nothing is proved of what it shows, or of which button does what.
 - **Getting saved work back.** The proofs cover what a save may write. They don't show that work is saved as soon as it changes, that the page opens with all of it, or that only what's spoiled is deleted then.
 
-**The same ship for the same order always gets the same launch, however she was drawn, and before or after a reload.** It makes no difference where her outline begins, which way it runs, or whether it has corners on a straight plate, which can still be dragged. Nor does the order in which she was fitted out, or whether a wall was drawn in pieces, over another or past her shell. An opening follows its plate, so a corner that's pulled far out and put back can leave one a peg from where it was, and she's then another ship.
+**The same ship for the same order always gets the same launch, however she was drawn, and before or after a reload.** It makes no difference where her outline begins, which way it runs, or whether it has corners on a straight plate, which can still be dragged. Nor does the order in which she was fitted out, or whether a wall was drawn in pieces, over another or past her shell.
 - Only tested: random ships are redrawn in all those ways, and all that a launch is built from has to agree in every digit. Random designs are saved, and have to come back just as they were.
 
-**With Mirror on, Reshape gives the far side the same change as the side that's pulled,** so a symmetric hull stays symmetric. A corner that's new on one side is new on the other, and one on the center line stays on it.
-- Only tested: random symmetric hulls are pulled at random, and every plate of every first draft is pulled with the mirror and without.
+**Reshape never moves an opening to another plate.** It keeps to the plate that it was cut in, or to its part of one that's given a new corner, and is dropped only if it would crowd another, by coming within 0.9 m of it.
+- An opening keeps its distance from the end of its plate that stays still, or from the middle of a deck whose ends both move. A plate that's too short for that pushes it into the corner, and one that's in a corner goes where the corner goes.
+- It may stand aside by a peg to make room, and the openings with least far to go have first choice. So a corner that's pulled far out and put back can leave an opening elsewhere on its plate, or lose one, and she's then another ship. Undo brings her back exactly.
+- Only tested: random hulls full of openings are reshaped, and each opening is followed, alone and among the others.
+
+**Draw hull puts each opening in the top of the new hull, as far from the center line as it was.** It's dropped if there's no hull there, or if it would crowd one that had less far to go. An opening is placed by a peg, so it goes as near as one will put it.
+- Only tested: random ships are given random new hulls.
+
+**With Mirror on, Reshape gives the far side the same change as the side that's pulled,** so a symmetric ship's hull and openings stay symmetric. A corner that's new on one side is new on the other, and one on the center line stays on it. Twin openings that would crowd each other become one on the center line if their plate reaches it nearby, and otherwise both are dropped.
+- Only tested: random symmetric ships are pulled at random, and every plate of every first draft is pulled with the mirror and without.
 
 **The water in the basin, aboard and ashore always totals 5,000 specks.**
 - Proved: there are always 5,000 specks, and the tally counts each just once. After every step, a speck is counted by where it is: aboard if it's in the hold, or else ashore if it's over land, or else in the basin. One that's still in an opening isn't aboard.

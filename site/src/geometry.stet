@@ -3,6 +3,11 @@ import shading { Vec2, saturate, vec2 }
 
 pub fn mirrored(point: Vec2) -> Vec2 { vec2(-point.x, point.y) }
 
+// Two places that are nearer than this are taken for one.
+pub const rounding: F32 = 0.001
+
+pub fn is_at(point: Vec2, other: Vec2) -> Bool { (point - other).length() < rounding }
+
 pub data Segment { from: Vec2, to: Vec2 }
 
 pub fn Segment.length(self) -> F32 { (@to - @from).length() }
@@ -14,10 +19,12 @@ pub fn Segment.part(self, start: F32, end: F32) -> Segment {
   Segment { from: @at(start), to: @at(end) }
 }
 
-pub fn Segment.nearest(self, point: Vec2) -> Vec2 {
+pub fn Segment.share_near(self, point: Vec2) -> F32 {
   along = @to - @from
-  @at(saturate((point - @from).dot(along) / max(along.length_squared(), 1e-9)))
+  saturate((point - @from).dot(along) / max(along.length_squared(), 1e-9))
 }
+
+pub fn Segment.nearest(self, point: Vec2) -> Vec2 { @at(@share_near(point)) }
 
 pub fn Segment.distance(self, point: Vec2) -> F32 { (point - @nearest(point)).length() }
 

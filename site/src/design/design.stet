@@ -3,6 +3,7 @@
 import json { Json }
 import shading { Vec2, vec2 }
 import ../geometry { Polygon, Segment }
+import ./recutting
 
 pub const pegs_a_meter = 2
 pub const peg_gap = 1 / F32(pegs_a_meter)
@@ -62,9 +63,9 @@ fn joined(walls: [Wall]) -> List<Wall> {
   runs
 }
 
-// An opening is cut at the point of the shell that's nearest to its peg, so it follows the shell
-// when that's reshaped. A launch magnifies even a rounding, so each part of her is put in one form
-// and one order before any sums are done with it, and how it was drawn doesn't count.
+// An opening is cut at the point of the shell that's nearest to its peg. A launch magnifies even a
+// rounding, so each part of her is put in one form and one order before any sums are done with it,
+// and how it was drawn doesn't count.
 pub data Design {
   outline: List<Peg>,
   walls: List<Wall> = [],
@@ -161,25 +162,39 @@ fn has_room(hull: Polygon, weight: Peg) -> Bool {
   hull.contains(weight.at()) and hull.distance(weight.at()) > 0.3
 }
 
+// Openings crowd each other at 0.9 meters, whichever way that distance is rounded.
+pub fn are_apart(center: Vec2, other: Vec2) -> Bool { (other - center).length() > 0.90001 }
+
 // ## Changes
 // One that makes no sense, such as a weight outside the hull, leaves the design as it was.
 
-// Whatever is left outside the new hull is taken off the ship. An opening whose plate has moved is
-// cut afresh, if there's room.
+// Gives her a new hull, whose plates have nothing to do with the old one's.
 pub fn Design.set_outline(edit self, take outline: List<Peg>) {
   if not is_hull(outline) { return }
-  old_hull = @hull()
+  was = copy self
+  @refit(outline)
+  @openings = recutting.on_top(was, @hull())
+}
+
+// Takes each corner of `shell`, which traces her hull, to its goal. Neighbors that meet become one.
+pub fn Design.move_corners(edit self, shell: Polygon, goals: [Peg]) {
+  require goals.size == shell.edges.size
+
+  outline = without_repeats(goals)
+  if not is_hull(outline) { return }
+  was = copy self
+  @refit(outline)
+  if @hull() != was.hull() {
+    @openings = recutting.with_plates(was, shell, polygon_of(goals), @hull())
+  }
+}
+
+// The walls and weights that are left outside the new hull are taken off the ship.
+fn Design.refit(edit self, take outline: List<Peg>) {
   @outline = outline
   hull = @hull()
   @walls.retain(wall => not hull.clip(wall.line()).is_empty())
   @weights.retain(weight => has_room(hull, weight))
-
-  displaced = @openings.filter(opening => {
-    (hull.nearest(opening.at()) - old_hull.nearest(opening.at())).length() > 0.001
-  })
-
-  @openings.retain(opening => not displaced.has(opening))
-  for opening in displaced { @add_opening(opening.at()) }
 }
 
 pub fn Design.add_wall(edit self, wall: Wall) {
@@ -193,7 +208,7 @@ pub fn Design.add_opening(edit self, near: Vec2) {
   hull = @hull()
   opening = Peg.near(hull.nearest(near))
   center = hull.nearest(opening.at())
-  if @opening_centers().all(other => (other - center).length() > 0.9) { @openings.push(opening) }
+  if @opening_centers().all(other => are_apart(center, other)) { @openings.push(opening) }
 }
 
 pub fn Design.add_weight(edit self, weight: Peg) {

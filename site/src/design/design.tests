@@ -67,7 +67,7 @@ test "moving a corner disturbs no opening that's away from its plates" (seed: u3
   before = riddled(edit rng)
   var outline = copy before.outline, after = copy before
   outline[rng.below(outline.size)] = any_peg(edit rng)
-  after.set_outline(outline)
+  after.move_corners(polygon_of(before.outline), outline)
 
   (old_edges, new_edges) = (before.hull().edges, after.hull().edges)
   changed = (old_edges + new_edges).filter(edge => old_edges.has(edge) != new_edges.has(edge))
@@ -82,7 +82,7 @@ test "an opening that's as near to two plates stays in one, when a far corner be
   var design = Design { outline: spike + [peg(4, 14)] }
   design.add_opening(vec2(-3.5, 2))
   before = design.opening_centers()
-  design.set_outline(spike + [peg(-12, 14)])
+  design.move_corners(polygon_of(design.outline), spike + [peg(-12, 14)])
   expect design.outline.has(peg(-12, 14)) and design.opening_centers() == before
 }
 

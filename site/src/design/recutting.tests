@@ -1,10 +1,11 @@
 // Where her openings go when her hull is changed.
 import random
-import shading { Vec2, vec2 }
-import ../geometry { Segment }
-import ./design { Design, Peg, is_hull, peg, polygon_of, without_repeats }
+import shading { vec2 }
+import ./design { is_hull, polygon_of, without_repeats }
 import ./orders { Order }
-import ./samples { any_hull, any_peg, any_pull, any_symmetric_hull, is_own_reflection, riddled }
+import ./samples {
+  any_hull, any_peg, any_pull, any_symmetric_hull, box, is_own_reflection, riddled,
+}
 import ./tools { Tool }
 
 fn gap(point: Vec2, other: Vec2) -> F32 { (point - other).length() }
@@ -49,10 +50,8 @@ test "Reshape keeps each opening in its plate, or its part of one, unless it's c
   if not is_hull(without_repeats(after)) { return }
   reshaped = Tool.reshape.applied(ship, [press, goal.at()], false)
   expect reshaped.outline == without_repeats(after)
-  if reshaped.hull() == ship.hull() {
-    expect reshaped.openings == ship.openings
-    return
-  }
+  expect reshaped.hull() != ship.hull() or reshaped.openings == ship.openings
+  if reshaped.hull() == ship.hull() { return }
 
   alone = each_alone(ship, lone => Tool.reshape.applied(lone, [press, goal.at()], false))
     .filter_map(place => place)
@@ -166,4 +165,42 @@ test "the barge keeps six hatches when she's drawn afresh, at any slope of her d
     expect centers.map(center => Peg.near(center).column) == [3, 5, 7, -7, -5, -3]
     expect is_own_reflection(centers) and centers.all(center => center.y > min(side, peak) - 0.001)
   }
+}
+
+fn pulled(ship: Design, from: Vec2, to: Vec2) -> Design {
+  Tool.reshape.applied(ship, [from, to], true)
+}
+
+test "a narrower deck pushes a hatch into its corner, and drops one that would be crowded there" {
+  barge = Order.coaler.first_draft()
+  expect pulled(barge, vec2(4.5, 2.5), vec2(3.5, 5)).openings
+    == design.symmetric([peg(3, 10), peg(5, 10), peg(7, 10)])
+  expect pulled(barge, vec2(4.5, 2.5), vec2(3, 5)).openings
+    == design.symmetric([peg(3, 10), peg(5, 10)])
+}
+
+test "an opening in a corner goes with it, and one in her side below it stays" {
+  ship = Design { ..box(), openings: [peg(8, 8), peg(8, 5)] }
+  expect pulled(ship, vec2(4, 4), vec2(4, 6)).openings == [peg(8, 12), peg(8, 5)]
+}
+
+test "a corner that only slides along her deck disturbs no hatch" {
+  barge = Order.coaler.first_draft()
+  marked = pulled(barge, vec2(2, 2.5), vec2(3, 2.5))
+  expect marked.outline.has(peg(6, 5)) and marked.openings == barge.openings
+}
+
+test "twins that would crowd each other become one on the center line" {
+  ship = Design { ..box(), openings: [peg(-4, 8), peg(4, 8)] }
+  expect pulled(ship, vec2(4, 4), vec2(0, 6)).openings == [peg(0, 12)]
+}
+
+test "openings that are just 0.9 m apart crowd each other, however that's rounded" {
+  expect not are_apart(vec2(-0.45000002, 2.15), vec2(0.45000002, 2.15))
+}
+
+test "Draw hull lifts openings from her sides and keel, and drops one that's under a hatch" {
+  ship = Design { ..box(), openings: [peg(8, 3), peg(2, 0), peg(-3, 0), peg(2, 8)] }
+  drawn = Tool.outline.applied(ship, [vec2(0, 0), vec2(4, 0), vec2(4, 5)], true)
+  expect drawn.openings == [peg(8, 10), peg(-3, 10), peg(2, 10)]
 }

@@ -24,9 +24,9 @@ pub fn drag(edit design: Design, stroke: [Vec2], is_mirrored: Bool) {
   if is_mirrored and design.hull().is_symmetric() { even_up(edit corners) }
   if not take_hold(edit corners, stroke[0], is_mirrored) { return }
   for point in reverse stroke {
-    moved = without_repeats(corners.map(corner => corner.goal(point)))
-    if is_hull(moved) {
-      design.set_outline(moved)
+    goals = corners.map(corner => corner.goal(point))
+    if is_hull(without_repeats(goals)) {
+      design.move_corners(shape_of(corners), goals)
       return
     }
   }
