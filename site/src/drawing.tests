@@ -4,7 +4,7 @@ import shading { vec2 }
 import test_tabs { BrowserTab, css }
 import ./design/design { Design, peg, symmetric }
 import ./design/orders { Order }
-import ./looking { close_up, drag, draw, open_yard }
+import ./looking { close_up, drag, draw, launch, open_yard, put_on_slip, scores }
 import ./physics/ship { berth }
 
 with test_tabs
@@ -64,4 +64,41 @@ test "with the mirror, a corner that's pulled from beside an old one is new on b
   tab.click("Ferry")
   draw(tab, "Reshape", [[vec2(3.8, 4), vec2(3, 6)]])
   expect saved(tab, :ferry).outline == symmetric([peg(5, 0), peg(8, 2), peg(9, 8), peg(6, 12)])
+}
+
+// How far she reaches toward the yard, and toward the river.
+fn reach(design: Design) -> (F32, F32) {
+  (low, high) = design.hull().bounds()
+  (low.x, high.x)
+}
+
+test "a yacht's odd half meter goes on the yard's side, wherever she's drawn" {
+  set_time_limit(24m)
+  tab = open_yard()
+  for label in ["Yacht", "Mirror"] { tab.click(label) }
+  corners = [vec2(-3, 2), vec2(-3, 0), vec2(5.5, 0), vec2(5.5, 2)]
+  draw(tab, "Draw hull", [corners])
+  expect reach(saved(tab, :yacht)) == (-4.5, 4)
+  launch(tab)
+  expect scores(tab)
+    == ["★ Iron 6.72 t / 7.00 t", "★ Wet mark 1.89 m / 2.00 m", "★ Worst roll 20.9° / 21.0°"]
+
+  tab.click("Back to the slip")
+  for shift in [vec2(-2.5, 0), vec2(0, 2)] {
+    tab.click("Reset")
+    expect not tab.is_disabled("Best ship")
+    draw(tab, "Draw hull", [corners.map(corner => corner + shift)])
+    expect tab.is_disabled("Best ship")
+    tab.press("escape")
+  }
+}
+
+test "a yacht that was saved with her odd half meter on the river's side is launched so" {
+  set_time_limit(24m)
+  tab = open_yard()
+  put_on_slip(tab, :yacht, Design { outline: [peg(-8, 4), peg(-8, 0), peg(9, 0), peg(9, 4)] })
+  launch(tab)
+  expect reach(saved(tab, :yacht)) == (-4, 4.5)
+  expect scores(tab)
+    == ["★ Iron 6.72 t / 7.00 t", "★ Wet mark 1.71 m / 2.00 m", "✗ Worst roll 22.4° / 21.0°"]
 }

@@ -6,7 +6,7 @@ import ./design/orders { Order }
 import ./design/samples { plain_hull }
 import ./looking {
   aboard, await_verdict, close_up, drag, draw, in_hand, launch, notices, on_river, open_yard,
-  put_on_slip, reload,
+  put_on_slip, reload, scores,
 }
 import ./physics/ship { berth }
 import ./rules/order_book { OrderBook }
@@ -21,7 +21,6 @@ fn labels(tab: BrowserTab) -> List<Text> {
 fn total(tab: BrowserTab) -> Text { tab.texts(css(".total")).join("") }
 fn iron(tab: BrowserTab) -> Text { tab.texts(css(".order .limits b")).join("") }
 fn best(tab: BrowserTab) -> List<Text> { tab.texts(css(".order .best")) }
-fn scores(tab: BrowserTab) -> List<Text> { tab.texts(css(".outcome li")) }
 fn signs(tab: BrowserTab) -> Text { tab.texts(css(".outcome .sign")).join("") }
 
 test "each order shows its three limits, and a fresh browser has no stars and no best" {

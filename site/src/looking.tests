@@ -115,3 +115,4 @@ pub fn launch(tab: BrowserTab) {
 }
 
 pub fn aboard(tab: BrowserTab) -> Text { tab.texts(css(".tally dd"))[1] }
+pub fn scores(tab: BrowserTab) -> List<Text> { tab.texts(css(".outcome li")) }
