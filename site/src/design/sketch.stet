@@ -61,8 +61,25 @@ fn bends(stroke: [Vec2]) -> List<Vec2> {
   bends(stroke[..=furthest]) + bends(stroke[furthest..])
 }
 
-// Centers an outline, and lowers it to the foot of the board.
+// Centers an outline, and lowers it to the foot of the board. An odd peg of width goes on the
+// yard's side.
 fn on_cradle(outline: [Peg]) -> List<Peg> {
+  require not outline.is_empty()
+
+  // She keeps her shape, and has just one place that she can be put.
+  claim result.size == outline.size and every k in 0..outline.size {
+    result[k].column - result[0].column == outline[k].column - outline[0].column
+      and result[k].row - result[0].row == outline[k].row - outline[0].row
+  }
+
+  claim result.any(corner => corner.row == 0)
+  claim any left in result {
+    any right in result {
+      -1 <= left.column + right.column <= 0
+        and result.all(corner => left.column <= corner.column <= right.column)
+    }
+  }
+
   columns = outline.map(corner => corner.column).sorted()
   middle = (columns[0] + columns[columns.size - 1]) / 2
   keel = outline.map(corner => corner.row).sorted()[0]

@@ -1,7 +1,10 @@
-import ./samples { box, stroke }
+import random
+import shading { vec2 }
+import ./design { Design }
+import ./samples { any_hull, box, stroke }
 
 fn is_box(outline: List<Peg>?) -> Bool {
-  drawn = design.Design { outline: outline else return false }
+  drawn = Design { outline: outline else return false }
   drawn.hull().area() == 32 and box().outline.all(corner => drawn.outline.has(corner))
 }
 
@@ -27,4 +30,38 @@ test "a dot or a line is no hull" {
   is_mirrored = each(true, false)
   expect outline_from(stroke([(1, 1)]), is_mirrored) is none
   expect outline_from(stroke([(-4, 1), (4, 1)]), is_mirrored) is none
+}
+
+// Her hull, if these corners are drawn this far from where they are.
+fn drawn_at(corners: [Peg], shift: Vec2, is_mirrored: Bool) -> List<Vec2>? {
+  path = stroke(corners.map(corner => (corner.at().x + shift.x, corner.at().y + shift.y)))
+  outline = try outline_from(path, is_mirrored)
+  Design { outline }.hull().edges.map(edge => edge.from)
+}
+
+// Any shift that keeps them on the board, to a twentieth of a meter.
+fn any_shift(edit rng: random.Rng, corners: [Peg]) -> Vec2 {
+  (low, high) = design.polygon_of(corners).bounds()
+  (start, room) = (vec2(-6, 0) - low, vec2(12, 7) - (high - low))
+  steps = [room.x, room.y].map(meters => rng.below((meters * 20).to_int_clamped(0, 240) + 1))
+  start + vec2(F32(steps[0]), F32(steps[1])) / 20
+}
+
+test "an outline makes the same hull wherever it's drawn, even between the pegs" (seed: u32) {
+  var rng = random.new(seed)
+  corners = any_hull(edit rng).outline
+  shift = any_shift(edit rng, corners)
+  expect drawn_at(corners, shift, false) == drawn_at(corners, vec2(0, 0), false)
+
+  // The mirror's line is part of her outline, and makes corners of its own that lie between pegs.
+  lift = vec2(0, (shift.y * 2).floor() / 2)
+  expect drawn_at(corners, lift, true) == drawn_at(corners, vec2(0, 0), true)
+}
+
+test "so does one whose keel slopes just as her deck does" (seed: u32) {
+  var rng = random.new(seed)
+  (width, rise, depth) = (rng.between(6, 12), rng.between(1, 4), rng.between(3, 6))
+  corners = [peg(0, depth), peg(0, 0), peg(width, rise), peg(width, rise + depth)]
+  hull = drawn_at(corners, any_shift(edit rng, corners), false)
+  expect hull == drawn_at(corners, vec2(0, 0), false) and hull?.size == 4
 }
