@@ -26,6 +26,10 @@ Each rule says what's proved of it. The proofs all leave out four things, which 
 **The same ship for the same order always gets the same launch, however she was drawn, and before or after a reload.** It makes no difference where her outline begins, which way it runs, or whether it has corners on a straight plate, which can still be dragged. Nor does the order in which she was fitted out, or whether a wall was drawn in pieces, over another or past her shell.
 - Only tested: random ships are redrawn in all those ways, and all that a launch is built from has to agree in every digit. Random designs are saved, and have to come back just as they were.
 
+**Draw hull makes the same ship of the same outline, wherever on the board it's drawn.** Its corners go to the nearest pegs, and she's then centered on the cradle, with any odd half meter on the yard's side. With Mirror on, the reflection is part of her outline, so her width goes by how far from the center line she's drawn. A hull that's moved off center with Reshape stays there, and so does one that was saved so.
+- Proved: setting her on the cradle keeps her shape, puts her keel at the foot of the board, and has her reach as far toward the yard as toward the river, or half a meter further.
+- Only tested: turning a stroke into corners. Random outlines are drawn all over the board, on the pegs and between them.
+
 **Reshape never moves an opening to another plate.** It keeps to the plate that it was cut in, or to its part of one that's given a new corner, and is dropped only if it would crowd another, by coming within 0.9 m of it.
 - An opening keeps its distance from the end of its plate that stays still, or from the middle of a deck whose ends both move. A plate that's too short for that pushes it into the corner, and one that's in a corner goes where the corner goes.
 - It may stand aside by a peg to make room, and the openings with least far to go have first choice. So a corner that's pulled far out and put back can leave an opening elsewhere on its plate, or lose one, and she's then another ship. Undo brings her back exactly.

@@ -1,6 +1,6 @@
 // Makes a fair hull out of a freehand stroke.
 import shading { Vec2 }
-import ../geometry { Segment }
+import ../geometry { Segment, rounding }
 import ./design { Peg, is_hull, peg, symmetric, without_repeats }
 
 // A wobble smaller than this is the hand's, and not the hull's.
@@ -45,16 +45,19 @@ fn fuller_side(stroke: [Vec2]) -> List<Vec2> {
 
 fn corners_of(stroke: [Vec2]) -> List<Peg> {
   last = stroke.last() else return []
-  (bends(stroke) + [last]).map(point => Peg.near(point))
+
+  // A point that's halfway between two pegs goes the same way on either side of the board.
+  (bends(stroke) + [last]).map(point => Peg.near(point + rounding))
 }
 
 // The Douglas-Peucker method, which splits a stroke where it strays furthest from a straight line.
-// The stroke's last point is left out.
+// The stroke's last point is left out. Along a plate that's parallel to that line, the first point
+// is taken, which is its corner.
 fn bends(stroke: [Vec2]) -> List<Vec2> {
   chord = Segment { from: stroke[0], to: stroke[stroke.size - 1] }
   var furthest = 0
   for k, point in stroke {
-    if chord.distance(point) > chord.distance(stroke[furthest]) { furthest = k }
+    if chord.distance(point) > chord.distance(stroke[furthest]) + 0.0001 { furthest = k }
   }
 
   if chord.distance(stroke[furthest]) < wobble { return [chord.from] }
@@ -73,15 +76,16 @@ fn on_cradle(outline: [Peg]) -> List<Peg> {
   }
 
   claim result.any(corner => corner.row == 0)
-  claim any left in result {
-    any right in result {
-      -1 <= left.column + right.column <= 0
-        and result.all(corner => left.column <= corner.column <= right.column)
+  claim every left in result {
+    every right in result {
+      if result.all(corner => left.column <= corner.column <= right.column) {
+        -1 <= left.column + right.column <= 0
+      }
     }
   }
 
   columns = outline.map(corner => corner.column).sorted()
-  middle = (columns[0] + columns[columns.size - 1]) / 2
+  middle = (columns[0] + columns[columns.size - 1]).ceil_div(2)
   keel = outline.map(corner => corner.row).sorted()[0]
   outline.map(corner => peg(corner.column - middle, corner.row - keel))
 }
