@@ -1,11 +1,12 @@
 // Changes to her hull, as the player makes them on the page.
 import json
-import shading { vec2 }
-import test_tabs { BrowserTab, css }
+import shading { Vec2, vec2 }
+import test_tabs { BrowserTab, css, wait }
 import ./design/design { Design, peg, symmetric }
 import ./design/orders { Order }
-import ./looking { close_up, drag, draw, launch, open_yard, put_on_slip, scores }
+import ./looking { close_up, drag, draw, launch, open_yard, pixel_of, put_on_slip, scores, wide }
 import ./physics/ship { berth }
+import ./scene/camera { Camera }
 
 with test_tabs
 
@@ -101,4 +102,37 @@ test "a yacht that was saved with her odd half meter on the river's side is laun
   expect reach(saved(tab, :yacht)) == (-4, 4.5)
   expect scores(tab)
     == ["★ Iron 6.72 t / 7.00 t", "★ Wet mark 1.71 m / 2.00 m", "✗ Worst roll 22.4° / 21.0°"]
+}
+
+// Clicks at the whole pixel where this camera shows a point of her, while the mouse slips so far.
+fn click_at(tab: BrowserTab, camera: Camera, point: Vec2, slip: (F64, F64)) {
+  (x, y) = pixel_of(camera, berth.to_world(point))
+  tab.point_at(css("canvas"), x.round(), y.round())
+  tab.pointer_down()
+  if slip != (0.0, 0.0) {
+    tab.point_at(css("canvas"), x.round() + slip.0, y.round() + slip.1)
+  }
+
+  tab.pointer_up()
+}
+
+fn is_untouched(tab: BrowserTab) -> Bool {
+  saved(tab, :tug) == Order.tug.first_draft() and tab.is_disabled("Undo")
+}
+
+test "a double click in her hold picks up Reshape, and only a drag changes her" {
+  set_time_limit(12m)
+  tab = open_yard()
+  click_at(tab, wide, vec2(2, 3), (0.0, 0.0))
+  wait(150ms)
+  click_at(tab, wide, vec2(2, 3), (each(0.0, 2.0), 0.0))
+  expect tab.attribute(css("button", text: "Reshape"), "aria-pressed") == "true"
+  expect is_untouched(tab)
+
+  wait(1.2s)
+  click_at(tab, close_up, vec2(4.2, 4.2), (0.0, 0.0))
+  expect is_untouched(tab)
+  drag(tab, close_up, [vec2(4.5, 4.5), vec2(4.5, 5)].map(point => berth.to_world(point)))
+  tab.pointer_up()
+  expect saved(tab, :tug).outline == symmetric([peg(5, 0), peg(8, 2), peg(9, 5), peg(9, 10)])
 }

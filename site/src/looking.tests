@@ -38,11 +38,16 @@ pub fn open_yard() -> BrowserTab {
   tab
 }
 
+pub fn pixel_of(camera: Camera, point: Vec2) -> (F64, F64) {
+  place = camera.to_window(point)
+  (F64(place.x) * width, F64(place.y) * height)
+}
+
 // Presses at the first of these points of the world, and moves through the rest without letting go.
 pub fn drag(tab: BrowserTab, camera: Camera, points: [Vec2]) {
   for k, point in points {
-    place = camera.to_window(point)
-    tab.point_at(css("canvas"), F64(place.x) * width, F64(place.y) * height)
+    (x, y) = pixel_of(camera, point)
+    tab.point_at(css("canvas"), x, y)
     if k == 0 { tab.pointer_down() }
   }
 }
@@ -52,8 +57,8 @@ pub fn look(tab: BrowserTab, camera: Camera, points: [Vec2]) -> List<Color> {
   tab.set_gpu_drawing(true)
   wait(50ms)
   colors = points.map(point => {
-    place = camera.to_window(point)
-    seen = tab.color_at(css("canvas"), F64(place.x) * width, F64(place.y) * height)
+    (x, y) = pixel_of(camera, point)
+    seen = tab.color_at(css("canvas"), x, y)
     Color { r: seen.r, g: seen.g, b: seen.b }
   })
 
