@@ -1,5 +1,6 @@
 // Changes to her hull, as the player makes them on the page.
 import json
+import random
 import shading { Vec2, vec2 }
 import test_tabs { BrowserTab, css, wait }
 import ./design/design { Design, peg, symmetric }
@@ -135,4 +136,55 @@ test "a double click in her hold picks up Reshape, and only a drag changes her" 
   drag(tab, close_up, [vec2(4.5, 4.5), vec2(4.5, 5)].map(point => berth.to_world(point)))
   tab.pointer_up()
   expect saved(tab, :tug).outline == symmetric([peg(5, 0), peg(8, 2), peg(9, 5), peg(9, 10)])
+}
+
+// Each of these is within three pixels.
+const slips = [
+  (0.0, 0.0), (3.0, 0.0), (-3.0, 0.0), (0.0, 3.0), (0.0, -3.0), (2.0, 2.0), (-2.0, 1.0),
+]
+
+test "no press reshapes her while it stays within three pixels, however the view is zooming" {
+  set_time_limit(24m)
+  var rng = random.new(0)
+  places = Order.tug.first_draft().hull().edges.flat_map(edge => edge.points(0.3))
+  tab = open_yard()
+  iron = tab.texts(css(".order .limits b"))
+  for _ in 0..16 {
+    tab.click("Reshape")
+    frames = rng.below(12)
+    wait(50ms * frames)
+    beside = places[rng.below(places.size)] + vec2(F32(rng.float()), F32(rng.float())) * 0.8 - 0.4
+    (x, y) = pixel_of(wide.toward(close_up, F32(frames) / 20), berth.to_world(beside))
+    tab.point_at(css("canvas"), x.round(), y.round())
+    tab.pointer_down()
+    for (across, down) in rng.sample(slips, rng.below(5)) {
+      wait(100ms)
+      tab.point_at(css("canvas"), x.round() + across, y.round() + down)
+      expect tab.texts(css(".order .limits b")) == iron
+    }
+
+    tab.pointer_up()
+    expect is_untouched(tab)
+    tab.click("Reshape")
+    wait(1.2s)
+  }
+}
+
+test "a press that goes further is a drag, even if it comes back" {
+  set_time_limit(12m)
+  tab = open_yard()
+  draw(tab, "Reshape", [])
+  (x, y) = pixel_of(close_up, berth.to_world(vec2(4.2, 4.1)))
+  for path in [[(0.0, 3.0), (0.0, 4.0)], [(2.0, 2.0), (3.0, 2.0)], [(-9.0, 0.0), (0.0, 0.0)]] {
+    tab.point_at(css("canvas"), x.round(), y.round())
+    tab.pointer_down()
+    for (across, down) in path {
+      tab.point_at(css("canvas"), x.round() + across, y.round() + down)
+    }
+
+    tab.pointer_up()
+    expect saved(tab, :tug).outline.any(corner => corner.row == 8)
+    tab.click("Undo")
+    expect is_untouched(tab)
+  }
 }
