@@ -30,6 +30,9 @@ Each rule says what's proved of it. The proofs all leave out four things, which 
 - Proved: setting her on the cradle keeps her shape, puts her keel at the foot of the board, and has her reach as far toward the yard as toward the river, or half a meter further.
 - Only tested: turning a stroke into corners. Random outlines are drawn all over the board, on the pegs and between them.
 
+**Reshape changes nothing, and leaves nothing to undo, until the pointer has moved more than three pixels from where it was pressed.** The view's zooming is no drag. With no tool in hand, a click in her hold picks up Reshape.
+- Only tested: presses are made at random beside her shell, while the view zooms.
+
 **Reshape never moves an opening to another plate.** It keeps to the plate that it was cut in, or to its part of one that's given a new corner, and is dropped only if it would crowd another, by coming within 0.9 m of it.
 - An opening keeps its distance from the end of its plate that stays still, or from the middle of a deck whose ends both move. A plate that's too short for that pushes it into the corner, and one that's in a corner goes where the corner goes.
 - It may stand aside by a peg to make room, and the openings with least far to go have first choice. So a corner that's pulled far out and put back can leave an opening elsewhere on its plate, or lose one, and she's then another ship. Undo brings her back exactly.

@@ -28,7 +28,7 @@ pub fn Tool.applied(self, design: Design, stroke: [Vec2], is_mirrored: Bool) -> 
       changed.walls.clear()
       changed.set_outline(outline)
     }
-    :reshape => reshape.drag(edit changed, stroke, is_mirrored)
+    :reshape => if stroke.size > 1 { reshape.drag(edit changed, stroke, is_mirrored) }
     :wall => for path in strokes {
       changed.add_wall(Wall { from: Peg.near(path[0]), to: Peg.near(path[path.size - 1]) })
     }

@@ -8,6 +8,11 @@ import ./yard
 // This is the pointer that's held down. A second finger is ignored.
 var held: Int? = none
 
+// Where it was pressed, until it has gone far enough from there to be a drag. This is in pixels, so
+// the view's zooming doesn't count.
+var resting_at: (F64, F64)? = none
+const furthest_slip = 3.0
+
 fn point_of(event: PointerEvent) -> Vec2 {
   yard.camera.to_world(
     vec2(F32(event.x / max(event.width, 1.0)), F32(event.y / max(event.height, 1.0)))
@@ -16,7 +21,7 @@ fn point_of(event: PointerEvent) -> Vec2 {
 
 pub fn press(event: PointerEvent) {
   if event.button != 0 or (@held is some(id) and id != event.id) { return }
-  @held = event.id
+  (@held, @resting_at) = (event.id, (event.x, event.y))
   point = point_of(event)
   if board.tool is none { yard.put_hand(point) }
   if yard.is_launched { return }
@@ -32,7 +37,12 @@ pub fn press(event: PointerEvent) {
 pub fn move(event: PointerEvent) {
   if @held != event.id { return }
   if board.tool is none { yard.put_hand(point_of(event)) }
-  if not board.stroke.is_empty() { board.extend_stroke(berth.to_local(point_of(event))) }
+  if @resting_at is some((x, y)) and (event.x - x).hypot(event.y - y) > furthest_slip {
+    @resting_at = none
+  }
+
+  if board.stroke.is_empty() or (board.tool == :reshape and @resting_at is not none) { return }
+  board.extend_stroke(berth.to_local(point_of(event)))
 }
 
 pub fn release(event: PointerEvent) {
