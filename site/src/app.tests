@@ -2,8 +2,10 @@ import random
 import shading { Vec2, vec2 }
 import test_tabs { BrowserTab, css, wait }
 import ./design/orders { Order }
+import ./design/samples { plain_hull }
 import ./looking {
-  Color, close_up, drag, draw, in_hand, look, notices, on_river, open_yard, reload, ticked, wide,
+  Color, close_up, drag, draw, in_hand, look, notices, on_river, open_yard, put_on_slip, reload,
+  ticked, wide,
 }
 import ./physics/body { Pose }
 import ./physics/land
@@ -452,6 +454,21 @@ test "a yacht that's passed and then goes under is said to have sunk, and keeps 
   expect tab.is_visible("There she goes…") and tab.count(css(".tick")) == 1
   tab.click("Ferry")
   expect ticked(tab) == ["Yacht"]
+}
+
+test "a passed yacht that's splashed through a whole turn has her good report again" {
+  set_time_limit(48m)
+  tab = open_yard()
+  put_on_slip(tab, :yacht, plain_hull(5, 5, 4, weights: [-2, -1.5, -1, -0.5, 0, 0.5, 1, 1.5, 2]))
+  looking.launch(tab)
+  drag(tab, on_river, [vec2(13, -1.5)])
+  wait(5s)
+  tab.pointer_up()
+  expect tab.texts(css(".report")) == ["She was passed, but has since sunk."]
+  wait(40s)
+  expect tab.texts(css(".report"))
+    == ["A good launch! She floats clear, and stayed within the marked tilt."]
+  expect tab.texts(css(".trace b")) == ["43.4°"] and ticked(tab) == ["Yacht"]
 }
 
 // Which of these places in her hold have a weight drawn at them.
