@@ -10,9 +10,10 @@ fn judged(berth: Berth) -> Trial {
   trial
 }
 
-// She keeps to one berth and one roll for this many readings.
-data Stretch { berth: Berth, roll: Roll, length: u8 }
+// She keeps to one berth and one roll for this many readings, after so many whole turns.
+data Stretch { berth: Berth, roll: Roll, turns: Turns, length: u8 }
 type Roll = i16 where -500 <= it <= 500
+type Turns = i16 where -8 <= it <= 8
 
 test "a passed ship has her good report just while she's steadily sound" (
   stretches: List<Stretch>,
@@ -21,7 +22,7 @@ test "a passed ship has her good report just while she's steadily sound" (
   for stretch in stretches {
     is_sound = stretch.berth == :clear and -400 <= stretch.roll <= 400
     for _ in 0..stretch.length {
-      trial.record(Reading { roll: stretch.roll, berth: stretch.berth })
+      trial.record(Reading { roll: stretch.roll + stretch.turns * 3600, berth: stretch.berth })
       sound_for = if is_sound { sound_for + 1 } else { 0 }
       if stretch.berth == :sunk {
         expect words_for(trial) == "She was passed, but has since sunk."

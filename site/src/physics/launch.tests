@@ -241,6 +241,14 @@ fn expect_true_reading(launch: Launch, reading: Reading, design: Design) {
   }
 }
 
+test "her roll is read truly, however many turns she has made" {
+  var launch = launch_of(box())
+  launch.ship.body.angle = F32(each(1, -1, 9, -9, 100)) * 2 * F32(pi) + 0.3
+  launch.ship.body.advance(0)
+  reading = launch.step()
+  expect_true_reading(launch, reading, box())
+}
+
 test "at every step of a launch, the far side of a wall is dry, and the tally and reading are true" {
   set_time_limit(12m)
   design = partitioned(each(Partition.all))

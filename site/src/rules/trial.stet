@@ -29,6 +29,11 @@ pub type Mishap = sunk | rolled_too_far | aground
 
 pub fn Reading.tilt(self) -> Int { Int(@roll).abs() }
 
+// She lies within this many tenths of a degree of upright, however many turns she has made.
+spec fn Reading.lies_within(self, mark: Size) -> Bool {
+  any turns: Int { -mark <= @roll - turns * 3600 <= mark }
+}
+
 // At no moment of the last ten seconds has she had more than a few drips above what she had aboard
 // at some time before them. So water that sloshes out and back in is no leak.
 spec fn is_tight(readings: [Reading]) -> Bool {
@@ -110,7 +115,7 @@ pub fn Trial.record(edit self, reading: Reading) {
 
   // A passed ship has a mishap whenever she isn't sound, and is never given one that she hasn't
   // had.
-  spec is_sound = reading.berth == :clear and reading.tilt() <= old @marked_tilt
+  spec is_sound = reading.berth == :clear and reading.lies_within(old @marked_tilt)
   claim if old @verdict == :success and not is_sound { @mishap is not none }
   claim if old @verdict == :success and reading.berth == :sunk { @mishap == :sunk }
   claim if old @mishap == :sunk and not is_sound { @mishap == :sunk }
@@ -118,9 +123,15 @@ pub fn Trial.record(edit self, reading: Reading) {
     match @mishap {
       none => is_sound
       some(:sunk) => reading.berth == :sunk
-      some(:rolled_too_far) => reading.tilt() > @marked_tilt
+      some(:rolled_too_far) => not reading.lies_within(@marked_tilt)
       some(:aground) => reading.berth is :aground | :on_slip
     }
+  }
+
+  // Her mishap is forgotten after three seconds of sound readings on end.
+  claim if old @verdict == :success and not is_sound { @until_sound == steady_spell }
+  claim if old @mishap is not none and is_sound {
+    @until_sound == old @until_sound - 1 and (@mishap is none) == (@until_sound == 0)
   }
 
   if @verdict == :success { @watch(reading) }

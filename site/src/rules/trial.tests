@@ -18,6 +18,12 @@ test "she may roll right up to the mark on either side, but not past it for an i
   expect with_one(Reading { ..upright, roll: -401 }).verdict == :rolled_too_far
 }
 
+test "a ship that rolls right round during her trial fails, though she's upright at every reading" {
+  roll: i16 = each(3600, -3600)
+  expect trial_of(k => if k < 300 { upright } else { Reading { ..upright, roll } }).verdict
+    == :rolled_too_far
+}
+
 test "a ship that doesn't float clear fails, however upright she is" {
   expect trial_of(_ => Reading { roll: 0, berth: :on_slip }).verdict == :stuck
   expect trial_of(_ => Reading { roll: 0, berth: :aground }).verdict == :aground
