@@ -127,10 +127,9 @@ Iron is what her shell, walls and weights weigh, without her upper works, to the
 
 **A very slow leak can still sink a ship after she's passed.** No trial can see for ever ahead, and a leak of up to three specks in ten seconds, or one that pauses for that long, gets through. A yacht with one opening in her side can be passed, and be under at 75 seconds.
 
-**A passed ship keeps her good report only while she's clear and within her mark.** Otherwise it says that she has since sunk, rolled too far or run aground. Her verdict and her tick stay. A splash can upset a sound ship, so the good report comes back once she has been sound for three seconds. One that has gone under is said to have sunk until then.
-- Proved: she loses her good report just when a reading has her not clear, or past her mark, and can only get it back at a reading that has her sound. Once she has been under, "sunk" stands until then. None of this is said of a ship that wasn't passed.
-- Only tested: that the good report does come back after three seconds, and that readings go on after the verdict.
-- Known bug: it doesn't come back for a ship that's splashed through a whole turn, though she floats upright. REVIEWS.md has the case.
+**A passed ship keeps her good report only while she's clear and within her mark.** That goes by how she lies now, however many turns she has made, though one that rolls right round during her trial fails. Otherwise it says that she has since sunk, rolled too far or run aground. Her verdict and her tick stay. A splash can upset a sound ship, so the good report comes back once she has been sound for three seconds. One that has gone under is said to have sunk until then.
+- Proved: she loses her good report just when a reading has her not clear, or past her mark, and gets it back after three seconds of readings on end that have her sound. Once she has been under, "sunk" stands until then. None of this is said of a ship that wasn't passed.
+- Only tested: that readings go on after the verdict, and give her true roll after many turns.
 
 Nothing is proved about how the water and the ship move, the drawing tools or the picture. Tests compare her draft with Archimedes, scribble with the tools at random, and look for the river, the ship, the marks, the openings, the town, an onlooker, a duck and a firework in the page's pixels. At five sizes of phone, they check that no panel or notice covers the buttons, the drawing board, or the place where a passed hull floats. A mast may reach behind a panel, and in a short window so may a ship that's on the bed. The spray, umbrellas, fish and gulls have only been looked at, and the page has only been run on a software GPU.
 

@@ -12,8 +12,8 @@ fn judged(berth: Berth) -> Trial {
 
 // She keeps to one berth and one roll for this many readings, after so many whole turns.
 data Stretch { berth: Berth, roll: Roll, turns: Turns, length: u8 }
-type Roll = i16 where -500 <= it <= 500
-type Turns = i16 where -8 <= it <= 8
+type Roll = i32 where -500 <= it <= 500
+type Turns = i32 where -100 <= it <= 100
 
 test "a passed ship has her good report just while she's steadily sound" (
   stretches: List<Stretch>,

@@ -120,8 +120,9 @@ export fn Launch.step(edit self, is_pumping: Bool = false) -> Reading {
 
   @post_to_ledger()
   @water.froth(step_seconds)
+  roll = (@ship.body.angle * -1800 / F32(pi)).round()
   Reading {
-    roll: i16((@ship.body.angle * -1800 / F32(pi)).round().to_int_clamped(-30_000, 30_000)),
+    roll: i32(roll.to_int_clamped(i32.min_value(), i32.max_value())),
     berth: @berth(has_touched),
     aboard: @ledger.tally().aboard,
     run_up: (gauges.run_up(@water.specks) * 100).round().to_int_clamped(0, 10_000),

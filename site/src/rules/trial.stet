@@ -13,13 +13,16 @@ pub const tight_spell = 10 * readings_a_second
 // A few specks may drip in during a spell without counting as a leak.
 const drips = 3
 
+const whole_turn = 3600
+
 // She's `aground` if she touches either bank or is down on the bed, and `sunk` if none of her hull
 // shows.
 pub type Berth = on_slip | aground | sunk | clear
 
-// `roll` is in tenths of a degree toward the river, `aboard` is in specks, and `run_up` is how many
-// centimeters above its usual level the river reaches on the far bank.
-pub data Reading { roll: i16, berth: Berth, aboard: Size = 0, run_up: Size = 0 }
+// `roll` is in tenths of a degree toward the river, and counts her whole turns. `aboard` is in
+// specks, and `run_up` is how many centimeters above its usual level the river reaches on the far
+// bank.
+pub data Reading { roll: i32, berth: Berth, aboard: Size = 0, run_up: Size = 0 }
 
 // She's `unsteady` if time runs out when she's clear, but was under or on the slip a moment ago.
 pub type Verdict = success | rolled_too_far | stuck | aground | sunk | leaking | unsteady
@@ -29,9 +32,16 @@ pub type Mishap = sunk | rolled_too_far | aground
 
 pub fn Reading.tilt(self) -> Int { Int(@roll).abs() }
 
+// How far from upright she lies, which leaves out her whole turns.
+fn Reading.lean(self) -> Size {
+  turns = (Int(@roll) + whole_turn / 2).floor_div(whole_turn)
+  (@roll - turns * whole_turn).abs()
+}
+
 // She lies within this many tenths of a degree of upright, however many turns she has made.
 spec fn Reading.lies_within(self, mark: Size) -> Bool {
-  any turns: Int { -mark <= @roll - turns * 3600 <= mark }
+  past_upright = Int(@roll).floor_mod(3600)
+  past_upright <= mark or past_upright >= 3600 - mark
 }
 
 // At no moment of the last ten seconds has she had more than a few drips above what she had aboard
@@ -146,7 +156,7 @@ pub fn Trial.record(edit self, reading: Reading) {
 fn Trial.watch(edit self, reading: Reading) {
   proved require @verdict == :success
 
-  if mishap_in(reading.berth, reading.tilt() > @marked_tilt) is some(latest) {
+  if mishap_in(reading.berth, reading.lean() > @marked_tilt) is some(latest) {
     // A ship that has sunk isn't said to be any better until she's sound again.
     if @mishap != :sunk { @mishap = latest }
     @until_sound = steady_spell
