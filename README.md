@@ -131,10 +131,20 @@ Iron is what her shell, walls and weights weigh, without her upper works, to the
 - Proved: she loses her good report just when a reading has her not clear, or past her mark, and gets it back after three seconds of readings on end that have her sound. Once she has been under, "sunk" stands until then. None of this is said of a ship that wasn't passed.
 - Only tested: that readings go on after the verdict, and give her true roll after many turns.
 
-Nothing is proved about how the water and the ship move, the drawing tools or the picture. Tests compare her draft with Archimedes, scribble with the tools at random, and look for the river, the ship, the marks, the openings, the town, an onlooker, a duck and a firework in the page's pixels. At five sizes of phone, they check that no panel or notice covers the buttons, the drawing board, or the place where a passed hull floats. A mast may reach behind a panel, and in a short window so may a ship that's on the bed. The spray, umbrellas, fish and gulls have only been looked at, and the page has only been run on a software GPU.
+Nothing is proved about how the water and the ship move, or the picture, or the drawing tools but for setting a hull on the cradle. Tests compare her draft with Archimedes, scribble with the tools at random, and look for the river, the ship, the marks, the openings, the town, an onlooker, a duck and a firework in the page's pixels. At five sizes of phone, they check that no panel or notice covers the buttons, the drawing board, or the place where a passed hull floats. A mast may reach behind a panel, and in a short window so may a ship that's on the bed. The spray, umbrellas, fish and gulls have only been looked at, and the page has only been run on a software GPU.
 
     stet prove --thorough
     stet test --thorough --scripts
+
+## Limits
+- **A second tab can wipe out a design, with no warning.** If two tabs change the same order's design, the later change is the one that's found after a reload.
+- **Reset and then a reload loses a design for good,** unless it's her order's best. Reset doesn't ask, and Undo doesn't outlast a reload.
+- **A browser that won't save says so only once, for ten seconds.** A save that failed isn't tried again, so a tick that's earned then is gone after a reload.
+- **The pump can never save a launch,** since it waits for her verdict, which may take 45 seconds.
+- **A ship can be passed and then sink,** even with the pump on. She keeps her tick and her stars.
+- **A dry ship that floats awash is told that she sank,** if there's so much as a film of water over all of her hull.
+- **A phone 320 pixels wide is too narrow for the board.** Erase runs off the edge, and the forecast covers the top row. The narrowest that's tested is 360.
+- **Erase slows as a stroke goes on.** On a yacht with nine walls, a move took 17 ms at first, and 55 ms after 600 of them.
 
 ## Liberties
 There's no air, so an upturned hull with an opening fills. The weights, the upper works and the cradle are further along the ship than the cut, so water passes them by, and a capsized ship's mast goes through the bed. The pump is only drawn while it works. Its hose passes through her walls and always reaches the air, even from the bed, and its jet doesn't push her. Two ropes gently haul her to midstream.
@@ -145,7 +155,7 @@ It's all in site/src. Start with physics/launch.stet, which runs as Wasm, and sc
 | | |
 |-|-|
 | rules/ | The chart, the ledger of water, the trial, its stars, the best launch, the pump's pace, the order book and what's saved of it, with their claims |
-| design/ | A design, the tools that change it, and the orders |
+| design/ | A design, the tools that change it, where its openings then go, and the orders |
 | physics/ | The water, the ground, the ship and her pump's hose |
 | world.stet | Keeps the ship in step with the order book, and gives her trial its readings |
 | scene/ | The shaders, and the shapes that everything is drawn from |

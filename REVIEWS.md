@@ -1,4 +1,5 @@
 # Reviews
+Each review is as it was written. Their five bugs have since been mended, and the questions that still stand are under Limits in README.md.
 
 ## 2027-01-08, at 55ff2a5
 One bug was found. It's in the report, and costs no tick, star or saved work.
