@@ -177,17 +177,17 @@ test "a hull is drawn, fitted out and reshaped on the board" {
   use_tool(tab, "Reshape", [vec2(3, 0), vec2(4.5, 0)])
   tab.pointer_up()
 
-  points = [vec2(-3, 2), vec2(-1.5, 3), vec2(-2.5, 1.95), vec2(4.5, 0), vec2(-4.25, 0.25)]
+  points = [vec2(-3, 2), vec2(-1.5, 4), vec2(-2.5, 1.95), vec2(4.5, 0), vec2(-4.25, 0.25)]
   [side, wall, weight, handle, beside] = look_at_board(tab, points) else panic("five")
   expect side.is_near(0x17263c) and wall.is_near(0xd2552e) and weight.is_near(0x454b59)
   expect handle.is_near(0x2f7fd0) and beside.b > beside.r + 80
 
   for _ in 0..3 { tab.click("Undo") }
 
-  // With her upper works and three weights, the 6 m box weighs 12.65 and balances 4.13 m up.
-  [bare, center] = look_at_board(tab, [vec2(-1.5, 3), vec2(0, 4.13)]) else panic("two")
+  // With her upper works and three weights, the 6 m box weighs 13.48 and balances 4.15 m up.
+  [bare, center] = look_at_board(tab, [vec2(-1.5, 4), vec2(0, 4.15)]) else panic("two")
   expect bare.is_lining() and center.is_near(0xe8483a)
-  expect tab.is_visible("Top-heavy") and tab.is_visible("Draft 2.1 m")
+  expect tab.is_visible("Top-heavy") and tab.is_visible("Draft 2.2 m")
 }
 
 test "each of the barge's six openings has an arrow, and is as light as her hold on both sides" {
