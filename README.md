@@ -34,7 +34,7 @@ Each rule says what's proved of it. The proofs all leave out four things, which 
 - Only tested: presses are made at random beside her shell, while the view zooms.
 
 **Reshape never moves an opening to another plate.** It keeps to the plate that it was cut in, or to its part of one that's given a new corner, and is dropped only if it would crowd another, by coming within 0.9 m of it.
-- An opening keeps its distance from the end of its plate that stays still, or from the middle of a deck whose ends both move. A plate that's too short for that pushes it into the corner, and one that's in a corner goes where the corner goes.
+- An opening keeps its distance from the end of its plate that stays still, or from the middle of a deck whose ends both move. A plate that's too short for that pushes it into the corner, and one that's in a corner goes where the corner goes. A corner that only slides along a straight plate disturbs none.
 - It may stand aside by a peg to make room, and the openings with least far to go have first choice. So a corner that's pulled far out and put back can leave an opening elsewhere on its plate, or lose one, and she's then another ship. Undo brings her back exactly.
 - Only tested: random hulls full of openings are reshaped, and each opening is followed, alone and among the others.
 
