@@ -144,6 +144,7 @@ Nothing is proved about how the water and the ship move, or the picture, or the 
 - **A ship can be passed and then sink,** even with the pump on. She keeps her tick and her stars.
 - **A dry ship that floats awash is told that she sank,** if there's so much as a film of water over all of her hull.
 - **A phone 320 pixels wide is too narrow for the board.** Erase runs off the edge, and the forecast covers the top row. The narrowest that's tested is 360.
+- **Reshape may pull the further of two plates.** Where two are in reach of a press, it pulls the first in her outline.
 - **Erase slows as a stroke goes on.** On a yacht with nine walls, a move took 17 ms at first, and 55 ms after 600 of them.
 
 ## Liberties
