@@ -4,8 +4,8 @@ import test_tabs { BrowserTab, css, wait }
 import ./design/orders { Order }
 import ./design/samples { plain_hull }
 import ./looking {
-  Color, close_up, drag, draw, in_hand, look, notices, on_river, open_yard, put_on_slip, reload,
-  ticked, wide,
+  Color, aboard, begin_stroke, close_up, drag, draw, in_hand, iron, look, notices, on_river,
+  open_yard, pick_up, put_on_slip, reload, store_tick, ticked, wide,
 }
 import ./physics/body { Pose }
 import ./physics/land
@@ -130,10 +130,10 @@ test "the tug's launch is traced, tallied, marked and judged" {
 
   // Her last splash came aboard just after 8 seconds, so she's passed just after 18.
   expect tab.attribute(css(".trace .roll"), "points")?.bytes.count(byte => byte == ',') == 181
-  [basin, aboard, ashore, all] =
+  [basin, shipped, ashore, all] =
     tab.texts(css(".tally dd")).map(text => number_in(text)) else panic("four")
-  expect aboard == F64(launch.snapshot(0).tally.aboard) and aboard > 20.0
-  expect basin + aboard + ashore == 5000.0 and all == 5000.0
+  expect shipped == F64(launch.snapshot(0).tally.aboard) and shipped > 20.0
+  expect basin + shipped + ashore == 5000.0 and all == 5000.0
 
   wet_mark = F32(trial.wet_mark) / 100
   expect tab.texts(css(".wet b")) == ["{wet_mark.to_fixed(2)} m"]
@@ -155,27 +155,18 @@ fn look_at_board(tab: BrowserTab, points: [Vec2]) -> List<Color> {
   look(tab, close_up, points.map(point => berth.to_world(point)))
 }
 
-fn use_tool(tab: BrowserTab, title: Str, points: [Vec2]) {
-  tab.click(title)
-  wait(1.2s)
-  drag(tab, close_up, points.map(point => berth.to_world(point)))
-}
-
 test "a hull is drawn, fitted out and reshaped on the board" {
   set_time_limit(12m)
   tab = open_yard()
-  use_tool(tab, "Draw hull", [vec2(0, 0), vec2(3, 0), vec2(3, 6)])
+  begin_stroke(tab, "Draw hull", [vec2(0, 0), vec2(3, 0), vec2(3, 6)])
   [chalk, sheet] = look_at_board(tab, [vec2(3, 5.5), vec2(4.75, 6.25)]) else panic("two")
   expect chalk.is_near(0xff7a2e) and sheet.b > sheet.r + 80
   tab.pointer_up()
 
-  use_tool(tab, "Wall", [vec2(1.5, 0), vec2(1.5, 7)])
-  tab.pointer_up()
-  use_tool(tab, "Weight", [vec2(2.5, 1), vec2(2.5, 3)])
-  tab.pointer_up()
+  draw(tab, "Wall", [vec2(1.5, 0), vec2(1.5, 7)])
+  draw(tab, "Weight", [vec2(2.5, 1), vec2(2.5, 3)])
   tab.click("Mirror")
-  use_tool(tab, "Reshape", [vec2(3, 0), vec2(4.5, 0)])
-  tab.pointer_up()
+  draw(tab, "Reshape", [vec2(3, 0), vec2(4.5, 0)])
 
   points = [vec2(-3, 2), vec2(-1.5, 4), vec2(-2.5, 1.95), vec2(4.5, 0), vec2(-4.25, 0.25)]
   [side, wall, weight, handle, beside] = look_at_board(tab, points) else panic("five")
@@ -194,7 +185,7 @@ test "each of the barge's six openings has an arrow, and is as light as her hold
   set_time_limit(12m)
   tab = open_yard()
   tab.click("Coal barge")
-  draw(tab, "Wall", [])
+  pick_up(tab, "Wall")
   arrows = [F32(-3.5), -2.5, -1.5, 1.5, 2.5, 3.5].map(x => vec2(x, 2.5))
   seen = look_at_board(tab, arrows + [vec2(2, 2.4), vec2(2, 2.6), vec2(-0.4, 2.5)])
   expect seen[..6].all(color => color.is_near(0x1489d6))
@@ -204,20 +195,20 @@ test "each of the barge's six openings has an arrow, and is as light as her hold
 test "a ship that's all openings is still drawn, and has no iron" {
   set_time_limit(12m)
   tab = open_yard()
-  draw(tab, "Erase", [[vec2(0, 0.5), vec2(0.5, 0.5)], [vec2(3.5, 4.5)]])
+  draw(tab, "Erase", [vec2(0, 0.5), vec2(0.5, 0.5)])
+  draw(tab, "Erase", [vec2(3.5, 4.5)])
   tab.click("Mirror")
   square = [vec2(-1, 0), vec2(1, 0), vec2(1, 2), vec2(-1, 2)]
-  draw(tab, "Draw hull", [square])
-  draw(tab, "Opening", [square + [square[0]]])
-  expect tab.texts(css(".order .limits b")) == ["0.00 t"]
+  draw(tab, "Draw hull", square)
+  draw(tab, "Opening", square + [square[0]])
+  expect iron(tab) == "0.00 t"
   expect look_at_board(tab, [vec2(0.4, 1.1)])[0].is_lining()
 }
 
 test "she can't be launched until the owner's terms are met" {
   set_time_limit(12m)
   tab = open_yard()
-  use_tool(tab, "Erase", [vec2(3.5, 4.5)])
-  tab.pointer_up()
+  draw(tab, "Erase", [vec2(3.5, 4.5)])
   expect tab.texts(css(".hint b")) == ["She needs 2 more openings."]
   tab.click("Ferry")
   expect not tab.is_disabled("Knock away the blocks")
@@ -226,8 +217,7 @@ test "she can't be launched until the owner's terms are met" {
   tab.click("Reset")
   expect not tab.is_disabled("Knock away the blocks")
 
-  use_tool(tab, "Draw hull", [vec2(1, 1)])
-  tab.pointer_up()
+  draw(tab, "Draw hull", [vec2(1, 1)])
   expect tab.is_visible("That's too small or too tangled for a hull. Try a big U.")
 }
 
@@ -254,8 +244,7 @@ test "a touch on the blocks launches her, and slow motion runs at a quarter of t
 test "the keys undo and launch, but can't change a ship that's under way" {
   set_time_limit(12m)
   tab = open_yard()
-  use_tool(tab, "Erase", [vec2(3.5, 4.5)])
-  tab.pointer_up()
+  draw(tab, "Erase", [vec2(3.5, 4.5)])
   tab.press("l")
   expect tab.is_disabled("Knock away the blocks")
   tab.press("ctrl+z")
@@ -283,8 +272,7 @@ test "holding L launches her once, or brings her back once, however often the ke
 test "choosing another order ends her trial, and one order's changes can't be undone in another" {
   set_time_limit(12m)
   tab = open_yard()
-  use_tool(tab, "Weight", [vec2(2, 2)])
-  tab.pointer_up()
+  draw(tab, "Weight", [vec2(2, 2)])
   tab.click("Knock away the blocks")
   wait(200ms)
   tab.click("Ferry")
@@ -334,7 +322,7 @@ test "a ship that capsizes is reported, and doesn't fill her order" {
 test "a design that's reset can still be got back after a look at another order" {
   set_time_limit(12m)
   tab = open_yard()
-  draw(tab, "Erase", [[vec2(3.5, 4.5)]])
+  draw(tab, "Erase", [vec2(3.5, 4.5)])
   for label in ["Reset", "Ferry", "Tug"] { tab.click(label) }
   expect not tab.is_disabled("Undo")
   tab.click("Undo")
@@ -361,7 +349,7 @@ test "each order keeps all its own steps to undo and redo, however the player go
   ]
 
   tab = open_yard()
-  draw(tab, "Erase", [])
+  pick_up(tab, "Erase")
   for _ in 0..40 {
     if rng.chance(0.3) { chosen = 1 - chosen }
     edit ship = ships[chosen]
@@ -383,8 +371,7 @@ test "each order keeps all its own steps to undo and redo, however the player go
         ship.shown += 1
       }
       2 | 3 if not hatches.is_empty() => {
-        drag(tab, close_up, [berth.to_world(vec2(hatches[0], ship.deck))])
-        tab.pointer_up()
+        draw(tab, "Erase", [vec2(hatches[0], ship.deck)])
         ship.change_to(hatches[1..])
       }
       else => {
@@ -399,9 +386,9 @@ test "the forecast warns of a hole in her keel, and she may still be launched" {
   set_time_limit(12m)
   tab = open_yard()
   tab.click("Yacht")
-  draw(tab, "Draw hull", [[vec2(0, 0), vec2(5, 0), vec2(5, 4)]])
+  draw(tab, "Draw hull", [vec2(0, 0), vec2(5, 0), vec2(5, 4)])
   expect tab.texts(css(".forecast b")) == ["Steady"] and tab.is_visible("Draft 1.0 m")
-  draw(tab, "Opening", [[vec2(0, 0)]])
+  draw(tab, "Opening", [vec2(0, 0)])
   expect tab.texts(css(".forecast b")) == ["Open below the waterline"]
   expect tab.is_visible("Draft 1.0 m") and not tab.is_disabled("Knock away the blocks")
 }
@@ -411,13 +398,13 @@ test "a barge that's slowly filling at 18 seconds is kept waiting, and sinks wit
   tab = open_yard()
   tab.click("Coal barge")
   tab.click("Mirror")
-  draw(tab, "Erase", [[vec2(-4, 2.5), vec2(4, 2.5)]])
-  draw(tab, "Draw hull", [[vec2(-5, 0), vec2(5, 0), vec2(5, 3), vec2(-5, 3)]])
-  draw(tab, "Opening", [F32(-1.5), 1.5, -2.5, 2.5, -3.5, 3.5].map(x => [vec2(x, 3)]))
-  draw(tab, "Weight", [[vec2(0, 0.5)]])
+  draw(tab, "Erase", [vec2(-4, 2.5), vec2(4, 2.5)])
+  draw(tab, "Draw hull", [vec2(-5, 0), vec2(5, 0), vec2(5, 3), vec2(-5, 3)])
+  for x in [F32(-1.5), 1.5, -2.5, 2.5, -3.5, 3.5] { draw(tab, "Opening", [vec2(x, 3)]) }
+  draw(tab, "Weight", [vec2(0, 0.5)])
   tab.click("Knock away the blocks")
   wait(18.1s)
-  expect tab.texts(css(".tally dd"))[1] == "205"
+  expect aboard(tab) == "205"
   expect tab.texts(css(".report")) == ["She's in. Will she settle?"]
   wait(16s)
   expect tab.texts(css(".report.bad"))
@@ -430,12 +417,12 @@ test "a yacht that's passed and then goes under is said to have sunk, and keeps 
   tab = open_yard()
   tab.click("Yacht")
   tab.click("Mirror")
-  draw(tab, "Draw hull", [[vec2(-6, 0), vec2(6, 0), vec2(6, 3), vec2(-6, 3)]])
-  draw(tab, "Opening", [[vec2(-6, 2)]])
-  draw(tab, "Weight", [[vec2(-3, 0.5), vec2(1.5, 0.5)]])
+  draw(tab, "Draw hull", [vec2(-6, 0), vec2(6, 0), vec2(6, 3), vec2(-6, 3)])
+  draw(tab, "Opening", [vec2(-6, 2)])
+  draw(tab, "Weight", [vec2(-3, 0.5), vec2(1.5, 0.5)])
   tab.click("Knock away the blocks")
   wait(40s)
-  expect tab.texts(css(".tally dd"))[1] == "18"
+  expect aboard(tab) == "18"
   wait(33s)
   expect tab.texts(css(".report.good"))
     == ["A good launch! She floats clear, and stayed within the marked tilt."]
@@ -484,7 +471,7 @@ test "a reload keeps the order in hand, its design and the ticks, and Reset leav
   wait(18.5s)
   expect tab.count(css(".report.good")) == 1
   tab.click("Ferry")
-  draw(tab, "Weight", [[vec2(0, 1)], [vec2(2, 2)]])
+  for place in [vec2(0, 1), vec2(2, 2)] { draw(tab, "Weight", [place]) }
   expect not tab.is_disabled("Undo")
 
   reload(tab)
@@ -493,7 +480,7 @@ test "a reload keeps the order in hand, its design and the ticks, and Reset leav
   expect stowed(tab, [vec2(-2, 2), vec2(0, 1), vec2(2, 2), vec2(0, 2)]) == [true, true, true, false]
 
   tab.click("Tug ✓ 0 stars")
-  draw(tab, "Erase", [[vec2(3.5, 4.5)]])
+  draw(tab, "Erase", [vec2(3.5, 4.5)])
   tab.click("Reset")
   reload(tab)
   expect in_hand(tab) == "Tug" and ticked(tab) == ["Tug"]
@@ -504,7 +491,7 @@ test "a reload keeps the order in hand, its design and the ticks, and Reset leav
 test "a step back or forward is saved like any other change" {
   set_time_limit(12m)
   tab = open_yard()
-  draw(tab, "Erase", [[vec2(3.5, 4.5)]])
+  draw(tab, "Erase", [vec2(3.5, 4.5)])
   tab.click("Undo")
   is_redone = each(true, false)
   if is_redone { tab.click("Redo") }
@@ -518,7 +505,7 @@ test "a launch that's cut short by a reload earns nothing, and leaves no trace" 
   tab = open_yard()
   tab.click("Knock away the blocks")
   wait(10s)
-  expect tab.texts(css(".tally dd"))[1] != "0"
+  expect aboard(tab) != "0"
   reload(tab)
   expect ticked(tab).is_empty() and tab.texts(css(".tally dd")) == ["5,000", "0", "0", "5,000"]
   tab.click("Knock away the blocks")
@@ -529,7 +516,7 @@ test "two tabs keep each other's work, and neither disturbs the other's launch" 
   set_time_limit(12m)
   (first, second) = (open_yard(), open_yard())
   first.click("Knock away the blocks")
-  draw(second, "Erase", [[vec2(3.5, 4.5)]])
+  draw(second, "Erase", [vec2(3.5, 4.5)])
   second.click("Ferry")
   second.hide()
   wait(17.3s)
@@ -543,7 +530,7 @@ test "two tabs keep each other's work, and neither disturbs the other's launch" 
 
   // Neither tab knows of the other's work, and the first only looks at its own bare ferry.
   second.show()
-  draw(second, "Weight", [[vec2(0, 1)]])
+  draw(second, "Weight", [vec2(0, 1)])
   first.click("Ferry")
   for tab in [first, second] {
     reload(tab)
@@ -559,11 +546,10 @@ test "two tabs keep each other's work, and neither disturbs the other's launch" 
 test "spoiled work gives way to the first drafts, with one notice, and the next change is saved" {
   set_time_limit(12m)
   tab = open_yard()
-  draw(tab, "Erase", [[vec2(3.5, 4.5)]])
+  draw(tab, "Erase", [vec2(3.5, 4.5)])
   tab.click("Coal barge")
-  drag(tab, close_up, [berth.to_world(vec2(3.5, 2.5))])
-  tab.pointer_up()
-  tab.store(:local, "tick/tug", "passed")
+  draw(tab, "Erase", [vec2(3.5, 2.5)])
+  store_tick(tab, :tug)
   expect tab.stored_keys(:local).size == 4
   for key in tab.stored_keys(:local) { tab.store(:local, key, "\{spoiled") }
 
@@ -572,7 +558,7 @@ test "spoiled work gives way to the first drafts, with one notice, and the next 
   expect not tab.is_disabled("Knock away the blocks")
   expect notices(tab) == ["Some of your saved work couldn't be read, so that part starts afresh."]
 
-  draw(tab, "Erase", [[vec2(3.5, 4.5)]])
+  draw(tab, "Erase", [vec2(3.5, 4.5)])
   reload(tab)
   expect tab.is_disabled("Knock away the blocks") and notices(tab).is_empty()
 }
@@ -581,7 +567,7 @@ test "a browser that won't save is told so once, and the page goes on working" {
   set_time_limit(12m)
   tab = open_yard()
   tab.set_storage_full(true)
-  draw(tab, "Erase", [[vec2(3.5, 4.5)]])
+  draw(tab, "Erase", [vec2(3.5, 4.5)])
   for label in ["Ferry", "Tug"] { tab.click(label) }
   expect notices(tab) == ["This browser won't save, so your work isn't being kept."]
   expect tab.is_disabled("Knock away the blocks")

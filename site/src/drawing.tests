@@ -5,7 +5,9 @@ import shading { Vec2, vec2 }
 import test_tabs { BrowserTab, css, wait }
 import ./design/design { Design, peg, symmetric }
 import ./design/orders { Order }
-import ./looking { close_up, drag, draw, launch, open_yard, pixel_of, put_on_slip, scores, wide }
+import ./looking {
+  close_up, draw, iron, launch, open_yard, pick_up, pixel_of, put_on_slip, scores, wide,
+}
 import ./physics/ship { berth }
 import ./scene/camera { Camera }
 
@@ -28,20 +30,19 @@ test "the barge's hatches go up with her deck, and come down with it" {
   set_time_limit(12m)
   tab = open_yard()
   tab.click("Coal barge")
-  draw(tab, "Reshape", [[vec2(4.5, 2.5), vec2(4.5, 5)]])
+  draw(tab, "Reshape", [vec2(4.5, 2.5), vec2(4.5, 5)])
   expect openings(tab, :coaler) == in_deck(5, [-3.5, -2.5, -1.5, 1.5, 2.5, 3.5])
   expect tab.count(css(".forecast b")) == 1 and not tab.is_visible("Open below the waterline")
   expect not tab.is_disabled("Knock away the blocks")
 
-  drag(tab, close_up, [vec2(4.5, 5), vec2(4.5, 2.5)].map(point => berth.to_world(point)))
-  tab.pointer_up()
+  draw(tab, "Reshape", [vec2(4.5, 5), vec2(4.5, 2.5)])
   expect saved(tab, :coaler) == Order.coaler.first_draft()
 }
 
 test "both of the tug's hatches go up with her deck" {
   set_time_limit(12m)
   tab = open_yard()
-  draw(tab, "Reshape", [[vec2(4.5, 4.5), vec2(4.5, 5.5)]])
+  draw(tab, "Reshape", [vec2(4.5, 4.5), vec2(4.5, 5.5)])
   expect openings(tab, :tug) == in_deck(5.5, [-3.5, 3.5])
 }
 
@@ -49,13 +50,11 @@ test "a barge that's drawn afresh has her hatches in her new deck, as far as it 
   set_time_limit(12m)
   tab = open_yard()
   tab.click("Coal barge")
-  draw(tab, "Draw hull", [[vec2(0, 0), vec2(5, 0), vec2(5, 5), vec2(0, 5)]])
+  draw(tab, "Draw hull", [vec2(0, 0), vec2(5, 0), vec2(5, 5), vec2(0, 5)])
   expect openings(tab, :coaler) == in_deck(5, [-3.5, -2.5, -1.5, 1.5, 2.5, 3.5])
 
   tab.click("Undo")
-  narrow = [vec2(0, 0), vec2(3, 0), vec2(3, 3), vec2(0, 3)]
-  drag(tab, close_up, narrow.map(point => berth.to_world(point)))
-  tab.pointer_up()
+  draw(tab, "Draw hull", [vec2(0, 0), vec2(3, 0), vec2(3, 3), vec2(0, 3)])
   expect openings(tab, :coaler) == in_deck(3, [-2.5, -1.5, 1.5, 2.5])
   expect tab.texts(css(".hint b")) == ["She needs 2 more openings."]
 }
@@ -64,7 +63,7 @@ test "with the mirror, a corner that's pulled from beside an old one is new on b
   set_time_limit(12m)
   tab = open_yard()
   tab.click("Ferry")
-  draw(tab, "Reshape", [[vec2(3.8, 4), vec2(3, 6)]])
+  draw(tab, "Reshape", [vec2(3.8, 4), vec2(3, 6)])
   expect saved(tab, :ferry).outline == symmetric([peg(5, 0), peg(8, 2), peg(9, 8), peg(6, 12)])
 }
 
@@ -79,7 +78,7 @@ test "a yacht's odd half meter goes on the yard's side, wherever she's drawn" {
   tab = open_yard()
   for label in ["Yacht", "Mirror"] { tab.click(label) }
   corners = [vec2(-3, 2), vec2(-3, 0), vec2(5.5, 0), vec2(5.5, 2)]
-  draw(tab, "Draw hull", [corners])
+  draw(tab, "Draw hull", corners)
   expect reach(saved(tab, :yacht)) == (-4.5, 4)
   launch(tab)
   expect scores(tab)
@@ -89,7 +88,7 @@ test "a yacht's odd half meter goes on the yard's side, wherever she's drawn" {
   for shift in [vec2(-2.5, 0), vec2(0, 2)] {
     tab.click("Reset")
     expect not tab.is_disabled("Best ship")
-    draw(tab, "Draw hull", [corners.map(corner => corner + shift)])
+    draw(tab, "Draw hull", corners.map(corner => corner + shift))
     expect tab.is_disabled("Best ship")
     tab.press("escape")
   }
@@ -133,8 +132,7 @@ test "a double click in her hold picks up Reshape, and only a drag changes her" 
   wait(1.2s)
   click_at(tab, close_up, vec2(4.2, 4.2), (0.0, 0.0))
   expect is_untouched(tab)
-  drag(tab, close_up, [vec2(4.5, 4.5), vec2(4.5, 5)].map(point => berth.to_world(point)))
-  tab.pointer_up()
+  draw(tab, "Reshape", [vec2(4.5, 4.5), vec2(4.5, 5)])
   expect saved(tab, :tug).outline == symmetric([peg(5, 0), peg(8, 2), peg(9, 5), peg(9, 10)])
 }
 
@@ -148,7 +146,7 @@ test "no press reshapes her while it stays within three pixels, however the view
   var rng = random.new(0)
   places = Order.tug.first_draft().hull().edges.flat_map(edge => edge.points(0.3))
   tab = open_yard()
-  iron = tab.texts(css(".order .limits b"))
+  untouched = iron(tab)
   for _ in 0..16 {
     tab.click("Reshape")
     frames = rng.below(12)
@@ -160,7 +158,7 @@ test "no press reshapes her while it stays within three pixels, however the view
     for (across, down) in rng.sample(slips, rng.below(5)) {
       wait(100ms)
       tab.point_at(css("canvas"), x.round() + across, y.round() + down)
-      expect tab.texts(css(".order .limits b")) == iron
+      expect iron(tab) == untouched
     }
 
     tab.pointer_up()
@@ -173,7 +171,7 @@ test "no press reshapes her while it stays within three pixels, however the view
 test "a press that goes further is a drag, even if it comes back" {
   set_time_limit(12m)
   tab = open_yard()
-  draw(tab, "Reshape", [])
+  pick_up(tab, "Reshape")
   (x, y) = pixel_of(close_up, berth.to_world(vec2(4.2, 4.1)))
   for path in [[(0.0, 3.0), (0.0, 4.0)], [(2.0, 2.0), (3.0, 2.0)], [(-9.0, 0.0), (0.0, 0.0)]] {
     tab.point_at(css("canvas"), x.round(), y.round())

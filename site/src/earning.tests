@@ -1,16 +1,12 @@
 // Stars and best ships, as the player meets them on the page.
-import json
 import shading { vec2 }
 import test_tabs { BrowserTab, becomes_true, css, wait }
 import ./design/orders { Order }
 import ./design/samples { plain_hull }
 import ./looking {
-  aboard, await_verdict, close_up, drag, draw, in_hand, launch, notices, on_river, open_yard,
-  put_on_slip, reload, scores,
+  aboard, await_verdict, begin_stroke, drag, draw, in_hand, iron, launch, notices, on_river,
+  open_yard, put_on_slip, reload, scores, store_best, store_design, store_tick,
 }
-import ./physics/ship { berth }
-import ./rules/order_book { OrderBook }
-import ./rules/sample_launches { pass_with }
 
 with test_tabs
 
@@ -19,7 +15,6 @@ fn labels(tab: BrowserTab) -> List<Text> {
 }
 
 fn total(tab: BrowserTab) -> Text { tab.texts(css(".total")).join("") }
-fn iron(tab: BrowserTab) -> Text { tab.texts(css(".order .limits b")).join("") }
 fn best(tab: BrowserTab) -> List<Text> { tab.texts(css(".order .best")) }
 fn signs(tab: BrowserTab) -> Text { tab.texts(css(".outcome .sign")).join("") }
 
@@ -48,15 +43,13 @@ test "her iron shows as she's drawn, even if she's too heavy to float, and she m
   set_time_limit(12m)
   tab = open_yard()
   tab.click("Ferry")
-  draw(tab, "Draw hull", [[vec2(0, 0), vec2(5, 0), vec2(5, 2.5)]])
+  draw(tab, "Draw hull", [vec2(0, 0), vec2(5, 0), vec2(5, 2.5)])
   expect iron(tab) == "8.00 t" and tab.count(css(".limits .over")) == 0
 
-  draw(tab, "Weight", [])
-  drag(tab, close_up, [berth.to_world(vec2(0, 0.5))])
+  begin_stroke(tab, "Weight", [vec2(0, 0.5)])
   expect iron(tab) == "8.60 t" and tab.count(css(".limits .over")) == 1
   tab.pointer_up()
-  drag(tab, close_up, [vec2(0, 0.5), vec2(4.5, 0.5)].map(point => berth.to_world(point)))
-  tab.pointer_up()
+  draw(tab, "Weight", [vec2(0, 0.5), vec2(4.5, 0.5)])
   expect iron(tab) == "19.40 t" and tab.is_visible("Too heavy to float")
   expect not tab.is_disabled("Knock away the blocks")
 }
@@ -113,7 +106,7 @@ test "a tug loses a star with her first speck, and a dry one keeps all three thr
 // Draws a hull with straight sides and a flat deck, and launches her.
 fn draw_and_launch(tab: BrowserTab, keel: F32, deck: F32, depth: F32) {
   if tab.is_visible("Back to the slip") { tab.click("Back to the slip") }
-  draw(tab, "Draw hull", [[vec2(0, 0), vec2(keel / 2, 0), vec2(deck / 2, depth)]])
+  draw(tab, "Draw hull", [vec2(0, 0), vec2(keel / 2, 0), vec2(deck / 2, depth)])
   launch(tab)
 }
 
@@ -177,7 +170,7 @@ test "two tabs keep the better ferry, whichever is launched later" {
 test "an old tick has no stars, and a spoiled best costs neither her tick nor her design" {
   set_time_limit(24m)
   tab = open_yard()
-  tab.store(:local, "tick/tug", "passed")
+  store_tick(tab, :tug)
   put_on_slip(tab, :tug, plain_hull(8, 9, 2.5, openings: [2.5, 3.5]))
   expect labels(tab)[0] == "Tug✓" and tab.is_disabled("Best ship") and notices(tab).is_empty()
 
@@ -201,20 +194,13 @@ test "a best that the browser won't save is kept for the visit, and the player i
   expect notices(tab) == ["This browser won't save, so your work isn't being kept."]
 }
 
-// Saves a tick and a best with three stars, as an earlier visit would have.
-fn store_three_stars(tab: BrowserTab, order: Order) {
-  var book = OrderBook(order: order)
-  pass_with(edit book, plain_hull(8, 8, 2, openings: [-2.5, -1.5, -0.5, 0.5, 1.5, 2.5]))
-  tab.store(:local, "tick/{order.name}", "passed")
-  tab.store(:local, "best/{order.name}", json.encode(book.bests.get(order)))
-}
-
 test "once all are ticked, the next ship is one that's short of a star, until there's none" {
   set_time_limit(24m)
   tab = open_yard()
-  for order in [Order.tug, :ferry, :coaler, :lightship] { store_three_stars(tab, order) }
-  tab.store(:local, "tick/crane", "passed")
-  tab.store(:local, "design/crane", json.encode(plain_hull(11, 11, 2, weights: [4, 4.5, 5])))
+  light = plain_hull(8, 8, 2, openings: [-2.5, -1.5, -0.5, 0.5, 1.5, 2.5])
+  for order in [Order.tug, :ferry, :coaler, :lightship] { store_best(tab, order, light) }
+  store_tick(tab, :crane)
+  store_design(tab, :crane, plain_hull(11, 11, 2, weights: [4, 4.5, 5]))
   put_on_slip(tab, :yacht, plain_hull(9, 9, 1.5))
   launch(tab)
   tab.click("Next ship")

@@ -5,6 +5,8 @@ import test_tabs { BrowserTab, css, open_blank_tab, wait }
 import ./design/design { Design }
 import ./design/orders { Order }
 import ./physics/ship { berth }
+import ./rules/order_book { OrderBook }
+import ./rules/sample_launches { pass_with }
 import ./scene/camera { Camera }
 
 const width = 960
@@ -75,13 +77,22 @@ pub fn ticked(tab: BrowserTab) -> List<Text> {
   labels.map(label => title_in(label))
 }
 
-pub fn draw(tab: BrowserTab, title: Str, strokes: [List<Vec2>]) {
-  tab.click(title)
+// Waits for the view to close in. A click would put down a tool that's already in hand.
+pub fn pick_up(tab: BrowserTab, tool: Str) {
+  if tab.attribute(tool, "aria-pressed") == "true" { return }
+  tab.click(tool)
   wait(1.2s)
-  for stroke in strokes {
-    drag(tab, close_up, stroke.map(point => berth.to_world(point)))
-    tab.pointer_up()
-  }
+}
+
+// Takes a tool through these points of the board, and doesn't let go.
+pub fn begin_stroke(tab: BrowserTab, tool: Str, points: [Vec2]) {
+  pick_up(tab, tool)
+  drag(tab, close_up, points.map(point => berth.to_world(point)))
+}
+
+pub fn draw(tab: BrowserTab, tool: Str, points: [Vec2]) {
+  begin_stroke(tab, tool, points)
+  tab.pointer_up()
 }
 
 pub fn reload(tab: BrowserTab) {
@@ -97,10 +108,27 @@ pub fn notices(tab: BrowserTab) -> List<Text> {
   tab.texts(css(".toasts [data-kind]")).map(text => Text(text.replace(" ×", "")))
 }
 
-// Opens the page again with this ship on the slip, as if she had been drawn on an earlier visit.
+// Each of these saves something, as an earlier visit would have. The page finds it at a reload.
+pub fn store_design(tab: BrowserTab, order: Order, design: Design) {
+  tab.store(:local, "design/{order.name}", json.encode(design))
+}
+
+pub fn store_tick(tab: BrowserTab, order: Order) {
+  tab.store(:local, "tick/{order.name}", "passed")
+}
+
+// A best comes with its tick. Her launch is feigned, with this wave and this roll.
+pub fn store_best(tab: BrowserTab, order: Order, design: Design, run_up: Size = 0, roll: i16 = 0) {
+  var book = OrderBook(order: order)
+  pass_with(edit book, design, run_up: run_up, roll: roll)
+  store_tick(tab, order)
+  tab.store(:local, "best/{order.name}", json.encode(book.bests.get(order)))
+}
+
+// Opens the page again with this ship on the slip.
 pub fn put_on_slip(tab: BrowserTab, order: Order, design: Design) {
   tab.store(:local, "order", order.name)
-  tab.store(:local, "design/{order.name}", json.encode(design))
+  store_design(tab, order, design)
   reload(tab)
 }
 
@@ -119,5 +147,6 @@ pub fn launch(tab: BrowserTab) {
   await_verdict(tab)
 }
 
+pub fn iron(tab: BrowserTab) -> Text { tab.texts(css(".order .limits b")).join("") }
 pub fn aboard(tab: BrowserTab) -> Text { tab.texts(css(".tally dd"))[1] }
 pub fn scores(tab: BrowserTab) -> List<Text> { tab.texts(css(".outcome li")) }

@@ -1,14 +1,11 @@
 // The page on a phone, where the panels mustn't hide the ship or the tools.
-import json
 import shading { Vec2, vec2 }
 import test_tabs { BoundingBox, BrowserTab, css, wait }
 import ./design/orders { Order }
 import ./design/samples { plain_hull, wet_barge }
-import ./looking { await_verdict, open_yard, put_on_slip, reload }
+import ./looking { await_verdict, open_yard, put_on_slip, reload, store_best }
 import ./physics/land
 import ./physics/ship { berth }
-import ./rules/order_book { OrderBook }
-import ./rules/sample_launches { pass_with }
 import ./scene/camera { Camera }
 
 with test_tabs
@@ -50,15 +47,8 @@ fn expect_uncovered(tab: BrowserTab, size: (Int, Int), ship: BoundingBox) {
 // Every order has a tick and a best, but for the yacht's, which is spoiled and brings up a notice.
 fn open_crowded_yard() -> BrowserTab {
   tab = open_yard()
-  for order in Order.all {
-    var book = OrderBook(order: order)
-    hull =
-      plain_hull(8, 8, 5, openings: [-2.5, -1.5, -0.5, 0.5, 1.5, 2.5], weights: [-1, 0, 1, 2, 3])
-    pass_with(edit book, hull, run_up: 333, roll: 222)
-    tab.store(:local, "tick/{order.name}", "passed")
-    tab.store(:local, "best/{order.name}", json.encode(book.bests.get(order)))
-  }
-
+  hull = plain_hull(8, 8, 5, openings: [-2.5, -1.5, -0.5, 0.5, 1.5, 2.5], weights: [-1, 0, 1, 2, 3])
+  for order in Order.all { store_best(tab, order, hull, run_up: 333, roll: 222) }
   tab.store(:local, "best/yacht", "spoiled")
   tab.store(:local, "order", "coaler")
   reload(tab)
