@@ -161,5 +161,6 @@ It's all in site/src. Start with physics/launch.stet, which runs as Wasm, and sc
 | world.stet | Keeps the ship in step with the order book, and gives her trial its readings |
 | scene/ | The shaders, and the shapes that everything is drawn from |
 | page/ | The page's state, its controls and its gauges |
+| page_tests/ | The tests that play the page, with a file for each subject |
 
 The page uses Stet's look, icons, tabs, toasts, shortcuts and extra/undo. It leaves out extra/data_table, since the tally is four figures and the limits are three, with nothing to sort, and dialogs and tooltips, since a verdict shouldn't cover the ship and each tool's hint has to show on a touch screen too. It saves through Storage, and not storage's slots, which would bring in another tab's changes as they're made.

@@ -1,9 +1,9 @@
 // Stars and best ships, as the player meets them on the page.
 import shading { vec2 }
 import test_tabs { BrowserTab, becomes_true, css, wait }
-import ./design/orders { Order }
-import ./design/samples { plain_hull }
-import ./looking {
+import ../design/orders { Order }
+import ../design/samples { plain_hull }
+import ./helpers {
   aboard, await_verdict, begin_stroke, drag, draw, in_hand, iron, launch, notices, on_river,
   open_yard, put_on_slip, reload, scores, store_best, store_design, store_tick,
 }

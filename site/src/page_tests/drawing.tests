@@ -1,15 +1,16 @@
-// Changes to her hull, as the player makes them on the page.
+// The drawing board: its tools, its forecast and the owner's terms.
 import json
 import random
 import shading { Vec2, vec2 }
 import test_tabs { BrowserTab, css, wait }
-import ./design/design { Design, peg, symmetric }
-import ./design/orders { Order }
-import ./looking {
-  close_up, draw, iron, launch, open_yard, pick_up, pixel_of, put_on_slip, scores, wide,
+import ../design/design { Design, peg, symmetric }
+import ../design/orders { Order }
+import ../physics/ship { berth }
+import ../scene/camera { Camera }
+import ./helpers {
+  Color, begin_stroke, close_up, draw, iron, launch, look, open_yard, pick_up, pixel_of,
+  put_on_slip, scores, wide,
 }
-import ./physics/ship { berth }
-import ./scene/camera { Camera }
 
 with test_tabs
 
@@ -26,25 +27,94 @@ fn openings(tab: BrowserTab, order: Order) -> List<(F32, F32)> {
 
 fn in_deck(height: F32, places: [F32]) -> List<(F32, F32)> { places.map(x => (x, height)) }
 
-test "the barge's hatches go up with her deck, and come down with it" {
+// How far she reaches toward the yard, and toward the river.
+fn reach(design: Design) -> (F32, F32) {
+  (low, high) = design.hull().bounds()
+  (low.x, high.x)
+}
+
+fn look_at_board(tab: BrowserTab, points: [Vec2]) -> List<Color> {
+  look(tab, close_up, points.map(point => berth.to_world(point)))
+}
+
+test "a hull is drawn, fitted out and reshaped on the board" {
+  set_time_limit(12m)
+  tab = open_yard()
+  begin_stroke(tab, "Draw hull", [vec2(0, 0), vec2(3, 0), vec2(3, 6)])
+  [chalk, sheet] = look_at_board(tab, [vec2(3, 5.5), vec2(4.75, 6.25)]) else panic("two")
+  expect chalk.is_near(0xff7a2e) and sheet.b > sheet.r + 80
+  tab.pointer_up()
+
+  draw(tab, "Wall", [vec2(1.5, 0), vec2(1.5, 7)])
+  draw(tab, "Weight", [vec2(2.5, 1), vec2(2.5, 3)])
+  tab.click("Mirror")
+  draw(tab, "Reshape", [vec2(3, 0), vec2(4.5, 0)])
+
+  points = [vec2(-3, 2), vec2(-1.5, 4), vec2(-2.5, 1.95), vec2(4.5, 0), vec2(-4.25, 0.25)]
+  [side, wall, weight, handle, beside] = look_at_board(tab, points) else panic("five")
+  expect side.is_near(0x17263c) and wall.is_near(0xd2552e) and weight.is_near(0x454b59)
+  expect handle.is_near(0x2f7fd0) and beside.b > beside.r + 80
+
+  for _ in 0..3 { tab.click("Undo") }
+
+  // With her upper works and three weights, the 6 m box weighs 13.48 and balances 4.15 m up.
+  [bare, center] = look_at_board(tab, [vec2(-1.5, 4), vec2(0, 4.15)]) else panic("two")
+  expect bare.is_lining() and center.is_near(0xe8483a)
+  expect tab.is_visible("Top-heavy") and tab.is_visible("Draft 2.2 m")
+}
+
+test "each of the barge's six openings has an arrow, and is as light as her hold on both sides" {
   set_time_limit(12m)
   tab = open_yard()
   tab.click("Coal barge")
-  draw(tab, "Reshape", [vec2(4.5, 2.5), vec2(4.5, 5)])
-  expect openings(tab, :coaler) == in_deck(5, [-3.5, -2.5, -1.5, 1.5, 2.5, 3.5])
-  expect tab.count(css(".forecast b")) == 1 and not tab.is_visible("Open below the waterline")
-  expect not tab.is_disabled("Knock away the blocks")
-
-  draw(tab, "Reshape", [vec2(4.5, 5), vec2(4.5, 2.5)])
-  expect saved(tab, :coaler) == Order.coaler.first_draft()
+  pick_up(tab, "Wall")
+  arrows = [F32(-3.5), -2.5, -1.5, 1.5, 2.5, 3.5].map(x => vec2(x, 2.5))
+  seen = look_at_board(tab, arrows + [vec2(2, 2.4), vec2(2, 2.6), vec2(-0.4, 2.5)])
+  expect seen[..6].all(color => color.is_near(0x1489d6))
+  expect seen[6].is_lining() and seen[7].is_lining() and seen[8].is_near(0x7a2c1a)
 }
 
-test "both of the tug's hatches go up with her deck" {
+test "a ship that's all openings is still drawn, and has no iron" {
   set_time_limit(12m)
   tab = open_yard()
-  draw(tab, "Reshape", [vec2(4.5, 4.5), vec2(4.5, 5.5)])
-  expect openings(tab, :tug) == in_deck(5.5, [-3.5, 3.5])
+  draw(tab, "Erase", [vec2(0, 0.5), vec2(0.5, 0.5)])
+  draw(tab, "Erase", [vec2(3.5, 4.5)])
+  tab.click("Mirror")
+  square = [vec2(-1, 0), vec2(1, 0), vec2(1, 2), vec2(-1, 2)]
+  draw(tab, "Draw hull", square)
+  draw(tab, "Opening", square + [square[0]])
+  expect iron(tab) == "0.00 t"
+  expect look_at_board(tab, [vec2(0.4, 1.1)])[0].is_lining()
 }
+
+test "she can't be launched until the owner's terms are met" {
+  set_time_limit(12m)
+  tab = open_yard()
+  draw(tab, "Erase", [vec2(3.5, 4.5)])
+  expect tab.texts(css(".hint b")) == ["She needs 2 more openings."]
+  tab.click("Ferry")
+  expect not tab.is_disabled("Knock away the blocks")
+  tab.click("Tug")
+  expect tab.is_disabled("Knock away the blocks")
+  tab.click("Reset")
+  expect not tab.is_disabled("Knock away the blocks")
+
+  draw(tab, "Draw hull", [vec2(1, 1)])
+  expect tab.is_visible("That's too small or too tangled for a hull. Try a big U.")
+}
+
+test "the forecast warns of a hole in her keel, and she may still be launched" {
+  set_time_limit(12m)
+  tab = open_yard()
+  tab.click("Yacht")
+  draw(tab, "Draw hull", [vec2(0, 0), vec2(5, 0), vec2(5, 4)])
+  expect tab.texts(css(".forecast b")) == ["Steady"] and tab.is_visible("Draft 1.0 m")
+  draw(tab, "Opening", [vec2(0, 0)])
+  expect tab.texts(css(".forecast b")) == ["Open below the waterline"]
+  expect tab.is_visible("Draft 1.0 m") and not tab.is_disabled("Knock away the blocks")
+}
+
+// ## Draw hull
 
 test "a barge that's drawn afresh has her hatches in her new deck, as far as it reaches" {
   set_time_limit(12m)
@@ -57,20 +127,6 @@ test "a barge that's drawn afresh has her hatches in her new deck, as far as it 
   draw(tab, "Draw hull", [vec2(0, 0), vec2(3, 0), vec2(3, 3), vec2(0, 3)])
   expect openings(tab, :coaler) == in_deck(3, [-2.5, -1.5, 1.5, 2.5])
   expect tab.texts(css(".hint b")) == ["She needs 2 more openings."]
-}
-
-test "with the mirror, a corner that's pulled from beside an old one is new on both sides" {
-  set_time_limit(12m)
-  tab = open_yard()
-  tab.click("Ferry")
-  draw(tab, "Reshape", [vec2(3.8, 4), vec2(3, 6)])
-  expect saved(tab, :ferry).outline == symmetric([peg(5, 0), peg(8, 2), peg(9, 8), peg(6, 12)])
-}
-
-// How far she reaches toward the yard, and toward the river.
-fn reach(design: Design) -> (F32, F32) {
-  (low, high) = design.hull().bounds()
-  (low.x, high.x)
 }
 
 test "a yacht's odd half meter goes on the yard's side, wherever she's drawn" {
@@ -102,6 +158,36 @@ test "a yacht that was saved with her odd half meter on the river's side is laun
   expect reach(saved(tab, :yacht)) == (-4, 4.5)
   expect scores(tab)
     == ["★ Iron 6.72 t / 7.00 t", "★ Wet mark 1.71 m / 2.00 m", "✗ Worst roll 22.4° / 21.0°"]
+}
+
+// ## Reshape
+
+test "the barge's hatches go up with her deck, and come down with it" {
+  set_time_limit(12m)
+  tab = open_yard()
+  tab.click("Coal barge")
+  draw(tab, "Reshape", [vec2(4.5, 2.5), vec2(4.5, 5)])
+  expect openings(tab, :coaler) == in_deck(5, [-3.5, -2.5, -1.5, 1.5, 2.5, 3.5])
+  expect tab.count(css(".forecast b")) == 1 and not tab.is_visible("Open below the waterline")
+  expect not tab.is_disabled("Knock away the blocks")
+
+  draw(tab, "Reshape", [vec2(4.5, 5), vec2(4.5, 2.5)])
+  expect saved(tab, :coaler) == Order.coaler.first_draft()
+}
+
+test "both of the tug's hatches go up with her deck" {
+  set_time_limit(12m)
+  tab = open_yard()
+  draw(tab, "Reshape", [vec2(4.5, 4.5), vec2(4.5, 5.5)])
+  expect openings(tab, :tug) == in_deck(5.5, [-3.5, 3.5])
+}
+
+test "with the mirror, a corner that's pulled from beside an old one is new on both sides" {
+  set_time_limit(12m)
+  tab = open_yard()
+  tab.click("Ferry")
+  draw(tab, "Reshape", [vec2(3.8, 4), vec2(3, 6)])
+  expect saved(tab, :ferry).outline == symmetric([peg(5, 0), peg(8, 2), peg(9, 8), peg(6, 12)])
 }
 
 // Clicks at the whole pixel where this camera shows a point of her, while the mouse slips so far.

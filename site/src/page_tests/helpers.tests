@@ -1,13 +1,13 @@
-// Helpers for the tests that look at the page.
+// What a player does and sees, for the tests of the page.
 import json
 import shading { Vec2 }
 import test_tabs { BrowserTab, css, open_blank_tab, wait }
-import ./design/design { Design }
-import ./design/orders { Order }
-import ./physics/ship { berth }
-import ./rules/order_book { OrderBook }
-import ./rules/sample_launches { pass_with }
-import ./scene/camera { Camera }
+import ../design/design { Design }
+import ../design/orders { Order }
+import ../physics/ship { berth }
+import ../rules/order_book { OrderBook }
+import ../rules/sample_launches { pass_with }
+import ../scene/camera { Camera }
 
 const width = 960
 const height = 540
@@ -150,3 +150,7 @@ pub fn launch(tab: BrowserTab) {
 pub fn iron(tab: BrowserTab) -> Text { tab.texts(css(".order .limits b")).join("") }
 pub fn aboard(tab: BrowserTab) -> Text { tab.texts(css(".tally dd"))[1] }
 pub fn scores(tab: BrowserTab) -> List<Text> { tab.texts(css(".outcome li")) }
+
+pub fn number_in(text: Str) -> F64 {
+  text.replace(",", "").replace("°", "").to_float() else panic("{text} isn't a number")
+}

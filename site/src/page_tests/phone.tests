@@ -1,12 +1,12 @@
 // The page on a phone, where the panels mustn't hide the ship or the tools.
 import shading { Vec2, vec2 }
 import test_tabs { BoundingBox, BrowserTab, css, wait }
-import ./design/orders { Order }
-import ./design/samples { plain_hull, wet_barge }
-import ./looking { await_verdict, open_yard, put_on_slip, reload, store_best }
-import ./physics/land
-import ./physics/ship { berth }
-import ./scene/camera { Camera }
+import ../design/orders { Order }
+import ../design/samples { plain_hull, wet_barge }
+import ../physics/land
+import ../physics/ship { berth }
+import ../scene/camera { Camera }
+import ./helpers { await_verdict, open_yard, put_on_slip, reload, store_best }
 
 with test_tabs
 
@@ -42,6 +42,14 @@ fn expect_uncovered(tab: BrowserTab, size: (Int, Int), ship: BoundingBox) {
   for panel in ["main", ".order", ".outcome", ".dock"] {
     if tab.is_visible(css(panel)) { expect not tab.overflows_horizontally(css(panel)) }
   }
+}
+
+test "the controls fit a phone" {
+  set_time_limit(12m)
+  tab = open_yard()
+  tab.resize(390, 800)
+  wait(100ms)
+  expect not tab.overflows_horizontally(css("main"))
 }
 
 // Every order has a tick and a best, but for the yacht's, which is spoiled and brings up a notice.
