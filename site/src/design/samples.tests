@@ -166,6 +166,13 @@ pub fn plain_hull(
   }
 }
 
+// Every half meter from one place to another.
+pub fn row_of(first: F32, last: F32) -> List<F32> {
+  var places: List<F32> = [first]
+  while places[places.size - 1] < last { places.push(places[places.size - 1] + 0.5) }
+  places
+}
+
 // As a coal barge, she's passed with 180 specks aboard, and lies listing under them.
 pub fn wet_barge() -> Design {
   plain_hull(10, 10, 3, openings: [-3.5, -2.5, -1.5, 1.5, 2.5, 3.5])

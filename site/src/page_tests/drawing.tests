@@ -1,5 +1,4 @@
 // The drawing board: its tools, its forecast and the owner's terms.
-import json
 import random
 import shading { Vec2, vec2 }
 import test_tabs { BrowserTab, css, wait }
@@ -9,16 +8,10 @@ import ../physics/ship { berth }
 import ../scene/camera { Camera }
 import ./helpers {
   Color, begin_stroke, close_up, draw, iron, launch, look, open_yard, pick_up, pixel_of,
-  put_on_slip, scores, wide,
+  put_on_slip, reload, saved, scores, wide,
 }
 
 with test_tabs
-
-// Her design, as it would be found after a reload.
-fn saved(tab: BrowserTab, order: Order) -> Design {
-  text = tab.stored(:local, "design/{order.name}") else return order.first_draft()
-  json.try_decode<Design>(text) else panic("what's saved is a design")
-}
 
 // Where her openings are, from the yard's side to the river's.
 fn openings(tab: BrowserTab, order: Order) -> List<(F32, F32)> {
@@ -146,7 +139,6 @@ test "a yacht's odd half meter goes on the yard's side, wherever she's drawn" {
     expect not tab.is_disabled("Best ship")
     draw(tab, "Draw hull", corners.map(corner => corner + shift))
     expect tab.is_disabled("Best ship")
-    tab.press("escape")
   }
 }
 
@@ -188,6 +180,59 @@ test "with the mirror, a corner that's pulled from beside an old one is new on b
   tab.click("Ferry")
   draw(tab, "Reshape", [vec2(3.8, 4), vec2(3, 6)])
   expect saved(tab, :ferry).outline == symmetric([peg(5, 0), peg(8, 2), peg(9, 8), peg(6, 12)])
+}
+
+test "with the mirror, a corner that's pulled from the center line stays on it, and others have twins" {
+  set_time_limit(12m)
+  tab = open_yard()
+  tab.click("Ferry")
+  side = [peg(5, 0), peg(8, 2), peg(9, 8)]
+  draw(tab, "Reshape", [vec2(0, 4), vec2(1.5, 5)])
+  expect saved(tab, :ferry).outline == symmetric(side + [peg(0, 10)]) and iron(tab) == "7.65 t"
+
+  tab.click("Undo")
+  draw(tab, "Reshape", [vec2(1, 0), vec2(1, 1)])
+  expect Set.of(saved(tab, :ferry).outline) == Set.of(symmetric([peg(2, 2)] + side))
+  expect iron(tab) == "7.77 t"
+}
+
+test "a lightship that's pulled too wide can't be launched until she's narrowed, and keeps her hatch" {
+  set_time_limit(12m)
+  tab = open_yard()
+  tab.click("Lightship")
+  draw(tab, "Reshape", [vec2(3, 5), vec2(4.5, 5)])
+  expect tab.texts(css(".hint b")) == ["She may be no wider than 8 m."]
+  expect tab.is_disabled("Knock away the blocks")
+
+  draw(tab, "Reshape", [vec2(4.5, 5), vec2(4, 5)])
+  expect tab.count(css(".hint b")) == 0 and not tab.is_disabled("Knock away the blocks")
+  expect iron(tab) == "6.64 t" and openings(tab, :lightship) == in_deck(5, [2])
+}
+
+test "a hull that's pulled off center stays so after a reload, which turns Mirror on again" {
+  set_time_limit(12m)
+  tab = open_yard()
+  for label in ["Crane ship", "Mirror"] { tab.click(label) }
+  draw(tab, "Reshape", [vec2(5, 3.5), vec2(6, 3.5)])
+  pulled = saved(tab, :crane)
+  expect reach(pulled) == (-5, 6) and iron(tab) == "8.65 t"
+  expect tab.attribute("Mirror", "aria-pressed") == "false"
+
+  reload(tab)
+  expect saved(tab, :crane) == pulled and iron(tab) == "8.65 t"
+  expect tab.attribute("Mirror", "aria-pressed") == "true"
+}
+
+test "a barge that's squared off with two pulls keeps her six hatches, and earns a star" {
+  set_time_limit(24m)
+  tab = open_yard()
+  tab.click("Coal barge")
+  draw(tab, "Reshape", [vec2(4.5, 2.5), vec2(5, 3.5)])
+  draw(tab, "Reshape", [vec2(4.5, 1), vec2(5, 0)])
+  expect openings(tab, :coaler) == in_deck(3.5, [-3.5, -2.5, -1.5, 1.5, 2.5, 3.5])
+  launch(tab)
+  expect scores(tab)
+    == ["★ Iron 6.53 t / 7.50 t", "✗ Wet mark 4.68 m / 4.60 m", "✗ Specks aboard 116 / 60"]
 }
 
 // Clicks at the whole pixel where this camera shows a point of her, while the mouse slips so far.

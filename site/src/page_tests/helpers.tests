@@ -125,6 +125,12 @@ pub fn store_best(tab: BrowserTab, order: Order, design: Design, run_up: Size = 
   tab.store(:local, "best/{order.name}", json.encode(book.bests.get(order)))
 }
 
+// Her design, as it would be found after a reload.
+pub fn saved(tab: BrowserTab, order: Order) -> Design {
+  text = tab.stored(:local, "design/{order.name}") else return order.first_draft()
+  json.try_decode<Design>(text) else panic("what's saved is a design")
+}
+
 // Opens the page again with this ship on the slip.
 pub fn put_on_slip(tab: BrowserTab, order: Order, design: Design) {
   tab.store(:local, "order", order.name)
@@ -153,4 +159,11 @@ pub fn scores(tab: BrowserTab) -> List<Text> { tab.texts(css(".outcome li")) }
 
 pub fn number_in(text: Str) -> F64 {
   text.replace(",", "").replace("°", "").to_float() else panic("{text} isn't a number")
+}
+
+// The tug has just been passed, with the figures that she has when nobody has changed her.
+pub fn expect_untouched_tug(tab: BrowserTab) {
+  expect tab.count(css(".report.good")) == 1 and tab.texts(css(".trace b")) == ["37.6°"]
+  expect scores(tab)
+    == ["✗ Iron 8.89 t / 7.00 t", "✗ Wet mark 3.42 m / 2.90 m", "✗ Specks aboard 49 / 0"]
 }

@@ -1,7 +1,7 @@
 // The keyboard's shortcuts.
 import shading { vec2 }
-import test_tabs { wait }
-import ./helpers { draw, open_yard }
+import test_tabs { css, wait }
+import ./helpers { await_verdict, begin_stroke, draw, expect_untouched_tug, iron, open_yard }
 
 with test_tabs
 
@@ -31,4 +31,28 @@ test "holding L launches her once, or brings her back once, however often the ke
 
     tab.key_up("l")
   }
+}
+
+test "Escape in the middle of a stroke puts down the tool, and the stroke is forgotten" {
+  set_time_limit(12m)
+  tab = open_yard()
+  begin_stroke(tab, "Weight", [vec2(2, 2)])
+  expect iron(tab) == "10.09 t"
+  tab.press("escape")
+  tab.pointer_up()
+  expect iron(tab) == "8.89 t" and tab.count(css("[aria-label=Tools] [aria-pressed=true]")) == 0
+  expect tab.is_disabled("Undo") and tab.stored(:local, "design/tug") is none
+}
+
+test "L in the middle of a stroke launches her as she was before it" {
+  set_time_limit(24m)
+  tab = open_yard()
+  begin_stroke(tab, "Reshape", [vec2(4.5, 4.5), vec2(4.5, 6)])
+  expect iron(tab) == "9.85 t"
+  tab.press("l")
+  tab.pointer_up()
+  await_verdict(tab)
+  expect_untouched_tug(tab)
+  tab.click("Back to the slip")
+  expect tab.is_disabled("Undo")
 }

@@ -2,14 +2,15 @@
 import shading { vec2 }
 import test_tabs { BrowserTab, css, wait }
 import ../design/orders { Order }
-import ../design/samples { plain_hull }
+import ../design/samples { plain_hull, row_of }
 import ../physics/body { Pose }
 import ../physics/land
 import ../physics/launch { Launch }
 import ../physics/trials { run_trial }
 import ../scene/slipway
 import ./helpers {
-  aboard, drag, draw, look, number_in, on_river, open_yard, put_on_slip, ticked, wide,
+  aboard, await_verdict, drag, draw, expect_untouched_tug, look, number_in, on_river, open_yard,
+  put_on_slip, scores, ticked, wide,
 }
 
 with test_tabs
@@ -93,6 +94,29 @@ test "a touch on the blocks launches her, and slow motion runs at a quarter of t
   tab.click("Slow motion")
   wait(3.8s)
   expect tab.attribute(css(".trace .roll"), "points")?.bytes.count(byte => byte == ',') == 10
+}
+
+test "a spell of slow motion changes none of her figures" {
+  set_time_limit(24m)
+  tab = open_yard()
+  tab.click("Knock away the blocks")
+  for spell in [3s, 20s] {
+    wait(spell)
+    tab.click("Slow motion")
+  }
+
+  await_verdict(tab)
+  expect_untouched_tug(tab)
+}
+
+test "a wave that reaches the crest of the far bank is said to be over the top" {
+  set_time_limit(24m)
+  tab = open_yard()
+  put_on_slip(tab, :yacht, plain_hull(12, 12, 7, weights: row_of(-5, 5)))
+  helpers.launch(tab)
+  expect ticked(tab) == ["Yacht"] and tab.texts(css(".wet")) == ["Over the top 5.20 m"]
+  expect scores(tab)
+    == ["✗ Iron 24.76 t / 7.00 t", "✗ Wet mark 5.20 m / 2.00 m", "✗ Worst roll 21.8° / 21.0°"]
 }
 
 test "the trace has a scale of seconds, and the roll star's limit if her order has one" {
