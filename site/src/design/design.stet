@@ -1,67 +1,16 @@
-// A ship's cross section, as the player has drawn it on a board of pegs. The origin is at the foot
-// of the board's center line.
+// A ship's cross section, as the player has drawn it, and the plates that she's built of.
 import json { Json }
-import shading { Vec2, vec2 }
+import shading { Vec2 }
 import ../geometry { Polygon, Segment }
+import ./outlines { hull_of, is_hull, polygon_of, without_repeats }
+import ./pegs { Peg }
 import ./recutting
+import ./walls { Wall, joined }
 
-pub const pegs_a_meter = 2
-pub const peg_gap = 1 / F32(pegs_a_meter)
-pub const last_column = 12
-pub const last_row = 14
 pub const opening_radius: F32 = 0.65
 
 // The pointer has to come this near to a part of the hull to take hold of it.
 pub const grasp: F32 = 0.6
-
-// A hull with fewer square meters than this is taken for a slip of the hand.
-const least_area: F32 = 4
-
-pub type Column = Int where -last_column <= it <= last_column
-pub type Row = Int where 0 <= it <= last_row
-pub data Peg { column: Column, row: Row }
-Peg is Ordered
-
-pub fn peg(column: Column, row: Row) -> Peg { Peg { column, row } }
-
-pub fn Peg.near(point: Vec2) -> Peg {
-  Peg {
-    column: (point.x / peg_gap).round().to_int_clamped(-last_column, last_column),
-    row: (point.y / peg_gap).round().to_int_clamped(0, last_row),
-  }
-}
-
-pub fn Peg.at(self) -> Vec2 { vec2(F32(@column), F32(@row)) * peg_gap }
-pub fn Peg.mirrored(self) -> Peg { peg(-@column, @row) }
-
-pub data Wall { from: Peg, to: Peg }
-
-pub fn Wall.line(self) -> Segment { Segment { from: @from.at(), to: @to.at() } }
-
-// Walls that lie on one line, and point the same way, have the same course.
-fn Wall.course(self) -> (Int, Int, Int) {
-  (across, up) = (@to.column - @from.column, @to.row - @from.row)
-  steps = across.gcd(up)
-  (across / steps, up / steps, (up * @from.column - across * @from.row) / steps)
-}
-
-// Walls that meet or overlap on one line are made into one.
-fn joined(walls: [Wall]) -> List<Wall> {
-  forward = walls
-    .filter(wall => wall.from != wall.to)
-    .map(wall => Wall { from: min(wall.from, wall.to), to: max(wall.from, wall.to) })
-
-  var runs = List<Wall>()
-  for wall in forward.sorted_by(wall => (wall.course(), wall.from)) {
-    if edit runs.last() is some(run) and run.course() == wall.course() and wall.from <= run.to {
-      run.to = max(run.to, wall.to)
-    } else {
-      runs.push(wall)
-    }
-  }
-
-  runs
-}
 
 // An opening is cut at the point of the shell that's nearest to its peg. A launch magnifies even a
 // rounding, so each part of her is put in one form and one order before any sums are done with it,
@@ -75,46 +24,7 @@ pub data Design {
 
 pub Design is Json { is_saved = true }
 
-pub fn polygon_of(outline: [Peg]) -> Polygon { Polygon.through(outline.map(corner => corner.at())) }
-
-pub fn is_hull(outline: [Peg]) -> Bool {
-  shape = polygon_of(outline)
-  shape.area() >= least_area and shape.is_simple()
-}
-
-// A whole outline, from the corners of one side.
-pub fn symmetric(side: [Peg]) -> List<Peg> {
-  without_repeats(side + side.reversed().map(corner => corner.mirrored()))
-}
-
-pub fn without_repeats(outline: [Peg]) -> List<Peg> {
-  var kept = List<Peg>()
-  for k, corner in outline {
-    if corner != outline[(k + 1) % outline.size] { kept.push(corner) }
-  }
-
-  kept
-}
-
-// This is positive where the outline turns left, and zero for a corner on a straight plate.
-fn turn_at(outline: [Peg], k: Int) -> F32 {
-  (before, after) =
-    (outline[(k + outline.size - 1) % outline.size], outline[(k + 1) % outline.size])
-  (outline[k].at() - before.at()).cross(after.at() - outline[k].at())
-}
-
-// Her shape, which is the same to the last digit however the outline was traced. It has only the
-// corners where the shell turns, and runs counterclockwise from the lowest of the leftmost.
-pub fn Design.hull(self) -> Polygon {
-  var corners = List<Peg>()
-  for k, corner in @outline {
-    if turn_at(@outline, k) != 0 { corners.push(corner) }
-  }
-
-  corners.rotate_left(corners.find_min_by(corner => corner) else panic("a hull has corners"))
-  if turn_at(corners, 0) < 0 { corners[1..].reverse() }
-  polygon_of(corners)
-}
+pub fn Design.hull(self) -> Polygon { hull_of(@outline) }
 
 // Her greatest width, in pegs.
 pub fn Design.beam(self) -> Int {

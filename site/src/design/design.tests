@@ -1,5 +1,9 @@
 import random
+import shading { vec2 }
+import ./outlines { polygon_of }
+import ./pegs { peg }
 import ./samples { any_design, any_hull, any_peg, box, repegged, retraced, rewalled, riddled }
+import ./walls { Wall }
 
 fn length_of(plates: [Segment]) -> F32 { plates.sum(plate => plate.length()) }
 

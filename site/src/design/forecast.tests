@@ -1,8 +1,10 @@
 import random
 import ../physics/survey { Point, Survey }
-import ./design { Peg, Wall, peg, polygon_of, symmetric }
 import ./orders { Order }
+import ./outlines { polygon_of, symmetric }
+import ./pegs { Peg, peg }
 import ./samples { any_design, box }
+import ./walls { Wall }
 
 fn for_box(total: F32, x: F32, y: F32) -> Forecast? {
   Forecast.of(box(), Mass { total, center: vec2(x, y) })

@@ -4,7 +4,10 @@ import json { Json }
 import shading { vec2 }
 import ../physics/body { Mass }
 import ../physics/weighing { Load }
-import ./design { Design, Wall, peg, pegs_a_meter, symmetric }
+import ./design { Design }
+import ./outlines { symmetric }
+import ./pegs { peg, pegs_a_meter }
+import ./walls { Wall }
 
 // `marked_tilt` is in degrees, and `widest` is in meters.
 pub table Order | title: Str   | marked_tilt: Size | widest: Size | least_openings: Size {

@@ -3,8 +3,10 @@ import shading { vec2 }
 import ../physics/launch { Launch }
 import ../physics/trials { run_trial }
 import ../rules/trial { Trial, Verdict }
-import ./design { Peg }
+import ./outlines { is_hull, symmetric }
+import ./pegs { Column, Peg, Row, peg }
 import ./samples { box }
+import ./walls { Wall }
 
 fn trial_of(order: Order, design: Design) -> Trial {
   expect order.complaint(design) is none
@@ -15,7 +17,7 @@ fn trial_of(order: Order, design: Design) -> Trial {
 fn verdict_on(order: Order, design: Design) -> Verdict? { trial_of(order, design).verdict }
 
 // The order's first draft with a squarer hull, and a row of weights between these columns.
-fn redrawn(order: Order, corner: Peg, first: design.Column, last: design.Column) -> Design {
+fn redrawn(order: Order, corner: Peg, first: Column, last: Column) -> Design {
   var mended = order.first_draft()
   mended.openings = mended.openings.map(opening => peg(opening.column, corner.row))
   mended.set_outline(symmetric([peg(corner.column, 0), corner]))
@@ -41,7 +43,7 @@ table fate_of_draft(order: Order) -> Verdict {
 test "each first draft does what its brief says" {
   set_time_limit(12m)
   order = each(Order.all)
-  expect design.is_hull(order.first_draft().outline)
+  expect is_hull(order.first_draft().outline)
   expect verdict_on(order, order.first_draft()) == fate_of_draft(order)
 }
 
@@ -56,13 +58,13 @@ fn boxed(corner: Peg, openings: [Peg], weights: [Peg] = [], walls: [Wall] = []) 
   Design { outline: [foot.mirrored(), foot, corner, corner.mirrored()], openings, weights, walls }
 }
 
-fn ballast(first: design.Column, last: design.Column) -> List<Peg> {
+fn ballast(first: Column, last: Column) -> List<Peg> {
   List.filled_by(last - first + 1, k => peg(first + k, 1))
 }
 
-fn wall_across(row: design.Row) -> Wall { Wall { from: peg(-10, row), to: peg(10, row) } }
+fn wall_across(row: Row) -> Wall { Wall { from: peg(-10, row), to: peg(10, row) } }
 
-fn hatches(row: design.Row) -> List<Peg> {
+fn hatches(row: Row) -> List<Peg> {
   [peg(-3, row), peg(3, row), peg(-5, row), peg(5, row), peg(-7, row), peg(7, row)]
 }
 

@@ -1,7 +1,8 @@
 // Where her openings go when her hull is changed.
 import shading { Vec2, saturate }
 import ../geometry { Polygon, Segment, is_at, mirrored, rounding }
-import ./design { Design, Peg, are_apart, last_column, last_row, peg, peg_gap }
+import ./design { Design, are_apart }
+import ./pegs { Peg, last_column, last_row, peg, peg_gap }
 
 const board = List.filled_by(
   (2 * last_column + 1) * (last_row + 1),

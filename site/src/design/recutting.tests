@@ -1,8 +1,9 @@
 // Where her openings go when her hull is changed.
 import random
 import shading { vec2 }
-import ./design { is_hull, polygon_of, without_repeats }
 import ./orders { Order }
+import ./outlines { is_hull, polygon_of, symmetric, without_repeats }
+import ./pegs { Peg, peg }
 import ./samples {
   any_hull, any_peg, any_pull, any_symmetric_hull, box, is_own_reflection, riddled,
 }
@@ -174,9 +175,8 @@ fn pulled(ship: Design, from: Vec2, to: Vec2) -> Design {
 test "a narrower deck pushes a hatch into its corner, and drops one that would be crowded there" {
   barge = Order.coaler.first_draft()
   expect pulled(barge, vec2(4.5, 2.5), vec2(3.5, 5)).openings
-    == design.symmetric([peg(3, 10), peg(5, 10), peg(7, 10)])
-  expect pulled(barge, vec2(4.5, 2.5), vec2(3, 5)).openings
-    == design.symmetric([peg(3, 10), peg(5, 10)])
+    == symmetric([peg(3, 10), peg(5, 10), peg(7, 10)])
+  expect pulled(barge, vec2(4.5, 2.5), vec2(3, 5)).openings == symmetric([peg(3, 10), peg(5, 10)])
 }
 
 test "an opening in a corner goes with it, and one in her side below it stays" {

@@ -1,7 +1,9 @@
 // Drags a corner of the hull, or a new one that's pulled out of a plate.
 import shading { Vec2, vec2 }
 import ../geometry { Polygon, mirrored }
-import ./design { Design, Peg, grasp, is_hull, without_repeats }
+import ./design { Design, grasp }
+import ./outlines { is_hull, without_repeats }
+import ./pegs { Peg }
 
 // A corner on the center line is its own twin, so with the mirror it's `centered`, and stays there.
 type Grip = free | held | twin | centered

@@ -1,7 +1,10 @@
 import random
 import shading { Vec2, vec2 }
 import ../geometry { Polygon, Segment }
-import ./design { Column, Design, Peg, Row, Wall, is_hull, peg }
+import ./design { Design }
+import ./outlines { is_hull, symmetric }
+import ./pegs { Column, Peg, Row, peg }
+import ./walls { Wall }
 
 // A closed box, 8 meters wide and 4 deep.
 pub fn box() -> Design {
@@ -66,7 +69,7 @@ pub fn riddled(edit rng: random.Rng) -> Design {
 pub fn any_symmetric_hull(edit rng: random.Rng) -> Design {
   loop {
     side = List.filled_by(2 + rng.below(4), _ => peg(rng.below(13), rng.below(15)))
-    outline = design.symmetric(side)
+    outline = symmetric(side)
     if not is_hull(outline) { continue }
     return Design { outline: if rng.chance(0.3) { retraced(edit rng, outline) } else { outline } }
   }
@@ -160,7 +163,7 @@ pub fn plain_hull(
   weights: [F32] = [],
 ) -> Design {
   Design {
-    outline: design.symmetric([Peg.near(vec2(keel / 2, 0)), Peg.near(vec2(deck / 2, depth))]),
+    outline: symmetric([Peg.near(vec2(keel / 2, 0)), Peg.near(vec2(deck / 2, depth))]),
     openings: openings.map(out => Peg.near(vec2(-out, depth))),
     weights: weights.map(out => Peg.near(vec2(-out, 0.5))),
   }

@@ -1,7 +1,8 @@
 // Makes a fair hull out of a freehand stroke.
 import shading { Vec2 }
 import ../geometry { Segment, rounding }
-import ./design { Peg, is_hull, peg, symmetric, without_repeats }
+import ./outlines { is_hull, symmetric, without_repeats }
+import ./pegs { Peg, peg }
 
 // A wobble smaller than this is the hand's, and not the hull's.
 const wobble: F32 = 0.17

@@ -1,6 +1,8 @@
 import random
 import shading { vec2 }
 import ./design { Design }
+import ./outlines { polygon_of }
+import ./pegs { Peg, peg }
 import ./samples { any_hull, box, stroke }
 
 fn is_box(outline: List<Peg>?) -> Bool {
@@ -41,7 +43,7 @@ fn drawn_at(corners: [Peg], shift: Vec2, is_mirrored: Bool) -> List<Vec2>? {
 
 // Any shift that keeps them on the board, to a twentieth of a meter.
 fn any_shift(edit rng: random.Rng, corners: [Peg]) -> Vec2 {
-  (low, high) = design.polygon_of(corners).bounds()
+  (low, high) = polygon_of(corners).bounds()
   (start, room) = (vec2(-6, 0) - low, vec2(12, 7) - (high - low))
   steps = [room.x, room.y].map(meters => rng.below((meters * 20).to_int_clamped(0, 240) + 1))
   start + vec2(F32(steps[0]), F32(steps[1])) / 20

@@ -1,9 +1,11 @@
 // What each tool does to a design. A stroke is the path of the pointer while it's held down.
 import shading { Vec2 }
 import ../geometry { mirrored }
-import ./design { Design, Peg, Wall, grasp }
+import ./design { Design, grasp }
+import ./pegs { Peg }
 import ./reshape
 import ./sketch
+import ./walls { Wall }
 
 pub table Tool | title: Str  | hint: Str {
   outline      | "Draw hull" | "Draw her outline in one stroke. With the mirror on, one side is enough."

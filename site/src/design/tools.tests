@@ -1,6 +1,7 @@
 import random
-import ./design { is_hull, peg }
 import ./orders { Order }
+import ./outlines { is_hull }
+import ./pegs { peg }
 import ./samples { any_pull, any_symmetric_hull, box, is_own_reflection, stroke }
 
 test "dragging a corner moves its twin only with the mirror" {

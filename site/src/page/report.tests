@@ -1,5 +1,7 @@
-import ../design/design { Design, peg, symmetric }
+import ../design/design { Design }
 import ../design/orders { Order }
+import ../design/outlines { symmetric }
+import ../design/pegs { peg }
 import ../physics/launch { Launch }
 import ../physics/trials { run_trial }
 import ../rules/trial { Reading }

@@ -2,8 +2,10 @@
 import random
 import shading { Vec2, vec2 }
 import test_tabs { BrowserTab, css, wait }
-import ../design/design { Design, peg, symmetric }
+import ../design/design { Design }
 import ../design/orders { Order }
+import ../design/outlines { symmetric }
+import ../design/pegs { peg }
 import ../physics/ship { berth }
 import ../scene/camera { Camera }
 import ./helpers {

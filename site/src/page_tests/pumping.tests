@@ -1,9 +1,11 @@
 // The pump, as the player meets it on the page.
 import shading { vec2 }
 import test_tabs { BrowserTab, becomes_true, css, wait }
-import ../design/design { Design, Wall, peg }
+import ../design/design { Design }
 import ../design/orders { Order }
+import ../design/pegs { peg }
 import ../design/samples { plain_hull, wet_barge }
+import ../design/walls { Wall }
 import ./helpers {
   aboard, await_verdict, launch, look, on_river, open_yard, put_on_slip, reload, ticked,
 }

@@ -1,11 +1,13 @@
 import random
 import shading { vec2 }
-import ../design/design { Wall, peg, symmetric }
 import ../design/orders { Order }
+import ../design/outlines { symmetric }
+import ../design/pegs { peg }
 import ../design/samples {
   any_design, any_peg, box, every_way_round, repegged, retraced, rewalled, stroke,
 }
 import ../design/tools { Tool }
+import ../design/walls { Wall }
 import ../rules/trial { Trial }
 import ./body { Pose }
 import ./survey { Point, Survey, line_between }

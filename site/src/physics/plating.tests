@@ -1,7 +1,9 @@
 import random
-import ../design/design { Peg, Wall, is_hull, peg }
 import ../design/orders { Order }
+import ../design/outlines { is_hull }
+import ../design/pegs { Peg, peg }
 import ../design/samples { any_design, any_hull, any_peg, box }
+import ../design/walls { Wall }
 import ./survey { Point, Survey, line_between }
 
 test "the chart has each part of a design where it was drawn" {

@@ -1,6 +1,7 @@
 // A slow, plain account of what a drawing has at each point, for tests to compare the chart and the
 // tally with. It works from the pegs, and must share no sums with geometry.stet or plating.stet.
-import ../design/design { Design, Peg }
+import ../design/design { Design }
+import ../design/pegs { Peg }
 import ../rules/chart { Material }
 
 // This is in meters, from the foot of the board's center line.

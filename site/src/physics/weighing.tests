@@ -1,6 +1,7 @@
 import shading { vec2 }
-import ../design/design { Wall, peg }
+import ../design/pegs { peg }
 import ../design/samples { box }
+import ../design/walls { Wall }
 
 const bare = Load { at: vec2(0, 0), mass: 0 }
 

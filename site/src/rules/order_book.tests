@@ -1,4 +1,4 @@
-import ../design/design { peg }
+import ../design/pegs { peg }
 import ../design/samples { box, plain_hull }
 import ./sample_launches { launch_with, pass_with }
 

@@ -1,8 +1,9 @@
 // The player's work, as it's kept in the browser. Each design, tick and best has a key of its own,
 // so saving one can't disturb another, and one that's spoiled costs no other.
 import json
-import ../design/design { Design, is_hull }
+import ../design/design { Design }
 import ../design/orders { Order }
+import ../design/outlines { is_hull }
 import ../physics/weighing { iron_of }
 import ./best { Best }
 import ./order_book { OrderBook }

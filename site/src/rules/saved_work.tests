@@ -1,7 +1,8 @@
 import page { FakeStorage }
 import random
-import ../design/design { Wall, peg }
+import ../design/pegs { peg }
 import ../design/samples { any_design, any_peg, plain_hull }
+import ../design/walls { Wall }
 import ./sample_launches { launch_with }
 import ./stars { Figures }
 import ./trial { Reading }

@@ -1,5 +1,7 @@
-import ../design/design { Design, Wall, peg }
+import ../design/design { Design }
+import ../design/pegs { peg }
 import ../design/samples { plain_hull }
+import ../design/walls { Wall }
 import ../physics/launch { Launch }
 import ../physics/trials { run_trial }
 import ../physics/weighing { iron_of }

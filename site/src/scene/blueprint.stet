@@ -1,9 +1,10 @@
 // The sheet that's put up behind the ship while the player works on her, and the marks on it.
 import graphics { RenderPass }
 import shading { Vec2, fract, smoothstep, srgb, vec2 }
-import ../design/design { Design, last_column, last_row, peg, peg_gap }
+import ../design/design { Design }
 import ../design/forecast { Forecast }
 import ../design/orders { Order }
+import ../design/pegs { last_column, last_row, peg, peg_gap }
 import ../design/tools { Tool }
 import ../geometry { mirrored }
 import ../physics/ship { berth }
