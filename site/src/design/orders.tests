@@ -3,6 +3,7 @@ import shading { vec2 }
 import ../physics/launch { Launch }
 import ../physics/trials { run_trial }
 import ../rules/trial { Trial, Verdict }
+import ./changes { add_opening, add_weight, replace_hull }
 import ./outlines { is_hull, symmetric }
 import ./pegs { Column, Peg, Row, peg }
 import ./samples { box }
@@ -16,12 +17,14 @@ fn trial_of(order: Order, design: Design) -> Trial {
 
 fn verdict_on(order: Order, design: Design) -> Verdict? { trial_of(order, design).verdict }
 
-// The order's first draft with a squarer hull, and a row of weights between these columns.
+// The order's first draft with a squarer hull around her walls, and a row of weights between these
+// columns.
 fn redrawn(order: Order, corner: Peg, first: Column, last: Column) -> Design {
   var mended = order.first_draft()
   mended.openings = mended.openings.map(opening => peg(opening.column, corner.row))
-  mended.set_outline(symmetric([peg(corner.column, 0), corner]))
-  for column in first..=last { mended.add_weight(peg(column, 1)) }
+  replace_hull(edit mended, symmetric([peg(corner.column, 0), corner]))
+  mended.walls = order.first_draft().walls
+  for column in first..=last { add_weight(edit mended, peg(column, 1)) }
   mended
 }
 
@@ -122,8 +125,8 @@ fn laden(take design: Design, tonnes: F32) -> Design {
   for row in 1..14 {
     for column in 0..12 {
       if Order.yacht.mass_of(design).total >= tonnes { return design }
-      design.add_weight(peg(column, row))
-      design.add_weight(peg(-column, row))
+      add_weight(edit design, peg(column, row))
+      add_weight(edit design, peg(-column, row))
     }
   }
 
@@ -141,7 +144,7 @@ test "a ship that nothing could hold up is aground or sunk, however lightly she 
     wreck = laden(wreck, most_lift * F32(1.0 + rng.float() * 0.2))
   } else {
     wreck = laden(wreck, hull.area())
-    for x in [F32(-2), 2] { wreck.add_opening(vec2(x, 0)) }
+    for x in [F32(-2), 2] { add_opening(edit wreck, vec2(x, 0)) }
   }
 
   expect verdict_on(:yacht, wreck) is some(:aground | :sunk)

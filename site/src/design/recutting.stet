@@ -1,7 +1,8 @@
 // Where her openings go when her hull is changed.
 import shading { Vec2, saturate }
 import ../geometry { Polygon, Segment, is_at, mirrored, rounding }
-import ./design { Design, are_apart }
+import ./design { Design }
+import ./openings { are_apart, opening_center }
 import ./pegs { Peg, last_column, last_row, peg, peg_gap }
 
 const board = List.filled_by(
@@ -83,7 +84,7 @@ fn recut(hull: Polygon, moves: [Move], leeway: F32) -> List<Peg> {
       suits_twin and taken.all(other => are_apart(center, other))
     }) else continue
 
-    center = hull.nearest(opening.at())
+    center = opening_center(hull, opening)
     pegs[k] = opening
     taken.push(center)
     if twin is some(j) and not is_at(center, mirrored(center)) {
@@ -111,7 +112,7 @@ fn Move.is_twin_of(self, other: Move) -> Bool {
 }
 
 fn Move.is_undisturbed(self, hull: Polygon) -> Bool {
-  is_at(@to, @from) and is_at(hull.nearest(@opening.at()), @from)
+  is_at(@to, @from) and is_at(opening_center(hull, @opening), @from)
 }
 
 fn Move.rank(self) -> (Int, Peg) { (millimeters(@from, @to), Peg.near(@from)) }

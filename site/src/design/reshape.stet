@@ -1,7 +1,8 @@
 // Drags a corner of the hull, or a new one that's pulled out of a plate.
 import shading { Vec2, vec2 }
 import ../geometry { Polygon, mirrored }
-import ./design { Design, grasp }
+import ./changes { grasp, move_corners }
+import ./design { Design }
 import ./outlines { is_hull, without_repeats }
 import ./pegs { Peg }
 
@@ -28,7 +29,7 @@ pub fn drag(edit design: Design, stroke: [Vec2], is_mirrored: Bool) {
   for point in reverse stroke {
     goals = corners.map(corner => corner.goal(point))
     if is_hull(without_repeats(goals)) {
-      design.move_corners(shape_of(corners), goals)
+      move_corners(edit design, shape_of(corners), goals)
       return
     }
   }

@@ -1,6 +1,7 @@
 import random
 import shading { Vec2, vec2 }
 import ../geometry { Polygon, Segment }
+import ./changes { add_opening, add_wall }
 import ./design { Design }
 import ./outlines { is_hull, symmetric }
 import ./pegs { Column, Peg, Row, peg }
@@ -50,10 +51,10 @@ pub fn any_hull(edit rng: random.Rng) -> Design {
 pub fn any_design(edit rng: random.Rng) -> Design {
   var design = any_hull(edit rng)
   for _ in 0..rng.below(5) {
-    design.add_wall(Wall { from: any_peg(edit rng), to: any_peg(edit rng) })
+    add_wall(edit design, Wall { from: any_peg(edit rng), to: any_peg(edit rng) })
   }
 
-  for _ in 0..rng.below(5) { design.add_opening(any_peg(edit rng).at()) }
+  for _ in 0..rng.below(5) { add_opening(edit design, any_peg(edit rng).at()) }
   design
 }
 
@@ -61,7 +62,7 @@ pub fn any_design(edit rng: random.Rng) -> Design {
 pub fn riddled(edit rng: random.Rng) -> Design {
   var design = any_hull(edit rng)
   places = design.hull().edges.flat_map(edge => edge.points(0.07))
-  for place in rng.sample(places, 40) { design.add_opening(place) }
+  for place in rng.sample(places, 40) { add_opening(edit design, place) }
   design
 }
 

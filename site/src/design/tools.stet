@@ -1,7 +1,8 @@
 // What each tool does to a design. A stroke is the path of the pointer while it's held down.
 import shading { Vec2 }
 import ../geometry { mirrored }
-import ./design { Design, grasp }
+import ./changes { add_opening, add_wall, add_weight, erase, grasp, replace_hull }
+import ./design { Design }
 import ./pegs { Peg }
 import ./reshape
 import ./sketch
@@ -26,27 +27,18 @@ pub fn Tool.applied(self, design: Design, stroke: [Vec2], is_mirrored: Bool) -> 
 
   match self {
     :outline => if sketch.outline_from(stroke, is_mirrored) is some(outline) {
-      // The old walls would seldom reach the new shell.
-      changed.walls.clear()
-      changed.set_outline(outline)
+      replace_hull(edit changed, outline)
     }
     :reshape => if stroke.size > 1 { reshape.drag(edit changed, stroke, is_mirrored) }
     :wall => for path in strokes {
-      changed.add_wall(Wall { from: Peg.near(path[0]), to: Peg.near(path[path.size - 1]) })
+      add_wall(edit changed, Wall { from: Peg.near(path[0]), to: Peg.near(path[path.size - 1]) })
     }
     :opening => for point in points {
-      if design.hull().distance(point) < grasp { changed.add_opening(point) }
+      if design.hull().distance(point) < grasp { add_opening(edit changed, point) }
     }
-    :weight => for point in points { changed.add_weight(Peg.near(point)) }
+    :weight => for point in points { add_weight(edit changed, Peg.near(point)) }
     :erase => for point in points { erase(edit changed, point) }
   }
 
   changed
-}
-
-fn erase(edit design: Design, point: Vec2) {
-  hull = design.hull()
-  design.weights.retain(weight => (weight.at() - point).length() > 0.36)
-  design.walls.retain(wall => hull.clip(wall.line()).all(plate => plate.distance(point) > 0.3))
-  design.openings.retain(opening => (hull.nearest(opening.at()) - point).length() > grasp)
 }

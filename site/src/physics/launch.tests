@@ -1,5 +1,6 @@
 import random
 import shading { vec2 }
+import ../design/changes { add_opening, add_weight }
 import ../design/orders { Order }
 import ../design/outlines { symmetric }
 import ../design/pegs { peg }
@@ -140,7 +141,7 @@ test "the tug has one launch, wherever her outline begins, and with a corner put
 test "she's the same ship in whatever order she was fitted out" (seed: u32) {
   var rng = random.new(seed)
   var design = any_design(edit rng)
-  for _ in 0..30 { design.add_weight(any_peg(edit rng)) }
+  for _ in 0..30 { add_weight(edit design, any_peg(edit rng)) }
   var refitted = copy design
   rng.shuffle(edit refitted.openings)
   rng.shuffle(edit refitted.weights)
@@ -162,7 +163,7 @@ test "she's the same ship however her outline was traced" (seed: u32) {
 test "she's the same ship whichever pegs gave her the same walls and openings" (seed: u32) {
   var rng = random.new(seed)
   var design = any_design(edit rng)
-  for _ in 0..10 { design.add_opening(any_peg(edit rng).at()) }
+  for _ in 0..10 { add_opening(edit design, any_peg(edit rng).at()) }
   var redrawn = Design { ..design, walls: rewalled(edit rng, design) }
   for edit opening in redrawn.openings { opening = repegged(edit rng, design.hull(), opening) }
   expect are_alike(launch_of(design), launch_of(redrawn))

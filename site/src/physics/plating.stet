@@ -1,7 +1,8 @@
 // Turns a design into the two maps that the water meets: a field that pushes specks away from the
 // plates, and a chart that forbids them to cross.
 import shading { Vec2, vec2 }
-import ../design/design { Design, opening_radius }
+import ../design/design { Design }
+import ../design/openings { opening_radius }
 import ../geometry { Segment }
 import ../rules/chart { Cell, Chart, Material, columns, furthest, rows }
 import ./field { Field }

@@ -1,4 +1,5 @@
 import random
+import ../design/changes { add_opening, add_wall }
 import ../design/orders { Order }
 import ../design/outlines { is_hull }
 import ../design/pegs { Peg, peg }
@@ -90,7 +91,7 @@ test "a wall at any angle, across any hull, keeps dry the side that has no openi
     var design = any_hull(edit rng)
     wall = wall_across_board(edit rng)
     (line, side) = (line_between(wall.from, wall.to), if rng.chance(0.5) { 1.0 } else { -1.0 })
-    for _ in 0..4 { design.add_opening(any_peg(edit rng).at()) }
+    for _ in 0..4 { add_opening(edit design, any_peg(edit rng).at()) }
     hull = design.hull()
     design.openings.retain(opening => {
       center = hull.nearest(opening.at())
@@ -98,7 +99,7 @@ test "a wall at any angle, across any hull, keeps dry the side that has no openi
     })
 
     if flooded(design).all(point => line.offset_of(point) * side > -0.1) { continue }
-    design.add_wall(wall)
+    add_wall(edit design, wall)
     expect flooded(design).all(point => line.offset_of(point) * side > 0.0)
     return
   }

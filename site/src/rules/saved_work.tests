@@ -1,5 +1,6 @@
 import page { FakeStorage }
 import random
+import ../design/changes { add_weight }
 import ../design/pegs { peg }
 import ../design/samples { any_design, any_peg, plain_hull }
 import ../design/walls { Wall }
@@ -39,7 +40,7 @@ test "whatever two tabs do, a reload has every tick and the latest of each desig
       }
       1 => {
         var drawn = any_design(edit rng)
-        for _ in 0..10 { drawn.add_weight(any_peg(edit rng)) }
+        for _ in 0..10 { add_weight(edit drawn, any_peg(edit rng)) }
         designs[book.order] = drawn
         book.redraw(drawn)
         expect save(book, :design)

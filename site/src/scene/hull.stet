@@ -2,7 +2,8 @@
 import gpu
 import graphics { RenderPass }
 import shading { Quad, Rgb, Vec2, abs, modulo, smoothstep, srgb, vec2 }
-import ../design/design { Design, opening_radius }
+import ../design/design { Design }
+import ../design/openings { opening_radius }
 import ../design/orders { Order }
 import ../physics/body { Pose }
 import ../physics/plating { half_thickness }
