@@ -13,19 +13,27 @@ const board = List.filled_by(
 // A slanted plate has few pegs on it, so those this far to either side of it are tried too.
 const reach: F32 = 0.8
 
-// An opening that was cut `from` one place is bound `to` another, on this `plate` of the new hull.
-data Move { opening: Peg, from: Vec2, to: Vec2, plate: Segment }
+// The opening that has this `number` in her list was cut `from` one place, and is bound `to`
+// another, on this `plate` of the new hull.
+data Move { number: Int, opening: Peg, from: Vec2, to: Vec2, plate: Segment }
+
+// If she's symmetric, each move has a `twin`, which is its mirror image. One on the center line is
+// its own.
+data Pair { move: Move, twin: Move? }
+
+// An opening that has been given its place in the new hull.
+data Cut { number: Int, opening: Peg, center: Vec2 }
 
 // Her openings, in the top of a new hull and as far from the center line as they were.
 pub fn on_top(design: Design, hull: Polygon) -> List<Peg> {
   var moves = List<Move>()
-  for k, from in design.opening_centers() {
+  for number, from in design.opening_centers() {
     // A rounding mustn't take it past a corner.
     column = Peg.near(from).at().x
     x = if (from.x - column).abs() < 0.0001 { column } else { from.x }
     (_, to) = hull.span_at(x) else continue
     plate = hull.edges[hull.edge_near(to)]
-    moves.push(Move { opening: design.openings[k], from, to, plate })
+    moves.push(Move { number, opening: design.openings[number], from, to, plate })
   }
 
   recut(hull, moves, leeway: 0)
@@ -35,13 +43,14 @@ pub fn on_top(design: Design, hull: Polygon) -> List<Peg> {
 // this hull. One that's in a corner belongs to two plates, so it goes with the corner.
 pub fn with_plates(design: Design, before: Polygon, after: Polygon, hull: Polygon) -> List<Peg> {
   var moves = List<Move>()
-  for k, from in design.opening_centers() {
+  for number, from in design.opening_centers() {
     (was, plate) = match before.edges.find_where(edge => is_at(edge.from, from)) {
       some(j) => (before.edges[j].part(0, 0), after.edges[j].part(0, 0))
       none => (before.edges[before.edge_near(from)], after.edges[before.edge_near(from)])
     }
 
-    moves.push(Move { opening: design.openings[k], from, to: carried(from, was, plate), plate })
+    to = carried(from, was, plate)
+    moves.push(Move { number, opening: design.openings[number], from, to, plate })
   }
 
   recut(hull, moves, leeway: peg_gap)
@@ -56,56 +65,70 @@ fn carried(point: Vec2, was: Segment, plate: Segment) -> Vec2 {
   plate.at(saturate(pivot + along / plate.length()))
 }
 
-// Finds a peg for each opening that there's room for. Those with least far to go choose first, and
-// one may stand aside by as much as `leeway`.
+// Finds a peg for each opening that there's room for, and keeps them in their order. Those that are
+// undisturbed stay. Of the rest, those with least far to go choose first, and one may stand aside
+// by as much as `leeway`.
 fn recut(hull: Polygon, moves: [Move], leeway: F32) -> List<Peg> {
-  twins = twins_in(hull, moves)
-  var pegs = List<Peg?>(), taken = List<Vec2>(), waiting = List<Int>()
-  for k, move in moves {
-    twin = moves[twins?.get(k) else k]
-    if move.is_undisturbed(hull) and twin.is_undisturbed(hull) {
-      pegs.push(move.opening)
-      taken.push(move.from)
-    } else {
-      pegs.push(none)
-
-      // The far side of a symmetric ship copies the near side, so no tie can part them.
-      if twin.from.x <= move.from.x { waiting.push(k) }
+  var made = List<Cut>(), waiting = List<Pair>()
+  for pair in paired(hull, moves) {
+    if pair.is_undisturbed(hull) {
+      made.push(pair.move.left_as_it_was())
+    } else if pair.is_leader() {
+      waiting.push(pair)
     }
   }
 
-  for k in waiting.sorted_by(k => moves[k].rank()) {
-    twin = twins?.get(k)
-    opening = moves[k].choices(hull, leeway).first_where(choice => {
-      center = moves[k].plate.nearest(choice.at())
-      suits_twin = twin is none
-        or is_at(center, mirrored(center))
-        or (twin != k and are_apart(center, mirrored(center)))
-      suits_twin and taken.all(other => are_apart(center, other))
-    }) else continue
-
-    center = opening_center(hull, opening)
-    pegs[k] = opening
-    taken.push(center)
-    if twin is some(j) and not is_at(center, mirrored(center)) {
-      pegs[j] = opening.mirrored()
-      taken.push(mirrored(center))
-    }
+  for pair in waiting.sorted_by(pair => pair.move.rank()) {
+    if pair.first_choice(hull, leeway, made) is some(opening) { made += pair.cut_at(hull, opening) }
   }
 
-  pegs.filter_map(opening => opening)
+  moves.filter_map(move => made.last_where(cut => cut.number == move.number)?.opening)
 }
 
-// Which move is the mirror image of each, if she's symmetric.
-fn twins_in(hull: Polygon, moves: [Move]) -> List<Int>? {
-  if not hull.is_symmetric() { return none }
-  var twins = List<Int>()
-  for move in moves {
-    twins.push(try moves.find_where(other => other.is_twin_of(move)))
+// There are twins only if her hull is symmetric and every move has one.
+fn paired(hull: Polygon, moves: [Move]) -> List<Pair> {
+  if hull.is_symmetric() {
+    pairs =
+      moves.map(move => Pair { move, twin: moves.first_where(other => other.is_twin_of(move)) })
+    if pairs.all(pair => pair.twin is not none) { return pairs }
   }
 
-  twins
+  moves.map(move => Pair { move, twin: none })
 }
+
+fn Pair.is_undisturbed(self, hull: Polygon) -> Bool {
+  @move.is_undisturbed(hull) and (@twin?.is_undisturbed(hull) else true)
+}
+
+// The twin on the river's side chooses for both, so no tie can part them.
+fn Pair.is_leader(self) -> Bool { @twin is not some(twin) or twin.from.x <= @move.from.x }
+
+// The best peg that leaves room for the cuts that have been made, and for its twin.
+fn Pair.first_choice(self, hull: Polygon, leeway: F32, made: [Cut]) -> Peg? {
+  @move.choices(hull, leeway).first_where(choice => {
+    center = @move.center_for(choice)
+    @suits_twin(center) and made.all(cut => are_apart(center, cut.center))
+  })
+}
+
+// Twins become one on the center line, or else stand apart. An opening that's its own twin has to
+// stay on the line.
+fn Pair.suits_twin(self, center: Vec2) -> Bool {
+  twin = @twin else return true
+  is_on_center_line(center) or (twin.number != @move.number and are_apart(center, mirrored(center)))
+}
+
+fn Pair.cut_at(self, hull: Polygon, opening: Peg) -> List<Cut> {
+  center = opening_center(hull, opening)
+  var both: List<Cut> = [Cut { number: @move.number, opening, center }]
+  if @twin is some(twin) and not is_on_center_line(center) {
+    both.push(Cut { number: twin.number, opening: opening.mirrored(), center: mirrored(center) })
+  }
+
+  both
+}
+
+fn is_on_center_line(point: Vec2) -> Bool { is_at(point, mirrored(point)) }
 
 fn Move.is_twin_of(self, other: Move) -> Bool {
   is_at(@from, mirrored(other.from)) and is_at(@to, mirrored(other.to))
@@ -115,22 +138,27 @@ fn Move.is_undisturbed(self, hull: Polygon) -> Bool {
   is_at(@to, @from) and is_at(opening_center(hull, @opening), @from)
 }
 
+fn Move.left_as_it_was(self) -> Cut { Cut { number: @number, opening: @opening, center: @from } }
+
 fn Move.rank(self) -> (Int, Peg) { (millimeters(@from, @to), Peg.near(@from)) }
 
 // The pegs that would put it in its plate, best first. The plate's own ends are among them, so
 // there's always one, though it may miss by more than the leeway.
 fn Move.choices(self, hull: Polygon, leeway: F32) -> List<Peg> {
   ranked = board
-    .filter(choice => @plate.distance(choice.at()) < reach and cuts(hull, @plate, choice.at()))
+    .filter(choice => @plate.distance(choice.at()) < reach and is_cut_in(hull, @plate, choice.at()))
     .sorted_by(choice => (@miss_of(choice), millimeters(choice.at(), @to)))
 
   ranked.filter(choice => choice == ranked[0] or F32(@miss_of(choice)) <= leeway * 1000)
 }
 
-fn Move.miss_of(self, choice: Peg) -> Int { millimeters(@plate.nearest(choice.at()), @to) }
+// A choice is nearer to its plate than to any other, so the rest of the hull needn't be searched.
+fn Move.center_for(self, choice: Peg) -> Vec2 { @plate.nearest(choice.at()) }
+
+fn Move.miss_of(self, choice: Peg) -> Int { millimeters(@center_for(choice), @to) }
 
 // Whether an opening that's pegged here is cut in this plate, with no other as near.
-fn cuts(hull: Polygon, plate: Segment, point: Vec2) -> Bool {
+fn is_cut_in(hull: Polygon, plate: Segment, point: Vec2) -> Bool {
   (center, gap) = (plate.nearest(point), plate.distance(point))
   hull.edges.all(
     edge => edge.distance(point) > gap + rounding or is_at(edge.nearest(point), center)
