@@ -9,14 +9,14 @@ import ./outlines { symmetric }
 import ./pegs { peg, pegs_a_meter }
 import ./walls { Wall }
 
-// `marked_tilt` is in degrees, and `widest` is in meters.
+// `marked_tilt` is in tenths of a degree, as every roll is, and `widest` is in meters.
 pub table Order | title: Str   | marked_tilt: Size | widest: Size | least_openings: Size {
-  tug           | "Tug"        | 45                | 10           | 2
-  ferry         | "Ferry"      | 40                | 10           | 0
-  coaler        | "Coal barge" | 35                | 10           | 6
-  crane         | "Crane ship" | 35                | 11           | 0
-  lightship     | "Lightship"  | 32                | 8            | 1
-  yacht         | "Yacht"      | 60                | 12           | 0
+  tug           | "Tug"        | 450               | 10           | 2
+  ferry         | "Ferry"      | 400               | 10           | 0
+  coaler        | "Coal barge" | 350               | 10           | 6
+  crane         | "Crane ship" | 350               | 11           | 0
+  lightship     | "Lightship"  | 320               | 8            | 1
+  yacht         | "Yacht"      | 600               | 12           | 0
 }
 
 pub Order is Json

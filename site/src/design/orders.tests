@@ -12,7 +12,7 @@ import ./walls { Wall }
 fn trial_of(order: Order, design: Design) -> Trial {
   expect order.complaint(design) is none
   var launch = Launch(design, order.mass_of(design))
-  run_trial(edit launch, order.marked_tilt * 10)
+  run_trial(edit launch, order.marked_tilt)
 }
 
 fn verdict_on(order: Order, design: Design) -> Verdict? { trial_of(order, design).verdict }

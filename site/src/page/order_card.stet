@@ -3,6 +3,7 @@ import widgets/tabs
 import ../design/orders { Order }
 import ../rules/best { Best }
 import ../rules/stars { Star, stars_an_order }
+import ../rules/trial { whole_degrees }
 import ./board
 import ./figures { StarRow, title_of, written }
 import ./yard
@@ -29,7 +30,7 @@ pub view OrderCard() {
     <tabs.Panel id="orders">
       <p class="brief">{orders.brief(yard.order)}</p>
       <ul class="terms">
-        <li>"Tilt within {yard.order.marked_tilt}°"</li>
+        <li>"Tilt within {whole_degrees(yard.order.marked_tilt)}°"</li>
         <li>"Up to {yard.order.widest} m wide"</li>
         if yard.order.least_openings > 0 {
           <li>"At least {yard.order.least_openings.with_noun("opening", "openings")}"</li>

@@ -30,7 +30,7 @@ table sequel(mishap: Mishap) -> Str {
 fn words_for(trial: Trial) -> Text {
   if trial.mishap is some(mishap) { return sequel(mishap) }
   if trial.verdict is some(verdict) { return finding(verdict) }
-  commentary(trial.readings.last()?.berth else :on_slip, trial.worst_tilt > trial.marked_tilt)
+  commentary(trial.readings.last()?.berth else :on_slip, trial.is_past_mark())
 }
 
 pub view Report(trial: Trial, offered: [Star], iron: Size, is_new_best: Bool) {

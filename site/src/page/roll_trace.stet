@@ -1,5 +1,5 @@
 // A graph of her roll, between the two lines of the marked tilt. Up is toward the river.
-import ../rules/trial { Reading, Trial, readings_a_second, shortest }
+import ../rules/trial { Reading, Trial, readings_a_second, shortest, whole_degrees }
 import ./figures { written }
 
 const width = 400.0
@@ -32,11 +32,11 @@ pub view RollTrace(trial: Trial, earlier: [Reading], star_limit: Size?) {
   live span = max(trial.readings.size, shortest)
   live margin = height_of(trial.marked_tilt, @range)
 
-  <section class="panel trace" class.over={trial.worst_tilt > trial.marked_tilt}>
+  <section class="panel trace" class.over={trial.is_past_mark()}>
     <p>
       <span>"Worst roll " <b>{written(:roll, trial.worst_tilt)}</b></span>
       if star_limit is some(limit) { <span class="limit">"★ up to {written(:roll, limit)}"</span> }
-      <span class="mark">"Marked tilt {trial.marked_tilt / 10}°"</span>
+      <span class="mark">"Marked tilt {whole_degrees(trial.marked_tilt)}°"</span>
     </p>
     <svg
       viewBox="0 0 {width} 100"

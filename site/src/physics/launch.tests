@@ -103,8 +103,8 @@ fn one_trial_of(order: Order, drawings: [Design]) -> Trial {
   var launches = drawings.map(drawn => Launch(drawn, order.mass_of(drawn)))
   expect launches.count(launch => not are_alike(launch, launches[0])) == 0
   last = launches.size - 1
-  first_trial = run_trial(edit launches[0], order.marked_tilt * 10)
-  expect run_trial(edit launches[last], order.marked_tilt * 10) == first_trial
+  first_trial = run_trial(edit launches[0], order.marked_tilt)
+  expect run_trial(edit launches[last], order.marked_tilt) == first_trial
   expect launches[last].snapshot(0) == launches[0].snapshot(0)
   first_trial
 }

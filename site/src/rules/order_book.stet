@@ -21,7 +21,7 @@ pub type OrderBook {
 }
   // A ship under trial meets her owner's terms, and is judged against her own order's mark.
   claim if @trial is some(trial) {
-    @order.is_met_by(@design) and trial.marked_tilt == @order.marked_tilt * 10
+    @order.is_met_by(@design) and trial.marked_tilt == @order.marked_tilt
   }
   claim if @trial?.verdict == :success { @filled.has(@order) }
   // Neither her order nor her design changes until she's back on the slip.
@@ -104,9 +104,7 @@ pub fn OrderBook.redraw(edit self, take design: Design) {
 pub fn OrderBook.knock_away_blocks(edit self) {
   claim (@trial is not none) == @order.is_met_by(@design)
 
-  if @trial is none and @order.complaint(@design) is none {
-    @trial = Trial(@order.marked_tilt * 10)
-  }
+  if @trial is none and @order.complaint(@design) is none { @trial = Trial(@order.marked_tilt) }
 }
 
 pub fn OrderBook.return_to_slip(edit self) {

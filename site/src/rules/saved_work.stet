@@ -107,7 +107,7 @@ fn best_in(order: Order, text: Str?) -> Best? {
   is_allowed = is_hull(best.design.outline) and order.complaint(best.design) is none
   if best.order != order or not is_allowed { return none }
   if best.figures.iron != iron_of(best.design) { return none }
-  if best.figures.roll > order.marked_tilt * 10 { none } else { best }
+  if best.figures.roll > order.marked_tilt { none } else { best }
 }
 
 fn bests_from(texts: Map<Text, Text>) -> Map<Order, Best> {

@@ -68,9 +68,7 @@ pub fn Star.standing(self, iron: Size, trial: Trial) -> Standing {
       and trial.readings.all(seen => seen.tilt() <= trial.marked_tilt))
 
   // A ship that's past her marked tilt is sure to fail, though her verdict may be a while coming.
-  if trial.worst_tilt > trial.marked_tilt or not @is_kept_by(Figures.of(iron, trial)) {
-    return :lost
-  }
+  if trial.is_past_mark() or not @is_kept_by(Figures.of(iron, trial)) { return :lost }
 
   match trial.verdict {
     none => :in_reach

@@ -15,7 +15,7 @@ fn standings(order: Order, iron: Size, trial: Trial) -> List<Standing> {
 
 // A trial whose first reading is this one, and whose others are all upright and dry.
 fn passed_after(order: Order, first: Reading) -> Trial {
-  var trial = Trial(order.marked_tilt * 10)
+  var trial = Trial(order.marked_tilt)
   trial.record(first)
   while trial.verdict is none { trial.record(upright) }
   trial
@@ -82,7 +82,7 @@ const walled_barge = Design {
 fn launched(order: Order, design: Design) -> Trial {
   expect order.complaint(design) is none
   var launch = Launch(design, order.mass_of(design))
-  run_trial(edit launch, order.marked_tilt * 10)
+  run_trial(edit launch, order.marked_tilt)
 }
 
 test "the owner's ships have the figures that were measured, and each order can have three stars" {

@@ -13,7 +13,11 @@ pub const tight_spell = 10 * readings_a_second
 // A few specks may drip in during a spell without counting as a leak.
 const drips = 3
 
-const whole_turn = 3600
+// Every roll and tilt is counted in tenths of a degree.
+const tenths_a_degree = 10
+const whole_turn = 360 * tenths_a_degree
+
+pub fn whole_degrees(tilt: Size) -> Size { tilt / tenths_a_degree }
 
 // She's `aground` if she touches either bank or is down on the bed, and `sunk` if none of her hull
 // shows.
@@ -113,6 +117,9 @@ spec fn Trial.is_afloat_at_end(self) -> Bool {
 
 pub fn Trial.new(marked_tilt: Size) -> Trial { Trial { marked_tilt } }
 
+// Whether she has been past her marked tilt at any moment of the trial, which is sure to fail her.
+pub fn Trial.is_past_mark(self) -> Bool { @worst_tilt > @marked_tilt }
+
 pub fn Trial.record(edit self, reading: Reading) {
   // A verdict is final, and until then no reading is left out.
   claim if old @verdict is none {
@@ -166,7 +173,7 @@ fn Trial.watch(edit self, reading: Reading) {
   }
 }
 
-table mishap_in(berth: Berth, is_past_mark: Bool) -> Mishap? {
+table mishap_in(berth: Berth, leans_too_far: Bool) -> Mishap? {
   :sunk  | _    => :sunk
   _      | true => :rolled_too_far
   :clear | _    => none

@@ -5,6 +5,7 @@ import ../design/orders { Order }
 import ../physics/body { Body, Pose }
 import ../physics/land
 import ../rules/stars
+import ../rules/trial { whole_degrees }
 import ./painter { Painter }
 
 const dial_radius: F32 = 8.5
@@ -15,7 +16,8 @@ fn on_dial(degrees: Int, outward: F32 = 0) -> Vec2 {
 }
 
 // The dial travels with the ship and stays upright, while its pointer rolls with her.
-pub fn paint_tilt_dial(edit painter: Painter, ship: Body, marked: Int, since_launch: F32) {
+pub fn paint_tilt_dial(edit painter: Painter, ship: Body, order: Order, since_launch: F32) {
+  marked: Int = whole_degrees(order.marked_tilt)
   pivot = ship.pose.to_world(vec2(0, 3))
   painter.stand_at(pivot)
 

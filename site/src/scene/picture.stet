@@ -71,7 +71,7 @@ fn in_front(world: World, draft: Draft, wet_mark: F32) -> gpu.Buffer<Shape> {
   }
 
   if world.since_launch is some(since) {
-    marks.paint_tilt_dial(edit brush, world.seen.ship, world.order.marked_tilt, since)
+    marks.paint_tilt_dial(edit brush, world.seen.ship, world.order, since)
   }
 
   marks.paint_wave_limit(edit brush, world.order)
