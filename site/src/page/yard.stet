@@ -43,8 +43,8 @@ pub live total_stars = @book.total_stars()
 pub live next_order: Order? = @book.next_order()
 pub live complaint = @order.complaint(@design)
 
-// This is in meters. The ripples of the resting river don't count as a wave.
-pub live wet_mark: F32 = if @trial is some(trial) and trial.wet_mark > 20 {
+// How high her wet mark is drawn, in meters. The ripples of the resting river are no wave.
+pub live wet_height: F32 = if @trial is some(trial) and trial.wet_mark > 20 {
   F32(trial.wet_mark) / 100
 } else {
   0
@@ -107,7 +107,7 @@ pub fn run(canvas: HTMLCanvasElement) {
     world.animate(passed, unspent)
     @tally = world.seen.tally
     @camera = @camera.toward(framing(world, fit(canvas)), seconds)
-    picture.draw(canvas, scenery, world, board.draft, @camera, @wet_mark)
+    picture.draw(canvas, scenery, world, board.draft, @camera, @wet_height)
   }
 }
 

@@ -15,12 +15,12 @@ import ./helpers {
 
 with test_tabs
 
-fn expect_marks(tab: BrowserTab, wet_mark: F32, ship: Pose) {
+fn expect_marks(tab: BrowserTab, wet_height: F32, ship: Pose) {
   pivot = ship.to_world(vec2(0, 3))
   points = [
-    land.bank_at(wet_mark) + vec2(0.7, 0),
-    land.bank_at(wet_mark + 0.4) + vec2(0.4, 0),
-    land.bank_at(wet_mark - 0.4) + vec2(0.4, 0),
+    land.bank_at(wet_height) + vec2(0.7, 0),
+    land.bank_at(wet_height + 0.4) + vec2(0.4, 0),
+    land.bank_at(wet_height - 0.4) + vec2(0.4, 0),
     pivot,
     pivot + vec2(6.01, 6.01),
     pivot + vec2(-6.01, 6.01),
@@ -70,9 +70,9 @@ test "the tug's launch is traced, tallied, marked and judged" {
   expect shipped == F64(launch.snapshot(0).tally.aboard) and shipped > 20.0
   expect basin + shipped + ashore == 5000.0 and all == 5000.0
 
-  wet_mark = F32(trial.wet_mark) / 100
-  expect tab.texts(css(".wet b")) == ["{wet_mark.to_fixed(2)} m"]
-  expect_marks(tab, wet_mark, launch.snapshot(0).ship.pose)
+  wet_height = F32(trial.wet_mark) / 100
+  expect tab.texts(css(".wet b")) == ["{wet_height.to_fixed(2)} m"]
+  expect_marks(tab, wet_height, launch.snapshot(0).ship.pose)
 
   // The first rocket bursts over the middle of the town.
   wait(400ms)

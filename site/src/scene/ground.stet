@@ -40,12 +40,12 @@ fn earth(point: Vec2) -> Rgb {
 }
 
 // What the ground is faced with here, and how thickly.
-fn facing(point: Vec2, wet_mark: F32) -> (Rgb, F32) {
+fn facing(point: Vec2, wet_height: F32) -> (Rgb, F32) {
   if point.x > land.crest.x { return (grass, 0.35 + noise(vec2(point.x * 3, 0)) * 0.2) }
   if point.x > land.bank_foot.x and point.y > land.bed_level {
     up_bank = (land.crest - land.bank_knee).normalize_or_zero()
     along = (point - land.crest).rotate(vec2(up_bank.x, -up_bank.y))
-    return (wetted(paving * masonry(along, vec2(0.8, 0.5)), wet_mark - point.y), 1)
+    return (wetted(paving * masonry(along, vec2(0.8, 0.5)), wet_height - point.y), 1)
   }
 
   if point.x > 0 or point.y < land.bed_level {
@@ -60,11 +60,11 @@ fn facing(point: Vec2, wet_mark: F32) -> (Rgb, F32) {
 }
 
 // `blur` is the size of a pixel.
-pub fn color_at(point: Vec2, wet_mark: F32, blur: F32) -> Rgba {
+pub fn color_at(point: Vec2, wet_height: F32, blur: F32) -> Rgba {
   if point.y > land.crest.y + blur { return transparent }
   depth = -land.distance(point)
   if depth < -blur { return transparent }
-  (face, thickness) = facing(point, wet_mark)
+  (face, thickness) = facing(point, wet_height)
   shadow = 1 - 0.35 * smoothstep(0.5, 0, abs(depth - thickness))
   color = face.mix(earth(point) * shadow, smoothstep(-blur, blur, depth - thickness))
   color.with_alpha(smoothstep(-blur, blur * 0.5, depth))

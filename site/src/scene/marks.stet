@@ -48,10 +48,10 @@ pub fn paint_tilt_dial(edit painter: Painter, ship: Body, order: Order, since_la
 }
 
 // The page puts the mark's height in words here.
-pub fn label_at(wet_mark: F32) -> Vec2 { land.bank_at(wet_mark) + vec2(2, 0) }
+pub fn label_at(wet_height: F32) -> Vec2 { land.bank_at(wet_height) + vec2(2, 0) }
 
-pub fn paint_wet_mark(edit painter: Painter, wet_mark: F32) {
-  painter.stand_at(land.bank_at(wet_mark))
+pub fn paint_wet_mark(edit painter: Painter, wet_height: F32) {
+  painter.stand_at(land.bank_at(wet_height))
   painter.line(vec2(-2.5, 0), vec2(2, 0), 0.14, 0x7ff5f0)
 }
 

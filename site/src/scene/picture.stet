@@ -25,7 +25,7 @@ pub fn draw(
   world: World,
   draft: Draft,
   camera: Camera,
-  wet_mark: F32,
+  wet_height: F32,
 ) {
   var frame = Frame.new(canvas)
   (time, blur) = (world.time, camera.size.y / F32(frame.height))
@@ -35,13 +35,13 @@ pub fn draw(
     pass.camera = camera.for_pass()
     pass.fill(pixel => sky.color_at(pixel.position_2d(), time))
     painter.draw(edit pass, scenery, blur)
-    wall.draw(edit pass, gpu.Buffer.of(world.high_water), wet_mark)
+    wall.draw(edit pass, gpu.Buffer.of(world.high_water), wet_height)
     if draft.tool is not none { blueprint.draw_sheet(edit pass, world.order, blur) }
     painter.draw(edit pass, behind_hull(world, draft), blur)
     hull.draw_lining(edit pass, draft.design, world.seen.ship.pose)
     river.draw(edit pass, blobs, specks, time)
-    pass.fill_with_alpha(:alpha, pixel => ground.color_at(pixel.position_2d(), wet_mark, blur))
-    painter.draw(edit pass, in_front(world, draft, wet_mark), blur)
+    pass.fill_with_alpha(:alpha, pixel => ground.color_at(pixel.position_2d(), wet_height, blur))
+    painter.draw(edit pass, in_front(world, draft, wet_height), blur)
   })
 }
 
@@ -60,7 +60,7 @@ fn behind_hull(world: World, draft: Draft) -> gpu.Buffer<Shape> {
   gpu.Buffer.of(brush.shapes)
 }
 
-fn in_front(world: World, draft: Draft, wet_mark: F32) -> gpu.Buffer<Shape> {
+fn in_front(world: World, draft: Draft, wet_height: F32) -> gpu.Buffer<Shape> {
   var brush = Painter { pose: world.seen.ship.pose }
   hull.paint_weights(edit brush, draft.design)
   hull.paint_plates(edit brush, world.order, draft.design)
@@ -75,6 +75,6 @@ fn in_front(world: World, draft: Draft, wet_mark: F32) -> gpu.Buffer<Shape> {
   }
 
   marks.paint_wave_limit(edit brush, world.order)
-  if wet_mark > 0 { marks.paint_wet_mark(edit brush, wet_mark) }
+  if wet_height > 0 { marks.paint_wet_mark(edit brush, wet_height) }
   gpu.Buffer.of(brush.shapes)
 }

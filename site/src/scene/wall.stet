@@ -29,16 +29,16 @@ fn bank_face(point: Vec2) -> Rgb {
   (ground.paving * (0.35 + 0.45 * masonry(point, vec2(0.7, 0.25)))).mix(shading.white, line)
 }
 
-pub fn draw(edit pass: RenderPass, high_water: gpu.Buffer<F32>, wet_mark: F32) {
+pub fn draw(edit pass: RenderPass, high_water: gpu.Buffer<F32>, wet_height: F32) {
   pass.fill_with_alpha(:alpha, pixel => {
     point = pixel.position_2d()
-    color_at(point, tide_line_at(high_water.items(), point.x), wet_mark)?.opaque()
+    color_at(point, tide_line_at(high_water.items(), point.x), wet_height)?.opaque()
       else shading.transparent
   })
 }
 
 // `tide_line` is the highest that the water has stood against the wall here.
-fn color_at(point: Vec2, tide_line: F32, wet_mark: F32) -> Rgb? {
+fn color_at(point: Vec2, tide_line: F32, wet_height: F32) -> Rgb? {
   is_bank = land.bank_at(point.y).x - 2.5 < point.x < land.crest_back.x
   if point.y > (if is_bank { land.crest.y } else { top }) { return none }
 
@@ -52,7 +52,7 @@ fn color_at(point: Vec2, tide_line: F32, wet_mark: F32) -> Rgb? {
 
   ragged = noise(point * vec2(4, 1) + 90) * 0.3
   stone = if is_bank {
-    wetted(bank_face(point), wet_mark - point.y)
+    wetted(bank_face(point), wet_height - point.y)
   } else {
     dry = arcade(point)
     dry.mix(wetted(dry, tide_line - point.y + ragged - 0.15), 0.6)
