@@ -83,7 +83,9 @@ view Page() {
       if board.tool is not none { <ForecastCard forecast={board.draft.forecast}/> }
       <WaterTally tally={yard.tally}/>
       <LimitLabel order={yard.order} camera={yard.camera}/>
-      if yard.wet_height > 0 { <WetLabel height={yard.wet_height} camera={yard.camera}/> }
+      if yard.wet_height > 0 {
+        <WetLabel height={yard.wet_height} camera={yard.camera}/>
+      }
       <Dock/>
     }
     <toasts.ToastList/>

@@ -1,9 +1,9 @@
 // What's said of a launch, as it happens and afterward.
 import ../rules/stars { Figures, Standing, Star }
-import ../rules/trial { Berth, Mishap, Trial, Verdict }
+import ../rules/trial { Mishap, Situation, Trial, Verdict }
 import ./figures { title_of, written }
 
-table commentary(berth: Berth, is_past_mark: Bool) -> Str {
+table commentary(situation: Situation, is_past_mark: Bool) -> Str {
   _        | true => "She's over the marked tilt!"
   :on_slip | _    => "There she goes…"
   :aground | _    => "She has touched!"
@@ -30,7 +30,7 @@ table sequel(mishap: Mishap) -> Str {
 fn words_for(trial: Trial) -> Text {
   if trial.mishap is some(mishap) { return sequel(mishap) }
   if trial.verdict is some(verdict) { return finding(verdict) }
-  commentary(trial.readings.last()?.berth else :on_slip, trial.is_past_mark())
+  commentary(trial.readings.last()?.situation else :on_slip, trial.is_past_mark())
 }
 
 pub view Report(trial: Trial, offered: [Star], iron: Size, is_new_best: Bool) {

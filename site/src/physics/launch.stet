@@ -4,7 +4,7 @@ import shading { Vec2 }
 import ../design/design { Design }
 import ../rules/ledger { Ledger, SpeckId, Spot, Tally, speck_count }
 import ../rules/pump
-import ../rules/trial { Berth, Reading }
+import ../rules/trial { Reading, Situation }
 import ./body { Body, Mass }
 import ./gauges { Swell }
 import ./hose { Hose }
@@ -123,7 +123,7 @@ export fn Launch.step(edit self, is_pumping: Bool = false) -> Reading {
   roll = (@ship.body.angle * -1800 / F32(pi)).round()
   Reading {
     roll: i32(roll.to_int_clamped(i32.min_value(), i32.max_value())),
-    berth: @berth(has_touched),
+    situation: @situation(has_touched),
     aboard: @ledger.tally().aboard,
     run_up: (gauges.run_up(@water.specks) * 100).round().to_int_clamped(0, 10_000),
   }
@@ -191,7 +191,7 @@ fn Launch.post_to_ledger(edit self) {
   }
 }
 
-fn Launch.berth(self, has_touched: Bool) -> Berth {
+fn Launch.situation(self, has_touched: Bool) -> Situation {
   if @ship.is_on_cradle { return :on_slip }
   if @ship.highest_point() < gauges.river_level(@water.specks) { return :sunk }
   if has_touched or @ship.is_near_bed() { :aground } else { :clear }

@@ -177,7 +177,7 @@ test "a wall across her is the same in halves, drawn past her sides, or mirrored
 
 test "she stays put until the blocks are knocked away" {
   var launch = launch_of(box())
-  for _ in 0..20 { expect launch.step().berth == :on_slip }
+  for _ in 0..20 { expect launch.step().situation == :on_slip }
   expect launch.ship.body.pose == ship.berth
 }
 
@@ -237,7 +237,7 @@ fn expect_true_reading(launch: Launch, reading: Reading, design: Design) {
   mast = shading.direction((90 - F32(reading.roll) / 10) * F32(pi) / 180)
   expect (pose.to_world(vec2(0, 1)) - pose.origin - mast).length() < 0.001
   expect reading.aboard == launch.snapshot(0).tally.aboard
-  if reading.berth == :clear {
+  if reading.situation == :clear {
     corners = design.outline.map(corner => pose.to_world(corner.at()))
     expect corners.all(corner => land.distance(corner) > 0)
     expect corners.any(corner => corner.y > 0) and pose.origin.x > 0

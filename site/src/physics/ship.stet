@@ -11,6 +11,7 @@ import ./plating
 const cradle_height: F32 = 1.0
 pub const cradle_half_width: F32 = 3.5
 
+// Where she stands on the slip until the blocks are knocked away.
 pub const berth = Pose { origin: vec2(-9, land.height_at(-9) + cradle_height) }
 
 const tallow_friction: F32 = 0.045

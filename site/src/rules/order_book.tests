@@ -4,8 +4,8 @@ import ./sample_launches { launch_with, pass_with }
 
 // Gives the book upright readings, but for one, until its trial has a verdict.
 fn judge(edit book: OrderBook, worst_roll: i16) {
-  book.record(Reading { roll: worst_roll, berth: :clear })
-  while book.is_judging() { book.record(Reading { roll: 0, berth: :clear }) }
+  book.record(Reading { roll: worst_roll, situation: :clear })
+  while book.is_judging() { book.record(Reading { roll: 0, situation: :clear }) }
 }
 
 test "each order is judged by its own mark, and ticks no other" {
@@ -27,14 +27,14 @@ test "each order is judged by its own mark, and ticks no other" {
 test "a trial can't be finished under another order, or with another design" {
   var book = OrderBook()
   book.knock_away_blocks()
-  for _ in 1..trial.shortest { book.record(Reading { roll: 0, berth: :clear }) }
+  for _ in 1..trial.shortest { book.record(Reading { roll: 0, situation: :clear }) }
   book.redraw(box())
   expect book.design == Order.tug.first_draft()
 
   book.take_order(:ferry)
-  book.record(Reading { roll: 0, berth: :clear })
+  book.record(Reading { roll: 0, situation: :clear })
   book.take_order(:tug)
-  book.record(Reading { roll: 0, berth: :clear })
+  book.record(Reading { roll: 0, situation: :clear })
   expect book.trial is none and book.filled.is_empty()
 }
 
@@ -129,19 +129,19 @@ test "the pump waits for a verdict, good or bad, and runs until it's stopped or 
   book.toggle_pump()
   book.knock_away_blocks()
   expect not book.is_pumping
-  book.record(Reading { roll: each(0, 1800), berth: :clear, aboard: 5 })
+  book.record(Reading { roll: each(0, 1800), situation: :clear, aboard: 5 })
   book.toggle_pump()
   expect not book.is_pumping
 
   judge(edit book, 0)
   for is_on in [true, false, true] {
     book.toggle_pump()
-    book.record(Reading { roll: 0, berth: :sunk, aboard: 1 })
+    book.record(Reading { roll: 0, situation: :sunk, aboard: 1 })
     expect book.is_pumping == is_on
   }
 
   for aboard in [0, 5] {
-    book.record(Reading { roll: 0, berth: :clear, aboard })
+    book.record(Reading { roll: 0, situation: :clear, aboard })
     expect not book.is_pumping
   }
 }

@@ -8,8 +8,8 @@ pub fn launch_with(edit book: OrderBook, design: Design, run_up: Size = 0, roll:
   book.return_to_slip()
   book.redraw(design)
   book.knock_away_blocks()
-  book.record(Reading { roll, berth: :clear, run_up })
-  while book.is_judging() { book.record(Reading { roll: 0, berth: :clear }) }
+  book.record(Reading { roll, situation: :clear, run_up })
+  while book.is_judging() { book.record(Reading { roll: 0, situation: :clear }) }
 }
 
 // The same, for one that's sure to be passed, in a browser with nothing saved.

@@ -18,7 +18,7 @@ fn design_for(take book: OrderBook, order: Order) -> Design {
 // Launches her, if her owner will allow it, and finds no fault with her.
 fn pass(edit book: OrderBook) {
   book.knock_away_blocks()
-  while book.is_judging() { book.record(Reading { roll: 0, berth: :clear }) }
+  while book.is_judging() { book.record(Reading { roll: 0, situation: :clear }) }
 }
 
 test "a fresh browser opens on the tug's first draft, with no ticks" {

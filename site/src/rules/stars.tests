@@ -5,9 +5,9 @@ import ../design/walls { Wall }
 import ../physics/launch { Launch }
 import ../physics/trials { run_trial }
 import ../physics/weighing { iron_of }
-import ./trial { Berth }
+import ./trial { Situation }
 
-const upright = Reading { roll: 0, berth: :clear }
+const upright = Reading { roll: 0, situation: :clear }
 
 fn standings(order: Order, iron: Size, trial: Trial) -> List<Standing> {
   offered_by(order).map(star => star.standing(iron, trial))
@@ -33,7 +33,7 @@ test "a figure that equals its limit keeps it, and one that's a digit over loses
   )
 
   side = each(1, -1)
-  at_limits = Reading { roll: i16(roll * side), berth: :clear, aboard, run_up }
+  at_limits = Reading { roll: i16(roll * side), situation: :clear, aboard, run_up }
   expect standings(order, iron, passed_after(order, at_limits)) == [:earned, :earned, :earned]
   expect standings(order, iron + 1, passed_after(order, at_limits)) == [:lost, :earned, :earned]
 
@@ -61,14 +61,14 @@ test "a star is lost at the reading that loses it, and all are once she's past h
 
 test "a failed launch earns no star, though it kept every limit" {
   var trial = Trial(450)
-  berth = each(Berth.on_slip, :aground, :sunk)
-  while trial.verdict is none { trial.record(Reading { roll: 0, berth }) }
+  situation = each(Situation.on_slip, :aground, :sunk)
+  while trial.verdict is none { trial.record(Reading { roll: 0, situation }) }
   expect standings(:tug, 600, trial) == [:lost, :lost, :lost]
 }
 
 test "a mishap after her verdict changes no star" {
   var trial = passed_after(:tug, upright)
-  trial.record(Reading { roll: 1800, berth: :sunk, aboard: 900, run_up: 520 })
+  trial.record(Reading { roll: 1800, situation: :sunk, aboard: 900, run_up: 520 })
   expect trial.mishap == :sunk and standings(:tug, 600, trial) == [:earned, :earned, :earned]
 }
 

@@ -19,14 +19,14 @@ const whole_turn = 360 * tenths_a_degree
 
 pub fn whole_degrees(tilt: Size) -> Size { tilt / tenths_a_degree }
 
-// She's `aground` if she touches either bank or is down on the bed, and `sunk` if none of her hull
-// shows.
-pub type Berth = on_slip | aground | sunk | clear
+// How she lies. She's `aground` if she touches either bank or is down on the bed, and `sunk` if
+// none of her hull shows.
+pub type Situation = on_slip | aground | sunk | clear
 
 // `roll` is in tenths of a degree toward the river, and counts her whole turns. `aboard` is in
 // specks, and `run_up` is how many centimeters above its usual level the river reaches on the far
 // bank.
-pub data Reading { roll: i32, berth: Berth, aboard: Size = 0, run_up: Size = 0 }
+pub data Reading { roll: i32, situation: Situation, aboard: Size = 0, run_up: Size = 0 }
 
 // She's `unsteady` if time runs out when she's clear, but was under or on the slip a moment ago.
 pub type Verdict = success | rolled_too_far | stuck | aground | sunk | leaking | unsteady
@@ -80,7 +80,7 @@ pub type Trial {
     every seen in @readings { -@marked_tilt <= seen.roll <= @marked_tilt }
   }
   claim if @verdict == :success {
-    every k in @readings.size - steady_spell..@readings.size { @readings[k].berth == :clear }
+    every k in @readings.size - steady_spell..@readings.size { @readings[k].situation == :clear }
   }
   claim if @verdict == :success { is_tight(@readings) }
   // A ship that has done all that's asked of her isn't failed or kept waiting.
@@ -89,30 +89,30 @@ pub type Trial {
   claim (@verdict == :leaking) == (@is_afloat_at_end() and not is_tight(@readings))
   // She's told the truth about any other failure.
   claim if @verdict is some(verdict) {
-    (is_over, berth) = (@worst_tilt > @marked_tilt, @readings[@readings.size - 1].berth)
+    (is_over, situation) = (@worst_tilt > @marked_tilt, @readings[@readings.size - 1].situation)
     (verdict == :rolled_too_far) == is_over
-      and (verdict == :stuck) == (not is_over and berth == :on_slip)
-      and (verdict == :sunk) == (not is_over and berth == :sunk)
+      and (verdict == :stuck) == (not is_over and situation == :on_slip)
+      and (verdict == :sunk) == (not is_over and situation == :sunk)
   }
   claim if @verdict == :aground {
-    @readings[@readings.size - steady_spell..].any(seen => seen.berth == :aground)
+    @readings[@readings.size - steady_spell..].any(seen => seen.situation == :aground)
   }
   claim if @verdict == :unsteady {
     @is_afloat_at_end()
-      and @readings[@readings.size - steady_spell..].all(seen => seen.berth != :aground)
+      and @readings[@readings.size - steady_spell..].all(seen => seen.situation != :aground)
   }
   claim if @mishap is not none { @verdict == :success and @until_sound > 0 }
 
 spec fn Trial.has_settled(self) -> Bool {
   @readings.size >= shortest
     and @worst_tilt <= @marked_tilt
-    and @readings[@readings.size - steady_spell..].all(seen => seen.berth == :clear)
+    and @readings[@readings.size - steady_spell..].all(seen => seen.situation == :clear)
 }
 
 spec fn Trial.is_afloat_at_end(self) -> Bool {
   @readings.size == longest
     and @worst_tilt <= @marked_tilt
-    and @readings[longest - 1].berth == :clear
+    and @readings[longest - 1].situation == :clear
 }
 
 pub fn Trial.new(marked_tilt: Size) -> Trial { Trial { marked_tilt } }
@@ -132,16 +132,16 @@ pub fn Trial.record(edit self, reading: Reading) {
 
   // A passed ship has a mishap whenever she isn't sound, and is never given one that she hasn't
   // had.
-  spec is_sound = reading.berth == :clear and reading.lies_within(old @marked_tilt)
+  spec is_sound = reading.situation == :clear and reading.lies_within(old @marked_tilt)
   claim if old @verdict == :success and not is_sound { @mishap is not none }
-  claim if old @verdict == :success and reading.berth == :sunk { @mishap == :sunk }
+  claim if old @verdict == :success and reading.situation == :sunk { @mishap == :sunk }
   claim if old @mishap == :sunk and not is_sound { @mishap == :sunk }
   claim if @mishap != old @mishap {
     match @mishap {
       none => is_sound
-      some(:sunk) => reading.berth == :sunk
+      some(:sunk) => reading.situation == :sunk
       some(:rolled_too_far) => not reading.lies_within(@marked_tilt)
-      some(:aground) => reading.berth is :aground | :on_slip
+      some(:aground) => reading.situation is :aground | :on_slip
     }
   }
 
@@ -163,7 +163,7 @@ pub fn Trial.record(edit self, reading: Reading) {
 fn Trial.watch(edit self, reading: Reading) {
   proved require @verdict == :success
 
-  if mishap_in(reading.berth, reading.lean() > @marked_tilt) is some(latest) {
+  if mishap_in(reading.situation, reading.lean() > @marked_tilt) is some(latest) {
     // A ship that has sunk isn't said to be any better until she's sound again.
     if @mishap != :sunk { @mishap = latest }
     @until_sound = steady_spell
@@ -173,7 +173,7 @@ fn Trial.watch(edit self, reading: Reading) {
   }
 }
 
-table mishap_in(berth: Berth, leans_too_far: Bool) -> Mishap? {
+table mishap_in(situation: Situation, leans_too_far: Bool) -> Mishap? {
   :sunk  | _    => :sunk
   _      | true => :rolled_too_far
   :clear | _    => none
@@ -187,18 +187,18 @@ fn judge(readings: [Reading], is_within_tilt: Bool) -> Verdict? {
 
   spell = readings[readings.size - steady_spell..]
   (first, last) = (spell[0], spell[steady_spell - 1])
-  is_steady = spell.all(seen => seen.berth == last.berth)
+  is_steady = spell.all(seen => seen.situation == last.situation)
 
   // A ship that isn't afloat is only waited for while the water is plainly rising in her.
-  is_filling = if last.berth == :clear {
+  is_filling = if last.situation == :clear {
     has_taken_new_water(readings)
   } else {
     last.aboard > first.aboard + drips
   }
 
   if (is_filling or not is_steady) and readings.size < longest { return none }
-  has_touched = spell.any(seen => seen.berth == :aground)
-  verdict_for(last.berth, is_steady, is_filling, has_touched)
+  has_touched = spell.any(seen => seen.situation == :aground)
+  verdict_for(last.situation, is_steady, is_filling, has_touched)
 }
 
 fn has_taken_new_water(readings: [Reading]) -> Bool {
@@ -210,7 +210,12 @@ fn has_taken_new_water(readings: [Reading]) -> Bool {
   readings[start..].any(seen => seen.aboard > fullest.aboard + drips)
 }
 
-table verdict_for(berth: Berth, is_steady: Bool, is_filling: Bool, has_touched: Bool) -> Verdict {
+table verdict_for(
+  situation: Situation,
+  is_steady: Bool,
+  is_filling: Bool,
+  has_touched: Bool,
+) -> Verdict {
   :on_slip | _     | _     | _     => :stuck
   :sunk    | _     | _     | _     => :sunk
   :aground | _     | _     | _     => :aground

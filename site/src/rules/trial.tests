@@ -1,4 +1,4 @@
-const upright = Reading { roll: 0, berth: :clear }
+const upright = Reading { roll: 0, situation: :clear }
 
 // Runs a trial, with the tilt marked at 40 degrees, until it has a verdict.
 fn trial_of(reading_at: fn(Int) -> Reading) -> Trial {
@@ -25,19 +25,24 @@ test "a ship that rolls right round during her trial fails, though she's upright
 }
 
 test "a ship that doesn't float clear fails, however upright she is" {
-  expect trial_of(_ => Reading { roll: 0, berth: :on_slip }).verdict == :stuck
-  expect trial_of(_ => Reading { roll: 0, berth: :aground }).verdict == :aground
-  expect trial_of(_ => Reading { roll: 0, berth: :sunk }).verdict == :sunk
+  expect trial_of(_ => Reading { roll: 0, situation: :on_slip }).verdict == :stuck
+  expect trial_of(_ => Reading { roll: 0, situation: :aground }).verdict == :aground
+  expect trial_of(_ => Reading { roll: 0, situation: :sunk }).verdict == :sunk
 }
 
 test "a late bump puts the verdict off until she has been clear for a while" {
-  trial =
-    trial_of(k => if k == shortest - 1 { Reading { roll: 0, berth: :aground } } else { upright })
+  trial = trial_of(k => if k == shortest - 1 {
+    Reading { roll: 0, situation: :aground }
+  } else {
+    upright
+  })
+
   expect (trial.verdict, trial.readings.size) == (some(:success), shortest + steady_spell)
 }
 
 test "a ship that never stops bumping is aground" {
-  trial = trial_of(k => if k % 100 == 0 { Reading { roll: 0, berth: :aground } } else { upright })
+  trial =
+    trial_of(k => if k % 100 == 0 { Reading { roll: 0, situation: :aground } } else { upright })
   expect (trial.verdict, trial.readings.size) == (some(:aground), longest)
 }
 
@@ -47,8 +52,8 @@ test "water aboard is allowed once it has stopped coming in" {
 }
 
 // She's upright, and this is the verdict with the number of readings that it took.
-fn outcome(berth: Berth, aboard_at: fn(Int) -> Size) -> (Verdict?, Int) {
-  trial = trial_of(k => Reading { roll: 0, berth, aboard: aboard_at(k) })
+fn outcome(situation: Situation, aboard_at: fn(Int) -> Size) -> (Verdict?, Int) {
+  trial = trial_of(k => Reading { roll: 0, situation, aboard: aboard_at(k) })
   (trial.verdict, trial.readings.size)
 }
 
@@ -76,8 +81,9 @@ test "her last new water has to be ten seconds old at 45 seconds" {
 }
 
 test "a ship that isn't afloat is failed three seconds after she stops filling" {
-  (berth, verdict) = each((Berth.on_slip, Verdict.stuck), (:aground, :aground), (:sunk, :sunk))
-  expect outcome(berth, k => min(k, 20 * 60) * 4) == (some(verdict), 23 * 60)
+  (situation, verdict) =
+    each((Situation.on_slip, Verdict.stuck), (:aground, :aground), (:sunk, :sunk))
+  expect outcome(situation, k => min(k, 20 * 60) * 4) == (some(verdict), 23 * 60)
 }
 
 test "a leak that never stops is never passed, though it comes in spurts" {
