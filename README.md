@@ -5,7 +5,7 @@ A shipyard on a narrow river, drawn in the browser by WebGPU. Draw a ship's cros
     stet run    # serves it at http://127.0.0.1:8080
 
 ## What you can do
-- **Take one of six orders.** Each has a marked tilt, a greatest beam, and perhaps some openings that she must have. The tug and the yacht can go as they are. The other first drafts capsize or sink until you mend them.
+- **Take one of six orders.** Each has a marked tilt, a greatest beam, and perhaps some openings that she must have. The tug and the yacht can go as they are. The other first designs capsize or sink until you mend them.
 - **Draw a hull** in one stroke, or drag its corners. Add inner walls and weights, and cut openings, each of which has an arrow where water can get in. The blueprint shows her waterline and her center of gravity as you work.
 - **Launch her,** in slow motion if you like. Every launch starts from a calm river, and the last one's trace stays behind the new one, so you can see what a change did.
 - **Earn three stars for each order,** by sparing iron, keeping the wave low, and keeping her dry or steady. Each order keeps its best ship, which you can bring back.
@@ -42,7 +42,7 @@ Each rule says what's proved of it. The proofs all leave out four things, which 
 - Only tested: random ships are given random new hulls.
 
 **With Mirror on, Reshape gives the far side the same change as the side that's pulled,** so a symmetric ship's hull and openings stay symmetric. A corner that's new on one side is new on the other, and one on the center line stays on it. Twin openings that would crowd each other become one on the center line if their plate reaches it nearby, and otherwise both are dropped.
-- Only tested: random symmetric ships are pulled at random, and every plate of every first draft is pulled with the mirror and without.
+- Only tested: random symmetric ships are pulled at random, and every plate of every first design is pulled with the mirror and without.
 
 **The water in the basin, aboard and ashore always totals 5,000 specks.**
 - Proved: there are always 5,000 specks, and the tally counts each just once. After every step, a speck is counted by where it is: aboard if it's in the hold, or else ashore if it's over land, or else in the basin. One that's still in an opening isn't aboard.
@@ -102,8 +102,8 @@ Iron is what her shell, walls and weights weigh, without her upper works, to the
 - Only tested: that a pass is compared at once with the saved best, and that a sound best is accepted and comes back as it was saved. So it's only tested that a best outlasts a reload or another tab's launch. Three tabs take turns at random, and two launch on the page itself. The total, "Best ship" and "Next ship" are only tested too, as is that a best's design earns the same again.
 - A browser has no lock on its storage, so if two tabs pass the same order within a few milliseconds, the worse ship may be the one that's saved. A wet mark, a roll or a count of specks that's written into storage by hand is believed, since only a launch could check it.
 
-**Each order's design and tick, and which order is in hand, are kept in this browser as soon as they change.** A reload loses no tick. It puts her on the slip, with nothing to undo and no earlier trace, and a launch that had no verdict earns nothing. Reset brings back the first draft, and leaves the tick.
-- A saved design that can't be read, or whose outline is no hull, gives way to its order's first draft. The page says so once, and the rest of what's saved stands.
+**Each order's design and tick, and which order is in hand, are kept in this browser as soon as they change.** A reload loses no tick. It puts her on the slip, with nothing to undo and no earlier trace, and a launch that had no verdict earns nothing. Reset brings back the first design, and leaves the tick.
+- A saved design that can't be read, or whose outline is no hull, gives way to its order's first design. The page says so once, and the rest of what's saved stands.
 - If the browser won't save, the page goes on working, and says once in that visit that work isn't being kept.
 - A tab saves only what's changed in it, and reads what's saved only as it opens, but for an order's best when she's passed. So two tabs don't wipe out each other's work on different orders, or disturb each other's launches, and each sees the other's work after a reload. For one order's design, and for the order in hand, the later change is kept, with no warning.
 - Proved: saving one order's work never writes over another's design or tick. Saving a tick, a best or the order in hand never writes over a design.

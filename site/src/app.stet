@@ -80,7 +80,7 @@ view Page() {
           star_limit={stars.limit_on(yard.order, :roll)}
         />
       }
-      if board.tool is not none { <ForecastCard forecast={board.draft.forecast}/> }
+      if board.tool is not none { <ForecastCard forecast={board.worksheet.forecast}/> }
       <WaterTally tally={yard.tally}/>
       <LimitLabel order={yard.order} camera={yard.camera}/>
       if yard.wet_height > 0 {

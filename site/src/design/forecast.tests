@@ -74,8 +74,8 @@ test "any ship is said to be open just when she is, and keeps her marks" (seed: 
   if lowest > found.waterline + 0.03 { expect found.opinion() != "Open below the waterline" }
 }
 
-test "no first draft is open below her waterline" {
-  expect Order.all.filter_map(order => for_order(order, order.first_draft())) == [
+test "no first design is open below her waterline" {
+  expect Order.all.filter_map(order => for_order(order, order.first_design())) == [
     ("Steady", "1.8"),
     ("Tender", "1.9"),
     ("Steady", "1.8"),

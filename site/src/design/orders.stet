@@ -1,4 +1,4 @@
-// The ships that the yard has been asked for. Each comes with a first draft, which may well not
+// The ships that the yard has been asked for. Each comes with a first design, which may well not
 // survive its launch.
 import json { Json }
 import shading { vec2 }
@@ -61,7 +61,7 @@ pub fn Order.complaint(self, design: Design) -> Text? {
   none
 }
 
-pub fn Order.first_draft(self) -> Design {
+pub fn Order.first_design(self) -> Design {
   match self {
     :tug => Design {
       outline: symmetric([peg(5, 0), peg(8, 2), peg(9, 5), peg(9, 9)]),

@@ -17,13 +17,13 @@ fn trial_of(order: Order, design: Design) -> Trial {
 
 fn verdict_on(order: Order, design: Design) -> Verdict? { trial_of(order, design).verdict }
 
-// The order's first draft with a squarer hull around her walls, and a row of weights between these
+// The order's first design with a squarer hull around her walls, and a row of weights between these
 // columns.
 fn redrawn(order: Order, corner: Peg, first: Column, last: Column) -> Design {
-  var mended = order.first_draft()
+  var mended = order.first_design()
   mended.openings = mended.openings.map(opening => peg(opening.column, corner.row))
   replace_hull(edit mended, symmetric([peg(corner.column, 0), corner]))
-  mended.walls = order.first_draft().walls
+  mended.walls = order.first_design().walls
   for column in first..=last { add_weight(edit mended, peg(column, 1)) }
   mended
 }
@@ -37,17 +37,17 @@ table answer(order: Order) -> Design {
   :yacht     => redrawn(order, peg(8, 6), 0, 0)
 }
 
-table fate_of_draft(order: Order) -> Verdict {
+table fate_of_first_design(order: Order) -> Verdict {
   :tug or :yacht => :success
   :coaler        => :sunk
   _              => :rolled_too_far
 }
 
-test "each first draft does what its brief says" {
+test "each first design does what its brief says" {
   set_time_limit(12m)
   order = each(Order.all)
-  expect is_hull(order.first_draft().outline)
-  expect verdict_on(order, order.first_draft()) == fate_of_draft(order)
+  expect is_hull(order.first_design().outline)
+  expect verdict_on(order, order.first_design()) == fate_of_first_design(order)
 }
 
 test "every order can be filled" {
@@ -76,7 +76,7 @@ test "a barge whose hatches let in a trickle isn't passed, and sinks" {
   expect verdict_on(:coaler, boxed(peg(10, 6), hatches(6), weights: ballast(0, 0))) == :sunk
 }
 
-test "that barge sinks too if her hatches are cut in one stroke, or kept from her first draft" {
+test "that barge sinks too if her hatches are cut in one stroke, or kept from her first design" {
   set_time_limit(12m)
   columns = each([-7, -5, -3, 3, 5, 7], [3, 5, 7, -7, -5, -3])
   barge = boxed(peg(10, 6), columns.map(column => peg(column, 6)), weights: ballast(0, 0))
@@ -159,7 +159,7 @@ test "a ship that floats with only her tower showing is passed" {
 }
 
 test "an owner complains of too much beam or too few openings" {
-  expect Order.lightship.complaint(Order.tug.first_draft()) == "She may be no wider than 8 m."
+  expect Order.lightship.complaint(Order.tug.first_design()) == "She may be no wider than 8 m."
   expect Order.lightship.complaint(box()) == "She needs 1 more opening."
   expect Order.ferry.complaint(box()) is none
 }

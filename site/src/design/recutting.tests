@@ -95,7 +95,7 @@ test "with the mirror, no pulling makes a symmetric ship's openings lopsided" (s
 }
 
 test "the barge keeps six hatches in her deck, however it's raised, and when it's put back" {
-  barge = Order.coaler.first_draft()
+  barge = Order.coaler.first_design()
   is_mirrored = each(true, false)
   for column in [0, 9, 10, 11, 12] {
     press = vec2(if column == 0 { 0 } else { 4.5 }, 2.5)
@@ -162,7 +162,7 @@ test "the barge keeps six hatches when she's drawn afresh, at any slope of her d
   (side, peak) = (F32(each(4..=14)) / 2, F32(each(4..=14)) / 2)
   for half_beam in [F32(3.5), 4, 4.5, 5] {
     path = [vec2(0, 0), vec2(half_beam, 0), vec2(half_beam, side), vec2(0, peak)]
-    centers = Tool.outline.applied(Order.coaler.first_draft(), path, true).opening_centers()
+    centers = Tool.outline.applied(Order.coaler.first_design(), path, true).opening_centers()
     expect centers.map(center => Peg.near(center).column) == [3, 5, 7, -7, -5, -3]
     expect is_own_reflection(centers) and centers.all(center => center.y > min(side, peak) - 0.001)
   }
@@ -173,7 +173,7 @@ fn pulled(ship: Design, from: Vec2, to: Vec2) -> Design {
 }
 
 test "a narrower deck pushes a hatch into its corner, and drops one that would be crowded there" {
-  barge = Order.coaler.first_draft()
+  barge = Order.coaler.first_design()
   expect pulled(barge, vec2(4.5, 2.5), vec2(3.5, 5)).openings
     == symmetric([peg(3, 10), peg(5, 10), peg(7, 10)])
   expect pulled(barge, vec2(4.5, 2.5), vec2(3, 5)).openings == symmetric([peg(3, 10), peg(5, 10)])
@@ -185,7 +185,7 @@ test "an opening in a corner goes with it, and one in her side below it stays" {
 }
 
 test "a corner that only slides along her deck disturbs no hatch" {
-  barge = Order.coaler.first_draft()
+  barge = Order.coaler.first_design()
   marked = pulled(barge, vec2(2, 2.5), vec2(3, 2.5))
   expect marked.outline.has(peg(6, 5)) and marked.openings == barge.openings
 }

@@ -39,15 +39,15 @@ test "with the mirror, no pulling makes a symmetric hull lopsided" (seed: u32) {
 }
 
 test "with the mirror, each side gets what the pulled side would get without it" {
-  draft = each(Order.all).first_draft()
+  ship = each(Order.all).first_design()
   side = each(1, -1)
-  for edge in draft.hull().edges {
+  for edge in ship.hull().edges {
     outward = (edge.from - edge.to).perpendicular().normalize_or_zero()
     for press in edge.points(0.11).filter(point => point.x * F32(side) > 1) {
       pull = [press, press + outward * 0.6]
-      alone = Tool.reshape.applied(draft, pull, false).outline
+      alone = Tool.reshape.applied(ship, pull, false).outline
       kept = alone.filter(corner => corner.column * side >= 0)
-      expect Set.of(Tool.reshape.applied(draft, pull, true).outline)
+      expect Set.of(Tool.reshape.applied(ship, pull, true).outline)
         == Set.of(kept + kept.map(corner => corner.mirrored()))
     }
   }
@@ -82,12 +82,12 @@ test "no scribbling, on the board or off it, spoils the design" (scribbles: [Scr
 }
 
 test "a newly drawn hull has none of the old one's walls" {
-  drawn = Tool.outline.applied(Order.yacht.first_draft(), stroke([(0, 0), (4, 0), (4, 4)]), true)
+  drawn = Tool.outline.applied(Order.yacht.first_design(), stroke([(0, 0), (4, 0), (4, 4)]), true)
   expect drawn.hull().area() == 32 and drawn.walls.is_empty()
 }
 
 test "dragging a corner on one side leaves the openings on the other side alone" {
-  cut = Tool.opening.applied(Order.coaler.first_draft(), stroke([(4.5, 1), (3.5, 0)]), false)
+  cut = Tool.opening.applied(Order.coaler.first_design(), stroke([(4.5, 1), (3.5, 0)]), false)
   wider = Tool.reshape.applied(cut, stroke([(-4.5, 2.5), (-5, 2.5)]), false)
   expect cut.openings.size > 6 and wider.openings == cut.openings
 }

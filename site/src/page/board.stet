@@ -9,7 +9,7 @@ import ../design/sketch
 import ../design/tools { Tool }
 import ../geometry { Segment }
 import ../physics/weighing
-import ../scene/blueprint { Draft }
+import ../scene/blueprint { Worksheet }
 import ./yard
 
 // Each order has its own steps to undo, and the others' are `shelved`.
@@ -27,7 +27,7 @@ live preview: Design = if @tool is some(tool) and tool != :outline {
   yard.design
 }
 
-pub live draft = Draft {
+pub live worksheet = Worksheet {
   design: @preview,
   tool: @tool,
   stroke: @stroke,
@@ -40,7 +40,7 @@ pub live can_recall_best = yard.best is some(best) and not best.design.is_same_s
 
 pub fn pick_up(next: Tool?) { (@tool, @stroke) = (next, []) }
 pub fn toggle_mirror() { @is_mirrored = not @is_mirrored }
-pub fn start_over() { change_to(yard.order.first_draft()) }
+pub fn start_over() { change_to(yard.order.first_design()) }
 
 pub fn recall_best() {
   if yard.best is some(best) { change_to(best.design) }

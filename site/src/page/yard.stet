@@ -107,7 +107,7 @@ pub fn run(canvas: HTMLCanvasElement) {
     world.animate(passed, unspent)
     @tally = world.seen.tally
     @camera = @camera.toward(framing(world, fit(canvas)), seconds)
-    picture.draw(canvas, scenery, world, board.draft, @camera, @wet_height)
+    picture.draw(canvas, scenery, world, board.worksheet, @camera, @wet_height)
   }
 }
 

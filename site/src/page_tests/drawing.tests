@@ -166,7 +166,7 @@ test "the barge's hatches go up with her deck, and come down with it" {
   expect not tab.is_disabled("Knock away the blocks")
 
   draw(tab, "Reshape", [vec2(4.5, 5), vec2(4.5, 2.5)])
-  expect saved(tab, :coaler) == Order.coaler.first_draft()
+  expect saved(tab, :coaler) == Order.coaler.first_design()
 }
 
 test "both of the tug's hatches go up with her deck" {
@@ -250,7 +250,7 @@ fn click_at(tab: BrowserTab, camera: Camera, point: Vec2, slip: (F64, F64)) {
 }
 
 fn is_untouched(tab: BrowserTab) -> Bool {
-  saved(tab, :tug) == Order.tug.first_draft() and tab.is_disabled("Undo")
+  saved(tab, :tug) == Order.tug.first_design() and tab.is_disabled("Undo")
 }
 
 test "a double click in her hold picks up Reshape, and only a drag changes her" {
@@ -277,7 +277,7 @@ const slips = [
 test "no press reshapes her while it stays within three pixels, however the view is zooming" {
   set_time_limit(24m)
   var rng = random.new(0)
-  places = Order.tug.first_draft().hull().edges.flat_map(edge => edge.points(0.3))
+  places = Order.tug.first_design().hull().edges.flat_map(edge => edge.points(0.3))
   tab = open_yard()
   untouched = iron(tab)
   for _ in 0..16 {

@@ -54,7 +54,7 @@ test "her iron shows as she's drawn, even if she's too heavy to float, and she m
   expect not tab.is_disabled("Knock away the blocks")
 }
 
-test "the tug's first draft earns a tick and a best, and the yacht's earns one star" {
+test "the tug's first design earns a tick and a best, and the yacht's earns one star" {
   set_time_limit(24m)
   tab = open_yard()
   expect iron(tab) == "8.89 t"
@@ -114,7 +114,7 @@ test "the best of five ferries outlasts Reset and a reload, and comes back as on
   set_time_limit(48m)
   tab = open_yard()
   tab.click("Ferry")
-  first_draft = iron(tab)
+  first_design = iron(tab)
   draw_and_launch(tab, 10, 10, 3)
   expect scores(tab)
     == ["✗ Iron 8.32 t / 8.00 t", "✗ Wet mark 4.12 m / 3.50 m", "★ Worst roll 26.8° / 27.0°"]
@@ -137,11 +137,11 @@ test "the best of five ferries outlasts Reset and a reload, and comes back as on
 
   for label in ["Back to the slip", "Reset"] { tab.click(label) }
   reload(tab)
-  expect iron(tab) == first_draft and labels(tab)[1] == "Ferry✓★★☆" and total(tab) == "★ 2 of 18"
+  expect iron(tab) == first_design and labels(tab)[1] == "Ferry✓★★☆" and total(tab) == "★ 2 of 18"
   tab.click("Best ship")
   expect iron(tab) == "7.48 t" and tab.is_disabled("Best ship")
   tab.click("Undo")
-  expect iron(tab) == first_draft and tab.is_disabled("Undo") and not tab.is_disabled("Best ship")
+  expect iron(tab) == first_design and tab.is_disabled("Undo") and not tab.is_disabled("Best ship")
 }
 
 test "two tabs keep the better ferry, whichever is launched later" {

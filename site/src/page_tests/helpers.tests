@@ -127,7 +127,7 @@ pub fn store_best(tab: BrowserTab, order: Order, design: Design, run_up: Size = 
 
 // Her design, as it would be found after a reload.
 pub fn saved(tab: BrowserTab, order: Order) -> Design {
-  text = tab.stored(:local, "design/{order.name}") else return order.first_draft()
+  text = tab.stored(:local, "design/{order.name}") else return order.first_design()
   json.try_decode<Design>(text) else panic("what's saved is a design")
 }
 

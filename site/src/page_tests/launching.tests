@@ -56,7 +56,7 @@ test "the tug's launch is traced, tallied, marked and judged" {
   expect ticked(tab) == ["Tug"]
 
   // The page has to show just what the same launch gives without it.
-  design = Order.tug.first_draft()
+  design = Order.tug.first_design()
   var launch = Launch(design, Order.tug.mass_of(design))
   trial = run_trial(edit launch, 450)
   expect number_in(tab.texts(css(".trace b"))[0]) == F64(trial.worst_tilt) / 10.0

@@ -29,7 +29,7 @@ fn launched(order: Order, design: Design) -> BrowserTab {
 
 test "the tug is dry within three seconds, and her report and her best still say 49" {
   set_time_limit(12m)
-  tab = launched(:tug, Order.tug.first_draft())
+  tab = launched(:tug, Order.tug.first_design())
   (said, saved) = (report(tab), tab.stored(:local, "best/tug"))
   expect specks(tab) == 49 and said[3] == "✗ Specks aboard 49 / 0" and not is_on(tab)
   tab.click(pump)
@@ -83,7 +83,7 @@ fn signs_of_work(tab: BrowserTab) -> (Bool, Bool) {
 
 test "a sunken barge is seen to be pumped, but has still sunk, and has no tick" {
   set_time_limit(12m)
-  tab = launched(:coaler, Order.coaler.first_draft())
+  tab = launched(:coaler, Order.coaler.first_design())
   said = report(tab)
   expect signs_of_work(tab) == (false, false)
   tab.click(pump)
@@ -112,7 +112,7 @@ test "there's no pump on the slip, and it's disabled all through a dry launch an
 
 test "leaving her stops the pump, which waits for the verdict of her next launch" {
   set_time_limit(24m)
-  tab = launched(:tug, Order.tug.first_draft())
+  tab = launched(:tug, Order.tug.first_design())
   tab.click(pump)
   match each("slip", "order", "reload") {
     "slip" => tab.click("Back to the slip")

@@ -74,7 +74,7 @@ test "two tabs keep each other's work, and neither disturbs the other's launch" 
   second.hide()
   wait(17.3s)
 
-  design = Order.tug.first_draft()
+  design = Order.tug.first_design()
   var launch = Launch(design, Order.tug.mass_of(design))
   trial = run_trial(edit launch, 450)
   expect in_hand(first) == "Tug" and first.count(css(".report.good")) == 1
@@ -96,7 +96,7 @@ test "two tabs keep each other's work, and neither disturbs the other's launch" 
   expect first.texts(css(".hint b")) == ["She needs 2 more openings."]
 }
 
-test "spoiled work gives way to the first drafts, with one notice, and the next change is saved" {
+test "spoiled work gives way to the first designs, with one notice, and the next change is saved" {
   set_time_limit(12m)
   tab = open_yard()
   draw(tab, "Erase", [vec2(3.5, 4.5)])

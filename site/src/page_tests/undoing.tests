@@ -30,9 +30,9 @@ test "a design that's reset can still be got back after a look at another order"
 
 // Each of an order's `versions` lists the hatches that are left, by their meters from the center
 // line.
-data Drafts { title: Text, deck: F32, versions: List<List<F32>>, shown: Int = 0 }
+data Revisions { title: Text, deck: F32, versions: List<List<F32>>, shown: Int = 0 }
 
-fn Drafts.change_to(edit self, hatches: [F32]) {
+fn Revisions.change_to(edit self, hatches: [F32]) {
   if hatches == @versions[@shown] { return }
   @versions.truncate(@shown + 1)
   @versions.push(hatches)
@@ -43,8 +43,8 @@ test "each order keeps all its own steps to undo and redo, however the player go
   set_time_limit(48m)
   var rng = random.new(each(0..2)), chosen = 0
   var ships = [
-    Drafts { title: "Tug", deck: 4.5, versions: [[3.5]] },
-    Drafts { title: "Coal barge", deck: 2.5, versions: [[1.5, 2.5, 3.5]] },
+    Revisions { title: "Tug", deck: 4.5, versions: [[3.5]] },
+    Revisions { title: "Coal barge", deck: 2.5, versions: [[1.5, 2.5, 3.5]] },
   ]
 
   tab = open_yard()

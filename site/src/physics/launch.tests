@@ -125,7 +125,7 @@ test "a barge has one launch, wherever her outline begins, and with corners on h
 
 test "the tug has one launch, wherever her outline begins, and with a corner put back on her deck" {
   set_time_limit(12m)
-  tug = Order.tug.first_draft()
+  tug = Order.tug.first_design()
   var tugs = every_way_round(tug.outline).map(outline => Design { ..tug, outline })
   expect tugs.size == 16
   for height in [F32(5), 6, 7] {
@@ -227,7 +227,7 @@ fn partitioned(partition: Partition) -> Design {
     :in_twin_hull => (Wall { from: peg(4, 4), to: peg(3, 8) }, [peg(7, 0), peg(10, 3)])
   }
 
-  hull = if partition == :in_twin_hull { Order.yacht.first_draft() } else { ballasted(1) }
+  hull = if partition == :in_twin_hull { Order.yacht.first_design() } else { ballasted(1) }
   Design { ..hull, walls: [wall], openings }
 }
 

@@ -44,8 +44,8 @@ fn expect_charted_as_drawn(design: Design) {
     is none
 }
 
-test "every cell of each first draft's chart is what the drawing has there" {
-  expect_charted_as_drawn(each(Order.all).first_draft())
+test "every cell of each first design's chart is what the drawing has there" {
+  expect_charted_as_drawn(each(Order.all).first_design())
 }
 
 test "every cell of a chart is what the drawing has there, whatever is drawn" (seed: u32) {

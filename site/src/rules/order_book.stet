@@ -69,7 +69,7 @@ pub fn OrderBook.new(
   claim result.order == order and result.filled == filled and result.trial is none
   claim identical(result.bests, bests)
 
-  design = designs.get(order) else order.first_draft()
+  design = designs.get(order) else order.first_design()
   OrderBook { order, design, filled, bests, shelved: designs }
 }
 
@@ -92,7 +92,7 @@ pub fn OrderBook.take_order(edit self, order: Order) {
   if order == @order { return }
   @shelved[@order] = @design
   (@order, @trial, @is_new_best, @is_pumping) = (order, none, false, false)
-  @design = @shelved.get(order) else order.first_draft()
+  @design = @shelved.get(order) else order.first_design()
 }
 
 pub fn OrderBook.redraw(edit self, take design: Design) {

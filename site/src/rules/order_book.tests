@@ -29,7 +29,7 @@ test "a trial can't be finished under another order, or with another design" {
   book.knock_away_blocks()
   for _ in 1..trial.shortest { book.record(Reading { roll: 0, situation: :clear }) }
   book.redraw(box())
-  expect book.design == Order.tug.first_draft()
+  expect book.design == Order.tug.first_design()
 
   book.take_order(:ferry)
   book.record(Reading { roll: 0, situation: :clear })
@@ -39,7 +39,7 @@ test "a trial can't be finished under another order, or with another design" {
 }
 
 test "a ship that breaks her owner's terms gets no trial, and so no tick" {
-  too_wide = Design { ..Order.tug.first_draft(), outline: [peg(-10, 9), peg(0, 0), peg(11, 9)] }
+  too_wide = Design { ..Order.tug.first_design(), outline: [peg(-10, 9), peg(0, 0), peg(11, 9)] }
   var book = OrderBook()
   book.redraw(each(box(), too_wide))
   book.knock_away_blocks()
@@ -51,7 +51,7 @@ test "each order's design is kept as it was left" {
   var book = OrderBook()
   book.redraw(box())
   book.take_order(:ferry)
-  expect book.design == Order.ferry.first_draft()
+  expect book.design == Order.ferry.first_design()
   book.take_order(:tug)
   expect book.design == box()
 }
@@ -148,7 +148,7 @@ test "the pump waits for a verdict, good or bad, and runs until it's stopped or 
 
 test "the pump stops when she goes back to the slip, or another order is taken" {
   var book = OrderBook()
-  launch_with(edit book, Order.tug.first_draft())
+  launch_with(edit book, Order.tug.first_design())
   book.toggle_pump()
   book.take_order(:tug)
   expect book.is_pumping

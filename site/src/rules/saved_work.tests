@@ -21,14 +21,14 @@ fn pass(edit book: OrderBook) {
   while book.is_judging() { book.record(Reading { roll: 0, situation: :clear }) }
 }
 
-test "a fresh browser opens on the tug's first draft, with no ticks" {
+test "a fresh browser opens on the tug's first design, with no ticks" {
   expect load() == (OrderBook(), false)
 }
 
 test "whatever two tabs do, a reload has every tick and the latest of each design" (seed: u32) {
   var rng = random.new(seed), tabs = [load().0, load().0]
   var in_hand = Order.tug, ticks = Set<Order>()
-  var designs = Map.of(Order.all, order => (order, order.first_draft()))
+  var designs = Map.of(Order.all, order => (order, order.first_design()))
   for _ in 0..16 {
     edit book = tabs[rng.below(2)]
     book.return_to_slip()
@@ -89,7 +89,7 @@ test "an earlier visit's work is read" {
   expect design_for(book, :ferry) == stored_ferry and book.bests.is_empty()
 }
 
-test "a design that's unreadable or no hull gives way to the first draft, and is only found once" {
+test "a design that's unreadable or no hull gives way to the first design, and is only found once" {
   store_a_visit()
   tangled = [peg(-8, 0), peg(8, 12), peg(8, 0), peg(-8, 2)]
   spoiled = each(
@@ -106,7 +106,7 @@ test "a design that's unreadable or no hull gives way to the first draft, and is
 
   _ = Storage.set(:local, "design/crane", spoiled)
   (book, was_spoiled) = load()
-  expect was_spoiled and book.order == :crane and book.design == Order.crane.first_draft()
+  expect was_spoiled and book.order == :crane and book.design == Order.crane.first_design()
   expect book.filled.size == 2 and design_for(book, :ferry) == stored_ferry
   expect load() == (book, false)
 }

@@ -88,8 +88,8 @@ fn launched(order: Order, design: Design) -> Trial {
 test "the owner's ships have the figures that were measured, and each order can have three stars" {
   set_time_limit(12m)
   (order, ship, measured, earned) = each(
-    (Order.tug, Order.tug.first_draft(), [889, 342, 49], 0),
-    (Order.yacht, Order.yacht.first_draft(), [935, 189, 249], 1),
+    (Order.tug, Order.tug.first_design(), [889, 342, 49], 0),
+    (Order.yacht, Order.yacht.first_design(), [935, 189, 249], 1),
     (Order.tug, plain_hull(7, 9, 2.5, openings: [2.5, 3.5]), [611, 199, 2], 2),
     (Order.tug, plain_hull(8, 9, 2.5, openings: [2.5, 3.5]), [634, 252, 0], 3),
     (Order.ferry, plain_hull(10, 10, 3), [832, 412, 268], 1),

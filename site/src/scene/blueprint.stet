@@ -15,7 +15,7 @@ const ruling = srgb(0x9ccbf5)
 const far_corner = peg(last_column, last_row).at()
 
 // The work in hand. `design` includes what the stroke has done so far.
-pub data Draft {
+pub data Worksheet {
   design: Design,
   tool: Tool?,
   stroke: List<Vec2>,
@@ -52,24 +52,24 @@ fn paint_forecast(edit painter: Painter, forecast: Forecast) {
   painter.line(left, right, 0.16, 0x22b865)
 }
 
-pub fn paint_marks(edit painter: Painter, draft: Draft) {
+pub fn paint_marks(edit painter: Painter, worksheet: Worksheet) {
   painter.pose = berth
-  if draft.is_mirrored {
+  if worksheet.is_mirrored {
     paint_dashes(edit painter, Vec2.zero(), vec2(0, far_corner.y), 0xe0a040)
   }
 
-  if draft.forecast is some(found) { paint_forecast(edit painter, found) }
-  if draft.tool == :reshape {
-    for corner in draft.design.outline {
+  if worksheet.forecast is some(found) { paint_forecast(edit painter, found) }
+  if worksheet.tool == :reshape {
+    for corner in worksheet.design.outline {
       painter.disc(corner.at(), 0.22, 0xffffff)
       painter.disc(corner.at(), 0.14, 0x2f7fd0)
     }
   }
 
-  if draft.tool != :outline { return }
-  for k in 1..draft.stroke.size {
-    (from, to) = (draft.stroke[k - 1], draft.stroke[k])
+  if worksheet.tool != :outline { return }
+  for k in 1..worksheet.stroke.size {
+    (from, to) = (worksheet.stroke[k - 1], worksheet.stroke[k])
     painter.line(from, to, 0.16, 0xff7a2e)
-    if draft.is_mirrored { painter.line(mirrored(from), mirrored(to), 0.07, 0xff7a2e) }
+    if worksheet.is_mirrored { painter.line(mirrored(from), mirrored(to), 0.07, 0xff7a2e) }
   }
 }

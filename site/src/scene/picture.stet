@@ -5,7 +5,7 @@ import graphics { Frame }
 import shading { black }
 import ../physics/weighing
 import ../world { World }
-import ./blueprint { Draft }
+import ./blueprint { Worksheet }
 import ./camera { Camera }
 import ./ground
 import ./hull
@@ -23,7 +23,7 @@ pub fn draw(
   canvas: HTMLCanvasElement,
   scenery: gpu.Buffer<Shape>,
   world: World,
-  draft: Draft,
+  worksheet: Worksheet,
   camera: Camera,
   wet_height: F32,
 ) {
@@ -36,38 +36,38 @@ pub fn draw(
     pass.fill(pixel => sky.color_at(pixel.position_2d(), time))
     painter.draw(edit pass, scenery, blur)
     wall.draw(edit pass, gpu.Buffer.of(world.high_water), wet_height)
-    if draft.tool is not none { blueprint.draw_sheet(edit pass, world.order, blur) }
-    painter.draw(edit pass, behind_hull(world, draft), blur)
-    hull.draw_lining(edit pass, draft.design, world.seen.ship.pose)
+    if worksheet.tool is not none { blueprint.draw_sheet(edit pass, world.order, blur) }
+    painter.draw(edit pass, behind_hull(world, worksheet), blur)
+    hull.draw_lining(edit pass, worksheet.design, world.seen.ship.pose)
     river.draw(edit pass, blobs, specks, time)
     pass.fill_with_alpha(:alpha, pixel => ground.color_at(pixel.position_2d(), wet_height, blur))
-    painter.draw(edit pass, in_front(world, draft, wet_height), blur)
+    painter.draw(edit pass, in_front(world, worksheet, wet_height), blur)
   })
 }
 
-fn behind_hull(world: World, draft: Draft) -> gpu.Buffer<Shape> {
+fn behind_hull(world: World, worksheet: Worksheet) -> gpu.Buffer<Shape> {
   var brush = Painter {}
   town.paint_sails(edit brush, world.time)
   world.crowd.paint_fireworks(edit brush)
   world.crowd.paint(edit brush, world.time)
   wildlife.paint_others(edit brush, world.time)
   for duck in world.ducks { duck.paint(edit brush, world.time) }
-  slipway.paint_warps(edit brush, world.seen.ship.pose.to_world(weighing.deck_of(draft.design)))
-  slipway.paint_cradle(edit brush, draft.design, world.cradle.pose)
+  slipway.paint_warps(edit brush, world.seen.ship.pose.to_world(weighing.deck_of(worksheet.design)))
+  slipway.paint_cradle(edit brush, worksheet.design, world.cradle.pose)
   slipway.paint_blocks(edit brush, world.since_launch else 0)
-  upper_works.paint(edit brush, world.order, draft.design, world.seen.ship.pose, world.time)
-  hull.paint_glow(edit brush, draft.design, world.seen.ship.pose)
+  upper_works.paint(edit brush, world.order, worksheet.design, world.seen.ship.pose, world.time)
+  hull.paint_glow(edit brush, worksheet.design, world.seen.ship.pose)
   gpu.Buffer.of(brush.shapes)
 }
 
-fn in_front(world: World, draft: Draft, wet_height: F32) -> gpu.Buffer<Shape> {
+fn in_front(world: World, worksheet: Worksheet, wet_height: F32) -> gpu.Buffer<Shape> {
   var brush = Painter { pose: world.seen.ship.pose }
-  hull.paint_weights(edit brush, draft.design)
-  hull.paint_plates(edit brush, world.order, draft.design)
-  hull.paint_arrows(edit brush, draft.design)
-  if draft.tool is not none { blueprint.paint_marks(edit brush, draft) }
+  hull.paint_weights(edit brush, worksheet.design)
+  hull.paint_plates(edit brush, world.order, worksheet.design)
+  hull.paint_arrows(edit brush, worksheet.design)
+  if worksheet.tool is not none { blueprint.paint_marks(edit brush, worksheet) }
   if world.rig is some(rig) {
-    rig.paint(edit brush, draft.design, world.seen.ship.pose, world.time)
+    rig.paint(edit brush, worksheet.design, world.seen.ship.pose, world.time)
   }
 
   if world.since_launch is some(since) {
