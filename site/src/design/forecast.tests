@@ -1,9 +1,9 @@
 import random
 import ../physics/survey { Point, Survey }
 import ./orders { Order }
-import ./outlines { polygon_of, symmetric }
-import ./pegs { Peg, peg }
-import ./samples { any_design, box }
+import ./outlines { polygon_of }
+import ./pegs { peg }
+import ./samples { any_design, box, plain_hull }
 import ./walls { Wall }
 
 fn for_box(total: F32, x: F32, y: F32) -> Forecast? {
@@ -32,26 +32,27 @@ fn for_order(order: Order, design: Design) -> (Text, Text)? {
   (found.opinion(), found.draft.to_fixed(1))
 }
 
-// A box 10 meters wide and 4 deep.
-fn yacht(openings: [Peg]) -> Design {
-  Design { outline: symmetric([peg(10, 0), peg(10, 8)]), openings }
-}
-
 test "an opening counts if its lower lip is under water, wherever its center is" {
-  expect for_order(:yacht, yacht([])) == ("Steady", "1.0")
-  expect for_order(:yacht, yacht([peg(0, 0)])) == ("Open below the waterline", "1.0")
-  expect for_order(:yacht, yacht([peg(10, 3)])) == ("Open below the waterline", "1.0")
-  expect for_order(:yacht, yacht([peg(10, 4)])) == ("Steady", "1.0")
+  expect for_order(:yacht, plain_hull(10, 10, 4)) == ("Steady", "1.0")
+  (hole, opinion) = each(
+    (peg(0, 0), "Open below the waterline"),
+    (peg(10, 3), "Open below the waterline"),
+    (peg(10, 4), "Steady"),
+  )
+
+  expect for_order(:yacht, plain_hull(10, 10, 4, holes: [hole])) == (opinion, "1.0")
 }
 
 test "a hatch in a low deck is dry, unless it reaches around the corner and down her side" {
   awash = Mass { total: 37, center: vec2(0, 1) }
-  expect Forecast.of(yacht([peg(0, 8)]), awash)?.opinion() == "Steady"
-  expect Forecast.of(yacht([peg(9, 8)]), awash)?.opinion() == "Open below the waterline"
+  expect Forecast.of(plain_hull(10, 10, 4, hatches: [0]), awash)?.opinion() == "Steady"
+  expect Forecast.of(plain_hull(10, 10, 4, hatches: [4.5]), awash)?.opinion()
+    == "Open below the waterline"
 }
 
 test "a hole comes before all but her being too heavy, whatever walls she has" {
-  holed = Design { ..yacht([peg(0, 0)]), walls: [Wall { from: peg(-10, 1), to: peg(10, 1) }] }
+  wall = Wall { from: peg(-10, 1), to: peg(10, 1) }
+  holed = plain_hull(10, 10, 4, holes: [peg(0, 0)], walls: [wall])
   center = each(vec2(0, 1), vec2(0, 9), vec2(2, 1))
   expect Forecast.of(holed, Mass { total: 20, center })?.opinion() == "Open below the waterline"
   expect Forecast.of(holed, Mass { total: 41, center }) is none

@@ -6,7 +6,7 @@ import ../rules/trial { Trial, Verdict }
 import ./changes { add_opening, add_weight, replace_hull }
 import ./outlines { is_hull, symmetric }
 import ./pegs { Column, Peg, Row, peg }
-import ./samples { box }
+import ./samples { box, plain_hull, row_of }
 import ./walls { Wall }
 
 fn trial_of(order: Order, design: Design) -> Trial {
@@ -56,54 +56,45 @@ test "every order can be filled" {
   expect verdict_on(order, answer(order)) == :success
 }
 
-fn boxed(corner: Peg, openings: [Peg], weights: [Peg] = [], walls: [Wall] = []) -> Design {
-  foot = peg(corner.column, 0)
-  Design { outline: [foot.mirrored(), foot, corner, corner.mirrored()], openings, weights, walls }
-}
-
-fn ballast(first: Column, last: Column) -> List<Peg> {
-  List.filled_by(last - first + 1, k => peg(first + k, 1))
-}
-
 fn wall_across(row: Row) -> Wall { Wall { from: peg(-10, row), to: peg(10, row) } }
 
-fn hatches(row: Row) -> List<Peg> {
-  [peg(-3, row), peg(3, row), peg(-5, row), peg(5, row), peg(-7, row), peg(7, row)]
-}
+const six_hatches: List<F32> = [-1.5, 1.5, -2.5, 2.5, -3.5, 3.5]
 
 test "a barge whose hatches let in a trickle isn't passed, and sinks" {
   set_time_limit(12m)
-  expect verdict_on(:coaler, boxed(peg(10, 6), hatches(6), weights: ballast(0, 0))) == :sunk
+  expect verdict_on(:coaler, plain_hull(10, 10, 3, hatches: six_hatches, weights: [0])) == :sunk
 }
 
 test "that barge sinks too if her hatches are cut in one stroke, or kept from her first design" {
   set_time_limit(12m)
-  columns = each([-7, -5, -3, 3, 5, 7], [3, 5, 7, -7, -5, -3])
-  barge = boxed(peg(10, 6), columns.map(column => peg(column, 6)), weights: ballast(0, 0))
+  hatches = each([F32(-3.5), -2.5, -1.5, 1.5, 2.5, 3.5], [F32(1.5), 2.5, 3.5, -3.5, -2.5, -1.5])
+  barge = plain_hull(10, 10, 3, hatches: hatches, weights: [0])
   expect verdict_on(:coaler, barge) == :sunk
 }
 
 test "a yacht isn't passed in a lull in her flooding" {
   set_time_limit(12m)
-  expect verdict_on(:yacht, boxed(peg(12, 9), [peg(-12, 4)], weights: ballast(-7, 5))) == :sunk
+  yacht = plain_hull(12, 12, 4.5, weights: row_of(-3.5, 2.5), holes: [peg(-12, 4)])
+  expect verdict_on(:yacht, yacht) == :sunk
 }
 
 test "a barge that ships one wave and no more is soon passed" {
   set_time_limit(12m)
-  trial = trial_of(:coaler, boxed(peg(10, 6), hatches(6)))
+  trial = trial_of(:coaler, plain_hull(10, 10, 3, hatches: six_hatches))
   expect trial.verdict == :success and trial.readings.size <= 25 * 60
   expect 170 <= (trial.readings.last()?.aboard else 0) <= 190
 }
 
 test "a yacht whose double bottom floods is passed" {
   set_time_limit(12m)
-  trial = trial_of(:yacht, boxed(peg(10, 8), [peg(0, 0)], walls: [wall_across(2)]))
+  trial = trial_of(:yacht, plain_hull(10, 10, 4, holes: [peg(0, 0)], walls: [wall_across(2)]))
   expect trial.verdict == :success and trial.readings.any(seen => seen.aboard > 200)
 }
 
 test "a barge is passed though water sloshes in and out above a wall" {
   set_time_limit(12m)
-  barge = boxed(peg(10, 8), hatches(8), weights: ballast(-4, 4), walls: [wall_across(7)])
+  barge =
+    plain_hull(10, 10, 4, hatches: six_hatches, weights: row_of(-2, 2), walls: [wall_across(7)])
   trial = trial_of(:coaler, barge)
   aboard = trial.readings[trial.readings.size - 600..].map(seen => seen.aboard).sorted()
   expect trial.verdict == :success and aboard[599] - aboard[0] > 10
@@ -112,7 +103,7 @@ test "a barge is passed though water sloshes in and out above a wall" {
 test "a yacht that's holed, and settles on the bed with her sides showing, is aground" {
   set_time_limit(12m)
   holes = [peg(-11, 0), peg(7, 0), peg(11, 4), peg(11, 7), peg(0, 14)]
-  expect verdict_on(:yacht, boxed(peg(11, 14), holes, weights: ballast(-10, 10))) == :aground
+  expect verdict_on(:yacht, plain_hull(11, 11, 7, weights: row_of(-5, 5), holes: holes)) == :aground
 }
 
 // A low hull with a tower on it, which shows above the river even when she's on the bed.

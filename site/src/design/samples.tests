@@ -8,9 +8,7 @@ import ./pegs { Column, Peg, Row, peg }
 import ./walls { Wall }
 
 // A closed box, 8 meters wide and 4 deep.
-pub fn box() -> Design {
-  Design { outline: [peg(-8, 0), peg(8, 0), peg(8, 8), peg(-8, 8)] }
-}
+pub fn box() -> Design { plain_hull(8, 8, 4) }
 
 // The same outline, begun at each of its corners and drawn both ways round.
 pub fn every_way_round(outline: [Peg]) -> List<List<Peg>> {
@@ -154,19 +152,24 @@ pub fn repegged(edit rng: random.Rng, hull: Polygon, opening: Peg) -> Peg {
   alike[rng.below(alike.size)]
 }
 
-// A centered hull with straight sides and a flat deck, whose sizes are in meters. Its openings are
-// in the deck and its weights just above the keel, this many meters out toward the yard.
+// A centered hull with straight sides and a flat deck, whose sizes are in meters. Her `hatches` are
+// in her deck and her `weights` just above her keel, this many meters toward the river. `holes` are
+// any other openings.
 pub fn plain_hull(
   keel: F32,
   deck: F32,
   depth: F32,
-  openings: [F32] = [],
+  hatches: [F32] = [],
   weights: [F32] = [],
+  holes: [Peg] = [],
+  walls: [Wall] = [],
 ) -> Design {
+  (foot, top) = (Peg.near(vec2(keel / 2, 0)), Peg.near(vec2(deck / 2, depth)))
   Design {
-    outline: symmetric([Peg.near(vec2(keel / 2, 0)), Peg.near(vec2(deck / 2, depth))]),
-    openings: openings.map(out => Peg.near(vec2(-out, depth))),
-    weights: weights.map(out => Peg.near(vec2(-out, 0.5))),
+    outline: [foot.mirrored(), foot, top, top.mirrored()],
+    walls,
+    openings: hatches.map(x => Peg.near(vec2(x, depth))) + holes,
+    weights: weights.map(x => Peg.near(vec2(x, 0.5))),
   }
 }
 
@@ -179,7 +182,7 @@ pub fn row_of(first: F32, last: F32) -> List<F32> {
 
 // As a coal barge, she's passed with 180 specks aboard, and lies listing under them.
 pub fn wet_barge() -> Design {
-  plain_hull(10, 10, 3, openings: [-3.5, -2.5, -1.5, 1.5, 2.5, 3.5])
+  plain_hull(10, 10, 3, hatches: [-3.5, -2.5, -1.5, 1.5, 2.5, 3.5])
 }
 
 pub fn is_own_reflection(points: [Vec2]) -> Bool {

@@ -1,7 +1,5 @@
-import ../design/design { Design }
 import ../design/orders { Order }
-import ../design/outlines { symmetric }
-import ../design/pegs { peg }
+import ../design/samples { plain_hull, row_of }
 import ../physics/launch { Launch }
 import ../physics/trials { run_trial }
 import ../rules/trial { Reading }
@@ -59,11 +57,7 @@ test "a ship that failed and then goes under isn't said to have been passed" {
 
 test "a yacht that's passed and then turns over isn't said to have stayed within her mark" {
   set_time_limit(12m)
-  raft = Design {
-    outline: symmetric([peg(6, 0), peg(6, 3)]),
-    weights: [0, -1, 1, -2, 2, -3, 3].map(column => peg(column, 1)),
-  }
-
+  raft = plain_hull(6, 6, 1.5, weights: row_of(-1.5, 1.5))
   var launch = Launch(raft, Order.yacht.mass_of(raft))
   var trial = run_trial(edit launch, 600)
   expect trial.verdict == :success

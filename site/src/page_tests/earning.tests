@@ -75,7 +75,7 @@ test "the tug's first design earns a tick and a best, and the yacht's earns one 
 test "a tug loses a star with her first speck, and a dry one keeps all three through a splash" {
   set_time_limit(24m)
   tab = open_yard()
-  put_on_slip(tab, :tug, plain_hull(7, 9, 2.5, openings: [2.5, 3.5]))
+  put_on_slip(tab, :tug, plain_hull(7, 9, 2.5, hatches: [-3.5, -2.5]))
   tab.click("Knock away the blocks")
   while aboard(tab) == "0" {
     expect signs(tab) == "☆☆☆"
@@ -87,7 +87,7 @@ test "a tug loses a star with her first speck, and a dry one keeps all three thr
   expect scores(tab)
     == ["★ Iron 6.11 t / 7.00 t", "★ Wet mark 1.99 m / 2.90 m", "✗ Specks aboard 2 / 0"]
 
-  put_on_slip(tab, :tug, plain_hull(8, 9, 2.5, openings: [2.5, 3.5]))
+  put_on_slip(tab, :tug, plain_hull(8, 9, 2.5, hatches: [-3.5, -2.5]))
   expect total(tab) == "★ 2 of 18"
   launch(tab)
   dry: List<Text> = [
@@ -171,7 +171,7 @@ test "an old tick has no stars, and a spoiled best costs neither her tick nor he
   set_time_limit(24m)
   tab = open_yard()
   store_tick(tab, :tug)
-  put_on_slip(tab, :tug, plain_hull(8, 9, 2.5, openings: [2.5, 3.5]))
+  put_on_slip(tab, :tug, plain_hull(8, 9, 2.5, hatches: [-3.5, -2.5]))
   expect labels(tab)[0] == "Tug✓" and tab.is_disabled("Best ship") and notices(tab).is_empty()
 
   launch(tab)
@@ -197,10 +197,10 @@ test "a best that the browser won't save is kept for the visit, and the player i
 test "once all are ticked, the next ship is one that's short of a star, until there's none" {
   set_time_limit(24m)
   tab = open_yard()
-  light = plain_hull(8, 8, 2, openings: [-2.5, -1.5, -0.5, 0.5, 1.5, 2.5])
+  light = plain_hull(8, 8, 2, hatches: [-2.5, -1.5, -0.5, 0.5, 1.5, 2.5])
   for order in [Order.tug, :ferry, :coaler, :lightship] { store_best(tab, order, light) }
   store_tick(tab, :crane)
-  store_design(tab, :crane, plain_hull(11, 11, 2, weights: [4, 4.5, 5]))
+  store_design(tab, :crane, plain_hull(11, 11, 2, weights: [-5, -4.5, -4]))
   put_on_slip(tab, :yacht, plain_hull(9, 9, 1.5))
   launch(tab)
   tab.click("Next ship")

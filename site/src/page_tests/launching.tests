@@ -204,7 +204,7 @@ test "a yacht that's passed and then goes under is said to have sunk, and keeps 
 test "a passed yacht that's splashed through a whole turn has her good report again" {
   set_time_limit(48m)
   tab = open_yard()
-  put_on_slip(tab, :yacht, plain_hull(5, 5, 4, weights: [-2, -1.5, -1, -0.5, 0, 0.5, 1, 1.5, 2]))
+  put_on_slip(tab, :yacht, plain_hull(5, 5, 4, weights: row_of(-2, 2)))
   helpers.launch(tab)
   drag(tab, on_river, [vec2(13, -1.5)])
   wait(5s)

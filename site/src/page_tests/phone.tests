@@ -55,7 +55,8 @@ test "the controls fit a phone" {
 // Every order has a tick and a best, but for the yacht's, which is spoiled and brings up a notice.
 fn open_crowded_yard() -> BrowserTab {
   tab = open_yard()
-  hull = plain_hull(8, 8, 5, openings: [-2.5, -1.5, -0.5, 0.5, 1.5, 2.5], weights: [-1, 0, 1, 2, 3])
+  hull =
+    plain_hull(8, 8, 5, hatches: [-2.5, -1.5, -0.5, 0.5, 1.5, 2.5], weights: [-3, -2, -1, 0, 1])
   for order in Order.all { store_best(tab, order, hull, run_up: 333, roll: 222) }
   tab.store(:local, "best/yacht", "spoiled")
   tab.store(:local, "order", "coaler")

@@ -66,7 +66,7 @@ test "a barge keeps what's left when the pump is stopped, and slow motion slows 
 test "the pump keeps on in a yacht that fills as fast as it works" {
   set_time_limit(12m)
   wall = Wall { from: peg(-10, 2), to: peg(10, 2) }
-  tab = launched(:yacht, Design { ..plain_hull(10, 10, 4), walls: [wall], openings: [peg(0, 0)] })
+  tab = launched(:yacht, plain_hull(10, 10, 4, holes: [peg(0, 0)], walls: [wall]))
   expect ticked(tab) == ["Yacht"] and 235 <= specks(tab) <= 245
   tab.click(pump)
   wait(10s)

@@ -103,7 +103,7 @@ test "a pass with no stars is a best too, and is only news until she's back on t
 
 test "the next ship is the first that's unticked, and then the first other that's short of a star" {
   var book = OrderBook(order: :yacht, filled: Set.of([Order.tug, :ferry, :coaler, :lightship]))
-  light = plain_hull(8, 8, 2, openings: [-2.5, -1.5, -0.5, 0.5, 1.5, 2.5])
+  light = plain_hull(8, 8, 2, hatches: [-2.5, -1.5, -0.5, 0.5, 1.5, 2.5])
   pass_with(edit book, light)
   expect book.next_order() == :crane
 

@@ -72,7 +72,7 @@ test "a mishap after her verdict changes no star" {
   expect trial.mishap == :sunk and standings(:tug, 600, trial) == [:earned, :earned, :earned]
 }
 
-const open_barge = plain_hull(10, 10, 3, openings: [4.5, 3.5, 2.5, 1.5, 0.5, -0.5])
+const open_barge = plain_hull(10, 10, 3, hatches: [-4.5, -3.5, -2.5, -1.5, -0.5, 0.5])
 
 const walled_barge = Design {
   ..open_barge,
@@ -90,16 +90,16 @@ test "the owner's ships have the figures that were measured, and each order can 
   (order, ship, measured, earned) = each(
     (Order.tug, Order.tug.first_design(), [889, 342, 49], 0),
     (Order.yacht, Order.yacht.first_design(), [935, 189, 249], 1),
-    (Order.tug, plain_hull(7, 9, 2.5, openings: [2.5, 3.5]), [611, 199, 2], 2),
-    (Order.tug, plain_hull(8, 9, 2.5, openings: [2.5, 3.5]), [634, 252, 0], 3),
+    (Order.tug, plain_hull(7, 9, 2.5, hatches: [-3.5, -2.5]), [611, 199, 2], 2),
+    (Order.tug, plain_hull(8, 9, 2.5, hatches: [-3.5, -2.5]), [634, 252, 0], 3),
     (Order.ferry, plain_hull(10, 10, 3), [832, 412, 268], 1),
     (Order.ferry, plain_hull(10, 10, 2.5), [800, 392, 256], 2),
     (Order.ferry, plain_hull(8, 10, 2.5), [748, 327, 283], 2),
     (Order.coaler, open_barge, [622, 421, 68], 2),
     (Order.coaler, walled_barge, [706, 444, 49], 3),
     (Order.ferry, plain_hull(8, 10, 2), [719, 340, 251], 3),
-    (Order.crane, plain_hull(11, 11, 2, weights: [4, 4.5, 5]), [1012, 379, 276], 3),
-    (Order.lightship, plain_hull(8, 8, 2.5, openings: [3], weights: [0]), [690, 227, 0], 3),
+    (Order.crane, plain_hull(11, 11, 2, weights: [-5, -4.5, -4]), [1012, 379, 276], 3),
+    (Order.lightship, plain_hull(8, 8, 2.5, hatches: [-3], weights: [0]), [690, 227, 0], 3),
     (Order.yacht, plain_hull(9, 9, 1.5), [672, 170, 203], 3),
   )
 
