@@ -1,6 +1,6 @@
 import math
 import ./design/samples { box, wet_barge }
-import ./physics/trials { run_trial }
+import ./physics/trials { launched, on_blocks }
 import ./rules/trial { Reading }
 
 fn readings_in(book: OrderBook) -> List<Reading> { book.trial?.readings else [] }
@@ -26,7 +26,7 @@ test "no run of deeds puts another ship or a disturbed river on trial" (deeds: D
     }
   }
 
-  var alone = Launch(book.design, book.order.mass_of(book.design))
+  var alone = on_blocks(book.order, book.design)
   if book.trial is none {
     expect world.launch.snapshot(0).ship == alone.snapshot(0).ship
     return
@@ -59,16 +59,15 @@ test "the pump can't touch a launch that's being judged, and then dries her with
     world.advance(edit book, none, 1)
   }
 
-  var alone = Launch(book.design, book.order.mass_of(book.design))
-  unpumped = run_trial(edit alone, 450)
-  expect book.trial == unpumped and world.launch.snapshot(0) == alone.snapshot(0)
+  alone = launched(book.order, book.design)
+  expect book.trial == alone.trial and world.launch.snapshot(0) == alone.launch.snapshot(0)
 
   book.toggle_pump()
   world.advance(edit book, none, 60)
   expect book.is_pumping and world.launch.snapshot(0).tally.aboard == 49 - 20
   world.advance(edit book, none, 120)
   expect not book.is_pumping and world.launch.snapshot(0).tally.aboard == 0
-  expect book.trial == unpumped
+  expect book.trial == alone.trial
 }
 
 // The specks that she has aboard and her list in degrees, after this many more steps.

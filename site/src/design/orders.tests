@@ -1,21 +1,14 @@
 import random
 import shading { vec2 }
-import ../physics/launch { Launch }
-import ../physics/trials { run_trial }
-import ../rules/trial { Trial, Verdict }
+import ../physics/trials { launched }
+import ../rules/trial { Verdict }
 import ./changes { add_opening, add_weight, replace_hull }
 import ./outlines { is_hull, symmetric }
 import ./pegs { Column, Peg, Row, peg }
 import ./samples { box, plain_hull, row_of }
 import ./walls { Wall }
 
-fn trial_of(order: Order, design: Design) -> Trial {
-  expect order.complaint(design) is none
-  var launch = Launch(design, order.mass_of(design))
-  run_trial(edit launch, order.marked_tilt)
-}
-
-fn verdict_on(order: Order, design: Design) -> Verdict? { trial_of(order, design).verdict }
+fn verdict_on(order: Order, design: Design) -> Verdict? { launched(order, design).trial.verdict }
 
 // The order's first design with a squarer hull around her walls, and a row of weights between these
 // columns.
@@ -80,14 +73,14 @@ test "a yacht isn't passed in a lull in her flooding" {
 
 test "a barge that ships one wave and no more is soon passed" {
   set_time_limit(12m)
-  trial = trial_of(:coaler, plain_hull(10, 10, 3, hatches: six_hatches))
+  trial = launched(:coaler, plain_hull(10, 10, 3, hatches: six_hatches)).trial
   expect trial.verdict == :success and trial.readings.size <= 25 * 60
   expect 170 <= (trial.readings.last()?.aboard else 0) <= 190
 }
 
 test "a yacht whose double bottom floods is passed" {
   set_time_limit(12m)
-  trial = trial_of(:yacht, plain_hull(10, 10, 4, holes: [peg(0, 0)], walls: [wall_across(2)]))
+  trial = launched(:yacht, plain_hull(10, 10, 4, holes: [peg(0, 0)], walls: [wall_across(2)])).trial
   expect trial.verdict == :success and trial.readings.any(seen => seen.aboard > 200)
 }
 
@@ -95,7 +88,7 @@ test "a barge is passed though water sloshes in and out above a wall" {
   set_time_limit(12m)
   barge =
     plain_hull(10, 10, 4, hatches: six_hatches, weights: row_of(-2, 2), walls: [wall_across(7)])
-  trial = trial_of(:coaler, barge)
+  trial = launched(:coaler, barge).trial
   aboard = trial.readings[trial.readings.size - 600..].map(seen => seen.aboard).sorted()
   expect trial.verdict == :success and aboard[599] - aboard[0] > 10
 }

@@ -1,7 +1,5 @@
-import ../design/orders { Order }
 import ../design/samples { plain_hull, row_of }
-import ../physics/launch { Launch }
-import ../physics/trials { run_trial }
+import ../physics/trials { launched }
 import ../rules/trial { Reading }
 
 fn judged(situation: Situation) -> Trial {
@@ -58,12 +56,12 @@ test "a ship that failed and then goes under isn't said to have been passed" {
 test "a yacht that's passed and then turns over isn't said to have stayed within her mark" {
   set_time_limit(12m)
   raft = plain_hull(6, 6, 1.5, weights: row_of(-1.5, 1.5))
-  var launch = Launch(raft, Order.yacht.mass_of(raft))
-  var trial = run_trial(edit launch, 600)
+  var yacht = launched(:yacht, raft)
+  edit trial = yacht.trial
   expect trial.verdict == :success
-  for _ in trial.readings.size..60 * 60 { trial.record(launch.step()) }
+  for _ in trial.readings.size..60 * 60 { trial.record(yacht.launch.step()) }
 
-  reading = launch.step()
+  reading = yacht.launch.step()
   expect reading.tilt() > 1500 and reading.situation == :clear
 
   // She went under as she turned.

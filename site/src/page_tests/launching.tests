@@ -5,12 +5,11 @@ import ../design/orders { Order }
 import ../design/samples { plain_hull, row_of }
 import ../physics/body { Pose }
 import ../physics/land
-import ../physics/launch { Launch }
-import ../physics/trials { run_trial }
+import ../physics/trials { launched }
 import ../scene/slipway
 import ./helpers {
-  aboard, await_verdict, drag, draw, expect_untouched_tug, look, number_in, on_river, open_yard,
-  put_on_slip, scores, ticked, wide,
+  aboard, await_verdict, drag, draw, expect_untouched_tug, launch, look, number_in, on_river,
+  open_yard, put_on_slip, scores, ticked, wide,
 }
 
 with test_tabs
@@ -56,9 +55,8 @@ test "the tug's launch is traced, tallied, marked and judged" {
   expect ticked(tab) == ["Tug"]
 
   // The page has to show just what the same launch gives without it.
-  design = Order.tug.first_design()
-  var launch = Launch(design, Order.tug.mass_of(design))
-  trial = run_trial(edit launch, 450)
+  alone = launched(:tug, Order.tug.first_design())
+  (trial, seen) = (alone.trial, alone.launch.snapshot(0))
   expect number_in(tab.texts(css(".trace b"))[0]) == F64(trial.worst_tilt) / 10.0
   expect tab.is_visible("Marked tilt 45°")
   expect tab.attribute(css(".trace rect:first-child"), "height")?.to_float() == 14.0
@@ -67,12 +65,12 @@ test "the tug's launch is traced, tallied, marked and judged" {
   expect tab.attribute(css(".trace .roll"), "points")?.bytes.count(byte => byte == ',') == 181
   [basin, shipped, ashore, all] =
     tab.texts(css(".tally dd")).map(text => number_in(text)) else panic("four")
-  expect shipped == F64(launch.snapshot(0).tally.aboard) and shipped > 20.0
+  expect shipped == F64(seen.tally.aboard) and shipped > 20.0
   expect basin + shipped + ashore == 5000.0 and all == 5000.0
 
   wet_height = F32(trial.wet_mark) / 100
   expect tab.texts(css(".wet b")) == ["{wet_height.to_fixed(2)} m"]
-  expect_marks(tab, wet_height, launch.snapshot(0).ship.pose)
+  expect_marks(tab, wet_height, seen.ship.pose)
 
   // The first rocket bursts over the middle of the town.
   wait(400ms)
@@ -113,7 +111,7 @@ test "a wave that reaches the crest of the far bank is said to be over the top" 
   set_time_limit(24m)
   tab = open_yard()
   put_on_slip(tab, :yacht, plain_hull(12, 12, 7, weights: row_of(-5, 5)))
-  helpers.launch(tab)
+  launch(tab)
   expect ticked(tab) == ["Yacht"] and tab.texts(css(".wet")) == ["Over the top 5.20 m"]
   expect scores(tab)
     == ["✗ Iron 24.76 t / 7.00 t", "✗ Wet mark 5.20 m / 2.00 m", "✗ Worst roll 21.8° / 21.0°"]
@@ -205,7 +203,7 @@ test "a passed yacht that's splashed through a whole turn has her good report ag
   set_time_limit(48m)
   tab = open_yard()
   put_on_slip(tab, :yacht, plain_hull(5, 5, 4, weights: row_of(-2, 2)))
-  helpers.launch(tab)
+  launch(tab)
   drag(tab, on_river, [vec2(13, -1.5)])
   wait(5s)
   tab.pointer_up()

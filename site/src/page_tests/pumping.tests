@@ -20,7 +20,7 @@ fn is_on(tab: BrowserTab) -> Bool { tab.attribute(pump, "aria-pressed") == "true
 fn is_idle(tab: BrowserTab) -> Bool { not is_on(tab) and tab.is_disabled(pump) }
 fn report(tab: BrowserTab) -> List<Text> { tab.texts(css(".report, .outcome li")) }
 
-fn launched(order: Order, design: Design) -> BrowserTab {
+fn open_and_launch(order: Order, design: Design) -> BrowserTab {
   tab = open_yard()
   put_on_slip(tab, order, design)
   launch(tab)
@@ -29,7 +29,7 @@ fn launched(order: Order, design: Design) -> BrowserTab {
 
 test "the tug is dry within three seconds, and her report and her best still say 49" {
   set_time_limit(12m)
-  tab = launched(:tug, Order.tug.first_design())
+  tab = open_and_launch(:tug, Order.tug.first_design())
   (said, saved) = (report(tab), tab.stored(:local, "best/tug"))
   expect specks(tab) == 49 and said[3] == "✗ Specks aboard 49 / 0" and not is_on(tab)
   tab.click(pump)
@@ -49,7 +49,7 @@ test "the tug is dry within three seconds, and her report and her best still say
 
 test "a barge keeps what's left when the pump is stopped, and slow motion slows it" {
   set_time_limit(12m)
-  tab = launched(:coaler, wet_barge())
+  tab = open_and_launch(:coaler, wet_barge())
   expect specks(tab) == 180
   tab.click(pump)
   wait(3s)
@@ -66,7 +66,7 @@ test "a barge keeps what's left when the pump is stopped, and slow motion slows 
 test "the pump keeps on in a yacht that fills as fast as it works" {
   set_time_limit(12m)
   wall = Wall { from: peg(-10, 2), to: peg(10, 2) }
-  tab = launched(:yacht, plain_hull(10, 10, 4, holes: [peg(0, 0)], walls: [wall]))
+  tab = open_and_launch(:yacht, plain_hull(10, 10, 4, holes: [peg(0, 0)], walls: [wall]))
   expect ticked(tab) == ["Yacht"] and 235 <= specks(tab) <= 245
   tab.click(pump)
   wait(10s)
@@ -83,7 +83,7 @@ fn signs_of_work(tab: BrowserTab) -> (Bool, Bool) {
 
 test "a sunken barge is seen to be pumped, but has still sunk, and has no tick" {
   set_time_limit(12m)
-  tab = launched(:coaler, Order.coaler.first_design())
+  tab = open_and_launch(:coaler, Order.coaler.first_design())
   said = report(tab)
   expect signs_of_work(tab) == (false, false)
   tab.click(pump)
@@ -112,7 +112,7 @@ test "there's no pump on the slip, and it's disabled all through a dry launch an
 
 test "leaving her stops the pump, which waits for the verdict of her next launch" {
   set_time_limit(24m)
-  tab = launched(:tug, Order.tug.first_design())
+  tab = open_and_launch(:tug, Order.tug.first_design())
   tab.click(pump)
   match each("slip", "order", "reload") {
     "slip" => tab.click("Back to the slip")

@@ -2,9 +2,8 @@
 import shading { Vec2, vec2 }
 import test_tabs { BrowserTab, css, wait }
 import ../design/orders { Order }
-import ../physics/launch { Launch }
 import ../physics/ship { berth }
-import ../physics/trials { run_trial }
+import ../physics/trials { launched }
 import ./helpers {
   aboard, draw, in_hand, look, notices, number_in, open_yard, reload, store_tick, ticked, wide,
 }
@@ -74,9 +73,7 @@ test "two tabs keep each other's work, and neither disturbs the other's launch" 
   second.hide()
   wait(17.3s)
 
-  design = Order.tug.first_design()
-  var launch = Launch(design, Order.tug.mass_of(design))
-  trial = run_trial(edit launch, 450)
+  trial = launched(:tug, Order.tug.first_design()).trial
   expect in_hand(first) == "Tug" and first.count(css(".report.good")) == 1
   expect number_in(first.texts(css(".trace b"))[0]) == F64(trial.worst_tilt) / 10.0
   expect first.texts(css(".wet b")) == ["{(F32(trial.wet_mark) / 100).to_fixed(2)} m"]

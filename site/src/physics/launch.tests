@@ -12,7 +12,7 @@ import ../design/walls { Wall }
 import ../rules/trial { Trial }
 import ./body { Pose }
 import ./survey { Point, Survey, line_between }
-import ./trials { run_trial }
+import ./trials { launched, on_blocks, run_trial }
 import ./weighing { Load }
 
 fn launch_of(design: Design, top_weight: F32 = 2) -> Launch {
@@ -100,13 +100,11 @@ fn are_alike(first: Launch, second: Launch) -> Bool {
 
 // Ships that are alike on the blocks have one launch, so only the first and the last are sent down.
 fn one_trial_of(order: Order, drawings: [Design]) -> Trial {
-  var launches = drawings.map(drawn => Launch(drawn, order.mass_of(drawn)))
-  expect launches.count(launch => not are_alike(launch, launches[0])) == 0
-  last = launches.size - 1
-  first_trial = run_trial(edit launches[0], order.marked_tilt)
-  expect run_trial(edit launches[last], order.marked_tilt) == first_trial
-  expect launches[last].snapshot(0) == launches[0].snapshot(0)
-  first_trial
+  ships = drawings.map(drawn => on_blocks(order, drawn))
+  expect ships.count(other => not are_alike(other, ships[0])) == 0
+  (first, last) = (launched(order, drawings[0]), launched(order, drawings[drawings.size - 1]))
+  expect last.trial == first.trial and last.launch.snapshot(0) == first.launch.snapshot(0)
+  first.trial
 }
 
 test "a barge has one launch, wherever her outline begins, and with corners on her sides" {

@@ -1,12 +1,6 @@
 import ../design/pegs { peg }
 import ../design/samples { box, plain_hull }
-import ./sample_launches { launch_with, pass_with }
-
-// Gives the book upright readings, but for one, until its trial has a verdict.
-fn judge(edit book: OrderBook, worst_roll: i16) {
-  book.record(Reading { roll: worst_roll, situation: :clear })
-  while book.is_judging() { book.record(Reading { roll: 0, situation: :clear }) }
-}
+import ./sample_launches { finish_trial, launch_with, pass_with }
 
 test "each order is judged by its own mark, and ticks no other" {
   (order, degrees) =
@@ -14,13 +8,10 @@ test "each order is judged by its own mark, and ticks no other" {
 
   var book = OrderBook()
   book.take_order(order)
-  book.knock_away_blocks()
-  judge(edit book, i16(degrees * 10 + 1))
+  launch_with(edit book, order.first_design(), roll: i16(degrees * 10 + 1))
   expect book.filled.is_empty()
 
-  book.return_to_slip()
-  book.knock_away_blocks()
-  judge(edit book, i16(degrees * 10))
+  launch_with(edit book, order.first_design(), roll: i16(degrees * 10))
   expect book.filled == Set.of([order])
 }
 
@@ -41,9 +32,7 @@ test "a trial can't be finished under another order, or with another design" {
 test "a ship that breaks her owner's terms gets no trial, and so no tick" {
   too_wide = Design { ..Order.tug.first_design(), outline: [peg(-10, 9), peg(0, 0), peg(11, 9)] }
   var book = OrderBook()
-  book.redraw(each(box(), too_wide))
-  book.knock_away_blocks()
-  judge(edit book, 0)
+  launch_with(edit book, each(box(), too_wide))
   expect book.trial is none and book.filled.is_empty()
 }
 
@@ -133,7 +122,7 @@ test "the pump waits for a verdict, good or bad, and runs until it's stopped or 
   book.toggle_pump()
   expect not book.is_pumping
 
-  judge(edit book, 0)
+  finish_trial(edit book)
   for is_on in [true, false, true] {
     book.toggle_pump()
     book.record(Reading { roll: 0, situation: :sunk, aboard: 1 })

@@ -6,19 +6,12 @@ import ../design/samples { any_design, any_peg, plain_hull }
 import ../design/walls { Wall }
 import ./sample_launches { launch_with }
 import ./stars { Figures }
-import ./trial { Reading }
 
 with Storage = FakeStorage()
 
 fn design_for(take book: OrderBook, order: Order) -> Design {
   book.take_order(order)
   book.design
-}
-
-// Launches her, if her owner will allow it, and finds no fault with her.
-fn pass(edit book: OrderBook) {
-  book.knock_away_blocks()
-  while book.is_judging() { book.record(Reading { roll: 0, situation: :clear }) }
 }
 
 test "a fresh browser opens on the tug's first design, with no ticks" {
@@ -46,7 +39,7 @@ test "whatever two tabs do, a reload has every tick and the latest of each desig
         expect save(book, :design)
       }
       2 => {
-        pass(edit book)
+        launch_with(edit book, book.design)
         if not book.is_passed() { continue }
         ticks.add(book.order)
         expect save(book, :tick)

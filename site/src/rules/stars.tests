@@ -2,8 +2,7 @@ import ../design/design { Design }
 import ../design/pegs { peg }
 import ../design/samples { plain_hull }
 import ../design/walls { Wall }
-import ../physics/launch { Launch }
-import ../physics/trials { run_trial }
+import ../physics/trials { launched }
 import ../physics/weighing { iron_of }
 import ./trial { Situation }
 
@@ -79,12 +78,6 @@ const walled_barge = Design {
   walls: [Wall { from: peg(-10, 5), to: peg(3, 5) }, Wall { from: peg(3, 5), to: peg(3, 6) }],
 }
 
-fn launched(order: Order, design: Design) -> Trial {
-  expect order.complaint(design) is none
-  var launch = Launch(design, order.mass_of(design))
-  run_trial(edit launch, order.marked_tilt)
-}
-
 test "the owner's ships have the figures that were measured, and each order can have three stars" {
   set_time_limit(12m)
   (order, ship, measured, earned) = each(
@@ -103,7 +96,7 @@ test "the owner's ships have the figures that were measured, and each order can 
     (Order.yacht, plain_hull(9, 9, 1.5), [672, 170, 203], 3),
   )
 
-  (iron, trial) = (iron_of(ship), launched(order, ship))
+  (iron, trial) = (iron_of(ship), launched(order, ship).trial)
   expect trial.verdict == :success
   expect offered_by(order).map(star => Figures.of(iron, trial).get(star.measure)) == measured
   expect standings(order, iron, trial).count(standing => standing == :earned) == earned
@@ -112,7 +105,7 @@ test "the owner's ships have the figures that were measured, and each order can 
 test "a ferry that's light and makes a small wave, but capsizes, earns nothing" {
   set_time_limit(12m)
   narrow = plain_hull(7, 7, 2.5)
-  (iron, trial) = (iron_of(narrow), launched(:ferry, narrow))
+  (iron, trial) = (iron_of(narrow), launched(:ferry, narrow).trial)
   expect (iron, trial.wet_mark) == (608, 289) and trial.verdict == :rolled_too_far
   expect standings(:ferry, iron, trial) == [:lost, :lost, :lost]
 }
