@@ -1,10 +1,8 @@
 // Lines and polygons. Throughout the program, lengths are in meters and y runs upward.
 import shading { Vec2, saturate, vec2 }
+import ./tolerances { hairline, rounding }
 
 pub fn mirrored(point: Vec2) -> Vec2 { vec2(-point.x, point.y) }
-
-// Two places that are nearer than this are taken for one.
-pub const rounding: F32 = 0.001
 
 pub fn is_at(point: Vec2, other: Vec2) -> Bool { (point - other).length() < rounding }
 
@@ -53,14 +51,18 @@ pub fn Segment.below(self, height: F32) -> Segment? {
   Segment { from: low, to: low.mix(high, (height - low.y) / (high.y - low.y)) }
 }
 
+// A hole leaves no stub that's less than this share of its segment. So it isn't a length, as
+// `rounding` is.
+const least_stub: F32 = 0.001
+
 // What's left of the segment after a round hole is punched through it.
 pub fn Segment.without_circle(self, center: Vec2, radius: F32) -> List<Segment> {
   if @distance(center) >= radius { return [self] }
   middle = (center - @from).dot(@to - @from) / (@length() * @length())
   half = max(radius * radius - (center - @at(middle)).length_squared(), 0).sqrt() / @length()
   var left = List<Segment>()
-  if middle - half > 0.001 { left.push(@part(0, middle - half)) }
-  if middle + half < 0.999 { left.push(@part(middle + half, 1)) }
+  if middle - half > least_stub { left.push(@part(0, middle - half)) }
+  if middle + half < 1 - least_stub { left.push(@part(middle + half, 1)) }
   left
 }
 
@@ -108,7 +110,7 @@ pub fn Polygon.area(self) -> F32 { @edges.sum(edge => edge.from.cross(edge.to)).
 pub fn Polygon.is_simple(self) -> Bool {
   for k, edge in @edges {
     next = @edges[(k + 1) % @edges.size]
-    doubles_back = edge.distance(next.to) < 0.001 or next.distance(edge.from) < 0.001
+    doubles_back = edge.distance(next.to) < rounding or next.distance(edge.from) < rounding
     if doubles_back { return false }
     for ahead in 2..@edges.size - 1 {
       if edge.crossing(@edges[(k + ahead) % @edges.size]) is not none { return false }
@@ -124,7 +126,7 @@ pub fn Polygon.clip(self, line: Segment) -> List<Segment> {
   cuts.extend([line.from, line.to])
   cuts.sort_by(cut => cut.dot(line.to - line.from))
   pieces = List.filled_by(cuts.size - 1, k => Segment { from: cuts[k], to: cuts[k + 1] })
-  pieces.filter(piece => @contains(piece.at(0.5)) and @distance(piece.at(0.5)) > 0.01)
+  pieces.filter(piece => @contains(piece.at(0.5)) and @distance(piece.at(0.5)) > hairline)
 }
 
 // The bottom left and top right corners of the box around it.

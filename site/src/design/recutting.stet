@@ -1,6 +1,7 @@
 // Where her openings go when her hull is changed.
 import shading { Vec2, saturate }
-import ../geometry { Polygon, Segment, is_at, mirrored, rounding }
+import ../geometry { Polygon, Segment, is_at, mirrored }
+import ../tolerances { rounding, sum_error, whole_millimeters }
 import ./design { Design }
 import ./openings { are_apart, opening_center }
 import ./pegs { Peg, last_column, last_row, peg, peg_gap }
@@ -30,7 +31,7 @@ pub fn on_top(design: Design, hull: Polygon) -> List<Peg> {
   for number, from in design.opening_centers() {
     // A rounding mustn't take it past a corner.
     column = Peg.near(from).at().x
-    x = if (from.x - column).abs() < 0.0001 { column } else { from.x }
+    x = if (from.x - column).abs() < sum_error { column } else { from.x }
     (_, to) = hull.span_at(x) else continue
     plate = hull.edges[hull.edge_near(to)]
     moves.push(Move { number, opening: design.openings[number], from, to, plate })
@@ -140,22 +141,22 @@ fn Move.is_undisturbed(self, hull: Polygon) -> Bool {
 
 fn Move.left_as_it_was(self) -> Cut { Cut { number: @number, opening: @opening, center: @from } }
 
-fn Move.rank(self) -> (Int, Peg) { (millimeters(@from, @to), Peg.near(@from)) }
+fn Move.rank(self) -> (Int, Peg) { (millimeters_between(@from, @to), Peg.near(@from)) }
 
 // The pegs that would put it in its plate, best first. The plate's own ends are among them, so
 // there's always one, though it may miss by more than the leeway.
 fn Move.choices(self, hull: Polygon, leeway: F32) -> List<Peg> {
   ranked = board
     .filter(choice => @plate.distance(choice.at()) < reach and is_cut_in(hull, @plate, choice.at()))
-    .sorted_by(choice => (@miss_of(choice), millimeters(choice.at(), @to)))
+    .sorted_by(choice => (@miss_of(choice), millimeters_between(choice.at(), @to)))
 
-  ranked.filter(choice => choice == ranked[0] or F32(@miss_of(choice)) <= leeway * 1000)
+  ranked.filter(choice => choice == ranked[0] or @miss_of(choice) <= whole_millimeters(leeway))
 }
 
 // A choice is nearer to its plate than to any other, so the rest of the hull needn't be searched.
 fn Move.center_for(self, choice: Peg) -> Vec2 { @plate.nearest(choice.at()) }
 
-fn Move.miss_of(self, choice: Peg) -> Int { millimeters(@center_for(choice), @to) }
+fn Move.miss_of(self, choice: Peg) -> Int { millimeters_between(@center_for(choice), @to) }
 
 // Whether an opening that's pegged here is cut in this plate, with no other as near.
 fn is_cut_in(hull: Polygon, plate: Segment, point: Vec2) -> Bool {
@@ -165,7 +166,4 @@ fn is_cut_in(hull: Polygon, plate: Segment, point: Vec2) -> Bool {
   )
 }
 
-// Distances are compared in these, so that a rounding doesn't settle a tie.
-fn millimeters(from: Vec2, to: Vec2) -> Int {
-  ((to - from).length() * 1000).round().to_int() else panic("a distance is a number")
-}
+fn millimeters_between(from: Vec2, to: Vec2) -> Int { whole_millimeters((to - from).length()) }

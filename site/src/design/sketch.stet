@@ -1,6 +1,7 @@
 // Makes a fair hull out of a freehand stroke.
 import shading { Vec2 }
-import ../geometry { Segment, rounding }
+import ../geometry { Segment }
+import ../tolerances { rounding, sum_error }
 import ./outlines { is_hull, symmetric, without_repeats }
 import ./pegs { Peg, peg }
 
@@ -58,7 +59,7 @@ fn bends(stroke: [Vec2]) -> List<Vec2> {
   chord = Segment { from: stroke[0], to: stroke[stroke.size - 1] }
   var furthest = 0
   for k, point in stroke {
-    if chord.distance(point) > chord.distance(stroke[furthest]) + 0.0001 { furthest = k }
+    if chord.distance(point) > chord.distance(stroke[furthest]) + sum_error { furthest = k }
   }
 
   if chord.distance(stroke[furthest]) < wobble { return [chord.from] }

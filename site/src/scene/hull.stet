@@ -7,6 +7,7 @@ import ../design/openings { opening_radius }
 import ../design/orders { Order }
 import ../physics/body { Pose }
 import ../physics/plating { half_thickness }
+import ../tolerances { hairline }
 import ./painter { Painter }
 
 const lining_paint: u32 = 0xfbeccb
@@ -68,7 +69,7 @@ pub fn paint_arrows(edit painter: Painter, design: Design) {
     // The outline runs counterclockwise, so the hold is on its left. A corner has two edges.
     var along = Vec2.zero()
     for edge in edges {
-      if edge.distance(center) < 0.01 { along += (edge.to - edge.from).normalize_or_zero() }
+      if edge.distance(center) < hairline { along += (edge.to - edge.from).normalize_or_zero() }
     }
 
     side = along.normalize_or_zero()
@@ -100,7 +101,7 @@ pub fn paint_plates(edit painter: Painter, order: Order, design: Design) {
   // The lips of each opening are picked out in yellow.
   centers = design.opening_centers()
   for end in shell.flat_map(plate => [plate.from, plate.to]) {
-    if centers.all(center => (center - end).length() > opening_radius + 0.01) { continue }
+    if centers.all(center => (center - end).length() > opening_radius + hairline) { continue }
     painter.disc(end, 0.21, paint_of(order))
     painter.disc(end, 0.14, 0xffd23f)
   }
