@@ -17,10 +17,15 @@ pub table Tool | title: Str  | hint: Str {
   erase        | "Erase"     | "Rub out weights, walls and openings."
 }
 
+// Reshape takes hold of her shell from a little way off, so a mere click could dent her. It does
+// nothing until its press has become a drag, while the other tools act at once.
+pub fn Tool.is_waiting(self, is_drag: Bool) -> Bool { self == :reshape and not is_drag }
+
 // Returns the design as it would be if the stroke ended now.
 pub fn Tool.applied(self, design: Design, stroke: [Vec2], is_mirrored: Bool) -> Design {
   var changed = design
-  if stroke.is_empty() { return changed }
+  is_drag = stroke.size > 1
+  if stroke.is_empty() or @is_waiting(is_drag) { return changed }
   var strokes: List<List<Vec2>> = [stroke]
   if is_mirrored { strokes.push(stroke.map(point => mirrored(point))) }
   points = strokes.flat_map(path => path)
@@ -29,7 +34,7 @@ pub fn Tool.applied(self, design: Design, stroke: [Vec2], is_mirrored: Bool) -> 
     :outline => if sketch.outline_from(stroke, is_mirrored) is some(outline) {
       replace_hull(edit changed, outline)
     }
-    :reshape => if stroke.size > 1 { reshape.drag(edit changed, stroke, is_mirrored) }
+    :reshape => reshape.drag(edit changed, stroke, is_mirrored)
     :wall => for path in strokes {
       add_wall(edit changed, Wall { from: Peg.near(path[0]), to: Peg.near(path[path.size - 1]) })
     }

@@ -1,4 +1,5 @@
 import random
+import shading { vec2 }
 import ./orders { Order }
 import ./outlines { is_hull }
 import ./pegs { peg }
@@ -8,6 +9,12 @@ test "dragging a corner moves its twin only with the mirror" {
   drag = stroke([(4.1, 0.1), (2, 0)])
   expect Tool.reshape.applied(box(), drag, true).outline[..2] == [peg(-4, 0), peg(4, 0)]
   expect Tool.reshape.applied(box(), drag, false).outline[..2] == [peg(-8, 0), peg(4, 0)]
+}
+
+test "a press beside a corner moves it only once it's a drag" {
+  press = vec2(3.6, 3.6)
+  expect Tool.reshape.applied(box(), [press], false) == box()
+  expect Tool.reshape.applied(box(), [press, press], false).outline.has(peg(7, 7))
 }
 
 test "a corner can be pulled out of a plate, and goes if it's dropped on its neighbor" {

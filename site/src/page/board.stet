@@ -67,6 +67,12 @@ pub fn extend_stroke(point: Vec2) {
   @stroke.push(point)
 }
 
+// A stroke stays as the one point that was pressed for as long as its tool is waiting.
+pub fn follow_pointer(point: Vec2, is_drag: Bool) {
+  held = @tool else return
+  if not @stroke.is_empty() and not held.is_waiting(is_drag) { extend_stroke(point) }
+}
+
 pub fn drop_stroke() { @stroke = [] }
 
 pub fn finish_stroke() {

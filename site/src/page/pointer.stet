@@ -41,8 +41,8 @@ pub fn move(event: PointerEvent) {
     @resting_at = none
   }
 
-  if board.stroke.is_empty() or (board.tool == :reshape and @resting_at is not none) { return }
-  board.extend_stroke(berth.to_local(point_of(event)))
+  is_drag = @resting_at is none
+  board.follow_pointer(berth.to_local(point_of(event)), is_drag)
 }
 
 pub fn release(event: PointerEvent) {
