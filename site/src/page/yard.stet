@@ -5,7 +5,6 @@ import graphics
 import shading { Vec2 }
 import ../design/design { Design }
 import ../design/orders { Order }
-import ../physics/launch { step_seconds }
 import ../physics/ship { berth }
 import ../rules/best { Best }
 import ../rules/ledger { Tally, speck_count }
@@ -15,6 +14,7 @@ import ../scene/picture
 import ../scene/town
 import ../world { World }
 import ./board
+import ./frame_clock { FrameClock, Tick }
 import ./saving
 
 var book = saving.opening_book()
@@ -84,31 +84,25 @@ pub fn take_order(order: Order) {
 pub fn run(canvas: HTMLCanvasElement) {
   scenery = gpu.Buffer.of(town.scenery())
   var world = World(@order, @design)
-  var last_frame = await Window.next_frame(), unspent = step_seconds / 4
+  var clock = FrameClock(await Window.next_frame())
   @camera = Camera.wide(fit(canvas), berth.origin.x)
   return_to_slip()
   loop {
     now = await Window.next_frame()
-
-    // A hidden tab gets no frames and a slow machine gets few, so the gap is limited.
-    seconds = min(F32((now - last_frame) / 1000), 3.1 * step_seconds)
-    last_frame = now
-    passed = if @is_slow and @is_launched { seconds / 4 } else { seconds }
-    unspent += passed
-    var steps = 0
-    while unspent >= step_seconds {
-      steps += 1
-      unspent -= step_seconds
-    }
-
-    was_judging = @book.is_judging()
-    world.advance(edit @book, @hand, steps)
-    if was_judging and @book.is_passed() { saving.keep_pass(edit @book) }
-    world.animate(passed, unspent)
-    @tally = world.seen.tally
-    @camera = @camera.toward(framing(world, fit(canvas)), seconds)
+    tick = clock.tick(now, @is_slow and @is_launched)
+    move_on(edit world, tick)
+    @camera = @camera.toward(framing(world, fit(canvas)), tick.seconds)
     picture.draw(canvas, scenery, world, board.worksheet, @camera, @wet_height)
   }
+}
+
+// A pass is saved in the same frame as its verdict.
+fn move_on(edit world: World, tick: Tick) {
+  was_judging = @book.is_judging()
+  world.advance(edit @book, @hand, tick.steps)
+  if was_judging and @book.is_passed() { saving.keep_pass(edit @book) }
+  world.animate(tick.passed, tick.unspent)
+  @tally = world.seen.tally
 }
 
 fn framing(world: World, aspect: F32) -> Camera {
