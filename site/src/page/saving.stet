@@ -3,14 +3,13 @@ import widgets/toasts
 import ../rules/order_book { OrderBook }
 import ../rules/saved_work { Change }
 
-// The book as the page found it, and whether any of it was spoiled.
 var found = saved_work.load()
 var has_warned = false
 
-pub fn opening_book() -> OrderBook { @found.0 }
+pub fn opening_book() -> OrderBook { @found.book }
 
 task report_spoilage {
-  if @found.1 {
+  if @found.was_spoiled {
     warn("Some of your saved work couldn't be read, so that part starts afresh.")
   }
 }

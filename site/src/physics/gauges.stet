@@ -1,5 +1,5 @@
 // Measurements of the river, which leave out spray.
-import shading { Vec2, vec2 }
+import shading { Vec2 }
 import ./land
 import ./speck { Speck, spacing }
 

@@ -2,7 +2,7 @@
 // particle hydrodynamics, with Wendland's kernel. Nothing here knows of waves or of buoyancy, which
 // both come of that pushing.
 import math { pi }
-import shading { Vec2, saturate, smoothstep, saturate, smoothstep, vec2 }
+import shading { Vec2, saturate, smoothstep, vec2 }
 import ../rules/ledger { SpeckId, speck_count }
 import ./field { Clearance }
 import ./land

@@ -76,8 +76,11 @@ fn offer(best: Best) -> Bool {
   Storage.set(:local, best_key(best.order), json.encode(best))
 }
 
-// Returns the book, and whether anything was spoiled. That's thrown away, so it's only found once.
-pub fn load() -> (OrderBook, Bool) {
+// What earlier visits have left. `was_spoiled` says that some of it couldn't be read.
+pub data Found { book: OrderBook, was_spoiled: Bool }
+
+// Whatever is spoiled is thrown away, so it's only found once.
+pub fn load() -> Found {
   claim before Storage.set(_, _, text) { text is none }
 
   var texts = Map<Text, Text>()
@@ -87,7 +90,7 @@ pub fn load() -> (OrderBook, Bool) {
 
   spoiled = spoiled_keys(texts)
   for key in spoiled { _ = Storage.set(:local, key, none) }
-  (book_from(texts), not spoiled.is_empty())
+  Found { book: book_from(texts), was_spoiled: not spoiled.is_empty() }
 }
 
 fn design_in(text: Str) -> Design? {

@@ -15,11 +15,11 @@ fn design_for(take book: OrderBook, order: Order) -> Design {
 }
 
 test "a fresh browser opens on the tug's first design, with no ticks" {
-  expect load() == (OrderBook(), false)
+  expect load() == Found { book: OrderBook(), was_spoiled: false }
 }
 
 test "whatever two tabs do, a reload has every tick and the latest of each design" (seed: u32) {
-  var rng = random.new(seed), tabs = [load().0, load().0]
+  var rng = random.new(seed), tabs = [load().book, load().book]
   var in_hand = Order.tug, ticks = Set<Order>()
   var designs = Map.of(Order.all, order => (order, order.first_design()))
   for _ in 0..16 {
@@ -44,10 +44,10 @@ test "whatever two tabs do, a reload has every tick and the latest of each desig
         ticks.add(book.order)
         expect save(book, :tick)
       }
-      else => book = load().0
+      else => book = load().book
     }
 
-    (reloaded, was_spoiled) = load()
+    Found { book: reloaded, was_spoiled } = load()
     expect reloaded.order == in_hand and reloaded.filled == ticks and not was_spoiled
     for order, design in designs { expect design_for(reloaded, order) == design }
   }
@@ -76,7 +76,7 @@ const stored_ferry = Design {
 
 test "an earlier visit's work is read" {
   store_a_visit()
-  (book, was_spoiled) = load()
+  Found { book, was_spoiled } = load()
   expect book.order == :crane and book.design == Design { outline: stored_ferry.outline }
   expect book.filled == Set.of([Order.ferry, :crane]) and not was_spoiled
   expect design_for(book, :ferry) == stored_ferry and book.bests.is_empty()
@@ -98,29 +98,30 @@ test "a design that's unreadable or no hull gives way to the first design, and i
   )
 
   _ = Storage.set(:local, "design/crane", spoiled)
-  (book, was_spoiled) = load()
+  Found { book, was_spoiled } = load()
   expect was_spoiled and book.order == :crane and book.design == Order.crane.first_design()
   expect book.filled.size == 2 and design_for(book, :ferry) == stored_ferry
-  expect load() == (book, false)
+  expect load() == Found { book, was_spoiled: false }
 }
 
 test "a spoiled tick is no tick, and a spoiled choice of order is the tug" {
   store_a_visit()
   spoiled = each("", "true", "pass")
   for key in ["order", "tick/crane"] { _ = Storage.set(:local, key, spoiled) }
-  (book, was_spoiled) = load()
+  Found { book, was_spoiled } = load()
   expect was_spoiled and book.order == :tug and book.filled == Set.of([Order.ferry])
-  expect load() == (book, false) and Storage.get(:local, "another page's") == "own"
+  expect load() == Found { book, was_spoiled: false }
+    and Storage.get(:local, "another page's") == "own"
 }
 
-// A ferry's launch, ranked as the ticket words it.
+// A ferry's launch, ranked by README.md's rule, without the code's own sums.
 data Ranked { design: Design, stars: Int, iron: Int }
 
 test "whatever three tabs launch, the saved best is the earliest of the best" (seed: u32) {
-  var rng = random.new(seed), tabs = [load().0, load().0, load().0], leader: Ranked? = none
+  var rng = random.new(seed), tabs = [load().book, load().book, load().book], leader: Ranked? = none
   for _ in 0..12 {
     edit book = tabs[rng.below(3)]
-    if rng.chance(0.2) { book = load().0 }
+    if rng.chance(0.2) { book = load().book }
     book.take_order(:ferry)
 
     // These boxes weigh from 7.04 t to 8.96 t, and many of them tie.
@@ -138,7 +139,7 @@ test "whatever three tabs launch, the saved best is the earliest of the best" (s
       expect book.is_new_best == is_better and book.bests.get(:ferry)?.design == leader?.design
     }
 
-    (reloaded, was_spoiled) = load()
+    Found { book: reloaded, was_spoiled } = load()
     expect reloaded.bests.get(:ferry)?.design == leader?.design and not was_spoiled
     expect reloaded.total_stars() == (leader?.stars else 0)
   }
@@ -153,7 +154,7 @@ const stored_best = `{"order":"ferry","design":{`
 test "an earlier visit's best is read" {
   store_a_visit()
   _ = Storage.set(:local, "best/ferry", stored_best)
-  (book, was_spoiled) = load()
+  Found { book, was_spoiled } = load()
   best = book.bests.get(:ferry) else panic("it was saved")
   expect best.design == Design { outline: stored_ferry.outline } and not was_spoiled
   expect best.figures == Figures { iron: 618, wet_mark: 351, roll: 270, specks: 4 }
@@ -163,7 +164,7 @@ test "an earlier visit's best is read" {
 test "a best that's unreadable or can't have been passed is dropped once, and the rest stays" {
   store_a_visit()
   _ = Storage.set(:local, "best/crane", stored_best.replace("ferry", "crane"))
-  (intact, _) = load()
+  intact = load().book
   expect intact.bests.size == 1
 
   // This triangle is 10.5 m wide, and has its true weight.
@@ -184,8 +185,8 @@ test "a best that's unreadable or can't have been passed is dropped once, and th
   )
 
   _ = Storage.set(:local, key, spoiled)
-  expect load() == (intact, true)
-  expect load() == (intact, false)
+  expect load() == Found { book: intact, was_spoiled: true }
+  expect load() == Found { book: intact, was_spoiled: false }
 }
 
 test "a best that's spoiled while the page is open is written afresh at her next pass" {
@@ -195,5 +196,5 @@ test "a best that's spoiled while the page is open is written afresh at her next
   _ = Storage.set(:local, "best/ferry", "\{spoiled")
   launch_with(edit book, plain_hull(10, 10, 3))
   expect save_best(edit book) and not book.is_new_best
-  expect load().0.bests.get(:ferry)?.design == plain_hull(9, 9, 2)
+  expect load().book.bests.get(:ferry)?.design == plain_hull(9, 9, 2)
 }

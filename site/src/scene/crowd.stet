@@ -1,7 +1,7 @@
 // The people who have come to watch. Those on the far bank shrink from a big wave, and everyone
 // cheers a good launch.
 import math { tau }
-import shading { Vec2, direction, fract, mix, random, saturate, sin, smoothstep, vec2 }
+import shading { direction, fract, mix, random, saturate, sin, smoothstep, vec2 }
 import ../physics/gauges { Swell }
 import ../physics/land
 import ./painter { Painter, festive_colors }
