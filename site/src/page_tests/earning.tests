@@ -208,3 +208,11 @@ test "once all are ticked, the next ship is one that's short of a star, until th
   launch(tab)
   expect total(tab) == "★ 18 of 18" and not tab.is_visible("Next ship")
 }
+
+test "the ferry that README.md has a newcomer draw earns three stars" {
+  set_time_limit(24m)
+  tab = open_yard()
+  tab.click("Ferry")
+  draw_and_launch(tab, 8, 10, 2)
+  expect iron(tab) == "7.19 t" and signs(tab) == "★★★"
+}
