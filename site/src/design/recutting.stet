@@ -22,6 +22,10 @@ data Move { number: Int, opening: Peg, from: Vec2, to: Vec2, plate: Segment }
 // its own.
 data Pair { move: Move, twin: Move? }
 
+// A peg that an opening might be given. Its `center` would then `miss` its place by this many
+// millimeters, and the peg itself by `peg_miss`.
+data Choice { opening: Peg, center: Vec2, miss: Int, peg_miss: Int }
+
 // An opening that has been given its place in the new hull.
 data Cut { number: Int, opening: Peg, center: Vec2 }
 
@@ -106,10 +110,10 @@ fn Pair.is_leader(self) -> Bool { @twin is not some(twin) or twin.from.x <= @mov
 
 // The best peg that leaves room for the cuts that have been made, and for its twin.
 fn Pair.first_choice(self, hull: Polygon, leeway: F32, made: [Cut]) -> Peg? {
-  @move.choices(hull, leeway).first_where(choice => {
-    center = @move.center_for(choice)
-    @suits_twin(center) and made.all(cut => are_apart(center, cut.center))
-  })
+  @move.choices(hull, leeway)
+    .first_where(choice => {
+      @suits_twin(choice.center) and made.all(cut => are_apart(choice.center, cut.center))
+    })?.opening
 }
 
 // Twins become one on the center line, or else stand apart. An opening that's its own twin has to
@@ -145,18 +149,26 @@ fn Move.rank(self) -> (Int, Peg) { (millimeters_between(@from, @to), Peg.near(@f
 
 // The pegs that would put it in its plate, best first. The plate's own ends are among them, so
 // there's always one, though it may miss by more than the leeway.
-fn Move.choices(self, hull: Polygon, leeway: F32) -> List<Peg> {
+fn Move.choices(self, hull: Polygon, leeway: F32) -> List<Choice> {
   ranked = board
-    .filter(choice => @plate.distance(choice.at()) < reach and is_cut_in(hull, @plate, choice.at()))
-    .sorted_by(choice => (@miss_of(choice), millimeters_between(choice.at(), @to)))
+    .filter(near => @plate.distance(near.at()) < reach and is_cut_in(hull, @plate, near.at()))
+    .map(near => @choice_of(near))
+    .sorted_by(choice => (choice.miss, choice.peg_miss))
 
-  ranked.filter(choice => choice == ranked[0] or @miss_of(choice) <= whole_millimeters(leeway))
+  most_miss = whole_millimeters(leeway)
+  ranked.filter(choice => choice.opening == ranked[0].opening or choice.miss <= most_miss)
 }
 
-// A choice is nearer to its plate than to any other, so the rest of the hull needn't be searched.
-fn Move.center_for(self, choice: Peg) -> Vec2 { @plate.nearest(choice.at()) }
-
-fn Move.miss_of(self, choice: Peg) -> Int { millimeters_between(@center_for(choice), @to) }
+// The peg is nearer to this plate than to any other, so the rest of the hull needn't be searched.
+fn Move.choice_of(self, opening: Peg) -> Choice {
+  center = @plate.nearest(opening.at())
+  Choice {
+    opening,
+    center,
+    miss: millimeters_between(center, @to),
+    peg_miss: millimeters_between(opening.at(), @to),
+  }
+}
 
 // Whether an opening that's pegged here is cut in this plate, with no other as near.
 fn is_cut_in(hull: Polygon, plate: Segment, point: Vec2) -> Bool {
